@@ -1,0 +1,70 @@
+// Cuts arriving text into signs. Text that could still grow into a longer sign waits for more, so
+// it doesn't matter where one piece ends and the next begins.
+
+import ./signs { BadSigns, Meaning, Sign, meanings_of }
+import ./span { Span }
+
+// A character that's no part of a sign has no meaning. White space is `ignored`.
+pub data Token { meaning: Meaning?, spelling: Text, span: Span }
+
+pub type Scanner {
+  meanings: Map<Text, Meaning>,
+  // Every text that a longer sign begins with.
+  beginnings: Set<Text>,
+  waiting: Text = "",
+  // Where the waiting text begins in the phrase.
+  line: Int = 1,
+  offset: Int = 0,
+}
+
+pub fn Scanner.new(signs: [Sign]) -> Scanner fails BadSigns {
+  var beginnings = Set<Text>()
+  for sign in signs {
+    var beginning = ""
+    for char in sign.spelling.chars {
+      beginnings.add(beginning)
+      beginning.push_char(char)
+    }
+  }
+
+  Scanner { meanings: meanings_of(signs), beginnings }
+}
+
+// Returns the tokens that are now certain. At the end of the phrase, they all are.
+pub fn Scanner.scan(edit self, text: Str, is_end: Bool = false) -> List<Token> {
+  all = @waiting + text
+  var rest: Str = all, tokens = List<Token>()
+  while not rest.is_empty() {
+    token = @first_token(rest, is_end) else break
+    rest = rest[token.spelling.size..]
+    @offset = token.span.to
+    if token.spelling == "\n" { @line += 1 }
+    tokens.push(token)
+  }
+
+  @waiting = rest
+  tokens
+}
+
+// Returns none if more text could change the answer.
+fn Scanner.first_token(self, text: Str, is_end: Bool) -> Token? {
+  var longest: Token? = none, size = 0
+  for char in text.chars {
+    size += char.utf8_size()
+    spelling = text[..size]
+    meaning: Meaning? = if char.is_space() and longest is none {
+      :ignored
+    } else {
+      @meanings.get(spelling)
+    }
+
+    if meaning is not none or longest is none {
+      span = Span { line: @line, from: @offset, to: @offset + size }
+      longest = Token { meaning, spelling, span }
+    }
+
+    if not @beginnings.has(spelling) { return longest }
+  }
+
+  if is_end { longest } else { none }
+}

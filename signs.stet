@@ -1,0 +1,75 @@
+// The arranger's typing conventions: what he types, and what each sign means.
+
+import ./pitches { Tone }
+
+// A length in plain notes. The tala says how many of those make a beat.
+pub type Units = Int where it >= 1
+
+// How many octaves a mark moves a note. Up is positive.
+pub type Octaves = i8
+
+pub data Swara { tone: Tone, units: Units }
+
+pub type Meaning =
+  | swara(Swara)
+  | rest(Units)
+  // Makes the note or rest before it longer, even across brackets, marks and lines.
+  | hold(Units)
+  // An octave mark that comes straight after its note.
+  | octave_after(Octaves)
+  // An octave mark that comes straight before its note.
+  | octave_before(Octaves)
+  // Takes no time, like a space.
+  | ignored
+
+// A spelling may have several characters, in any script, but no white space. Where two fit the
+// text, as `R` and `R2` do, the longer one is read.
+pub data Sign { spelling: Text, meaning: Meaning }
+
+pub type BadSigns = empty_spelling | space_in_spelling(Text) | spelled_twice(Text)
+
+BadSigns is Shown {
+  fn text(self) -> Text {
+    match self {
+      :empty_spelling => "a sign has no spelling"
+      :space_in_spelling(spelling) => "the sign \"{spelling}\" has white space in it"
+      :spelled_twice(spelling) => "two signs are spelled {spelling}"
+    }
+  }
+}
+
+// Returns each spelling's meaning, or fails if the signs couldn't be read in just one way.
+pub fn meanings_of(signs: [Sign]) -> Map<Text, Meaning> fails BadSigns {
+  var meanings = Map<Text, Meaning>()
+  for sign in signs {
+    spelling = sign.spelling
+    if spelling.is_empty() { fail :empty_spelling }
+    if spelling.char_list().any(char => char.is_space()) { fail :space_in_spelling(spelling) }
+    if meanings.has(spelling) { fail :spelled_twice(spelling) }
+    meanings[spelling] = sign.meaning
+  }
+
+  meanings
+}
+
+const swara_names: List<Text> = [
+  "S", "R", "R1", "R2", "R3", "G", "G1", "G2", "G3", "M", "M1", "M2", "P",
+  "D", "D1", "D2", "D3", "N", "N1", "N2", "N3",
+]
+
+// Returns the conventions that README.md describes, for an editor to use or to change.
+export fn standard_signs() -> List<Sign> {
+  swaras = swara_names.map(name => Sign {
+    spelling: name,
+    meaning: :swara(Swara { tone: Tone { swara: name, octave: 0 }, units: 1 }),
+  })
+
+  swaras + [
+    Sign { spelling: "_", meaning: :rest(1) },
+    Sign { spelling: ",", meaning: :hold(1) },
+    Sign { spelling: ";", meaning: :hold(2) },
+    Sign { spelling: "'", meaning: :octave_after(1) },
+    Sign { spelling: ".", meaning: :octave_after(-1) },
+    Sign { spelling: "-", meaning: :ignored },
+  ]
+}
