@@ -15,6 +15,8 @@ pub type Scanner {
   // Where the waiting text begins in the phrase.
   line: Int = 1,
   offset: Int = 0,
+  // The empty span just after the last token that isn't ignored.
+  pub readonly end: Span = Span { line: 1, from: 0, to: 0 },
 }
 
 pub fn Scanner.new(signs: [Sign]) -> Scanner fails BadSigns {
@@ -38,6 +40,7 @@ pub fn Scanner.scan(edit self, text: Str, is_end: Bool = false) -> List<Token> {
     token = @first_token(rest, is_end) else break
     rest = rest[token.spelling.size..]
     @offset = token.span.to
+    if token.meaning != :ignored { @end = Span { ..token.span, from: @offset } }
     if token.spelling == "\n" { @line += 1 }
     tokens.push(token)
   }

@@ -1,0 +1,39 @@
+// What can go wrong with the text.
+
+import ./pitches { Tone }
+import ./span { Span }
+
+pub type Slip =
+  // A character that's no part of any sign. It takes no time.
+  | unknown_text(Text)
+  // An octave mark that doesn't touch a note. It changes nothing.
+  | stray_octave_mark
+  // The note is given out as `unpitched`.
+  | no_pitch(Tone)
+
+// A slip in the typing. It's reported once, where it's written, and the reading goes on.
+pub data Problem { slip: Slip, span: Span }
+
+Slip is Shown {
+  fn text(self) -> Text {
+    match self {
+      :unknown_text(text) => "{text} isn't one of the signs"
+      :stray_octave_mark => "this octave mark doesn't touch a note"
+      :no_pitch(tone) => "the table has no pitch for {tone}"
+    }
+  }
+}
+
+// Why a phrase can't be read any further. The call that fails gives no notes, and every later call
+// on that reader fails in the same way.
+pub type Stopped =
+  // A time here can't be written exactly as a fraction of two 64-bit numbers.
+  | overflow(Span)
+
+Stopped is Shown {
+  fn text(self) -> Text {
+    match self {
+      :overflow(span) => "line {span.line}: a time is too fine or too long to keep exactly"
+    }
+  }
+}
