@@ -59,7 +59,8 @@ pub fn Fraction.over(self, divisor: Fraction) -> Fraction fails Overflow {
   if denominator > 0 { reduced(numerator, denominator) } else { reduced(-numerator, -denominator) }
 }
 
-pub fn Fraction.is_less_than(self, other: Fraction) -> Bool {
+// Compares by value. Rust's own `<` on a Fraction compares the fields, so it puts 1/2 before 1/3.
+export fn Fraction.is_less_than(self, other: Fraction) -> Bool {
   i128(@numerator) * other.denominator < i128(other.numerator) * @denominator
 }
 

@@ -1,0 +1,80 @@
+//! A stand-in for the arranger's editor. It supplies the setup, passes text on as it arrives, and
+//! prints what an editor would play or underline.
+
+use std::error::Error;
+use std::io::{BufRead, Write};
+
+use stet_sargam::{standard_signs, Pitch, Reader, Reading, Setup, Sound, Span, Tala, Tone};
+
+/// The MIDI keys of Sankarabharanam, with sa on middle C.
+const MIDDLE_KEYS: [(&str, i64); 7] =
+    [("S", 60), ("R", 62), ("G", 64), ("M", 65), ("P", 67), ("D", 69), ("N", 71)];
+
+/// Three octaves of Sankarabharanam, in the standard signs.
+pub fn setup(notes_per_beat: u32) -> Result<Setup, Box<dyn Error>> {
+    let mut pitches = Vec::new();
+    for octave in -1..=1 {
+        for (swara, key) in MIDDLE_KEYS {
+            let tone = Tone { swara: swara.into(), octave };
+            pitches.push(Pitch { tone, value: key + 12 * octave });
+        }
+    }
+
+    let tala = Tala { notes_per_beat };
+    Ok(Setup { pitches, tala, signs: standard_signs()? })
+}
+
+/// Reads a phrase a line at a time, and prints each note and report as soon as it's certain.
+/// Returns true if there was nothing to report.
+pub fn play(
+    setup: &Setup,
+    mut input: impl BufRead,
+    output: &mut impl Write,
+) -> Result<bool, Box<dyn Error>> {
+    let mut reader = Reader::new(setup)?;
+    let mut text = String::new();
+    let mut is_clean = true;
+    loop {
+        let line_start = text.len();
+        if input.read_line(&mut text)? == 0 {
+            break;
+        }
+        is_clean &= show(&reader.push(&text[line_start..])?, &text, output)?;
+    }
+
+    let last = reader.finish()?;
+    is_clean &= show(&last, &text, output)?;
+    writeln!(output, "length {}", last.length)?;
+    output.flush()?;
+    Ok(is_clean)
+}
+
+/// Returns true if there was nothing to report.
+fn show(reading: &Reading, text: &str, output: &mut impl Write) -> std::io::Result<bool> {
+    for note in &reading.notes {
+        let sound = match &note.sound {
+            Sound::Rest => "rest".to_string(),
+            Sound::Pitched(pitch) => format!("key {}", pitch.value),
+            Sound::Unpitched(_) => "no pitch".to_string(),
+        };
+        writeln!(output, "at {} for {}: {sound}", note.start, note.length)?;
+    }
+
+    for problem in &reading.problems {
+        writeln!(output, "line {}: {}", problem.span.line, problem.slip)?;
+        underline(text, problem.span, output)?;
+    }
+
+    output.flush()?;
+    Ok(reading.problems.is_empty())
+}
+
+/// Prints the line that a span starts on, with carets under the span.
+fn underline(text: &str, span: Span, output: &mut impl Write) -> std::io::Result<()> {
+    let (from, to) = (span.from as usize, span.to as usize);
+    let start = text[..from].rfind('\n').map_or(0, |at| at + 1);
+    let end = text[from..].find('\n').map_or(text.len(), |at| from + at);
+    let indent = " ".repeat(text[start..from].chars().count());
+    let carets = "^".repeat(text[from..to.min(end)].chars().count().max(1));
+    writeln!(output, "  {}\n  {indent}{carets}", text[start..end].trim_end())
+}

@@ -1,0 +1,58 @@
+//! Calls the library as an editor would.
+
+use stet_sargam::{stet, BadSigns, Fraction, Meaning, Reader, ReaderNewFailure, Sign};
+
+fn ratio(numerator: i64, denominator: i64) -> Fraction {
+    Fraction { numerator, denominator }
+}
+
+/// What the player prints for a phrase, and whether it found the phrase clean.
+fn printed(text: &str, notes_per_beat: u32) -> (String, bool) {
+    let setup = player::setup(notes_per_beat).unwrap();
+    let mut output = Vec::new();
+    let is_clean = player::play(&setup, text.as_bytes(), &mut output).unwrap();
+    (String::from_utf8(output).unwrap(), is_clean)
+}
+
+#[test]
+fn a_note_waits_for_its_holds() {
+    let mut reader = Reader::new(&player::setup(4).unwrap()).unwrap();
+    for key in ["S", ",", "\n", ","] {
+        assert_eq!(reader.push(key).unwrap().notes, []);
+    }
+
+    assert_eq!(reader.push("P").unwrap().notes[0].length, ratio(3, 4));
+    let last = reader.finish().unwrap();
+    assert_eq!((last.notes[0].end, last.length), (ratio(1, 1), ratio(1, 1)));
+}
+
+#[test]
+fn fractions_compare_by_value() {
+    assert!(ratio(1, 3).is_less_than(&ratio(1, 2)).unwrap());
+}
+
+#[test]
+fn the_player_points_to_a_slip() {
+    let expected = "\
+at 0 for 3: key 60
+line 2: ச isn't one of the signs
+  , ச N. ;;
+    ^
+at 3 for 5: key 59
+length 8
+";
+    assert_eq!(printed("S ,\n, ச N. ;;\n", 1), (expected.into(), false));
+}
+
+#[test]
+fn a_bad_setup_is_refused() {
+    let mut setup = player::setup(1).unwrap();
+    setup.signs.push(Sign { spelling: ",".into(), meaning: Meaning::Rest(1) });
+    let Err(stet::Error::Failed(failure)) = Reader::new(&setup) else {
+        panic!("two meanings for a comma were accepted");
+    };
+    assert_eq!(failure, ReaderNewFailure::BadSigns(BadSigns::SpelledTwice(",".into())));
+
+    let no_notes_in_a_beat = player::setup(0).unwrap();
+    assert!(matches!(Reader::new(&no_notes_in_a_beat), Err(stet::Error::Call(_))));
+}
