@@ -4,6 +4,8 @@
 // A fraction that the library gives out is in its lowest terms, so equal ones have equal fields.
 pub data Fraction { numerator: Int, denominator: Int } where denominator > 0
 
+pub type Positive = Fraction where it.numerator > 0
+
 // The exact answer's numerator or denominator doesn't fit in 64 bits.
 pub data Overflow {}
 

@@ -1,9 +1,10 @@
 // Turns tokens into steps to play, and reports slips in the typing. It knows nothing about time.
 
+import ./fraction { Positive }
 import ./pitches { Pitch, Tone, look_up }
 import ./problem { Problem, Slip }
 import ./scanner { Token }
-import ./signs { Octaves, Swara, Units }
+import ./signs { Group, Octaves, Swara, Units }
 import ./span { Span }
 
 // A rest has no tone.
@@ -14,6 +15,10 @@ pub type Action =
   | hold(Units)
   // A note is struck as soon as it's typed, and an octave mark after it then corrects its tone.
   | retune(Tone)
+  // Begins a group at this speed.
+  | open(Positive)
+  // Ends the innermost group. There always is one.
+  | close
 
 pub data Step { action: Action, span: Span }
 
@@ -23,10 +28,13 @@ data OpenNote { tone: Tone, span: Span }
 // Octave marks that are waiting for their note.
 data Prefix { octaves: Int, span: Span }
 
+data OpenBracket { group: Group, span: Span }
+
 pub type Parser {
   pitches: List<Pitch>,
   note: OpenNote? = none,
   prefix: Prefix? = none,
+  brackets: List<OpenBracket> = [],
   steps: List<Step> = [],
   problems: List<Problem> = [],
 }
@@ -46,6 +54,8 @@ pub fn Parser.parse(edit self, token: Token) -> List<Step> {
     some(:hold(units)) => @add(:hold(units), span)
     some(:octave_after(octaves)) => @shift_last_note(octaves, span)
     some(:octave_before(octaves)) => @shift_next_note(octaves, span)
+    some(:group_start(group)) => @open_group(group, span)
+    some(:group_end) => @close_group(token)
     some(:ignored) => {}
   }
 
@@ -56,6 +66,7 @@ pub fn Parser.parse(edit self, token: Token) -> List<Step> {
 pub fn Parser.finish(edit self) {
   @end_note()
   @end_prefix()
+  for bracket in replace(edit @brackets, []) { @report(:unclosed_bracket, bracket.span) }
 }
 
 // Returns the problems that were found since the last call.
@@ -96,4 +107,15 @@ fn Parser.end_note(edit self) {
 
 fn Parser.end_prefix(edit self) {
   if @prefix.take() is some(prefix) { @report(:stray_octave_mark, prefix.span) }
+}
+
+fn Parser.open_group(edit self, group: Group, span: Span) {
+  @brackets.push(OpenBracket { group, span })
+  @add(:open(group.speed), span)
+}
+
+fn Parser.close_group(edit self, token: Token) {
+  if @brackets.last()?.group.end != token.spelling { return @report(:stray_bracket, token.span) }
+  _ = @brackets.pop()
+  @add(:close, token.span)
 }

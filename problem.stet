@@ -10,6 +10,10 @@ pub type Slip =
   | stray_octave_mark
   // The note is given out as `unpitched`.
   | no_pitch(Tone)
+  // A closing bracket that doesn't match the innermost open one. It closes nothing.
+  | stray_bracket
+  // The bracket was still open at the end of the phrase.
+  | unclosed_bracket
 
 // A slip in the typing. It's reported once, where it's written, and the reading goes on.
 pub data Problem { slip: Slip, span: Span }
@@ -20,6 +24,8 @@ Slip is Shown {
       :unknown_text(text) => "{text} isn't one of the signs"
       :stray_octave_mark => "this octave mark doesn't touch a note"
       :no_pitch(tone) => "the table has no pitch for {tone}"
+      :stray_bracket => "this doesn't close the innermost open bracket"
+      :unclosed_bracket => "this bracket is never closed"
     }
   }
 }

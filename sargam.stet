@@ -4,6 +4,7 @@
 // steps. A Reader plays the steps onto a timeline.
 
 import ./fraction { Fraction, Overflow, whole }
+import ./groups { Groups }
 import ./parser { Parser, Step }
 import ./pitches { ListedTwice, Pitch, check_table, is_from_table }
 import ./problem { Problem, Stopped }
@@ -28,8 +29,7 @@ pub type Reader {
   scanner: Scanner,
   parser: Parser,
   timeline: Timeline,
-  // The length of a plain note, in beats.
-  unit: Fraction,
+  groups: Groups,
   stopped: Stopped? = none,
 }
 
@@ -43,7 +43,7 @@ export fn Reader.new(setup: Setup) -> Reader fails BadSigns | ListedTwice {
     scanner: Scanner.new(setup.signs),
     parser: Parser.new(setup.pitches),
     timeline: Timeline.new(setup.pitches),
-    unit: Fraction { numerator: 1, denominator: setup.tala.notes_per_beat },
+    groups: Groups.new(Fraction { numerator: 1, denominator: setup.tala.notes_per_beat }),
   }
 }
 
@@ -104,9 +104,11 @@ fn Reader.play(edit self, step: Step) fails Overflow {
   claim @timeline.taken_until == old @timeline.taken_until
 
   match step.action {
-    :strike(stroke) => @timeline.strike(stroke.tone, @unit.times(whole(stroke.units)), step.span)
-    :hold(units) => @timeline.hold(@unit.times(whole(units)), step.span)
+    :strike(stroke) => @timeline.strike(stroke.tone, @groups.length_of(stroke.units), step.span)
+    :hold(units) => @timeline.hold(@groups.length_of(units), step.span)
     :retune(tone) => @timeline.retune(tone, step.span)
+    :open(speed) => @groups.open(speed)
+    :close => @groups.close()
   }
 }
 

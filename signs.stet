@@ -1,5 +1,6 @@
 // The arranger's typing conventions: what he types, and what each sign means.
 
+import ./fraction { Fraction, Positive }
 import ./pitches { Tone }
 
 // A length in plain notes. The tala says how many of those make a beat.
@@ -10,6 +11,10 @@ pub type Octaves = i8
 
 pub data Swara { tone: Tone, units: Units }
 
+// A speed of 2 plays two notes in the time of one, and 3/2 plays three in the time of two. Nested
+// speeds multiply. `end` is the spelling of the `group_end` that closes it.
+pub data Group { speed: Positive, end: Text }
+
 pub type Meaning =
   | swara(Swara)
   | rest(Units)
@@ -19,6 +24,8 @@ pub type Meaning =
   | octave_after(Octaves)
   // An octave mark that comes straight before its note.
   | octave_before(Octaves)
+  | group_start(Group)
+  | group_end
   // Takes no time, like a space.
   | ignored
 
@@ -26,7 +33,12 @@ pub type Meaning =
 // text, as `R` and `R2` do, the longer one is read.
 pub data Sign { spelling: Text, meaning: Meaning }
 
-pub type BadSigns = empty_spelling | space_in_spelling(Text) | spelled_twice(Text)
+pub type BadSigns =
+  | empty_spelling
+  | space_in_spelling(Text)
+  | spelled_twice(Text)
+  // Nothing could close the group that's spelled this way.
+  | no_group_end(Text)
 
 BadSigns is Shown {
   fn text(self) -> Text {
@@ -34,6 +46,7 @@ BadSigns is Shown {
       :empty_spelling => "a sign has no spelling"
       :space_in_spelling(spelling) => "the sign \"{spelling}\" has white space in it"
       :spelled_twice(spelling) => "two signs are spelled {spelling}"
+      :no_group_end(spelling) => "the end of the group {spelling} isn't a group_end sign"
     }
   }
 }
@@ -47,6 +60,12 @@ pub fn meanings_of(signs: [Sign]) -> Map<Text, Meaning> fails BadSigns {
     if spelling.char_list().any(char => char.is_space()) { fail :space_in_spelling(spelling) }
     if meanings.has(spelling) { fail :spelled_twice(spelling) }
     meanings[spelling] = sign.meaning
+  }
+
+  for sign in signs {
+    if sign.meaning is :group_start(group) and meanings.get(group.end) != :group_end {
+      fail :no_group_end(sign.spelling)
+    }
   }
 
   meanings
@@ -70,6 +89,16 @@ export fn standard_signs() -> List<Sign> {
     Sign { spelling: ";", meaning: :hold(2) },
     Sign { spelling: "'", meaning: :octave_after(1) },
     Sign { spelling: ".", meaning: :octave_after(-1) },
+    group_start("(", ")", Fraction { numerator: 2, denominator: 1 }),
+    group_start("[", "]", Fraction { numerator: 3, denominator: 2 }),
+    group_start("<", ">", Fraction { numerator: 1, denominator: 2 }),
+    Sign { spelling: ")", meaning: :group_end },
+    Sign { spelling: "]", meaning: :group_end },
+    Sign { spelling: ">", meaning: :group_end },
     Sign { spelling: "-", meaning: :ignored },
   ]
+}
+
+fn group_start(spelling: Str, end: Str, speed: Positive) -> Sign {
+  Sign { spelling, meaning: :group_start(Group { speed, end }) }
 }
