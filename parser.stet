@@ -1,8 +1,8 @@
 // Turns tokens into steps to play, and reports slips in the typing. It knows nothing about time.
 
-import ./fraction { Positive }
+import ./fraction { Positive, whole }
 import ./pitches { Pitch, Tone, look_up }
-import ./problem { Problem, Slip }
+import ./problem { Problem, Slip, Stopped }
 import ./scanner { Token }
 import ./signs { Group, Octaves, Swara, Units }
 import ./span { Span }
@@ -15,7 +15,7 @@ pub type Action =
   | hold(Units)
   // A note is struck as soon as it's typed, and an octave mark after it then corrects its tone.
   | retune(Tone)
-  // Begins a group at this speed.
+  // Begins a group at this speed. Each pass of a repeat is a group at speed 1.
   | open(Positive)
   // Ends the innermost group. There always is one.
   | close
@@ -28,21 +28,33 @@ data OpenNote { tone: Tone, span: Span }
 // Octave marks that are waiting for their note.
 data Prefix { octaves: Int, span: Span }
 
-data OpenBracket { group: Group, span: Span }
+type BracketKind =
+  // Holds the spelling of its end.
+  | group(Text)
+  // Holds the position in `recorded` of its first step.
+  | repeat(Size)
+
+data OpenBracket { kind: BracketKind, span: Span }
 
 pub type Parser {
   pitches: List<Pitch>,
   note: OpenNote? = none,
   prefix: Prefix? = none,
   brackets: List<OpenBracket> = [],
+  // Every step since the outermost open repeat began, with the repeats inside it written out.
+  recorded: List<Step>? = none,
+  // How many more steps repeats may add to this phrase.
+  repeat_allowance: Size,
   steps: List<Step> = [],
   problems: List<Problem> = [],
 }
 
-pub fn Parser.new(pitches: [Pitch]) -> Parser { Parser { pitches } }
+pub fn Parser.new(pitches: [Pitch], repeat_allowance: Size) -> Parser {
+  Parser { pitches, repeat_allowance }
+}
 
 // Returns the steps that this token adds.
-pub fn Parser.parse(edit self, token: Token) -> List<Step> {
+pub fn Parser.parse(edit self, token: Token) -> List<Step> fails Stopped {
   span = token.span
   if token.meaning is not some(:octave_after(_)) { @end_note() }
   if token.meaning is not some(:octave_before(_) | :swara(_)) { @end_prefix() }
@@ -56,6 +68,8 @@ pub fn Parser.parse(edit self, token: Token) -> List<Step> {
     some(:octave_before(octaves)) => @shift_next_note(octaves, span)
     some(:group_start(group)) => @open_group(group, span)
     some(:group_end) => @close_group(token)
+    some(:repeat_start) => @open_repeat(span)
+    some(:repeat_end) => @close_repeat(token)
     some(:ignored) => {}
   }
 
@@ -72,7 +86,11 @@ pub fn Parser.finish(edit self) {
 // Returns the problems that were found since the last call.
 pub fn Parser.take_problems(edit self) -> List<Problem> { replace(edit @problems, []) }
 
-fn Parser.add(edit self, take action: Action, span: Span) { @steps.push(Step { action, span }) }
+fn Parser.add(edit self, take action: Action, span: Span) {
+  step = Step { action, span }
+  if edit @recorded is some(recorded) { recorded.push(step) }
+  @steps.push(step)
+}
 
 fn Parser.report(edit self, take slip: Slip, span: Span) { @problems.push(Problem { slip, span }) }
 
@@ -110,12 +128,45 @@ fn Parser.end_prefix(edit self) {
 }
 
 fn Parser.open_group(edit self, group: Group, span: Span) {
-  @brackets.push(OpenBracket { group, span })
+  @brackets.push(OpenBracket { kind: :group(group.end), span })
   @add(:open(group.speed), span)
 }
 
 fn Parser.close_group(edit self, token: Token) {
-  if @brackets.last()?.group.end != token.spelling { return @report(:stray_bracket, token.span) }
+  if @brackets.last()?.kind != :group(token.spelling) { return @report(:stray_bracket, token.span) }
   _ = @brackets.pop()
   @add(:close, token.span)
+}
+
+// The first pass is played as it's typed, before anyone knows how many will follow.
+fn Parser.open_repeat(edit self, span: Span) {
+  recorded = @recorded.take() else []
+  @brackets.push(OpenBracket { kind: :repeat(recorded.size), span })
+  @recorded = recorded
+  @add(:open(whole(1)), span)
+}
+
+fn Parser.close_repeat(edit self, token: Token) fails Stopped {
+  span = token.span
+  some(:repeat(first)) = @brackets.last()?.kind else return @report(:stray_bracket, span)
+  _ = @brackets.pop()
+
+  count = if token.digits.is_empty() {
+    2
+  } else {
+    token.digits.to_int() else fail :too_many_repeats(span)
+  }
+
+  if count == 0 { @report(:zero_count, span) }
+  @add(:close, span)
+
+  // Only the outermost repeat starts at 0, and nothing will play its steps again.
+  recorded = @recorded.take() else panic("an open repeat is being recorded")
+  pass = if count > 1 { copy recorded[first..] } else { List<Step>() }
+  if first > 0 { @recorded = recorded }
+
+  for _ in 1..count {
+    @repeat_allowance = Size.of(@repeat_allowance - pass.size) else fail :too_many_repeats(span)
+    for step in pass { @add(step.action, step.span) }
+  }
 }

@@ -12,8 +12,10 @@ pub type Slip =
   | no_pitch(Tone)
   // A closing bracket that doesn't match the innermost open one. It closes nothing.
   | stray_bracket
-  // The bracket was still open at the end of the phrase.
+  // The bracket was still open at the end of the phrase. If it's a repeat, it played once.
   | unclosed_bracket
+  // A repeat's count is 0. It played once, as it was typed.
+  | zero_count
 
 // A slip in the typing. It's reported once, where it's written, and the reading goes on.
 pub data Problem { slip: Slip, span: Span }
@@ -26,6 +28,7 @@ Slip is Shown {
       :no_pitch(tone) => "the table has no pitch for {tone}"
       :stray_bracket => "this doesn't close the innermost open bracket"
       :unclosed_bracket => "this bracket is never closed"
+      :zero_count => "a repeat's count has to be 1 or more"
     }
   }
 }
@@ -35,11 +38,14 @@ Slip is Shown {
 pub type Stopped =
   // A time here can't be written exactly as a fraction of two 64-bit numbers.
   | overflow(Span)
+  // This repeat would pass the setup's `max_repeated_signs`.
+  | too_many_repeats(Span)
 
 Stopped is Shown {
   fn text(self) -> Text {
     match self {
       :overflow(span) => "line {span.line}: a time is too fine or too long to keep exactly"
+      :too_many_repeats(span) => "line {span.line}: the repeats add more than max_repeated_signs"
     }
   }
 }

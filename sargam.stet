@@ -14,7 +14,14 @@ import ./tala { Tala }
 import ./timeline { Note, Timeline, fills }
 
 // What the editor supplies.
-pub data Setup { pitches: List<Pitch>, tala: Tala, signs: List<Sign> }
+pub data Setup {
+  pitches: List<Pitch>,
+  tala: Tala,
+  signs: List<Sign>,
+  // How many signs a phrase's repeats may add to what's written, counting their brackets. Without
+  // a limit, a key that sticks in a repeat's count would use up the editor's memory.
+  max_repeated_signs: Size = 1_000_000,
+}
 
 // What became certain during one call. Nothing in it is given again or taken back.
 pub data Reading {
@@ -41,7 +48,7 @@ export fn Reader.new(setup: Setup) -> Reader fails BadSigns | ListedTwice {
   check_table(setup.pitches)
   Reader {
     scanner: Scanner.new(setup.signs),
-    parser: Parser.new(setup.pitches),
+    parser: Parser.new(setup.pitches, setup.max_repeated_signs),
     timeline: Timeline.new(setup.pitches),
     groups: Groups.new(Fraction { numerator: 1, denominator: setup.tala.notes_per_beat }),
   }

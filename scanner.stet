@@ -4,8 +4,16 @@
 import ./signs { BadSigns, Meaning, Sign, meanings_of }
 import ./span { Span }
 
-// A character that's no part of a sign has no meaning. White space is `ignored`.
-pub data Token { meaning: Meaning?, spelling: Text, span: Span }
+pub data Token {
+  // A character that's no part of a sign has no meaning. White space is `ignored`.
+  meaning: Meaning?,
+  spelling: Text,
+  // The count after the end of a repeat, which the span includes.
+  digits: Text = "",
+  span: Span,
+}
+
+const digit_set = ascii_set("0123456789")
 
 pub type Scanner {
   meanings: Map<Text, Meaning>,
@@ -38,7 +46,7 @@ pub fn Scanner.scan(edit self, text: Str, is_end: Bool = false) -> List<Token> {
   var rest: Str = all, tokens = List<Token>()
   while not rest.is_empty() {
     token = @first_token(rest, is_end) else break
-    rest = rest[token.spelling.size..]
+    rest = rest[token.spelling.size + token.digits.size..]
     @offset = token.span.to
     if token.meaning != :ignored { @end = Span { ..token.span, from: @offset } }
     if token.spelling == "\n" { @line += 1 }
@@ -51,6 +59,17 @@ pub fn Scanner.scan(edit self, text: Str, is_end: Bool = false) -> List<Token> {
 
 // Returns none if more text could change the answer.
 fn Scanner.first_token(self, text: Str, is_end: Bool) -> Token? {
+  token = try @longest_sign(text, is_end)
+  if token.meaning != :repeat_end { return token }
+
+  size = text.skip(token.spelling.size, digit_set)
+  if size == text.size and not is_end { return none }
+  span = Span { ..token.span, to: @offset + size }
+  Token { ..token, digits: text[token.spelling.size..size], span }
+}
+
+// Returns the first character if no sign fits, and none if a longer sign still might.
+fn Scanner.longest_sign(self, text: Str, is_end: Bool) -> Token? {
   var longest: Token? = none, size = 0
   for char in text.chars {
     size += char.utf8_size()

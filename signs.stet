@@ -26,6 +26,9 @@ pub type Meaning =
   | octave_before(Octaves)
   | group_start(Group)
   | group_end
+  | repeat_start
+  // Digits straight after it say how many times to play in all. With none, that's twice.
+  | repeat_end
   // Takes no time, like a space.
   | ignored
 
@@ -95,6 +98,8 @@ export fn standard_signs() -> List<Sign> {
     Sign { spelling: ")", meaning: :group_end },
     Sign { spelling: "]", meaning: :group_end },
     Sign { spelling: ">", meaning: :group_end },
+    Sign { spelling: `{`, meaning: :repeat_start },
+    Sign { spelling: `}`, meaning: :repeat_end },
     Sign { spelling: "-", meaning: :ignored },
   ]
 }

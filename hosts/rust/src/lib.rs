@@ -21,7 +21,7 @@ pub fn setup(notes_per_beat: u32) -> Result<Setup, Box<dyn Error>> {
     }
 
     let tala = Tala { notes_per_beat };
-    Ok(Setup { pitches, tala, signs: standard_signs()? })
+    Ok(Setup::with_defaults(pitches, tala, standard_signs()?))
 }
 
 /// Reads a phrase a line at a time, and prints each note and report as soon as it's certain.

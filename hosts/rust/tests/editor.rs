@@ -1,6 +1,6 @@
 //! Calls the library as an editor would.
 
-use stet_sargam::{stet, BadSigns, Fraction, Meaning, Reader, ReaderNewFailure, Sign};
+use stet_sargam::{stet, BadSigns, Fraction, Meaning, Reader, ReaderNewFailure, Sign, Stopped};
 
 fn ratio(numerator: i64, denominator: i64) -> Fraction {
     Fraction { numerator, denominator }
@@ -55,4 +55,11 @@ fn a_bad_setup_is_refused() {
 
     let no_notes_in_a_beat = player::setup(0).unwrap();
     assert!(matches!(Reader::new(&no_notes_in_a_beat), Err(stet::Error::Call(_))));
+}
+
+#[test]
+fn a_stuck_key_in_a_repeat_count_is_refused() {
+    let mut reader = Reader::new(&player::setup(1).unwrap()).unwrap();
+    let result = reader.push("{S R G}3333333333 ");
+    assert!(matches!(result, Err(stet::Error::Failed(Stopped::TooManyRepeats(_)))));
 }
