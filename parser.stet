@@ -6,6 +6,7 @@ import ./problem { Problem, Slip, Stopped }
 import ./scanner { Token }
 import ./signs { Group, Octaves, Swara, Units }
 import ./span { Span }
+import ./tala { Ending }
 
 // A rest has no tone.
 pub data Stroke { tone: Tone?, units: Units }
@@ -19,6 +20,7 @@ pub type Action =
   | open(Positive)
   // Ends the innermost group. There always is one.
   | close
+  | mark(Ending)
 
 pub data Step { action: Action, span: Span }
 
@@ -70,6 +72,8 @@ pub fn Parser.parse(edit self, token: Token) -> List<Step> fails Stopped {
     some(:group_end) => @close_group(token)
     some(:repeat_start) => @open_repeat(span)
     some(:repeat_end) => @close_repeat(token)
+    some(:section_mark) => @add(:mark(:section), span)
+    some(:cycle_mark) => @add(:mark(:cycle), span)
     some(:ignored) => {}
   }
 

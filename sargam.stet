@@ -10,7 +10,8 @@ import ./pitches { ListedTwice, Pitch, check_table, is_from_table }
 import ./problem { Problem, Stopped }
 import ./scanner { Scanner }
 import ./signs { BadSigns, Sign }
-import ./tala { Tala }
+import ./span { Span }
+import ./tala { Ending, Mismatch, Position, Tala }
 import ./timeline { Note, Timeline, fills }
 
 // What the editor supplies.
@@ -26,6 +27,7 @@ pub data Setup {
 // What became certain during one call. Nothing in it is given again or taken back.
 pub data Reading {
   notes: List<Note>,
+  mismatches: List<Mismatch>,
   problems: List<Problem>,
   // The length of the phrase so far, in beats, including a note that isn't finished.
   length: Fraction,
@@ -37,6 +39,8 @@ pub type Reader {
   parser: Parser,
   timeline: Timeline,
   groups: Groups,
+  position: Position,
+  mismatches: List<Mismatch> = [],
   stopped: Stopped? = none,
 }
 
@@ -51,6 +55,7 @@ export fn Reader.new(setup: Setup) -> Reader fails BadSigns | ListedTwice {
     parser: Parser.new(setup.pitches, setup.max_repeated_signs),
     timeline: Timeline.new(setup.pitches),
     groups: Groups.new(Fraction { numerator: 1, denominator: setup.tala.notes_per_beat }),
+    position: Position.new(setup.tala.sections),
   }
 }
 
@@ -91,7 +96,9 @@ export fn Reader.finish(take self) -> Reading fails Stopped {
   if @stopped is some(stopped) { fail stopped }
   @read("", is_end: true)
   @parser.finish()
-  @timeline.finish_note() catch Overflow(_) { fail Stopped.overflow(@scanner.end) }
+  end = @scanner.end
+  @check_mark(:phrase, end) catch Overflow(_) { fail Stopped.overflow(end) }
+  @timeline.finish_note() catch Overflow(_) { fail Stopped.overflow(end) }
   @take_reading()
 }
 
@@ -116,12 +123,21 @@ fn Reader.play(edit self, step: Step) fails Overflow {
     :retune(tone) => @timeline.retune(tone, step.span)
     :open(speed) => @groups.open(speed)
     :close => @groups.close()
+    :mark(ending) => @check_mark(ending, step.span)
   }
+}
+
+fn Reader.check_mark(edit self, ending: Ending, mark: Span) fails Overflow {
+  // Nothing is ever added to fill a cycle.
+  claim identical(@timeline, old @timeline)
+
+  if @position.check(ending, @timeline.now, mark) is some(mismatch) { @mismatches.push(mismatch) }
 }
 
 fn Reader.take_reading(edit self) -> Reading {
   Reading {
     notes: @timeline.take_finished(),
+    mismatches: replace(edit @mismatches, []),
     problems: @parser.take_problems(),
     length: @timeline.now,
   }

@@ -29,6 +29,10 @@ pub type Meaning =
   | repeat_start
   // Digits straight after it say how many times to play in all. With none, that's twice.
   | repeat_end
+  // Ends the next section of the cycle. It needn't be written.
+  | section_mark
+  // Ends the cycle.
+  | cycle_mark
   // Takes no time, like a space.
   | ignored
 
@@ -100,6 +104,8 @@ export fn standard_signs() -> List<Sign> {
     Sign { spelling: ">", meaning: :group_end },
     Sign { spelling: `{`, meaning: :repeat_start },
     Sign { spelling: `}`, meaning: :repeat_end },
+    Sign { spelling: "|", meaning: :section_mark },
+    Sign { spelling: "||", meaning: :cycle_mark },
     Sign { spelling: "-", meaning: :ignored },
   ]
 }

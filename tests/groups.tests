@@ -34,6 +34,12 @@ test "a bracket with no partner is reported" {
 }
 
 test "groups nest as deep as a time can be written, and are never rounded" {
-  expect played("(".repeat(62) + "S" + ")".repeat(62)) == "60:1/{1 << 62}"
+  deep = "(".repeat(62) + "S" + ")".repeat(62)
+  var one_beat = plain_setup()
+  one_beat.tala.sections = [1]
+  expect played(deep, one_beat) == "60:1/{1 << 62}"
+
+  // What it lacks of 8 beats has a numerator of 65 bits.
+  expect read(deep) fails :overflow(_)
   expect read("(".repeat(63)) fails :overflow(_)
 }

@@ -17,7 +17,7 @@ const middle_keys: List<(Text, Int)> = [
   ("N", 71),
 ]
 
-// Sankarabharanam in three octaves, with one note to a beat.
+// Sankarabharanam in three octaves, in Adi tala with one note to a beat.
 pub fn plain_setup(more_signs: [Sign] = []) -> Setup {
   var pitches = List<Pitch>()
   for octave in -1..=1 {
@@ -26,7 +26,11 @@ pub fn plain_setup(more_signs: [Sign] = []) -> Setup {
     }
   }
 
-  Setup { pitches, tala: Tala { notes_per_beat: 1 }, signs: standard_signs() + more_signs }
+  Setup {
+    pitches,
+    tala: Tala { sections: [4, 2, 2], notes_per_beat: 1 },
+    signs: standard_signs() + more_signs,
+  }
 }
 
 // Reads a whole phrase that arrives in these pieces.
@@ -37,6 +41,7 @@ pub fn read_pieces(pieces: [Text], setup: Setup) -> Reading {
   readings.push(last)
   Reading {
     notes: readings.flat_map(reading => reading.notes),
+    mismatches: readings.flat_map(reading => reading.mismatches),
     problems: readings.flat_map(reading => reading.problems),
     length: last.length,
   }

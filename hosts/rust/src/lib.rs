@@ -10,7 +10,7 @@ use stet_sargam::{standard_signs, Pitch, Reader, Reading, Setup, Sound, Span, Ta
 const MIDDLE_KEYS: [(&str, i64); 7] =
     [("S", 60), ("R", 62), ("G", 64), ("M", 65), ("P", 67), ("D", 69), ("N", 71)];
 
-/// Three octaves of Sankarabharanam, in the standard signs.
+/// Three octaves of Sankarabharanam in Adi tala, with the standard signs.
 pub fn setup(notes_per_beat: u32) -> Result<Setup, Box<dyn Error>> {
     let mut pitches = Vec::new();
     for octave in -1..=1 {
@@ -20,7 +20,7 @@ pub fn setup(notes_per_beat: u32) -> Result<Setup, Box<dyn Error>> {
         }
     }
 
-    let tala = Tala { notes_per_beat };
+    let tala = Tala { sections: vec![4, 2, 2], notes_per_beat };
     Ok(Setup::with_defaults(pitches, tala, standard_signs()?))
 }
 
@@ -65,8 +65,13 @@ fn show(reading: &Reading, text: &str, output: &mut impl Write) -> std::io::Resu
         underline(text, problem.span, output)?;
     }
 
+    for mismatch in &reading.mismatches {
+        writeln!(output, "line {}: {mismatch}", mismatch.mark.line)?;
+        underline(text, mismatch.mark, output)?;
+    }
+
     output.flush()?;
-    Ok(reading.problems.is_empty())
+    Ok(reading.problems.is_empty() && reading.mismatches.is_empty())
 }
 
 /// Prints the line that a span starts on, with carets under the span.

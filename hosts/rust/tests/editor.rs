@@ -45,6 +45,19 @@ length 8
 }
 
 #[test]
+fn the_player_shows_where_a_line_falls_short() {
+    let expected = "\
+line 1: cycle 1 is short by 1, with 7 of 8 beats up to here
+  S ; ; ; ||
+          ^^
+at 0 for 7: key 60
+length 7
+";
+    assert_eq!(printed("S ; ; ; ||\n", 1), (expected.into(), false));
+    assert_eq!(printed("S ; ; ; , ||\n", 1), ("at 0 for 8: key 60\nlength 8\n".into(), true));
+}
+
+#[test]
 fn a_bad_setup_is_refused() {
     let mut setup = player::setup(1).unwrap();
     setup.signs.push(Sign { spelling: ",".into(), meaning: Meaning::Rest(1) });
@@ -52,6 +65,10 @@ fn a_bad_setup_is_refused() {
         panic!("two meanings for a comma were accepted");
     };
     assert_eq!(failure, ReaderNewFailure::BadSigns(BadSigns::SpelledTwice(",".into())));
+
+    let mut no_sections = player::setup(1).unwrap();
+    no_sections.tala.sections.clear();
+    assert!(matches!(Reader::new(&no_sections), Err(stet::Error::Call(_))));
 
     let no_notes_in_a_beat = player::setup(0).unwrap();
     assert!(matches!(Reader::new(&no_notes_in_a_beat), Err(stet::Error::Call(_))));

@@ -1,0 +1,72 @@
+import ../sargam { Reader }
+import ./helpers { plain_setup, played, read, written_at }
+
+// The mismatches of a phrase in Adi tala, each after its line and its mark.
+fn checked(text: Str) -> Text {
+  read(text).mismatches
+    .map(mismatch => "{mismatch.mark.line} {written_at(text, mismatch.mark)} {mismatch}")
+    .join("; ")
+}
+
+test "whole cycles pass, however many of their marks are written" {
+  expect checked(
+    each(
+      "",
+      "S R G M | P D | N S ||",
+      "S R G M | P D N S ||",
+      "S R G M P D N S ||",
+      "S R G M | P D | N S | S ; , | P , | S , |",
+      "|| S R G M |\n| P D | N S | ||\n|| S ; ; ; , ||",
+      "S R G M P D N S  S N D P M G R S",
+      "(S R G M P D N S | S N D P | M G R S ||)",
+      "[S R G] M , | ([D N S] R G) | <S> ||",
+      `{S R G M | P D | N S ||}3`,
+    )
+  ) == ""
+}
+
+test checked {
+  "S R G | P D | N S ||"     => "1 | cycle 1 is short by 1, with 3 of 4 beats up to here"
+  "S R G M | P (D) | N S ||" => "1 | cycle 1 is short by 1/2, with 3/2 of 2 beats up to here"
+  "S R G M | P D N S R ||"   => "1 || cycle 1 is long by 1, with 5 of 4 beats up to here"
+  "S R G M | ||"             => "1 || cycle 1 is short by 4, with 0 of 4 beats up to here"
+  "S;;;, S;;;, ||"           => "1 || cycle 1 is long by 8, with 16 of 8 beats up to here"
+}
+
+test "the end of the phrase doesn't hide a short cycle" {
+  expect checked("S R G M | P D | N\n\n")
+    == "1  cycle 1 is short by 1, with 1 of 2 beats up to here"
+  expect checked("S R G M |") == "1  cycle 1 is short by 4, with 0 of 4 beats up to here"
+  expect checked("S;;;,\nS;;;") == "2  cycle 2 is short by 1, with 15 of 16 beats up to here"
+  expect checked("S;;;, (S)") == "1  cycle 2 is short by 15/2, with 17/2 of 16 beats up to here"
+}
+
+test "a short cycle is reported once, and isn't padded" {
+  text = "S ; ; ; , ||\nR ; ; ; ||\nG ; ; ; , ||"
+  expect checked(text) == "2 || cycle 2 is short by 1, with 7 of 8 beats up to here"
+  expect played(text) == "60:8 62:7 64:8"
+  expect read(text).mismatches.map(mismatch => "{mismatch.start}") == ["8"]
+}
+
+test "a long cycle doesn't make up for a short one" {
+  expect read("S;;; || S;;;; ||").mismatches.map(mismatch => "{mismatch.written}") == ["7", "9"]
+}
+
+test "each pass of a repeat is checked" {
+  expect read(`{S;;; ||}3`).mismatches.map(mismatch => mismatch.cycle) == [1, 2, 3]
+}
+
+test "a mark is checked as it arrives, and doesn't finish the note before it" {
+  var reader = Reader.new(plain_setup())
+  reading = reader.push("S ; ||")
+  expect reading.mismatches.size == 1 and reading.notes.is_empty()
+}
+
+test "the editor supplies the tala" {
+  var misra_chapu = plain_setup()
+  misra_chapu.tala.sections = [3, 4]
+  misra_chapu.tala.notes_per_beat = 2
+  expect read("S , R , G , | M ; , P ; , ||", misra_chapu).mismatches.is_empty()
+  expect read("S , R , G | M ; , P ; , ||", misra_chapu).mismatches.map(mismatch => "{mismatch}")
+    == ["cycle 1 is short by 1/2, with 5/2 of 3 beats up to here"]
+}
