@@ -66,6 +66,11 @@ export fn Fraction.is_less_than(self, other: Fraction) -> Bool {
   i128(@numerator) * other.denominator < i128(other.numerator) * @denominator
 }
 
+// Unlike `==`, this also works for a fraction from the editor that isn't in its lowest terms.
+pub fn Fraction.equals(self, other: Fraction) -> Bool {
+  i128(@numerator) * other.denominator == i128(other.numerator) * @denominator
+}
+
 // Returns none if the fraction isn't a whole number.
 pub fn Fraction.to_int(self) -> Int? {
   if @numerator % @denominator == 0 { @numerator / @denominator } else { none }

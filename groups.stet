@@ -1,32 +1,83 @@
-// Keeps track of the groups that are open, which decide how long a note lasts.
+// Keeps track of the groups that are open, which decide how long a note lasts, and of the time that
+// each group has taken since the last mark.
 
 import ./fraction { Fraction, Overflow, Positive, has_value, whole }
 import ./signs { Units }
+import ./span { Span }
 
-pub type Groups {
-  // The length of one note, in beats, at the current speed.
-  pub readonly unit: Positive,
-  // What `unit` was before each group that's still open, outermost first.
-  outer_units: List<Positive> = [],
+// The part of one written group that was played since the last mark.
+pub data Tally {
+  // From bracket to bracket, or just the first one if the group is still open.
+  span: Span,
+  speed: Positive,
+  // The length of one of its notes, in beats.
+  unit: Positive,
+  // Whether a mark falls inside it.
+  is_cut: Bool,
+  // Its count, if it's a repeat that has closed.
+  count: Int? = none,
+  // How many times it was played, and for how many beats in all.
+  passes: Int = 1,
+  length: Fraction,
 }
 
-pub fn Groups.new(plain_unit: Positive) -> Groups { Groups { unit: plain_unit } }
+data OpenGroup { span: Span, speed: Positive, unit: Positive, start: Fraction }
+
+pub type Groups {
+  pub readonly plain_unit: Positive,
+  // Outermost first.
+  open_groups: List<OpenGroup> = [],
+  // In the order that they closed, by their place in the text and whether they're cut.
+  closed: Map<(Int, Bool), Tally> = Map(),
+}
+
+pub fn Groups.new(plain_unit: Positive) -> Groups { Groups { plain_unit } }
+
+// The length of one note at the current speed, in beats.
+pub fn Groups.unit(self) -> Positive { @open_groups.last()?.unit else @plain_unit }
 
 // The length of that many notes at the current speed, in beats.
 pub fn Groups.length_of(self, units: Units) -> Positive fails Overflow {
   claim if succeeds {
-    has_value(result, @unit.numerator * units, @unit.denominator)
+    has_value(result, @unit().numerator * units, @unit().denominator)
   }
 
-  @unit.times(whole(units))
+  @unit().times(whole(units))
 }
 
-pub fn Groups.open(edit self, speed: Positive) fails Overflow {
-  unit = @unit.over(speed)
-  @outer_units.push(@unit)
-  @unit = unit
+pub fn Groups.open(edit self, speed: Positive, span: Span, now: Fraction) fails Overflow {
+  @open_groups.push(OpenGroup { span, speed, unit: @unit().over(speed), start: now })
 }
 
-pub fn Groups.close(edit self) {
-  @unit = @outer_units.pop() else panic("the parser only closes a group that it opened")
+pub fn Groups.close(edit self, count: Int?, span: Span, last_mark: Fraction, now: Fraction)
+    fails Overflow {
+  group = @open_groups.pop() else panic("the parser only closes a group that it opened")
+  pass = Tally { ..group.tally(last_mark, now), span: group.span.through(span), count }
+  key = (pass.span.from, pass.is_cut)
+  if edit @closed.get(key) is some(tally) {
+    tally.length = tally.length.plus(pass.length)
+    tally.passes += 1
+  } else {
+    @closed[key] = pass
+  }
+}
+
+// The groups that were played between the last mark and one at `now`. Each comes before any that
+// it's inside.
+pub fn Groups.tallies(self, last_mark: Fraction, now: Fraction) -> List<Tally> fails Overflow {
+  var tallies = @closed.values()
+  for group in reverse @open_groups {
+    tallies.push(Tally { ..group.tally(last_mark, now), is_cut: true })
+  }
+
+  tallies.filter(tally => tally.length.numerator > 0)
+}
+
+// Call this after each mark.
+pub fn Groups.clear_tallies(edit self) { @closed.clear() }
+
+fn OpenGroup.tally(self, last_mark: Fraction, now: Fraction) -> Tally fails Overflow {
+  is_cut = @start.is_less_than(last_mark)
+  length = now.minus(if is_cut { last_mark } else { @start })
+  Tally { span: @span, speed: @speed, unit: @unit, is_cut, length }
 }

@@ -18,8 +18,8 @@ pub type Action =
   | retune(Tone)
   // Begins a group at this speed. Each pass of a repeat is a group at speed 1.
   | open(Positive)
-  // Ends the innermost group. There always is one.
-  | close
+  // Ends the innermost group, and holds its count if it's a repeat. There always is one to end.
+  | close(Int?)
   | mark(Ending)
 
 pub data Step { action: Action, span: Span }
@@ -139,7 +139,7 @@ fn Parser.open_group(edit self, group: Group, span: Span) {
 fn Parser.close_group(edit self, token: Token) {
   if @brackets.last()?.kind != :group(token.spelling) { return @report(:stray_bracket, token.span) }
   _ = @brackets.pop()
-  @add(:close, token.span)
+  @add(:close(none), token.span)
 }
 
 // The first pass is played as it's typed, before anyone knows how many will follow.
@@ -162,7 +162,7 @@ fn Parser.close_repeat(edit self, token: Token) fails Stopped {
   }
 
   if count == 0 { @report(:zero_count, span) }
-  @add(:close, span)
+  @add(:close(count), span)
 
   // Only the outermost repeat starts at 0, and nothing will play its steps again.
   recorded = @recorded.take() else panic("an open repeat is being recorded")

@@ -3,14 +3,15 @@
 // Text goes through the scanner, which finds its signs, and the parser, which turns those into
 // steps. A Reader plays the steps onto a timeline.
 
-import ./fraction { Fraction, Overflow, whole }
+import ./fraction { Fraction, Overflow, Positive, whole }
 import ./groups { Groups }
 import ./parser { Parser, Step }
 import ./pitches { ListedTwice, Pitch, check_table, is_from_table }
 import ./problem { Problem, Stopped }
 import ./scanner { Scanner }
-import ./signs { BadSigns, Sign }
+import ./signs { BadSigns, Sign, speeds_of }
 import ./span { Span }
+import ./suspects
 import ./tala { Ending, Mismatch, Position, Tala }
 import ./timeline { Note, Timeline, fills }
 
@@ -39,6 +40,8 @@ pub type Reader {
   parser: Parser,
   timeline: Timeline,
   groups: Groups,
+  // The speeds that the arranger has signs for.
+  speeds: List<Positive>,
   position: Position,
   mismatches: List<Mismatch> = [],
   stopped: Stopped? = none,
@@ -55,6 +58,7 @@ export fn Reader.new(setup: Setup) -> Reader fails BadSigns | ListedTwice {
     parser: Parser.new(setup.pitches, setup.max_repeated_signs),
     timeline: Timeline.new(setup.pitches),
     groups: Groups.new(Fraction { numerator: 1, denominator: setup.tala.notes_per_beat }),
+    speeds: speeds_of(setup.signs),
     position: Position.new(setup.tala.sections),
   }
 }
@@ -121,8 +125,8 @@ fn Reader.play(edit self, step: Step) fails Overflow {
     :strike(stroke) => @timeline.strike(stroke.tone, @groups.length_of(stroke.units), step.span)
     :hold(units) => @timeline.hold(@groups.length_of(units), step.span)
     :retune(tone) => @timeline.retune(tone, step.span)
-    :open(speed) => @groups.open(speed)
-    :close => @groups.close()
+    :open(speed) => @groups.open(speed, step.span, @timeline.now)
+    :close(count) => @groups.close(count, step.span, @position.last_mark, @timeline.now)
     :mark(ending) => @check_mark(ending, step.span)
   }
 }
@@ -131,7 +135,14 @@ fn Reader.check_mark(edit self, ending: Ending, mark: Span) fails Overflow {
   // Nothing is ever added to fill a cycle.
   claim identical(@timeline, old @timeline)
 
-  if @position.check(ending, @timeline.now, mark) is some(mismatch) { @mismatches.push(mismatch) }
+  if @position.check(ending, @timeline.now, mark) is some(mismatch) {
+    tallies = @groups.tallies(mismatch.start, @timeline.now)
+    excess = mismatch.written.minus(whole(mismatch.expected))
+    suspect = suspects.likeliest(tallies, excess, @groups.plain_unit, @speeds)
+    @mismatches.push(Mismatch { ..mismatch, suspect })
+  }
+
+  @groups.clear_tallies()
 }
 
 fn Reader.take_reading(edit self) -> Reading {

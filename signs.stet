@@ -78,6 +78,10 @@ pub fn meanings_of(signs: [Sign]) -> Map<Text, Meaning> fails BadSigns {
   meanings
 }
 
+pub fn speeds_of(signs: [Sign]) -> List<Positive> {
+  signs.filter_map(sign => if sign.meaning is :group_start(group) { group.speed } else { none })
+}
+
 const swara_names: List<Text> = [
   "S", "R", "R1", "R2", "R3", "G", "G1", "G2", "G3", "M", "M1", "M2", "P",
   "D", "D1", "D2", "D3", "N", "N1", "N2", "N3",

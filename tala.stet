@@ -3,6 +3,7 @@
 
 import ./fraction { Fraction, Overflow, Positive, is_sum, whole }
 import ./span { Span }
+import ./suspects { Suspect }
 
 pub type Count = u32 where it >= 1
 pub type Sections = List<Count> where it.size >= 1, "a tala needs a section"
@@ -32,6 +33,8 @@ pub data Mismatch {
   expected: Int,
   written: Fraction,
   gap: Gap,
+  // The group that most likely explains it, unless the plain notes are likelier.
+  suspect: Suspect? = none,
 }
 
 Mismatch is Shown {

@@ -68,6 +68,10 @@ fn show(reading: &Reading, text: &str, output: &mut impl Write) -> std::io::Resu
     for mismatch in &reading.mismatches {
         writeln!(output, "line {}: {mismatch}", mismatch.mark.line)?;
         underline(text, mismatch.mark, output)?;
+        if let Some(suspect) = &mismatch.suspect {
+            writeln!(output, "line {}: {}", suspect.group.line, suspect.reason)?;
+            underline(text, suspect.group, output)?;
+        }
     }
 
     output.flush()?;

@@ -58,6 +58,21 @@ length 7
 }
 
 #[test]
+fn the_player_points_to_the_likeliest_group() {
+    let expected = "\
+line 1: cycle 1 is short by 1/2, with 7/2 of 4 beats up to here
+  (S ,) (, ;) , | ; ; ||
+                ^
+line 1: this group may lack 1 note
+  (S ,) (, ;) , | ; ; ||
+        ^^^^^
+at 0 for 15/2: key 60
+length 15/2
+";
+    assert_eq!(printed("(S ,) (, ;) , | ; ; ||\n", 1), (expected.into(), false));
+}
+
+#[test]
 fn a_bad_setup_is_refused() {
     let mut setup = player::setup(1).unwrap();
     setup.signs.push(Sign { spelling: ",".into(), meaning: Meaning::Rest(1) });

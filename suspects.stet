@@ -1,0 +1,126 @@
+// Guesses which group explains a mismatch, by looking for the smallest change to one group that
+// would make the stretch exactly right.
+
+import ./fraction { Fraction, Overflow, Positive, whole }
+import ./groups { Tally }
+import ./span { Span }
+
+// Each of these but `uneven` accounts for the whole mismatch. Notes are counted at the group's own
+// speed, for each time that it's played, and may as well be holds or rests.
+pub type Reason =
+  | missing_notes(Int)
+  | extra_notes(Int)
+  // Holds the speed that would fit. If that's 1, the brackets shouldn't be there.
+  | wrong_speed(Fraction)
+  // Holds the count that would fit.
+  | wrong_count(Int)
+  // The group runs across a mark, and should have closed sooner.
+  | closes_late
+  // No change to one group explains it all, but this one doesn't last a whole number of the notes
+  // around it.
+  | uneven
+
+// `group` goes from bracket to bracket, or is just the first one if the group is still open.
+pub data Suspect { group: Span, reason: Reason }
+
+Reason is Shown {
+  fn text(self) -> Text {
+    match self {
+      :missing_notes(count) => "this group may lack {count.with_noun("note", "notes")}"
+      :extra_notes(count) => "this group may have {count.with_noun("note", "notes")} too many"
+      :wrong_speed(speed) => "this group would fit at speed {speed}"
+      :wrong_count(count) => "this repeat would fit with a count of {count}"
+      :closes_late => "this group may need closing sooner"
+      :uneven => "this group doesn't last a whole number of the notes around it"
+    }
+  }
+}
+
+// One way to mend the stretch. `slips` is how many mistakes it supposes.
+data Candidate { suspect: Suspect, slips: Int, was_even: Bool, becomes_even: Bool }
+
+// `excess` is how many beats too long the stretch is, and is negative if it's short. `speeds` are
+// those that the arranger has signs for. Returns none if no group is likelier than the plain notes.
+pub fn likeliest(
+  tallies: [Tally],
+  excess: Fraction,
+  plain_unit: Positive,
+  speeds: [Positive],
+) -> Suspect? {
+  // A guess is only a hint, so a group that's too fine to reckon with mustn't stop the notes.
+  candidates = tallies.flat_map(tally => {
+    candidates_in(tally, excess, plain_unit, speeds) catch Overflow(_) { List<Candidate>() }
+  })
+
+  // The first of equals wins, which is the innermost, and then the earliest.
+  best = candidates.min_by(one => (one.slips, not one.becomes_even, one.was_even))
+  if best is some(candidate) { return candidate.suspect }
+
+  uneven = try tallies.first_where(tally => not (is_even(tally, tally.length) catch _ { true }))
+  Suspect { group: uneven.span, reason: :uneven }
+}
+
+fn candidates_in(
+  tally: Tally,
+  excess: Fraction,
+  plain_unit: Positive,
+  speeds: [Positive],
+) -> List<Candidate> fails Overflow {
+  mended_length = tally.length.minus(excess)
+  if mended_length.numerator <= 0 { return [] }
+  was_even = is_even(tally, tally.length)
+  becomes_even = is_even(tally, mended_length)
+  var explanations = List<(Reason, Int)>()
+
+  // Any group can be a few notes out, so blame it only if they make it even, or if it would take
+  // more plain notes to do the same.
+  if note_count(excess, tally.unit.times(whole(tally.passes))) is some(notes) {
+    plain_notes = note_count(excess, plain_unit)
+    is_simpler = plain_notes is none or (plain_notes is some(plain) and notes < plain)
+    reason: Reason = if excess.numerator > 0 { :extra_notes(notes) } else { :missing_notes(notes) }
+    if is_simpler or (becomes_even and not was_even) { explanations.push((reason, notes)) }
+  }
+
+  if bracket_slip(tally, excess, speeds) is some(reason) { explanations.push((reason, 1)) }
+  explanations.map(((reason, slips)) => {
+    Candidate { suspect: Suspect { group: tally.span, reason }, slips, was_even, becomes_even }
+  })
+}
+
+// Whether each pass of the group would last a whole number of the notes around it.
+fn is_even(tally: Tally, length: Fraction) -> Bool fails Overflow {
+  note_count(length, tally.unit.times(tally.speed).times(whole(tally.passes))) is not none
+}
+
+// How many notes of this length make up `beats`, whatever its sign, or none if that isn't a whole
+// number.
+fn note_count(beats: Fraction, unit: Fraction) -> Int? {
+  numerator = i128(beats.numerator) * unit.denominator
+  denominator = i128(beats.denominator) * unit.numerator
+  if numerator % denominator == 0 { Int.of((numerator / denominator).abs()) } else { none }
+}
+
+// Returns one mistake in the group's brackets that would explain the excess.
+fn bracket_slip(tally: Tally, excess: Fraction, speeds: [Positive]) -> Reason? fails Overflow {
+  // A change of speed or count would also change what's on the other side of a mark.
+  if tally.is_cut { return late_close(tally, excess) }
+  scale = tally.length.minus(excess).over(tally.length)
+  if tally.count is some(count) {
+    if count == 0 or tally.passes % count != 0 { return none }
+    return :wrong_count(try scale.times(whole(count)).to_int())
+  }
+
+  // The brackets may be of the wrong kind, or one pair too many or too few.
+  speed = tally.speed.over(scale)
+  is_writable = speed == whole(1)
+    or speeds.any(known => known.equals(speed) or known.times(tally.speed) == speed)
+  if is_writable { :wrong_speed(speed) } else { none }
+}
+
+// The group's last few notes may have been meant for outside it.
+fn late_close(tally: Tally, excess: Fraction) -> Reason? fails Overflow {
+  if tally.speed.equals(whole(1)) { return none }
+  tail = excess.over(whole(1).minus(tally.speed))
+  fits = tail.numerator > 0 and not tally.length.is_less_than(tail)
+  if fits and note_count(tail, tally.unit) is not none { :closes_late } else { none }
+}

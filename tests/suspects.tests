@@ -1,0 +1,71 @@
+import ./helpers { read, written_at }
+
+// The group that's blamed for each mismatch, and why. A section mark is due after four beats.
+fn blamed(text: Str) -> Text {
+  read(text + " | S ; , ||").mismatches
+    .map(mismatch => match mismatch.suspect {
+      none => "no group"
+      some(suspect) => "{written_at(text, suspect.group)} {suspect.reason}"
+    })
+    .join("; ")
+}
+
+// A group that's a note out is blamed before an even one that could also take the note.
+test blamed {
+  "(S R) (G M P) D"     => "(G M P) this group may lack 1 note"
+  "(S R) (G M P) D N"   => "(G M P) this group may have 1 note too many"
+  "[S R] (G M) P"       => "[S R] this group may lack 1 note"
+  "[S R G M] P ,"       => "[S R G M] this group may have 1 note too many"
+  "((S R G) M P) D ,"   => "(S R G) this group may lack 1 note"
+  "((SR) (GM) (PD)) S," => "((SR) (GM) (PD)) this group may lack 1 note"
+  "(S R G) (M) (P) D"   => "(S R G) this group may lack 1 note"
+}
+
+test "a slip in the brackets is simpler than several notes" {
+  expect blamed("(S R G) M P D") == "(S R G) this group may have 1 note too many"
+  expect blamed("(S R G) M") == "(S R G) this group would fit at speed 1"
+  expect blamed("(S R G M P D)") == "(S R G M P D) this group would fit at speed 3/2"
+  expect blamed("S R G (MPDN)") == "(MPDN) this group would fit at speed 4"
+  expect blamed(`{S R}3`) == `{S R}3 this repeat would fit with a count of 2`
+}
+
+test "one slip in a repeat counts once, however often it's played" {
+  expect blamed(`{(S R G)}2`) == "(S R G) this group may lack 1 note"
+  expect blamed(`{S R G}2`) == `{S R G}2 this group may have 1 note too many`
+}
+
+test "a group that's left open is blamed for each stretch that it spoils" {
+  expect blamed("S (R G M P")
+    == "( this group may need closing sooner; ( this group may need closing sooner"
+}
+
+test "a group that was in an earlier stretch isn't blamed" {
+  expect blamed("(S R G) (M) P D | N S ; || S R G") == "no group"
+}
+
+test "no group is blamed where a plain note is likelier" {
+  expect blamed("S R G") == "no group"
+  expect blamed("S (R G M P)") == "no group"
+}
+
+test "with two slips, the first uneven group is blamed" {
+  expect blamed("(S R) [G M] (P D N)")
+    == "[G M] this group doesn't last a whole number of the notes around it"
+}
+
+test "a note that's lost from one of four groups, or typed twice, is traced to it" {
+  for place in 0..4 {
+    for (right, wrong) in [
+      ("(SRGM)", "(SRG)"),
+      ("(SRGM)", "(SRGGM)"),
+      ("[SRG]", "[SR]"),
+      ("[SRG]", "[SRGG]"),
+    ] {
+      var groups: List<Text> = List.filled(4, right)
+      groups[place] = wrong
+      text = groups.join("")
+      [mismatch] = read(text + "||").mismatches else panic("there's one mismatch")
+      expect mismatch.suspect?.group.from == place * right.size
+    }
+  }
+}
