@@ -1,4 +1,6 @@
-import ./helpers { read, written_at }
+import ../fraction { whole }
+import ../signs { Group, Sign }
+import ./helpers { plain_setup, read, written_at }
 
 // The group that's blamed for each mismatch, and why. A section mark is due after four beats.
 fn blamed(text: Str) -> Text {
@@ -68,4 +70,12 @@ test "a note that's lost from one of four groups, or typed twice, is traced to i
       expect mismatch.suspect?.group.from == place * right.size
     }
   }
+}
+
+test "a group that's too fine to reckon with doesn't stop the notes" {
+  blur = Sign { spelling: "@", meaning: :group_start(Group { speed: whole(1 << 62), end: ")" }) }
+  var setup = plain_setup([blur])
+  setup.tala.sections = [1]
+  reading = read("@S R G M P)", setup)
+  expect reading.notes.size == 5 and reading.mismatches[0].suspect?.reason == :uneven
 }
