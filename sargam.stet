@@ -12,7 +12,7 @@ import ./scanner { Scanner }
 import ./signs { BadSigns, Sign, speeds_of }
 import ./span { Span }
 import ./suspects
-import ./tala { Ending, Mismatch, Position, Tala }
+import ./tala { Ending, Mismatch, Position, Tala, is_at_beat }
 import ./timeline { Note, Timeline, fills }
 
 // What the editor supplies.
@@ -47,9 +47,16 @@ pub type Reader {
   stopped: Stopped? = none,
 }
 
+// Whether every mark so far fell just where a metronome would put it, or a report is on its way.
+spec fn Reader.is_in_time(self) -> Bool { @position.is_in_time() or @mismatches.size > 0 }
+
 export fn Reader.new(setup: Setup) -> Reader fails BadSigns | ListedTwice {
   claim if succeeds {
     result.timeline.pitches == setup.pitches and result.timeline.taken_until == whole(0)
+  }
+
+  claim if succeeds {
+    result.position.sections == setup.tala.sections and result.is_in_time()
   }
 
   check_table(setup.pitches)
@@ -76,6 +83,8 @@ export fn Reader.push(edit self, text: Str) -> Reading fails Stopped {
   }
 
   claim @timeline.pitches == old @timeline.pitches
+  claim @position.sections == old @position.sections
+  claim if succeeds and (old self).is_in_time() and result.mismatches.is_empty() { @is_in_time() }
 
   if @stopped is some(stopped) { fail stopped }
   @read(text, is_end: false) catch stopped {
@@ -97,6 +106,11 @@ export fn Reader.finish(take self) -> Reading fails Stopped {
     result.notes.all(note => is_from_table(note.sound, old @timeline.pitches))
   }
 
+  // If no call reported a mismatch, the phrase is a whole number of cycles.
+  claim if succeeds and (old self).is_in_time() and result.mismatches.is_empty() {
+    is_at_beat(result.length, 0, old @position.sections)
+  }
+
   if @stopped is some(stopped) { fail stopped }
   @read("", is_end: true)
   @parser.finish()
@@ -109,6 +123,8 @@ export fn Reader.finish(take self) -> Reading fails Stopped {
 fn Reader.read(edit self, text: Str, is_end: Bool) fails Stopped {
   claim @timeline.pitches == old @timeline.pitches
   claim @timeline.taken_until == old @timeline.taken_until
+  claim @position.sections == old @position.sections
+  claim if succeeds and (old self).is_in_time() { @is_in_time() }
 
   for token in @scanner.scan(text, is_end) {
     for step in @parser.parse(token) {
@@ -120,6 +136,8 @@ fn Reader.read(edit self, text: Str, is_end: Bool) fails Stopped {
 fn Reader.play(edit self, step: Step) fails Overflow {
   claim @timeline.pitches == old @timeline.pitches
   claim @timeline.taken_until == old @timeline.taken_until
+  claim @position.sections == old @position.sections
+  claim if succeeds and (old self).is_in_time() { @is_in_time() }
 
   match step.action {
     :strike(stroke) => @timeline.strike(stroke.tone, @groups.length_of(stroke.units), step.span)

@@ -1,7 +1,7 @@
 // The rhythmic cycle, and the check of the marks that are written for it. The check only reads the
 // time, so it can't pad or move a note.
 
-import ./fraction { Fraction, Overflow, Positive, is_sum, whole }
+import ./fraction { Fraction, Overflow, Positive, has_value, is_sum, whole }
 import ./span { Span }
 import ./suspects { Suspect }
 
@@ -57,14 +57,59 @@ pub type Position {
   pub readonly last_mark: Fraction = whole(0),
 } where section < sections.size
 
-pub fn Position.new(sections: Sections) -> Position { Position { sections } }
+pub fn Position.new(sections: Sections) -> Position {
+  claim result.sections == sections and result.is_in_time()
+
+  Position { sections }
+}
+
+// Whether `time` is this many beats after the start of some cycle.
+pub spec fn is_at_beat(time: Fraction, beat: Int, sections: [Count]) -> Bool {
+  time.numerator % time.denominator == 0
+    and sections.sum() > 0
+    and (time.numerator / time.denominator - beat) % sections.sum() == 0
+}
+
+// Whether `time` is exactly this many beats after `start`.
+spec fn is_later_by(time: Fraction, start: Fraction, beats: Int) -> Bool {
+  has_value(time, start.numerator + beats * start.denominator, start.denominator)
+}
+
+// Whether the last mark fell just where a metronome would put it.
+pub spec fn Position.is_in_time(self) -> Bool {
+  is_at_beat(@last_mark, @sections[..@section].sum(), @sections)
+}
 
 // Measures the stretch from the last mark to a mark at `now`. A section mark ends one section, and
 // the others end all that are left in the cycle.
 pub fn Position.check(edit self, ending: Ending, now: Fraction, mark: Span) -> Mismatch?
     fails Overflow {
+  spec beats_due = if ending == :section {
+    old @sections[@section..=@section].sum()
+  } else {
+    old @sections[@section..].sum()
+  }
+
+  spec is_restated =
+    is_later_by(now, old @last_mark, 0) and (ending == :section or old @section == 0)
+
+  claim @sections == old @sections
+
+  // A written mark is reported exactly when its stretch isn't as long as the tala says.
+  claim if succeeds and ending != :phrase and not is_restated {
+    (result is none) == is_later_by(now, old @last_mark, beats_due)
+  }
+
+  // Whatever that rule says, a phrase can't drift from the tala without a report.
+  claim if succeeds and result is none and (old self).is_in_time() {
+    @is_in_time() and (ending == :section or is_at_beat(now, 0, @sections))
+  }
+
   start = @last_mark
   written = now.minus(start)
+  spec beat = @sections[..@section].sum()
+  proof measures(now, start, written, 0)
+  proof moves_on(now, start, 0, beat, @sections)
 
   // Lines often begin with the mark that the line before ended with.
   if written.numerator == 0 and (ending == :section or @section == 0) { return none }
@@ -84,6 +129,11 @@ pub fn Position.check(edit self, ending: Ending, now: Fraction, mark: Span) -> M
   expected = Int.of(due + i128(more_cycles) * cycle_beats) else fail Overflow {}
   cycle = @cycle.checked_add(more_cycles) else fail Overflow {}
   gap = gap_between(written, expected)
+  proof measures(now, start, written, expected)
+  proof moves_on(now, start, expected, beat, @sections)
+  prove beat + due == @sections[..next_section].sum()
+  proof wraps(now, beat + due, more_cycles, @sections)
+  proof wraps(now, 0, 1, @sections)
 
   @last_mark = now
   @section = next_section % @sections.size
@@ -91,10 +141,48 @@ pub fn Position.check(edit self, ending: Ending, now: Fraction, mark: Span) -> M
   Mismatch { mark, cycle, start, expected, written, gap: try gap }
 }
 
-fn beats_in(sections: [Count]) -> Int { sections.sum(beats => Int(beats)) }
+fn beats_in(sections: [Count]) -> Int {
+  claim result == sections.sum() and result >= sections.size
+
+  sections.sum(beats => Int(beats))
+}
 
 fn gap_between(written: Fraction, expected: Int) -> Gap? fails Overflow {
+  claim if succeeds { (result is none) == has_value(written, expected, 1) }
+
   excess = written.minus(whole(expected))
   if excess.numerator == 0 { return none }
   if excess.numerator > 0 { :long(excess) } else { :short(whole(expected).minus(written)) }
+}
+
+proof fn measures(now: Fraction, start: Fraction, written: Fraction, beats: Int) {
+  require is_sum(now, start, written)
+  claim has_value(written, beats, 1) == is_later_by(now, start, beats)
+
+  prove (
+    now.numerator * start.denominator
+      - (start.numerator + beats * start.denominator) * now.denominator
+  ) * written.denominator
+    == (written.numerator - beats * written.denominator) * (start.denominator * now.denominator)
+}
+
+proof fn moves_on(now: Fraction, start: Fraction, beats: Int, beat: Int, sections: [Count]) {
+  claim if is_at_beat(start, beat, sections) and is_later_by(now, start, beats) {
+    is_at_beat(now, beat + beats, sections)
+  }
+
+  if is_at_beat(start, beat, sections) and is_later_by(now, start, beats) {
+    spec before = start.numerator / start.denominator
+    prove start.numerator == before * start.denominator
+    prove now.numerator * start.denominator
+      == (before + beats) * now.denominator * start.denominator
+    prove now.numerator == (before + beats) * now.denominator
+    prove now.numerator / now.denominator == before + beats
+  }
+}
+
+proof fn wraps(time: Fraction, beat: Int, cycles: Int, sections: [Count]) {
+  claim if is_at_beat(time, beat + cycles * sections.sum(), sections) {
+    is_at_beat(time, beat, sections)
+  }
 }
