@@ -139,6 +139,10 @@ fn Reader.play(edit self, step: Step) fails Overflow {
   claim @position.sections == old @position.sections
   claim if succeeds and (old self).is_in_time() { @is_in_time() }
 
+  // Only another note or a rest finishes a note, and only those and holds take any time.
+  claim if step.action is not :strike(_) { @timeline.finished == old @timeline.finished }
+  claim if step.action is not :strike(_) | :hold(_) { @timeline.now == old @timeline.now }
+
   match step.action {
     :strike(stroke) => @timeline.strike(stroke.tone, @groups.length_of(stroke.units), step.span)
     :hold(units) => @timeline.hold(@groups.length_of(units), step.span)

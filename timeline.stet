@@ -1,6 +1,6 @@
 // Lays notes and rests end to end. The newest one stays unfinished, since a hold may still follow.
 
-import ./fraction { Fraction, Overflow, is_sum, whole }
+import ./fraction { Fraction, Overflow, Positive, is_sum, whole }
 import ./pitches { Pitch, Sound, Tone, is_from_table, look_up }
 import ./span { Span }
 
@@ -24,7 +24,9 @@ pub spec fn fills(notes: [Note], start: Fraction, end: Fraction) -> Bool {
   notes[0].start == start
     and notes[notes.size - 1].end == end
     and every i in 1..notes.size { notes[i - 1].end == notes[i].start }
-    and every note in notes { is_sum(note.end, note.start, note.length) }
+    and every note in notes {
+      note.length.numerator > 0 and is_sum(note.end, note.start, note.length)
+    }
 }
 
 pub type Timeline {
@@ -36,6 +38,7 @@ pub type Timeline {
   pub readonly now: Fraction = whole(0),
 }
   claim fills(@finished, @taken_until, if @unfinished is some(note) { note.start } else { @now })
+  claim if @unfinished is some(note) { note.start.is_less_than(@now) }
   claim every note in @finished { is_from_table(note.sound, @pitches) }
   claim every method { @pitches == old @pitches }
   claim every method except [take_finished] { @taken_until == old @taken_until }
@@ -47,7 +50,7 @@ pub fn Timeline.new(pitches: [Pitch]) -> Timeline {
 }
 
 // Begins a note, or a rest if there's no tone. That finishes the one before it.
-pub fn Timeline.strike(edit self, tone: Tone?, length: Fraction, span: Span) fails Overflow {
+pub fn Timeline.strike(edit self, tone: Tone?, length: Positive, span: Span) fails Overflow {
   claim if succeeds { is_sum(@now, old @now, length) }
 
   end = @now.plus(length)
@@ -57,8 +60,9 @@ pub fn Timeline.strike(edit self, tone: Tone?, length: Fraction, span: Span) fai
 }
 
 // Makes the unfinished note longer. If there's none, the hold is a rest.
-pub fn Timeline.hold(edit self, length: Fraction, span: Span) fails Overflow {
+pub fn Timeline.hold(edit self, length: Positive, span: Span) fails Overflow {
   claim @finished == old @finished
+  claim if old @unfinished is not none { @unfinished == old @unfinished }
   claim if succeeds { is_sum(@now, old @now, length) }
 
   end = @now.plus(length)
