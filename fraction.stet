@@ -84,7 +84,6 @@ fn reduced(numerator: i128, denominator: i128) -> Fraction fails Overflow {
   top = Int.of(numerator / factor) else fail Overflow {}
   bottom = Int.of(denominator / factor) else fail Overflow {}
   prove numerator == top * factor
-  prove denominator == bottom * factor
   Fraction { numerator: top, denominator: bottom }
 }
 

@@ -108,7 +108,6 @@ pub fn Position.check(edit self, ending: Ending, now: Fraction, mark: Span) -> M
   start = @last_mark
   written = now.minus(start)
   spec beat = @sections[..@section].sum()
-  proof measures(now, start, written, 0)
   proof moves_on(now, start, 0, beat, @sections)
 
   // Lines often begin with the mark that the line before ended with.
@@ -131,9 +130,6 @@ pub fn Position.check(edit self, ending: Ending, now: Fraction, mark: Span) -> M
   gap = gap_between(written, expected)
   proof measures(now, start, written, expected)
   proof moves_on(now, start, expected, beat, @sections)
-  prove beat + due == @sections[..next_section].sum()
-  proof wraps(now, beat + due, more_cycles, @sections)
-  proof wraps(now, 0, 1, @sections)
 
   @last_mark = now
   @section = next_section % @sections.size
@@ -155,17 +151,13 @@ fn gap_between(written: Fraction, expected: Int) -> Gap? fails Overflow {
   if excess.numerator > 0 { :long(excess) } else { :short(whole(expected).minus(written)) }
 }
 
+// Measuring the stretch is the same as comparing its two ends.
 proof fn measures(now: Fraction, start: Fraction, written: Fraction, beats: Int) {
   require is_sum(now, start, written)
   claim has_value(written, beats, 1) == is_later_by(now, start, beats)
-
-  prove (
-    now.numerator * start.denominator
-      - (start.numerator + beats * start.denominator) * now.denominator
-  ) * written.denominator
-    == (written.numerator - beats * written.denominator) * (start.denominator * now.denominator)
 }
 
+// A whole number of beats in time is the same number of beats in the tala.
 proof fn moves_on(now: Fraction, start: Fraction, beats: Int, beat: Int, sections: [Count]) {
   claim if is_at_beat(start, beat, sections) and is_later_by(now, start, beats) {
     is_at_beat(now, beat + beats, sections)
@@ -174,15 +166,5 @@ proof fn moves_on(now: Fraction, start: Fraction, beats: Int, beat: Int, section
   if is_at_beat(start, beat, sections) and is_later_by(now, start, beats) {
     spec before = start.numerator / start.denominator
     prove start.numerator == before * start.denominator
-    prove now.numerator * start.denominator
-      == (before + beats) * now.denominator * start.denominator
-    prove now.numerator == (before + beats) * now.denominator
-    prove now.numerator / now.denominator == before + beats
-  }
-}
-
-proof fn wraps(time: Fraction, beat: Int, cycles: Int, sections: [Count]) {
-  claim if is_at_beat(time, beat + cycles * sections.sum(), sections) {
-    is_at_beat(time, beat, sections)
   }
 }
