@@ -99,7 +99,7 @@ fn Parser.add(edit self, take action: Action, span: Span) {
 fn Parser.report(edit self, take slip: Slip, span: Span) { @problems.push(Problem { slip, span }) }
 
 fn Parser.begin_note(edit self, swara: Swara, span: Span) {
-  var note = OpenNote { tone: swara.tone, span }
+  var note = OpenNote { tone: Tone { swara: swara.name, octave: swara.octave }, span }
   if @prefix.take() is some(prefix) {
     note.tone.octave += prefix.octaves
     note.span = prefix.span.through(span)

@@ -1,15 +1,16 @@
 // The arranger's typing conventions: what he types, and what each sign means.
 
 import ./fraction { Fraction, Positive }
-import ./pitches { Tone }
 
 // A length in plain notes. The tala says how many of those make a beat.
 pub type Units = Int where it >= 1
 
-// How many octaves a mark moves a note. Up is positive.
+// A number of octaves, where up is positive.
 pub type Octaves = i8
 
-pub data Swara { tone: Tone, units: Units }
+// `name` is its swara in the table of pitches. A spelling may carry its own octave, as Ṡ does, and
+// its own length, as "saa" does.
+pub data Swara { name: Text, octave: Octaves, units: Units }
 
 // A speed of 2 plays two notes in the time of one, and 3/2 plays three in the time of two. Nested
 // speeds multiply. `end` is the spelling of the `group_end` that closes it.
@@ -91,7 +92,7 @@ const swara_names: List<Text> = [
 export fn standard_signs() -> List<Sign> {
   swaras = swara_names.map(name => Sign {
     spelling: name,
-    meaning: :swara(Swara { tone: Tone { swara: name, octave: 0 }, units: 1 }),
+    meaning: :swara(Swara { name, octave: 0, units: 1 }),
   })
 
   swaras + [

@@ -43,8 +43,8 @@ test "stray text is reported, and changes no note" {
   ]
 }
 
-fn swara_sign(spelling: Str, swara: Str, octave: Int, units: Int) -> Sign {
-  Sign { spelling, meaning: :swara(Swara { tone: Tone { swara, octave }, units }) }
+fn swara_sign(spelling: Str, name: Str, octave: i8, units: Int) -> Sign {
+  Sign { spelling, meaning: :swara(Swara { name, octave, units }) }
 }
 
 test "the editor chooses the spellings" {
@@ -62,6 +62,11 @@ test "the editor chooses the spellings" {
     == ["சா", "ச", "Ṡ", "P\u{307}", "vN", "vvṠ"]
   expect slips("vv Sv", setup)
     == ["vv: this octave mark doesn't touch a note", "v: this octave mark doesn't touch a note"]
+}
+
+test "octave marks go past the highest octave that a sign can have" {
+  expect slips("X'", plain_setup([swara_sign("X", "S", 127, 1)]))
+    == ["X': the table has no pitch for S in octave 128"]
 }
 
 test "a table with two pitches for one tone is refused" {
