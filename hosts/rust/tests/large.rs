@@ -1,0 +1,49 @@
+//! Runs the built player on far more text than a film's songs have.
+
+use std::io::Write;
+use std::process::{Command, Stdio};
+
+/// Returns the player's exit code and what it printed.
+fn run_player(phrase: String) -> (Option<i32>, String) {
+    let mut player = Command::new(env!("CARGO_BIN_EXE_player"))
+        .stdin(Stdio::piped())
+        .stdout(Stdio::piped())
+        .stderr(Stdio::null())
+        .spawn()
+        .unwrap();
+    let mut input = player.stdin.take().unwrap();
+    let typist = std::thread::spawn(move || input.write_all(phrase.as_bytes()));
+    let output = player.wait_with_output().unwrap();
+    typist.join().unwrap().unwrap();
+    (output.status.code(), String::from_utf8(output.stdout).unwrap())
+}
+
+#[test]
+fn a_long_phrase_of_triplets_never_drifts() {
+    let (code, printed) = run_player("S (R G) [M P D] | P , | ([N S' N] D ,) ||\n".repeat(20_000));
+    assert_eq!(code, Some(0));
+    assert!(printed.ends_with("at 159999 for 1: key 69\nlength 160000\n"));
+}
+
+#[test]
+fn every_short_line_of_a_long_phrase_is_reported() {
+    let (code, printed) = run_player("S (R G) [M P] | P , | N S' ||\n".repeat(20_000));
+    assert_eq!(code, Some(1));
+    assert_eq!(printed.matches("is short by 2/3").count(), 20_000);
+    assert_eq!(printed.matches("may lack 1 note").count(), 20_000);
+}
+
+#[test]
+fn repeats_reach_the_default_limit_and_no_further() {
+    // Each pass after the first adds 8 notes and 2 brackets.
+    let (code, printed) = run_player("{SRGMPDNS}100001".into());
+    assert_eq!(code, Some(0));
+    assert!(printed.ends_with("length 800008\n"));
+    assert_eq!(run_player("{SRGMPDNS}100002".into()).0, Some(2));
+}
+
+#[test]
+fn deep_brackets_need_no_stack() {
+    let (code, printed) = run_player("{".repeat(100_000) + "S;;;," + &"}1".repeat(100_000));
+    assert_eq!((code, printed.as_str()), (Some(0), "at 0 for 8: key 60\nlength 8\n"));
+}
