@@ -19,3 +19,26 @@ SPEC.md is a brief, so these were decided without the arranger.
 4. Every pitch comes from my table. A note that isn't in it is never guessed.
 5. I get the same notes and reports whether I type the text a key at a time or paste it.
 6. Nothing that I type is dropped without a report.
+
+## Other rules
+- Where two signs fit, the longer is read. So `R` waits for the next key, which may make it `R2`,
+  and `|` waits in case it's `||`. Digits straight after a repeat are always its count.
+- A hold goes at the speed of the place where it's written, and extends whatever was played last,
+  across brackets, marks, lines and the passes of a repeat.
+- An octave mark has to touch its note. Several add up.
+- A note that isn't in the table keeps its time. Text that isn't a sign takes none.
+- A closing bracket has to match the innermost open one, or it's reported and closes nothing. A group
+  that's never closed runs to the end. A repeat that's never closed, or has a count of 0, plays once.
+- A slip inside a repeat is reported once, but a wrong cycle is reported in each pass.
+- Section marks are counted from the start of the cycle, and one after the last section ends it. A
+  cycle mark ends all the sections that are left.
+- A mark with no time since the last one just restates it, unless it's a cycle mark in mid-cycle.
+- The end of the phrase is checked against the next end of a cycle, so it's only ever short.
+- The group that's blamed is the one that the fewest slips would explain: notes missing or extra, the
+  wrong speed or count, or a late bracket. Among equals, one that the change makes even comes first,
+  and then the one that closed first. A count of notes is only blamed on a group if it makes the
+  group even, or if plain notes couldn't explain it with as few. Failing all that, the first uneven
+  group is blamed, or none.
+- A setup is refused if it has two pitches for a tone, two signs with one spelling, a spelling that's
+  empty or has white space, or a group that nothing can close.
+- A call that stops the reader gives none of its notes, and every later call fails in the same way.

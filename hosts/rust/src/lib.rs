@@ -87,3 +87,8 @@ fn underline(text: &str, span: Span, output: &mut impl Write) -> std::io::Result
     let carets = "^".repeat(text[from..to.min(end)].chars().count().max(1));
     writeln!(output, "  {}\n  {indent}{carets}", text[start..end].trim_end())
 }
+
+/// Runs the example in the library's README as a test.
+#[cfg(doctest)]
+#[doc = include_str!("../../../README.md")]
+struct Readme;
