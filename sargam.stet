@@ -59,6 +59,8 @@ export fn Reader.new(setup: Setup) -> Reader fails BadSigns | ListedTwice {
     result.position.sections == setup.tala.sections and result.is_in_time()
   }
 
+  claim if succeeds { result.timeline.awaits_holds() }
+
   check_table(setup.pitches)
   Reader {
     scanner: Scanner.new(setup.signs),
@@ -80,6 +82,12 @@ export fn Reader.push(edit self, text: Str) -> Reading fails Stopped {
 
   claim if succeeds {
     result.notes.all(note => is_from_table(note.sound, @timeline.pitches))
+  }
+
+  // The newest note is always kept back, since the next piece may begin with a hold.
+  claim if succeeds and (old @timeline).awaits_holds() {
+    @timeline.awaits_holds()
+      and (result.length == whole(0) or @timeline.taken_until.is_less_than(result.length))
   }
 
   claim @timeline.pitches == old @timeline.pitches
@@ -125,6 +133,7 @@ fn Reader.read(edit self, text: Str, is_end: Bool) fails Stopped {
   claim @timeline.taken_until == old @timeline.taken_until
   claim @position.sections == old @position.sections
   claim if succeeds and (old self).is_in_time() { @is_in_time() }
+  claim if succeeds and (old @timeline).awaits_holds() { @timeline.awaits_holds() }
 
   for token in @scanner.scan(text, is_end) {
     for step in @parser.parse(token) {
@@ -138,6 +147,7 @@ fn Reader.play(edit self, step: Step) fails Overflow {
   claim @timeline.taken_until == old @timeline.taken_until
   claim @position.sections == old @position.sections
   claim if succeeds and (old self).is_in_time() { @is_in_time() }
+  claim if succeeds and (old @timeline).awaits_holds() { @timeline.awaits_holds() }
 
   // Only another note or a rest finishes a note, and only those and holds take any time.
   claim if step.action is not :strike(_) { @timeline.finished == old @timeline.finished }

@@ -100,6 +100,12 @@ pub fn Position.check(edit self, ending: Ending, now: Fraction, mark: Span) -> M
     (result is none) == is_later_by(now, old @last_mark, beats_due)
   }
 
+  // Right or wrong, the next stretch is measured from here.
+  claim if succeeds and not is_restated {
+    @last_mark == now
+      and @section == if ending == :section { (old @section + 1) % @sections.size } else { 0 }
+  }
+
   // Whatever that rule says, a phrase can't drift from the tala without a report.
   claim if succeeds and result is none and (old self).is_in_time() {
     @is_in_time() and (ending == :section or is_at_beat(now, 0, @sections))

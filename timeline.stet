@@ -43,8 +43,11 @@ pub type Timeline {
   claim every method { @pitches == old @pitches }
   claim every method except [take_finished] { @taken_until == old @taken_until }
 
+// Whether the newest note, if there is one, is still open to holds.
+pub spec fn Timeline.awaits_holds(self) -> Bool { @unfinished is not none or @now == whole(0) }
+
 pub fn Timeline.new(pitches: [Pitch]) -> Timeline {
-  claim result.pitches == pitches and result.taken_until == whole(0)
+  claim result.pitches == pitches and result.taken_until == whole(0) and result.awaits_holds()
 
   Timeline { pitches }
 }
