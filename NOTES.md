@@ -41,4 +41,5 @@ SPEC.md is a brief, so these were decided without the arranger.
   group is blamed, or none.
 - A setup is refused if it has two pitches for a tone, two signs with one spelling, a spelling that's
   empty or has white space, or a group that nothing can close.
-- A call that stops the reader gives none of its notes, and every later call fails in the same way.
+- When the reader stops, the note that was still open to holds is never given, and the text after the
+  stop isn't read. If it's `finish` that stops, it gives only the stop.

@@ -57,6 +57,9 @@ fn main() -> Result<(), Box<dyn std::error::Error>> {
         for problem in reading.problems {
             println!("line {}: {}", problem.span.line, problem.slip);
         }
+        if let Some(stopped) = reading.stopped {
+            println!("{stopped}");
+        }
     }
     Ok(())
 }
@@ -67,7 +70,8 @@ fn main() -> Result<(), Box<dyn std::error::Error>> {
 - Compare times with `is_less_than`. Rust's `<` compares a `Fraction`'s fields, and not its value.
 - A slip in the typing is a `Problem`, and the reading goes on. A reader only stops if a time won't
   fit in a fraction of two 64-bit numbers, or if repeats add more than `max_repeated_signs`, which is
-  a million unless you change it.
+  a million unless you change it. A `push` that stops still gives all that came before, with the
+  reason in `stopped`. Every later call fails with that reason.
 
 ## The standard signs
 `standard_signs()` returns these as a list, which the editor can change or replace. A sign can be in

@@ -33,8 +33,8 @@ Slip is Shown {
   }
 }
 
-// Why a phrase can't be read any further. The call that fails gives no notes, and every later call
-// on that reader fails in the same way.
+// Why a phrase can't be read any further. A `push` that stops still gives what came before, and
+// every later call on that reader fails with this.
 pub type Stopped =
   // A time here can't be written exactly as a fraction of two 64-bit numbers.
   | overflow(Span)

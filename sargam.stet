@@ -32,6 +32,8 @@ pub data Reading {
   problems: List<Problem>,
   // The length of the phrase so far, in beats, including a note that isn't finished.
   length: Fraction,
+  // Why the rest of this call's text couldn't be read. If it's set, every later call fails with it.
+  stopped: Stopped? = none,
 }
 
 // Reads one phrase, from its start to its end.
@@ -48,7 +50,9 @@ pub type Reader {
 }
 
 // Whether every mark so far fell just where a metronome would put it, or a report is on its way.
-spec fn Reader.is_in_time(self) -> Bool { @position.is_in_time() or @mismatches.size > 0 }
+spec fn Reader.is_in_time(self) -> Bool {
+  @position.is_in_time() or @mismatches.size > 0 or @stopped is not none
+}
 
 export fn Reader.new(setup: Setup) -> Reader fails BadSigns | ListedTwice {
   claim if succeeds {
@@ -73,8 +77,13 @@ export fn Reader.new(setup: Setup) -> Reader fails BadSigns | ListedTwice {
 }
 
 // Reads the next piece of text, which may end anywhere. The last note stays unfinished until
-// another note, a rest or `finish` shows that no hold follows.
+// another note, a rest or `finish` shows that no hold follows. If the reader stops in this piece,
+// the result still has all that came before, and says why it stopped.
 export fn Reader.push(edit self, text: Str) -> Reading fails Stopped {
+  // A stop is never hidden, and is the only reason to refuse text.
+  claim fails == (old @stopped is not none)
+  claim if succeeds { result.stopped == @stopped } else { @stopped == old @stopped }
+
   // These notes carry on exactly where the last call's ended.
   claim if succeeds {
     fills(result.notes, old @timeline.taken_until, @timeline.taken_until)
@@ -95,16 +104,16 @@ export fn Reader.push(edit self, text: Str) -> Reading fails Stopped {
   claim if succeeds and (old self).is_in_time() and result.mismatches.is_empty() { @is_in_time() }
 
   if @stopped is some(stopped) { fail stopped }
-  @read(text, is_end: false) catch stopped {
-    @stopped = stopped
-    fail stopped
-  }
 
+  // Failing here would lose what the same text gives when it's typed a key at a time.
+  @read(text, is_end: false) catch stopped { @stopped = stopped }
   @take_reading()
 }
 
 // Ends the phrase, and returns all that's left of it.
 export fn Reader.finish(take self) -> Reading fails Stopped {
+  claim if old @stopped is not none { fails } else if succeeds { result.stopped is none }
+
   // These notes reach exactly to the end of the phrase.
   claim if succeeds {
     fills(result.notes, old @timeline.taken_until, result.length)
@@ -132,8 +141,9 @@ fn Reader.read(edit self, text: Str, is_end: Bool) fails Stopped {
   claim @timeline.pitches == old @timeline.pitches
   claim @timeline.taken_until == old @timeline.taken_until
   claim @position.sections == old @position.sections
+  claim @stopped == old @stopped
   claim if succeeds and (old self).is_in_time() { @is_in_time() }
-  claim if succeeds and (old @timeline).awaits_holds() { @timeline.awaits_holds() }
+  claim if (old @timeline).awaits_holds() { @timeline.awaits_holds() }
 
   for token in @scanner.scan(text, is_end) {
     for step in @parser.parse(token) {
@@ -146,8 +156,9 @@ fn Reader.play(edit self, step: Step) fails Overflow {
   claim @timeline.pitches == old @timeline.pitches
   claim @timeline.taken_until == old @timeline.taken_until
   claim @position.sections == old @position.sections
+  claim @stopped == old @stopped
   claim if succeeds and (old self).is_in_time() { @is_in_time() }
-  claim if succeeds and (old @timeline).awaits_holds() { @timeline.awaits_holds() }
+  claim if (old @timeline).awaits_holds() { @timeline.awaits_holds() }
 
   // Only another note or a rest finishes a note, and only those and holds take any time.
   claim if step.action is not :strike(_) { @timeline.finished == old @timeline.finished }
@@ -183,5 +194,6 @@ fn Reader.take_reading(edit self) -> Reading {
     mismatches: replace(edit @mismatches, []),
     problems: @parser.take_problems(),
     length: @timeline.now,
+    stopped: @stopped,
   }
 }

@@ -1,5 +1,6 @@
 // What the tests in this folder share. They use only what the editor can.
 
+import ../fraction { whole }
 import ../pitches { Pitch, Tone }
 import ../sargam { Reader, Reading, Setup }
 import ../signs { Sign, standard_signs }
@@ -33,25 +34,48 @@ pub fn plain_setup(more_signs: [Sign] = []) -> Setup {
   }
 }
 
-// Reads a whole phrase that arrives in these pieces.
+// All that the editor gets for a phrase that arrives in these pieces, up to any stop.
 pub fn read_pieces(pieces: [Text], setup: Setup) -> Reading {
-  var reader = Reader.new(setup), readings = List<Reading>()
-  for piece in pieces { readings.push(reader.push(piece)) }
-  last = reader.finish()
-  readings.push(last)
+  var reader = Reader.new(setup)
+  var all = Reading { notes: [], mismatches: [], problems: [], length: whole(0) }
+  for piece in pieces {
+    if all.stopped is some(stopped) {
+      expect reader.push(piece) fails failure and failure == stopped
+    } else {
+      all = joined(all, reader.push(piece))
+    }
+  }
+
+  last = reader.finish() catch stopped {
+    expect all.stopped is none or all.stopped == stopped
+    return Reading { ..all, stopped }
+  }
+
+  expect all.stopped is none
+  joined(all, last)
+}
+
+fn joined(before: Reading, next: Reading) -> Reading {
   Reading {
-    notes: readings.flat_map(reading => reading.notes),
-    mismatches: readings.flat_map(reading => reading.mismatches),
-    problems: readings.flat_map(reading => reading.problems),
-    length: last.length,
+    ..next,
+    notes: before.notes + next.notes,
+    mismatches: before.mismatches + next.mismatches,
+    problems: before.problems + next.problems,
   }
 }
 
-// Reads a whole phrase, and checks that typing it gives the same as pasting it.
-pub fn read(text: Str, setup: Setup = plain_setup()) -> Reading {
+// Reads a phrase up to any stop, and checks that typing it gives the same as pasting it.
+pub fn read_until_stopped(text: Str, setup: Setup = plain_setup()) -> Reading {
   pasted = read_pieces([text], setup)
   expect read_pieces(text.char_list().map(char => "{char}"), setup) == pasted
   pasted
+}
+
+// The same, but it fails if the reader stops.
+pub fn read(text: Str, setup: Setup = plain_setup()) -> Reading {
+  reading = read_until_stopped(text, setup)
+  if reading.stopped is some(stopped) { fail stopped }
+  reading
 }
 
 // Writes each note as its pitch and its length, with _ for a rest and ? for an unpitched note.

@@ -4,9 +4,8 @@
 import random
 
 import ../fraction { Fraction, whole }
-import ../problem { Stopped }
 import ../signs { Group, Sign }
-import ./helpers { plain_setup, read, read_pieces }
+import ./helpers { plain_setup, read, read_pieces, read_until_stopped }
 
 table Speed | open: Str | close: Str | notes: Int | in_time_of: Int {
   double    | "("       | ")"        | 2          | 1
@@ -170,18 +169,14 @@ test "careless typing still fills the phrase, however it's cut into pieces" (see
   // A large count is refused, and that too has to be the same for any pieces.
   var setup = plain_setup()
   setup.max_repeated_signs = 10
-  reading = read(pieces.join(""), setup) catch failure {
-    expect failure is Stopped(:too_many_repeats(_))
-    expect read_pieces(pieces, setup) fails Stopped.too_many_repeats(_)
-    return
-  }
-
+  reading = read_until_stopped(pieces.join(""), setup)
   expect read_pieces(pieces, setup) == reading
+  expect reading.stopped is none | some(:too_many_repeats(_))
   var total = whole(0)
   for note in reading.notes {
     expect note.start == total and note.length.numerator > 0
     total = total.plus(note.length)
   }
 
-  expect total == reading.length
+  expect total == reading.length or reading.stopped is not none
 }

@@ -39,7 +39,11 @@ pub fn play(
         if input.read_line(&mut text)? == 0 {
             break;
         }
-        is_clean &= show(&reader.push(&text[line_start..])?, &text, output)?;
+        let reading = reader.push(&text[line_start..])?;
+        is_clean &= show(&reading, &text, output)?;
+        if let Some(stopped) = reading.stopped {
+            return Err(stopped.to_string().into());
+        }
     }
 
     let last = reader.finish()?;

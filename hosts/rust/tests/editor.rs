@@ -92,6 +92,17 @@ fn a_bad_setup_is_refused() {
 #[test]
 fn a_stuck_key_in_a_repeat_count_is_refused() {
     let mut reader = Reader::new(&player::setup(1).unwrap()).unwrap();
-    let result = reader.push("{S R G}3333333333 ");
-    assert!(matches!(result, Err(stet::Error::Failed(Stopped::TooManyRepeats(_)))));
+    let reading = reader.push("{S R G}3333333333 ").unwrap();
+    assert!(matches!(reading.stopped, Some(Stopped::TooManyRepeats(_))));
+    assert!(matches!(reader.push("P"), Err(stet::Error::Failed(Stopped::TooManyRepeats(_)))));
+    assert!(matches!(reader.finish(), Err(stet::Error::Failed(Stopped::TooManyRepeats(_)))));
+}
+
+#[test]
+fn the_player_prints_what_came_before_a_stop() {
+    let mut output = Vec::new();
+    let text = "S ; , {R G}3333333333 P\n";
+    let error = player::play(&player::setup(1).unwrap(), text.as_bytes(), &mut output).unwrap_err();
+    assert_eq!(String::from_utf8(output).unwrap(), "at 0 for 4: key 60\nat 4 for 1: key 62\n");
+    assert_eq!(error.to_string(), "line 1: the repeats add more than max_repeated_signs");
 }
