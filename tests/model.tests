@@ -1,143 +1,252 @@
-// Compares the reader with a plain model on made-up phrases. The model walks a tree and counts
-// whole ticks, so it shares no parsing and no fractions with the library.
+// Compares the reader with a plain model on made-up phrases. The model reads the whole text at
+// once, walks a tree and counts whole ticks, so it shares no parsing and no arithmetic with the
+// library.
 
 import random
 
 import ../fraction { Fraction, whole }
-import ../signs { Group, Sign }
+import ../pitches { Sound, Tone }
+import ../sargam { Setup }
+import ../signs { Group, Meaning, Sign, standard_signs }
+import ../span { Span }
+import ../tala { Gap, Mismatch }
+import ../timeline { Note }
 import ./helpers { plain_setup, read, read_pieces, read_until_stopped }
+import ./made_up { made_up_phrase, made_up_setup }
 
-table Speed | open: Str | close: Str | notes: Int | in_time_of: Int {
-  double    | "("       | ")"        | 2          | 1
-  triplet   | "["       | "]"        | 3          | 2
-  half      | "<"       | ">"        | 1          | 2
+// A sign, or a character that isn't one.
+data Word { meaning: Meaning?, spelling: Text, digits: Text, span: Span }
+
+fn words_of(text: Str, signs: [Sign]) -> List<Word> {
+  var words = List<Word>(), from = 0
+  while from < text.size {
+    first = text[from..].char_list()[0]
+    sign =
+      signs.filter(one => text[from..].starts_with(one.spelling)).max_by(one => one.spelling.size)
+    meaning: Meaning? = if first.is_space() { :ignored } else { sign?.meaning }
+    spelling = sign?.spelling else "{first}"
+    var to = from + spelling.size
+    while meaning == :repeat_end and to < text.size and text[to].is_digit() { to += 1 }
+    span = Span { line: 1 + text[..from].count("\n"), from, to }
+    words.push(Word { meaning, spelling, digits: text[from + spelling.size..to], span })
+    from = to
+  }
+
+  words
 }
 
+data Sounded { sound: Sound, units: Int, span: Span }
+
 type Node =
-  | swara(Written)
-  | rest
-  | hold
-  | section_mark
-  | cycle_mark
-  | group((Speed, List<Node>))
+  | note(Sounded)
+  // Its sound is what it is if there's nothing to hold.
+  | hold(Sounded)
+  | section_mark(Span)
+  | cycle_mark(Span)
+  | group((Fraction, List<Node>))
   | repeat((Int, List<Node>))
 
-data Written { degree: Int, octave: Int }
+type Tree { setup: Setup, words: List<Word>, at: Int = 0 }
 
-const deepest = 4
-const ticks_per_beat = 6 * 6 * 6 * 6
-const letters: List<Text> = ["S", "R", "G", "M", "P", "D", "N"]
-const keys = [60, 62, 64, 65, 67, 69, 71]
-
-fn made_up(edit rng: random.Rng, depth: Int, has_marks: Bool) -> List<Node> {
+// Reads up to the word that closes `opener`, and leaves that to be read.
+fn Tree.nodes(edit self, opener: Word?) -> List<Node> {
   var nodes = List<Node>()
-  for _ in 0..rng.below(if depth == 0 { 12 } else { 5 }) {
-    nodes.push(match rng.below(12) {
-      0 => :rest
-      1 | 2 => :hold
-      3 if has_marks => :section_mark
-      4 if has_marks => :cycle_mark
-      5 | 6 if depth < deepest =>
-        :group((Speed.all[rng.below(3)], made_up(edit rng, depth + 1, has_marks)))
-      7 if depth < deepest => :repeat((1 + rng.below(3), made_up(edit rng, depth + 1, has_marks)))
-      else => :swara(Written { degree: rng.below(7), octave: rng.below(3) - 1 })
-    })
+  while @at < @words.size and not closes(@words[@at], opener) {
+    if @next_node() is some(node) { nodes.push(node) }
   }
 
   nodes
 }
 
-fn typed(nodes: [Node]) -> Text {
-  nodes
-    .map(node => match node {
-      :swara(swara) => letters[swara.degree] + [".", "", "'"][swara.octave + 1]
-      :rest => "_"
-      :hold => ","
-      :section_mark => "| "
-      :cycle_mark => "||\n"
-      :group((speed, inner)) => "{speed.open}{typed(inner)}{speed.close}"
-      :repeat((count, inner)) => "\{{typed(inner)}}{count}"
-    })
-    .join("")
+fn closes(word: Word, opener: Word?) -> Bool {
+  match opener?.meaning {
+    some(:group_start(group)) => word.spelling == group.end
+    some(:repeat_start) => word.meaning == :repeat_end
+    else => false
+  }
 }
 
-data ModelNote { key: Int?, start: Int, length: Int }
+fn Tree.next_node(edit self) -> Node? {
+  word = @words[@at]
+  if word.meaning is some(:octave_before(_) | :swara(_)) { return :note(try @next_note()) }
+  @at += 1
+  match word.meaning {
+    some(:rest(units)) => :note(Sounded { sound: :rest, units, span: word.span })
+    some(:hold(units)) => :hold(Sounded { sound: :rest, units, span: word.span })
+    some(:section_mark) => :section_mark(word.span)
+    some(:cycle_mark) => :cycle_mark(word.span)
+    some(:group_start(group)) => {
+      inner = @nodes(word)
+      @at += 1
+      :group((group.speed, inner))
+    }
+    some(:repeat_start) => {
+      inner = @nodes(word)
+      count = if @words.get(@at) is some(closer) { closer.digits.to_int() else 2 } else { 1 }
+      @at += 1
+      :repeat((max(count, 1), inner))
+    }
+    else => none
+  }
+}
+
+// Reads a swara with the octave marks on each side of it.
+fn Tree.next_note(edit self) -> Sounded? {
+  var span = @words[@at].span, octave = 0
+  while @words.get(@at)?.meaning is some(:octave_before(octaves)) {
+    octave += octaves
+    @at += 1
+  }
+
+  some(:swara(swara)) = @words.get(@at)?.meaning else return none
+  @at += 1
+  while @words.get(@at)?.meaning is some(:octave_after(octaves)) {
+    octave += octaves
+    @at += 1
+  }
+
+  span.to = @words[@at - 1].span.to
+  tone = Tone { swara: swara.name, octave: octave + swara.octave }
+  row = @setup.pitches.last_where(pitch => pitch.tone == tone)
+  sound: Sound = if row is some(pitch) { :pitched(pitch) } else { :unpitched(tone) }
+  Sounded { sound, units: swara.units, span }
+}
+
+// A number of ticks for a plain note, such that every note in any group has a whole number.
+fn ticks_for(nodes: [Node]) -> Int {
+  var ticks = 1
+  for node in nodes {
+    needed = match node {
+      :group((speed, inner)) => speed.numerator * ticks_for(inner)
+      :repeat((_, inner)) => ticks_for(inner)
+      else => 1
+    }
+
+    ticks *= needed / needed.gcd(ticks)
+  }
+
+  ticks
+}
 
 type Model {
+  ticks_per_beat: Int,
+  // The beats of the cycle at which its sections end.
+  section_ends: List<Int>,
   now: Int = 0,
-  notes: List<ModelNote> = [],
-  // When the last mark was, and which beat of Adi tala it stood for.
+  note_start: Int = 0,
+  // When the last mark was, and which beat it stood for, counting on from cycle to cycle.
   last_mark: Int = 0,
   beat: Int = 0,
-  // The start, the expected length and the written length of each stretch that's wrong.
-  wrong: List<(Int, Int, Int)> = [],
+  notes: List<Note> = [],
+  mismatches: List<Mismatch> = [],
 }
 
 fn Model.play(edit self, nodes: [Node], ticks: Int) {
   for node in nodes {
     match node {
-      :swara(swara) => @add(keys[swara.degree] + 12 * swara.octave, ticks)
-      :rest => @add(none, ticks)
-      :hold if @notes.is_empty() => @add(none, ticks)
-      :hold => {
-        @notes[@notes.size - 1].length += ticks
-        @now += ticks
+      :note(note) => @add(note, ticks)
+      :hold(hold) => if @notes.is_empty() { @add(hold, ticks) } else { @hold(hold.units * ticks) }
+      :section_mark(span) => if @now > @last_mark {
+        var beat = @beat + 1
+        while not @section_ends.has((beat - 1) % @cycle_beats() + 1) { beat += 1 }
+        @mark(beat, span)
       }
-      :section_mark => if @now > @last_mark {
-        @mark(if @beat == 0 { 4 } else { @beat + 2 })
+      :cycle_mark(span) => if @now > @last_mark or @beat % @cycle_beats() > 0 {
+        @mark((@beat + 1).round_up(@cycle_beats()), span)
       }
-      :cycle_mark => if @now > @last_mark or @beat > 0 { @mark(8) }
-      :group((speed, inner)) => @play(inner, ticks * speed.in_time_of / speed.notes)
+      :group((speed, inner)) => @play(inner, ticks / speed.numerator * speed.denominator)
       :repeat((count, inner)) => for _ in 0..count { @play(inner, ticks) }
     }
   }
 }
 
-fn Model.add(edit self, key: Int?, length: Int) {
-  @notes.push(ModelNote { key, start: @now, length })
-  @now += length
+fn Model.cycle_beats(self) -> Int { @section_ends[@section_ends.size - 1] }
+
+fn Model.beats(self, ticks: Int) -> Fraction {
+  factor = ticks.gcd(@ticks_per_beat)
+  Fraction { numerator: ticks / factor, denominator: @ticks_per_beat / factor }
 }
 
-fn Model.mark(edit self, beat: Int) {
-  (expected, written) = ((beat - @beat) * ticks_per_beat, @now - @last_mark)
-  if written != expected { @wrong.push((@last_mark, expected, written)) }
-  (@last_mark, @beat) = (@now, beat % 8)
+fn Model.add(edit self, note: Sounded, ticks: Int) {
+  start = @beats(@now)
+  @notes.push(Note { sound: note.sound, start, length: whole(0), end: start, span: note.span })
+  @note_start = @now
+  @hold(note.units * ticks)
 }
 
-fn Model.finish(edit self) {
-  if @now == @last_mark and @beat == 0 { return }
-  var beat = 8
-  while (beat - @beat) * ticks_per_beat < @now - @last_mark { beat += 8 }
-  @mark(beat)
+fn Model.hold(edit self, ticks: Int) {
+  @now += ticks
+  @notes[@notes.size - 1].length = @beats(@now - @note_start)
+  @notes[@notes.size - 1].end = @beats(@now)
 }
 
-fn ticks(time: Fraction) -> Int {
-  expect ticks_per_beat % time.denominator == 0
-  time.numerator * (ticks_per_beat / time.denominator)
+fn Model.mark(edit self, beat: Int, mark: Span) {
+  excess = @now - @last_mark - (beat - @beat) * @ticks_per_beat
+  if excess != 0 {
+    gap: Gap = if excess > 0 { :long(@beats(excess)) } else { :short(@beats(-excess)) }
+    @mismatches.push(Mismatch {
+      mark,
+      cycle: beat.ceil_div(@cycle_beats()),
+      start: @beats(@last_mark),
+      expected: beat - @beat,
+      written: @beats(@now - @last_mark),
+      gap,
+    })
+  }
+
+  (@last_mark, @beat) = (@now, beat)
+}
+
+fn Model.finish(edit self, end: Span) {
+  var beat = @beat.round_up(@cycle_beats())
+  while (beat - @beat) * @ticks_per_beat < @now - @last_mark { beat += @cycle_beats() }
+  @mark(beat, end)
+}
+
+// Compares all that the reader gives but its problems and its guesses at groups.
+fn expect_as_model(text: Str, setup: Setup) {
+  var tree = Tree { setup, words: words_of(text, setup.signs) }
+  nodes = tree.nodes(none)
+  (ticks, sections) = (ticks_for(nodes), setup.tala.sections)
+  var model = Model {
+    ticks_per_beat: ticks * setup.tala.notes_per_beat,
+    section_ends: List.filled_by(sections.size, at => sections[..=at].sum(beats => Int(beats))),
+  }
+
+  model.play(nodes, ticks)
+  last = tree.words.last_where(word => word.meaning != :ignored)?.span
+  model.finish(
+    if last is some(span) {
+      Span { ..span, from: span.to }
+    } else {
+      Span { line: 1, from: 0, to: 0 }
+    }
+  )
+
+  reading = read(text, setup)
+  expect reading.notes == model.notes and reading.length == model.beats(model.now)
+  expect reading.mismatches.map(mismatch => Mismatch { ..mismatch, suspect: none })
+    == model.mismatches
 }
 
 test "the notes and the mismatches agree with the model" (seed: Int) {
-  var rng = random.new(seed), model = Model {}
-  nodes = made_up(edit rng, 0, has_marks: true)
-  model.play(nodes, ticks_per_beat)
-  model.finish()
+  var rng = random.new(seed)
+  text = made_up_phrase(edit rng, standard_signs(), has_marks: true)
+  expect_as_model(text, plain_setup())
+  expect read(text).problems.all(problem => problem.slip is :no_pitch(_))
+}
 
-  reading = read(typed(nodes))
-  expect reading.problems.is_empty() and ticks(reading.length) == model.now
-  expect model.notes == reading.notes.map(note => ModelNote {
-    key: if note.sound is :pitched(pitch) { pitch.value } else { none },
-    start: ticks(note.start),
-    length: ticks(note.length),
-  })
-
-  expect model.wrong == reading.mismatches.map(mismatch => {
-    (ticks(mismatch.start), mismatch.expected * ticks_per_beat, ticks(mismatch.written))
-  })
+test "they agree for any signs, speeds, table and tala" (seed: Int) {
+  var rng = random.new(seed)
+  for _ in 0..5 {
+    setup = made_up_setup(edit rng)
+    expect_as_model(made_up_phrase(edit rng, setup.signs, has_marks: true), setup)
+  }
 }
 
 test "the change that's suggested for a group makes the cycle right" (seed: Int) {
   var rng = random.new(seed)
-  text = typed(made_up(edit rng, 0, has_marks: false)) + "||"
+  text = made_up_phrase(edit rng, standard_signs(), has_marks: false) + "||"
   suspect = read(text).mismatches.first()?.suspect else return
   (from, to) = (suspect.group.from, suspect.group.to)
   closer = from + text[from..to].trim_end_chars(ascii_set("0123456789")).size - 1
