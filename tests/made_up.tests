@@ -121,6 +121,20 @@ fn made_up_note(edit rng: random.Rng, signs: [Sign]) -> Text {
   note
 }
 
+const strays: List<Text> = ["x", "é", "0", "3", " ", "\r\n", "\u{a0}", "\u{0}"]
+
+// Signs in any order, with other characters among them and some stretches that make sense.
+pub fn careless_text(edit rng: random.Rng, signs: [Sign]) -> Text {
+  pieces = List.filled_by(rng.below(25), _ => match rng.below(10) {
+    0 | 1 => strays[rng.below(strays.size)]
+    2 => made_up_phrase(edit rng, signs, has_marks: true, depth: deepest - 1)
+    3 => pick(edit rng, signs, meaning => meaning is :repeat_start | :repeat_end)
+    else => signs[rng.below(signs.size)].spelling
+  })
+
+  pieces.join("")
+}
+
 // The spelling of any sign that's wanted, or nothing if the arranger has none.
 fn pick(edit rng: random.Rng, signs: [Sign], is_wanted: fn(Meaning) -> Bool) -> Text {
   wanted = signs.filter(sign => is_wanted(sign.meaning))

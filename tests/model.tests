@@ -6,13 +6,14 @@ import random
 
 import ../fraction { Fraction, whole }
 import ../pitches { Sound, Tone }
+import ../problem { Problem, Slip }
 import ../sargam { Setup }
 import ../signs { Group, Meaning, Sign, standard_signs }
 import ../span { Span }
 import ../tala { Gap, Mismatch }
 import ../timeline { Note }
 import ./helpers { plain_setup, read, read_pieces, read_until_stopped }
-import ./made_up { made_up_phrase, made_up_setup }
+import ./made_up { careless_text, made_up_phrase, made_up_setup }
 
 // A sign, or a character that isn't one.
 data Word { meaning: Meaning?, spelling: Text, digits: Text, span: Span }
@@ -46,7 +47,21 @@ type Node =
   | group((Fraction, List<Node>))
   | repeat((Int, List<Node>))
 
-type Tree { setup: Setup, words: List<Word>, at: Int = 0 }
+type Tree {
+  setup: Setup,
+  words: List<Word>,
+  at: Int = 0,
+  problems: List<Problem> = [],
+  // How many signs have been played, and how many of those were added by repeats.
+  played: Int = 0,
+  repeated: Int = 0,
+}
+
+// Returns none, since a slip has no node.
+fn Tree.report(edit self, slip: Slip, span: Span) -> Node? {
+  @problems.push(Problem { slip, span })
+  none
+}
 
 // Reads up to the word that closes `opener`, and leaves that to be read.
 fn Tree.nodes(edit self, opener: Word?) -> List<Node> {
@@ -68,48 +83,74 @@ fn closes(word: Word, opener: Word?) -> Bool {
 
 fn Tree.next_node(edit self) -> Node? {
   word = @words[@at]
-  if word.meaning is some(:octave_before(_) | :swara(_)) { return :note(try @next_note()) }
+  if word.meaning is some(:octave_before(_) | :swara(_)) { return @next_note() }
   @at += 1
-  match word.meaning {
+  node: Node = match word.meaning {
+    none => return @report(:unknown_text(word.spelling), word.span)
+    some(:octave_after(_)) => return @report(:stray_octave_mark, word.span)
+    some(:group_end | :repeat_end) => return @report(:stray_bracket, word.span)
     some(:rest(units)) => :note(Sounded { sound: :rest, units, span: word.span })
     some(:hold(units)) => :hold(Sounded { sound: :rest, units, span: word.span })
     some(:section_mark) => :section_mark(word.span)
     some(:cycle_mark) => :cycle_mark(word.span)
-    some(:group_start(group)) => {
-      inner = @nodes(word)
-      @at += 1
-      :group((group.speed, inner))
-    }
-    some(:repeat_start) => {
-      inner = @nodes(word)
-      count = if @words.get(@at) is some(closer) { closer.digits.to_int() else 2 } else { 1 }
-      @at += 1
-      :repeat((max(count, 1), inner))
-    }
-    else => none
+    some(:group_start(group)) => :group((group.speed, @enclosed(word).0))
+    some(:repeat_start) => @next_repeat(word)
+    else => return none
   }
+
+  @played += 1
+  node
+}
+
+// Reads what follows an opening bracket, and the bracket that closes it, if any does.
+fn Tree.enclosed(edit self, opener: Word) -> (List<Node>, Word?) {
+  inner = @nodes(opener)
+  if @at == @words.size {
+    _ = @report(:unclosed_bracket, opener.span)
+    return (inner, none)
+  }
+
+  @at += 1
+  @played += 1
+  (inner, @words[@at - 1])
+}
+
+fn Tree.next_repeat(edit self, opener: Word) -> Node {
+  before = @played
+  (inner, closing) = @enclosed(opener)
+  closer = closing else return :repeat((1, inner))
+  count = closer.digits.to_int() else 2
+  if count == 0 { _ = @report(:zero_count, closer.span) }
+  added = max(count - 1, 0) * (@played - before + 1)
+  @played += added
+  @repeated += added
+  :repeat((max(count, 1), inner))
 }
 
 // Reads a swara with the octave marks on each side of it.
-fn Tree.next_note(edit self) -> Sounded? {
+fn Tree.next_note(edit self) -> Node? {
   var span = @words[@at].span, octave = 0
   while @words.get(@at)?.meaning is some(:octave_before(octaves)) {
     octave += octaves
+    span.to = @words[@at].span.to
     @at += 1
   }
 
-  some(:swara(swara)) = @words.get(@at)?.meaning else return none
+  some(:swara(swara)) = @words.get(@at)?.meaning else return @report(:stray_octave_mark, span)
+  first = @at
   @at += 1
   while @words.get(@at)?.meaning is some(:octave_after(octaves)) {
     octave += octaves
     @at += 1
   }
 
+  @played += @at - first
   span.to = @words[@at - 1].span.to
   tone = Tone { swara: swara.name, octave: octave + swara.octave }
   row = @setup.pitches.last_where(pitch => pitch.tone == tone)
+  if row is none { _ = @report(:no_pitch(tone), span) }
   sound: Sound = if row is some(pitch) { :pitched(pitch) } else { :unpitched(tone) }
-  Sounded { sound, units: swara.units, span }
+  :note(Sounded { sound, units: swara.units, span })
 }
 
 // A number of ticks for a plain note, such that every note in any group has a whole number.
@@ -203,10 +244,16 @@ fn Model.finish(edit self, end: Span) {
   @mark(beat, end)
 }
 
-// Compares all that the reader gives but its problems and its guesses at groups.
+// Compares all that the reader gives but its guesses at groups.
 fn expect_as_model(text: Str, setup: Setup) {
   var tree = Tree { setup, words: words_of(text, setup.signs) }
   nodes = tree.nodes(none)
+  reading = read_until_stopped(text, setup)
+  if tree.repeated > setup.max_repeated_signs {
+    expect reading.stopped is some(:too_many_repeats(_))
+    return
+  }
+
   (ticks, sections) = (ticks_for(nodes), setup.tala.sections)
   var model = Model {
     ticks_per_beat: ticks * setup.tala.notes_per_beat,
@@ -223,7 +270,9 @@ fn expect_as_model(text: Str, setup: Setup) {
     }
   )
 
-  reading = read(text, setup)
+  expect reading.stopped is none
+  expect reading.problems.sorted_by(problem => problem.span.from)
+    == tree.problems.sorted_by(problem => problem.span.from)
   expect reading.notes == model.notes and reading.length == model.beats(model.now)
   expect reading.mismatches.map(mismatch => Mismatch { ..mismatch, suspect: none })
     == model.mismatches
@@ -241,6 +290,27 @@ test "they agree for any signs, speeds, table and tala" (seed: Int) {
   for _ in 0..5 {
     setup = made_up_setup(edit rng)
     expect_as_model(made_up_phrase(edit rng, setup.signs, has_marks: true), setup)
+  }
+}
+
+test "they agree on careless typing, and on each slip in it" (seed: Int) {
+  var rng = random.new(seed)
+  for _ in 0..5 {
+    var setup = made_up_setup(edit rng)
+    setup.max_repeated_signs = rng.below(40)
+    expect_as_model(careless_text(edit rng, setup.signs), setup)
+  }
+}
+
+test "they agree on every text of four keys" {
+  setup = plain_setup([Sign { spelling: "v", meaning: :octave_before(-1) }])
+  keys = `S,'v(){}|0`.char_list()
+  for a in keys {
+    for b in keys {
+      for c in keys {
+        for d in keys { expect_as_model("{a}{b}{c}{d}", setup) }
+      }
+    }
   }
 }
 

@@ -1,3 +1,5 @@
+import random
+
 import ../pitches { ListedTwice, Pitch, Tone }
 import ../sargam { Reader }
 import ../signs { Sign, Swara }
@@ -81,4 +83,26 @@ test "a time that doesn't fit stops the reader for good" {
   expect reader.push("S ~").stopped is some(:overflow(_))
   expect reader.push("P") fails :overflow(_)
   expect reader.finish() fails :overflow(_)
+}
+
+// A mark has a hold before it, since one with no time since the last just restates it.
+const any_keys = `S S R1 _ , ; ' . v ( ) [ ] < > { } }3 }0 ,| ,|| x ச`
+
+// This needs no model, so it can't share a model's mistakes.
+test "nothing that's typed is dropped: blank out any key, and the editor sees it" (seed: Int) {
+  var rng = random.new(seed)
+  var setup = plain_setup([Sign { spelling: "v", meaning: :octave_before(-1) }])
+
+  // No stretch is this long, so even a mark has to show.
+  setup.tala.sections = [1_000_003, 1_000_003]
+  choices = any_keys.words().list()
+  keys = List.filled_by(rng.below(16), _ => choices[rng.below(choices.size)])
+  text = keys.join("")
+  reading = read(text, setup)
+  var end = 0
+  for key in keys {
+    end += key.size
+    size = if key.ends_with("|") { key.size - 1 } else { key.size }
+    expect read(text[..end - size] + "-".repeat(size) + text[end..], setup) != reading
+  }
 }
