@@ -1,19 +1,17 @@
 // Reads sargam notation as it's typed, and gives out notes with exact times.
 //
 // Text goes through the scanner, which finds its signs, and the parser, which turns those into
-// steps. A Reader plays the steps onto a timeline.
+// steps. A Performer plays the steps.
 
-import ./fraction { Fraction, Overflow, Positive, whole }
-import ./groups { Groups }
-import ./parser { Parser, Step }
+import ./fraction { Fraction, Overflow, whole }
+import ./parser { Parser }
+import ./performer { Performer }
 import ./pitches { ListedTwice, Pitch, check_table, is_from_table }
 import ./problem { Problem, Stopped }
 import ./scanner { Scanner }
 import ./signs { BadSigns, Sign, speeds_of }
-import ./span { Span }
-import ./suspects
-import ./tala { Ending, Mismatch, Position, Tala, is_at_beat }
-import ./timeline { Note, Timeline, fills }
+import ./tala { Mismatch, Tala, is_at_beat }
+import ./timeline { Note, fills }
 
 // What the editor supplies.
 pub data Setup {
@@ -37,42 +35,27 @@ pub data Reading {
 }
 
 // Reads one phrase, from its start to its end.
-pub type Reader {
-  scanner: Scanner,
-  parser: Parser,
-  timeline: Timeline,
-  groups: Groups,
-  // The speeds that the arranger has signs for.
-  speeds: List<Positive>,
-  position: Position,
-  mismatches: List<Mismatch> = [],
-  stopped: Stopped? = none,
-}
+pub type Reader { scanner: Scanner, parser: Parser, performer: Performer, stopped: Stopped? = none }
 
-// Whether every mark so far fell just where a metronome would put it, or a report is on its way.
-spec fn Reader.is_in_time(self) -> Bool {
-  @position.is_in_time() or @mismatches.size > 0 or @stopped is not none
-}
+spec fn Reader.is_in_time(self) -> Bool { @performer.is_in_time() or @stopped is not none }
 
 export fn Reader.new(setup: Setup) -> Reader fails BadSigns | ListedTwice {
   claim if succeeds {
-    result.timeline.pitches == setup.pitches and result.timeline.taken_until == whole(0)
+    result.performer.timeline.pitches == setup.pitches
+      and result.performer.timeline.taken_until == whole(0)
   }
 
   claim if succeeds {
-    result.position.sections == setup.tala.sections and result.is_in_time()
+    result.performer.position.sections == setup.tala.sections and result.is_in_time()
   }
 
-  claim if succeeds { result.timeline.awaits_holds() }
+  claim if succeeds { result.performer.timeline.awaits_holds() }
 
   check_table(setup.pitches)
   Reader {
     scanner: Scanner.new(setup.signs),
     parser: Parser.new(setup.pitches, setup.max_repeated_signs),
-    timeline: Timeline.new(setup.pitches),
-    groups: Groups.new(Fraction { numerator: 1, denominator: setup.tala.notes_per_beat }),
-    speeds: speeds_of(setup.signs),
-    position: Position.new(setup.tala.sections),
+    performer: Performer.new(setup.pitches, setup.tala, speeds_of(setup.signs)),
   }
 }
 
@@ -86,21 +69,21 @@ export fn Reader.push(edit self, text: Str) -> Reading fails Stopped {
 
   // These notes carry on exactly where the last call's ended.
   claim if succeeds {
-    fills(result.notes, old @timeline.taken_until, @timeline.taken_until)
+    fills(result.notes, old @performer.timeline.taken_until, @performer.timeline.taken_until)
   }
 
   claim if succeeds {
-    result.notes.all(note => is_from_table(note.sound, @timeline.pitches))
+    result.notes.all(note => is_from_table(note.sound, @performer.timeline.pitches))
   }
 
   // The newest note is always kept back, since the next piece may begin with a hold.
-  claim if succeeds and (old @timeline).awaits_holds() {
-    @timeline.awaits_holds()
-      and (result.length == whole(0) or @timeline.taken_until.is_less_than(result.length))
+  claim if succeeds and (old @performer.timeline).awaits_holds() {
+    @performer.timeline.awaits_holds()
+      and (result.length == whole(0) or @performer.timeline.taken_until.is_less_than(result.length))
   }
 
-  claim @timeline.pitches == old @timeline.pitches
-  claim @position.sections == old @position.sections
+  claim @performer.timeline.pitches == old @performer.timeline.pitches
+  claim @performer.position.sections == old @performer.position.sections
   claim if succeeds and (old self).is_in_time() and result.mismatches.is_empty() { @is_in_time() }
 
   if @stopped is some(stopped) { fail stopped }
@@ -116,84 +99,47 @@ export fn Reader.finish(take self) -> Reading fails Stopped {
 
   // These notes reach exactly to the end of the phrase.
   claim if succeeds {
-    fills(result.notes, old @timeline.taken_until, result.length)
+    fills(result.notes, old @performer.timeline.taken_until, result.length)
   }
 
   claim if succeeds {
-    result.notes.all(note => is_from_table(note.sound, old @timeline.pitches))
+    result.notes.all(note => is_from_table(note.sound, old @performer.timeline.pitches))
   }
 
   // If no call reported a mismatch, the phrase is a whole number of cycles.
   claim if succeeds and (old self).is_in_time() and result.mismatches.is_empty() {
-    is_at_beat(result.length, 0, old @position.sections)
+    is_at_beat(result.length, 0, old @performer.position.sections)
   }
 
   if @stopped is some(stopped) { fail stopped }
   @read("", is_end: true)
   @parser.finish()
   end = @scanner.end
-  @check_mark(:phrase, end) catch Overflow(_) { fail Stopped.overflow(end) }
-  @timeline.finish_note() catch Overflow(_) { fail Stopped.overflow(end) }
+  @performer.finish(end) catch Overflow(_) { fail Stopped.overflow(end) }
   @take_reading()
 }
 
 fn Reader.read(edit self, text: Str, is_end: Bool) fails Stopped {
-  claim @timeline.pitches == old @timeline.pitches
-  claim @timeline.taken_until == old @timeline.taken_until
-  claim @position.sections == old @position.sections
+  claim @performer.timeline.pitches == old @performer.timeline.pitches
+  claim @performer.timeline.taken_until == old @performer.timeline.taken_until
+  claim @performer.position.sections == old @performer.position.sections
   claim @stopped == old @stopped
   claim if succeeds and (old self).is_in_time() { @is_in_time() }
-  claim if (old @timeline).awaits_holds() { @timeline.awaits_holds() }
+  claim if (old @performer.timeline).awaits_holds() { @performer.timeline.awaits_holds() }
 
   for token in @scanner.scan(text, is_end) {
     for step in @parser.parse(token) {
-      @play(step) catch Overflow(_) { fail Stopped.overflow(step.span) }
+      @performer.play(step) catch Overflow(_) { fail Stopped.overflow(step.span) }
     }
   }
 }
 
-fn Reader.play(edit self, step: Step) fails Overflow {
-  claim @timeline.pitches == old @timeline.pitches
-  claim @timeline.taken_until == old @timeline.taken_until
-  claim @position.sections == old @position.sections
-  claim @stopped == old @stopped
-  claim if succeeds and (old self).is_in_time() { @is_in_time() }
-  claim if (old @timeline).awaits_holds() { @timeline.awaits_holds() }
-
-  // Only another note or a rest finishes a note, and only those and holds take any time.
-  claim if step.action is not :strike(_) { @timeline.finished == old @timeline.finished }
-  claim if step.action is not :strike(_) | :hold(_) { @timeline.now == old @timeline.now }
-
-  match step.action {
-    :strike(stroke) => @timeline.strike(stroke.tone, @groups.length_of(stroke.units), step.span)
-    :hold(units) => @timeline.hold(@groups.length_of(units), step.span)
-    :retune(tone) => @timeline.retune(tone, step.span)
-    :open(speed) => @groups.open(speed, step.span, @timeline.now)
-    :close(count) => @groups.close(count, step.span, @position.last_mark, @timeline.now)
-    :mark(ending) => @check_mark(ending, step.span)
-  }
-}
-
-fn Reader.check_mark(edit self, ending: Ending, mark: Span) fails Overflow {
-  // Nothing is ever added to fill a cycle.
-  claim identical(@timeline, old @timeline)
-
-  if @position.check(ending, @timeline.now, mark) is some(mismatch) {
-    tallies = @groups.tallies(mismatch.start, @timeline.now)
-    excess = mismatch.written.minus(whole(mismatch.expected))
-    suspect = suspects.likeliest(tallies, excess, @groups.plain_unit, @speeds)
-    @mismatches.push(Mismatch { ..mismatch, suspect })
-  }
-
-  @groups.clear_tallies()
-}
-
 fn Reader.take_reading(edit self) -> Reading {
   Reading {
-    notes: @timeline.take_finished(),
-    mismatches: replace(edit @mismatches, []),
+    notes: @performer.take_notes(),
+    mismatches: @performer.take_mismatches(),
     problems: @parser.take_problems(),
-    length: @timeline.now,
+    length: @performer.timeline.now,
     stopped: @stopped,
   }
 }
