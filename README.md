@@ -96,14 +96,15 @@ For every setup and text, unless the reader stops or a call panics:
   and starts where the one before ends, and the last ends at the phrase's length. Nothing is rounded.
 - **Only a note, a rest or the end of the phrase finishes a note.** A hold, a bracket or a mark never
   does, and `push` always keeps the newest note back.
-- **Nothing is padded.** Checking a cycle changes no note and no time.
+- **Nothing is padded.** The phrase is exactly as long as the notes, rests and holds that the parser
+  found, each at the speed of the groups around it.
 - **A wrong cycle is reported.** A written mark is found wrong exactly when the stretch since the last
   one isn't as long as the tala says. If the editor gets no mismatch, the phrase is a whole number of
   cycles.
 - **Every pitch is a row of the arranger's table,** and a note is only unpitched if it has no row.
 
-These are only tested: which notes, holds and marks a text stands for, the lengths that speeds and
-repeats give them, that every wrong mark reaches the editor with the right figures, the guess at the
+These are only tested: which notes, holds and marks a text stands for, what a repeat plays
+again, that every wrong mark reaches the editor with the right figures, the guess at the
 group, the reports of slips, that typing gives the same as pasting, and that ordinary text doesn't
 stop the reader. Made-up phrases are compared with a plain model in tests/model.tests, and
 test/hosts.sh runs the Rust caller's tests. Indexes and overflow that aren't proved safe are checked

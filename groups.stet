@@ -1,9 +1,12 @@
 // Keeps track of the groups that are open, which decide how long a note lasts, and of the time that
 // each group has taken since the last mark.
 
-import ./fraction { Fraction, Overflow, Positive, has_value, whole }
+import ./fraction { Fraction, Overflow, Positive, whole }
+import ./ratio { is_exactly }
+import ./score { note_length }
 import ./signs { Units }
 import ./span { Span }
+import ./tala { Count }
 
 // The part of one written group that was played since the last mark.
 pub data Tally {
@@ -24,33 +27,55 @@ pub data Tally {
 data OpenGroup { span: Span, speed: Positive, unit: Positive, start: Fraction }
 
 pub type Groups {
+  pub readonly notes_per_beat: Count,
   pub readonly plain_unit: Positive,
   // Outermost first.
   open_groups: List<OpenGroup> = [],
   // In the order that they closed, by their place in the text and whether they're cut.
   closed: Map<(Int, Bool), Tally> = Map(),
 }
+  claim is_exactly(@plain_unit, note_length([], @notes_per_beat))
+  claim every depth, group in @open_groups {
+    is_exactly(group.unit, note_length(speeds_in(@open_groups[..=depth]), @notes_per_beat))
+  }
+  claim every method { @notes_per_beat == old @notes_per_beat }
 
-pub fn Groups.new(plain_unit: Positive) -> Groups { Groups { plain_unit } }
+spec fn speeds_in(groups: [OpenGroup]) -> [Positive] { groups.map(group => group.speed) }
+
+pub spec fn Groups.speeds(self) -> [Positive] { speeds_in(@open_groups) }
+
+pub fn Groups.new(notes_per_beat: Count) -> Groups {
+  claim result.notes_per_beat == notes_per_beat and result.speeds() == []
+
+  Groups { notes_per_beat, plain_unit: Fraction { numerator: 1, denominator: notes_per_beat } }
+}
 
 // The length of one note at the current speed, in beats.
-pub fn Groups.unit(self) -> Positive { @open_groups.last()?.unit else @plain_unit }
+pub fn Groups.unit(self) -> Positive {
+  claim is_exactly(result, note_length(@speeds(), @notes_per_beat))
+
+  @open_groups.last()?.unit else @plain_unit
+}
 
 // The length of that many notes at the current speed, in beats.
 pub fn Groups.length_of(self, units: Units) -> Positive fails Overflow {
   claim if succeeds {
-    has_value(result, @unit().numerator * units, @unit().denominator)
+    is_exactly(result, note_length(@speeds(), @notes_per_beat).times(units))
   }
 
   @unit().times(whole(units))
 }
 
 pub fn Groups.open(edit self, speed: Positive, span: Span, now: Fraction) fails Overflow {
+  claim if succeeds { @speeds() == (old self).speeds() + [speed] }
+
   @open_groups.push(OpenGroup { span, speed, unit: @unit().over(speed), start: now })
 }
 
 pub fn Groups.close(edit self, count: Int?, span: Span, last_mark: Fraction, now: Fraction)
     fails Overflow {
+  claim @speeds() == (old self).speeds()[..max((old self).speeds().size - 1, 0)]
+
   group = @open_groups.pop() else panic("the parser only closes a group that it opened")
   pass = Tally { ..group.tally(last_mark, now), span: group.span.through(span), count }
   key = (pass.span.from, pass.is_cut)

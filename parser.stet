@@ -49,7 +49,10 @@ pub type Parser {
   repeat_allowance: Size,
   steps: List<Step> = [],
   problems: List<Problem> = [],
+  // Every step that `parse` has returned.
+  pub readonly given: ProofOnly<List<Step>> = proof_only([]),
 }
+  claim every method except [parse] { @given == old @given }
 
 pub fn Parser.new(pitches: [Pitch], repeat_allowance: Size) -> Parser {
   Parser { pitches, repeat_allowance }
@@ -57,6 +60,8 @@ pub fn Parser.new(pitches: [Pitch], repeat_allowance: Size) -> Parser {
 
 // Returns the steps that this token adds.
 pub fn Parser.parse(edit self, token: Token) -> List<Step> fails Stopped {
+  claim @given == if succeeds { old @given + result } else { old @given }
+
   span = token.span
   if token.meaning is not some(:octave_after(_)) { @end_note() }
   if token.meaning is not some(:octave_before(_) | :swara(_)) { @end_prefix() }
@@ -77,6 +82,7 @@ pub fn Parser.parse(edit self, token: Token) -> List<Step> fails Stopped {
     some(:ignored) => {}
   }
 
+  @given = proof_only(@given + @steps)
   replace(edit @steps, [])
 }
 

@@ -1,9 +1,11 @@
 // Plays the parser's steps onto a timeline, and checks each mark against the tala.
 
-import ./fraction { Fraction, Overflow, Positive, whole }
+import ./fraction { Overflow, Positive, whole }
 import ./groups { Groups }
 import ./parser { Step }
 import ./pitches { Pitch }
+import ./ratio { is_exactly, sum_is_exact }
+import ./score { Score, note_length, score_of }
 import ./span { Span }
 import ./suspects
 import ./tala { Ending, Mismatch, Position, Tala }
@@ -16,24 +18,45 @@ pub type Performer {
   speeds: List<Positive>,
   pub readonly position: Position,
   mismatches: List<Mismatch> = [],
+  pub readonly played: ProofOnly<List<Step>> = proof_only([]),
+}
+
+pub spec fn Performer.tala(self) -> Tala {
+  Tala { sections: @position.sections, notes_per_beat: @groups.notes_per_beat }
+}
+
+pub spec fn Performer.score(self) -> Score { score_of(@played, @tala()) }
+
+// Whether all that it has for the editor is as the score says. A step that fails leaves this true.
+pub spec fn Performer.gives(self, score: Score) -> Bool { is_exactly(@timeline.now, score.length) }
+
+// Whether it can also go on from the end of the score.
+pub spec fn Performer.follows(self, score: Score) -> Bool {
+  @gives(score) and @groups.speeds() == score.speeds
 }
 
 // Whether every mark so far fell just where a metronome would put it, or a report is on its way.
 pub spec fn Performer.is_in_time(self) -> Bool { @position.is_in_time() or @mismatches.size > 0 }
 
 pub fn Performer.new(pitches: [Pitch], tala: Tala, speeds: [Positive]) -> Performer {
+  claim result.played == [] and result.tala() == tala and result.follows(result.score())
+
   Performer {
     timeline: Timeline.new(pitches),
-    groups: Groups.new(Fraction { numerator: 1, denominator: tala.notes_per_beat }),
+    groups: Groups.new(tala.notes_per_beat),
     speeds,
     position: Position.new(tala.sections),
   }
 }
 
 pub fn Performer.play(edit self, step: Step) fails Overflow {
+  proved require @follows(@score())
+  claim @played == if succeeds { old @played + [step] } else { old @played }
+  claim if succeeds { @follows(@score()) } else { @gives(@score()) }
+  claim @tala() == (old self).tala()
+
   claim @timeline.pitches == old @timeline.pitches
   claim @timeline.taken_until == old @timeline.taken_until
-  claim @position.sections == old @position.sections
   claim if succeeds and (old self).is_in_time() { @is_in_time() }
   claim if (old @timeline).awaits_holds() { @timeline.awaits_holds() }
 
@@ -41,21 +64,46 @@ pub fn Performer.play(edit self, step: Step) fails Overflow {
   claim if step.action is not :strike(_) { @timeline.finished == old @timeline.finished }
   claim if step.action is not :strike(_) | :hold(_) { @timeline.now == old @timeline.now }
 
+  spec score = @score()
+  spec unit = note_length(score.speeds, @groups.notes_per_beat)
   match step.action {
-    :strike(stroke) => @timeline.strike(stroke.tone, @groups.length_of(stroke.units), step.span)
-    :hold(units) => @timeline.hold(@groups.length_of(units), step.span)
+    :strike(stroke) => {
+      length = @groups.length_of(stroke.units)
+      @timeline.strike(stroke.tone, length, step.span)
+      proof sum_is_exact(
+        @timeline.now,
+        old @timeline.now,
+        length,
+        score.length,
+        unit.times(stroke.units),
+      )
+    }
+    :hold(units) => {
+      length = @groups.length_of(units)
+      @timeline.hold(length, step.span)
+      proof sum_is_exact(@timeline.now, old @timeline.now, length, score.length, unit.times(units))
+    }
     :retune(tone) => @timeline.retune(tone, step.span)
     :open(speed) => @groups.open(speed, step.span, @timeline.now)
     :close(count) => @groups.close(count, step.span, @position.last_mark, @timeline.now)
     :mark(ending) => @check_mark(ending, step.span)
   }
+
+  @played = proof_only(@played + [step])
 }
 
 // Checks the last cycle, and finishes the last note. `end` is the empty span where the text ends.
 pub fn Performer.finish(edit self, end: Span) fails Overflow {
-  @check_mark(:phrase, end)
+  proved require @follows(@score())
+  claim if succeeds {
+    @played == old @played + [end_step(end)] and @gives(@score())
+  }
+
+  @play(end_step(end))
   @timeline.finish_note()
 }
+
+pub fn end_step(end: Span) -> Step { Step { action: :mark(:phrase), span: end } }
 
 // Returns the notes that were finished since the last call.
 pub fn Performer.take_notes(edit self) -> List<Note> { @timeline.take_finished() }

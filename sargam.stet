@@ -8,7 +8,9 @@ import ./parser { Parser }
 import ./performer { Performer }
 import ./pitches { ListedTwice, Pitch, check_table, is_from_table }
 import ./problem { Problem, Stopped }
+import ./ratio { is_exactly }
 import ./scanner { Scanner }
+import ./score { Score }
 import ./signs { BadSigns, Sign, speeds_of }
 import ./tala { Mismatch, Tala, is_at_beat }
 import ./timeline { Note, fills }
@@ -36,6 +38,13 @@ pub data Reading {
 
 // Reads one phrase, from its start to its end.
 pub type Reader { scanner: Scanner, parser: Parser, performer: Performer, stopped: Stopped? = none }
+  // Every step that's written is played, and no other. A stop only leaves out the last ones.
+  claim @performer.played.is_prefix_of(@parser.given) and @performer.gives(@score())
+  claim if @stopped is none {
+    @performer.played == @parser.given and @performer.follows(@score())
+  }
+
+spec fn Reader.score(self) -> Score { @performer.score() }
 
 spec fn Reader.is_in_time(self) -> Bool { @performer.is_in_time() or @stopped is not none }
 
@@ -50,6 +59,10 @@ export fn Reader.new(setup: Setup) -> Reader fails BadSigns | ListedTwice {
   }
 
   claim if succeeds { result.performer.timeline.awaits_holds() }
+
+  claim if succeeds {
+    result.performer.tala() == setup.tala and result.parser.given == []
+  }
 
   check_table(setup.pitches)
   Reader {
@@ -67,6 +80,9 @@ export fn Reader.push(edit self, text: Str) -> Reading fails Stopped {
   claim fails == (old @stopped is not none)
   claim if succeeds { result.stopped == @stopped } else { @stopped == old @stopped }
 
+  // Nothing is padded: the phrase is as long as its written notes, rests and holds.
+  claim if succeeds { is_exactly(result.length, @score().length) }
+
   // These notes carry on exactly where the last call's ended.
   claim if succeeds {
     fills(result.notes, old @performer.timeline.taken_until, @performer.timeline.taken_until)
@@ -83,19 +99,24 @@ export fn Reader.push(edit self, text: Str) -> Reading fails Stopped {
   }
 
   claim @performer.timeline.pitches == old @performer.timeline.pitches
-  claim @performer.position.sections == old @performer.position.sections
+  claim @performer.tala() == (old @performer).tala()
   claim if succeeds and (old self).is_in_time() and result.mismatches.is_empty() { @is_in_time() }
 
   if @stopped is some(stopped) { fail stopped }
 
-  // Failing here would lose what the same text gives when it's typed a key at a time.
-  @read(text, is_end: false) catch stopped { @stopped = stopped }
-  @take_reading()
+  // Failing on a new stop would lose what the same text gives when it's typed a key at a time.
+  @read(text, is_end: false)
+  take_reading(edit @parser, edit @performer, @stopped)
 }
 
 // Ends the phrase, and returns all that's left of it.
 export fn Reader.finish(take self) -> Reading fails Stopped {
   claim if old @stopped is not none { fails } else if succeeds { result.stopped is none }
+
+  // Nothing is padded at the end either.
+  claim if succeeds {
+    is_exactly(result.length, (old self).read_to_end().score().length)
+  }
 
   // These notes reach exactly to the end of the phrase.
   claim if succeeds {
@@ -111,35 +132,55 @@ export fn Reader.finish(take self) -> Reading fails Stopped {
     is_at_beat(result.length, 0, old @performer.position.sections)
   }
 
-  if @stopped is some(stopped) { fail stopped }
-  @read("", is_end: true)
-  @parser.finish()
-  end = @scanner.end
-  @performer.finish(end) catch Overflow(_) { fail Stopped.overflow(end) }
-  @take_reading()
+  var ended = @read_to_end()
+  if ended.stopped is some(stopped) { fail stopped }
+  end = ended.scanner.end
+  ended.performer.finish(end) catch Overflow(_) { fail Stopped.overflow(end) }
+  take_reading(edit ended.parser, edit ended.performer, none)
 }
 
-fn Reader.read(edit self, text: Str, is_end: Bool) fails Stopped {
+// Reads the text that was waiting in case more would follow. It returns the reader, so that
+// finish's claims can speak of the whole phrase.
+fn Reader.read_to_end(take self) -> Reader {
+  claim result.performer.tala() == (old @performer).tala()
+
+  if @stopped is none { @read("", is_end: true) }
+  @parser.finish()
+  self
+}
+
+// Plays as much of the text as is certain, or up to a stop.
+fn Reader.read(edit self, text: Str, is_end: Bool) {
+  proved require @stopped is none
   claim @performer.timeline.pitches == old @performer.timeline.pitches
   claim @performer.timeline.taken_until == old @performer.timeline.taken_until
-  claim @performer.position.sections == old @performer.position.sections
-  claim @stopped == old @stopped
-  claim if succeeds and (old self).is_in_time() { @is_in_time() }
+  claim @performer.tala() == (old @performer).tala()
+  claim if (old self).is_in_time() { @is_in_time() }
   claim if (old @performer.timeline).awaits_holds() { @performer.timeline.awaits_holds() }
 
   for token in @scanner.scan(text, is_end) {
-    for step in @parser.parse(token) {
-      @performer.play(step) catch Overflow(_) { fail Stopped.overflow(step.span) }
+    steps = @parser.parse(token) catch stopped {
+      @stopped = stopped
+      return
+    }
+
+    for at, step in steps {
+      invariant @performer.played + steps[at..] == @parser.given
+
+      @performer.play(step) catch Overflow(_) {
+        @stopped = :overflow(step.span)
+        return
+      }
     }
   }
 }
 
-fn Reader.take_reading(edit self) -> Reading {
+fn take_reading(edit parser: Parser, edit performer: Performer, stopped: Stopped?) -> Reading {
   Reading {
-    notes: @performer.take_notes(),
-    mismatches: @performer.take_mismatches(),
-    problems: @parser.take_problems(),
-    length: @performer.timeline.now,
-    stopped: @stopped,
+    notes: performer.take_notes(),
+    mismatches: performer.take_mismatches(),
+    problems: parser.take_problems(),
+    length: performer.timeline.now,
+    stopped,
   }
 }

@@ -1,0 +1,49 @@
+// Numbers for claims. Unlike a Fraction, a Ratio has no limit and is never reduced, so what's
+// claimed of a time doesn't rest on the code that works it out.
+
+import ./fraction { Fraction, has_value, is_sum }
+
+pub spec data Ratio { numerator: Int, denominator: Int } where denominator > 0
+
+pub spec fn ratio_of(number: Int) -> Ratio { Ratio { numerator: number, denominator: 1 } }
+
+pub spec fn Ratio.plus(self, other: Ratio) -> Ratio {
+  Ratio {
+    numerator: @numerator * other.denominator + other.numerator * @denominator,
+    denominator: @denominator * other.denominator,
+  }
+}
+
+pub spec fn Ratio.times(self, factor: Int) -> Ratio {
+  Ratio { numerator: @numerator * factor, denominator: @denominator }
+}
+
+pub spec fn Ratio.equals(self, other: Ratio) -> Bool {
+  @numerator * other.denominator == other.numerator * @denominator
+}
+
+spec fn exact(fraction: Fraction) -> Ratio {
+  Ratio { numerator: fraction.numerator, denominator: fraction.denominator }
+}
+
+pub spec fn is_exactly(fraction: Fraction, ratio: Ratio) -> Bool {
+  has_value(fraction, ratio.numerator, ratio.denominator)
+}
+
+pub proof fn sum_is_exact(total: Fraction, a: Fraction, b: Fraction, x: Ratio, y: Ratio) {
+  require is_sum(total, a, b), is_exactly(a, x), is_exactly(b, y)
+  claim is_exactly(total, x.plus(y))
+
+  sums_are_equal(exact(a), exact(b), x, y)
+  equals_carries_over(exact(total), exact(a).plus(exact(b)), x.plus(y))
+}
+
+proof fn sums_are_equal(a: Ratio, b: Ratio, x: Ratio, y: Ratio) {
+  require a.equals(x), b.equals(y)
+  claim a.plus(b).equals(x.plus(y))
+}
+
+proof fn equals_carries_over(a: Ratio, b: Ratio, c: Ratio) {
+  require a.equals(b), b.equals(c)
+  claim a.equals(c)
+}
