@@ -101,7 +101,8 @@ For every setup and text, unless the reader stops or a call panics:
 - **A wrong cycle is reported.** A written mark is found wrong exactly when the stretch since the last
   one isn't as long as the tala says. If the editor gets no mismatch, the phrase is a whole number of
   cycles.
-- **Every pitch is a row of the arranger's table,** and a note is only unpitched if it has no row.
+- **Every note that the parser found is given once, in order, with the table's pitch for its tone.**
+  It's only unpitched if the table has no row for that tone, and a table with two is refused.
 
 These are only tested: which notes, holds and marks a text stands for, what a repeat plays
 again, that every wrong mark reaches the editor with the right figures, the guess at the

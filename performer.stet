@@ -9,7 +9,7 @@ import ./score { Score, note_length, score_of }
 import ./span { Span }
 import ./suspects
 import ./tala { Ending, Mismatch, Position, Tala }
-import ./timeline { Note, Timeline }
+import ./timeline { Note, Timeline, are_as_written }
 
 pub type Performer {
   pub readonly timeline: Timeline,
@@ -28,7 +28,9 @@ pub spec fn Performer.tala(self) -> Tala {
 pub spec fn Performer.score(self) -> Score { score_of(@played, @tala()) }
 
 // Whether all that it has for the editor is as the score says. A step that fails leaves this true.
-pub spec fn Performer.gives(self, score: Score) -> Bool { is_exactly(@timeline.now, score.length) }
+pub spec fn Performer.gives(self, score: Score) -> Bool {
+  is_exactly(@timeline.now, score.length) and @timeline.has_notes(score.notes)
+}
 
 // Whether it can also go on from the end of the score.
 pub spec fn Performer.follows(self, score: Score) -> Bool {
@@ -57,6 +59,7 @@ pub fn Performer.play(edit self, step: Step) fails Overflow {
 
   claim @timeline.pitches == old @timeline.pitches
   claim @timeline.taken_until == old @timeline.taken_until
+    and @timeline.taken == old @timeline.taken
   claim if succeeds and (old self).is_in_time() { @is_in_time() }
   claim if (old @timeline).awaits_holds() { @timeline.awaits_holds() }
 
@@ -95,15 +98,15 @@ pub fn Performer.play(edit self, step: Step) fails Overflow {
 // Checks the last cycle, and finishes the last note. `end` is the empty span where the text ends.
 pub fn Performer.finish(edit self, end: Span) fails Overflow {
   proved require @follows(@score())
+  spec score = (old self).score()
+  claim if succeeds { is_exactly(@timeline.now, score.length) }
   claim if succeeds {
-    @played == old @played + [end_step(end)] and @gives(@score())
+    are_as_written(@timeline.taken + @timeline.finished, score.notes, @timeline.pitches)
   }
 
-  @play(end_step(end))
+  @check_mark(:phrase, end)
   @timeline.finish_note()
 }
-
-pub fn end_step(end: Span) -> Step { Step { action: :mark(:phrase), span: end } }
 
 // Returns the notes that were finished since the last call.
 pub fn Performer.take_notes(edit self) -> List<Note> { @timeline.take_finished() }

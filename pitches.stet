@@ -26,9 +26,17 @@ pub spec fn is_from_table(sound: Sound, pitches: [Pitch]) -> Bool {
   }
 }
 
+// Whether this is the sound of the tone that was written, or of a rest if there's none.
+pub spec fn is_sound_of(sound: Sound, written: Tone?, pitches: [Pitch]) -> Bool {
+  is_from_table(sound, pitches) and match sound {
+    :rest => written is none
+    :pitched(pitch) => written == pitch.tone
+    :unpitched(tone) => written == tone
+  }
+}
+
 pub fn look_up(pitches: [Pitch], tone: Tone) -> Sound {
-  claim is_from_table(result, pitches)
-  claim result == :unpitched(tone) or (result is :pitched(found) and found.tone == tone)
+  claim is_sound_of(result, tone, pitches)
 
   row = pitches.first_where(pitch => pitch.tone == tone) else return :unpitched(tone)
   :pitched(row)
@@ -41,9 +49,22 @@ ListedTwice is Shown {
   fn text(self) -> Text { "the table has two pitches for {@tone}" }
 }
 
+pub spec fn lists_each_once(pitches: [Pitch]) -> Bool {
+  every later in 0..pitches.size {
+    every earlier in 0..later { pitches[earlier].tone != pitches[later].tone }
+  }
+}
+
 pub fn check_table(pitches: [Pitch]) fails ListedTwice {
+  claim succeeds == lists_each_once(pitches)
+
   var seen = Set<Tone>()
-  for pitch in pitches {
+  for at, pitch in pitches {
+    invariant lists_each_once(pitches[..at])
+    invariant every tone: Tone {
+      seen.has(tone) == any row in pitches[..at] { row.tone == tone }
+    }
+
     if seen.has(pitch.tone) { fail ListedTwice { tone: pitch.tone } }
     seen.add(pitch.tone)
   }

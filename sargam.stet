@@ -6,14 +6,14 @@
 import ./fraction { Fraction, Overflow, whole }
 import ./parser { Parser }
 import ./performer { Performer }
-import ./pitches { ListedTwice, Pitch, check_table, is_from_table }
+import ./pitches { ListedTwice, Pitch, check_table, is_from_table, lists_each_once }
 import ./problem { Problem, Stopped }
 import ./ratio { is_exactly }
 import ./scanner { Scanner }
 import ./score { Score }
 import ./signs { BadSigns, Sign, speeds_of }
 import ./tala { Mismatch, Tala, is_at_beat }
-import ./timeline { Note, fills }
+import ./timeline { Note, are_as_written, fills }
 
 // What the editor supplies.
 pub data Setup {
@@ -46,6 +46,9 @@ pub type Reader { scanner: Scanner, parser: Parser, performer: Performer, stoppe
 
 spec fn Reader.score(self) -> Score { @performer.score() }
 
+// Every note that `push` has returned.
+spec fn Reader.notes_given(self) -> [Note] { @performer.timeline.taken }
+
 spec fn Reader.is_in_time(self) -> Bool { @performer.is_in_time() or @stopped is not none }
 
 export fn Reader.new(setup: Setup) -> Reader fails BadSigns | ListedTwice {
@@ -62,6 +65,10 @@ export fn Reader.new(setup: Setup) -> Reader fails BadSigns | ListedTwice {
 
   claim if succeeds {
     result.performer.tala() == setup.tala and result.parser.given == []
+  }
+
+  claim if succeeds {
+    lists_each_once(setup.pitches) and result.notes_given() == []
   }
 
   check_table(setup.pitches)
@@ -82,6 +89,12 @@ export fn Reader.push(edit self, text: Str) -> Reading fails Stopped {
 
   // Nothing is padded: the phrase is as long as its written notes, rests and holds.
   claim if succeeds { is_exactly(result.length, @score().length) }
+
+  // The editor now has every written note but the newest, with its own pitch and all of its holds.
+  claim if succeeds {
+    @notes_given() == (old self).notes_given() + result.notes
+      and are_as_written(@notes_given(), @score().finished_notes(), @performer.timeline.pitches)
+  }
 
   // These notes carry on exactly where the last call's ended.
   claim if succeeds {
@@ -114,8 +127,16 @@ export fn Reader.finish(take self) -> Reading fails Stopped {
   claim if old @stopped is not none { fails } else if succeeds { result.stopped is none }
 
   // Nothing is padded at the end either.
+  spec score = (old self).read_to_end().score()
+  claim if succeeds { is_exactly(result.length, score.length) }
+
+  // The editor now has every written note.
   claim if succeeds {
-    is_exactly(result.length, (old self).read_to_end().score().length)
+    are_as_written(
+      (old self).notes_given() + result.notes,
+      score.notes,
+      old @performer.timeline.pitches,
+    )
   }
 
   // These notes reach exactly to the end of the phrase.
@@ -154,6 +175,7 @@ fn Reader.read(edit self, text: Str, is_end: Bool) {
   proved require @stopped is none
   claim @performer.timeline.pitches == old @performer.timeline.pitches
   claim @performer.timeline.taken_until == old @performer.timeline.taken_until
+  claim @notes_given() == (old self).notes_given()
   claim @performer.tala() == (old @performer).tala()
   claim if (old self).is_in_time() { @is_in_time() }
   claim if (old @performer.timeline).awaits_holds() { @performer.timeline.awaits_holds() }

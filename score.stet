@@ -3,17 +3,23 @@
 
 import ./fraction { Positive }
 import ./parser { Step }
+import ./pitches { Tone }
 import ./ratio { Ratio, ratio_of }
+import ./span { Span }
 import ./tala { Count, Tala }
+
+// A note with all of its holds so far. A rest has no tone.
+pub spec data WrittenNote { tone: Tone?, start: Ratio, end: Ratio, span: Span }
 
 pub spec data Score {
   // Of the groups that are open, outermost first.
   speeds: [Positive],
   length: Ratio,
+  notes: [WrittenNote],
 }
 
 pub spec fn score_of(steps: [Step], tala: Tala) -> Score {
-  last = steps.last() else return Score { speeds: [], length: ratio_of(0) }
+  last = steps.last() else return Score { speeds: [], length: ratio_of(0), notes: [] }
   score_of(steps[..steps.size - 1], tala).after(last, tala)
 }
 
@@ -21,12 +27,37 @@ pub spec fn score_of(steps: [Step], tala: Tala) -> Score {
 pub spec fn Score.after(self, step: Step, tala: Tala) -> Score {
   unit = note_length(@speeds, tala.notes_per_beat)
   match step.action {
-    :strike(stroke) => Score { ..self, length: @length.plus(unit.times(stroke.units)) }
-    :hold(units) => Score { ..self, length: @length.plus(unit.times(units)) }
+    :strike(stroke) => @struck(stroke.tone, unit.times(stroke.units), step.span)
+    :hold(units) => @held(unit.times(units), step.span)
+    :retune(tone) => @retuned(tone, step.span)
     :open(speed) => Score { ..self, speeds: @speeds + [speed] }
     :close(_) => Score { ..self, speeds: @speeds[..max(@speeds.size - 1, 0)] }
-    :retune(_) | :mark(_) => self
+    :mark(_) => self
   }
+}
+
+// All but the newest, which a hold could still make longer.
+pub spec fn Score.finished_notes(self) -> [WrittenNote] { @notes[..max(@notes.size - 1, 0)] }
+
+spec fn Score.struck(self, tone: Tone?, beats: Ratio, span: Span) -> Score {
+  end = @length.plus(beats)
+  Score { ..self, length: end, notes: @notes + [WrittenNote { tone, start: @length, end, span }] }
+}
+
+// A hold with nothing before it is a rest.
+spec fn Score.held(self, beats: Ratio, span: Span) -> Score {
+  last = @notes.last() else return @struck(none, beats, span)
+  end = @length.plus(beats)
+  Score {
+    ..self,
+    length: end,
+    notes: @notes.with_item_at(@notes.size - 1, WrittenNote { ..last, end }),
+  }
+}
+
+spec fn Score.retuned(self, tone: Tone, span: Span) -> Score {
+  last = @notes.last() else return self
+  Score { ..self, notes: @notes.with_item_at(@notes.size - 1, WrittenNote { ..last, tone, span }) }
 }
 
 // How many beats one note lasts, inside groups with these speeds.

@@ -1,7 +1,9 @@
 // Lays notes and rests end to end. The newest one stays unfinished, since a hold may still follow.
 
 import ./fraction { Fraction, Overflow, Positive, is_sum, whole }
-import ./pitches { Pitch, Sound, Tone, is_from_table, look_up }
+import ./pitches { Pitch, Sound, Tone, is_from_table, is_sound_of, look_up }
+import ./ratio { is_exactly }
+import ./score { WrittenNote }
 import ./span { Span }
 
 // A note or a rest, with all of its holds. Times are in beats, from the start of the phrase.
@@ -29,10 +31,21 @@ pub spec fn fills(notes: [Note], start: Fraction, end: Fraction) -> Bool {
     }
 }
 
+// Whether these are the notes that were written, one for one, with their own pitches and times.
+pub spec fn are_as_written(notes: [Note], written: [WrittenNote], pitches: [Pitch]) -> Bool {
+  notes.size == written.size and every at, note in notes {
+    is_sound_of(note.sound, written[at].tone, pitches)
+      and is_exactly(note.start, written[at].start)
+      and is_exactly(note.end, written[at].end)
+      and note.span == written[at].span
+  }
+}
+
 pub type Timeline {
   pub readonly pitches: List<Pitch>,
   // Where the notes that were already taken end.
   pub readonly taken_until: Fraction = whole(0),
+  pub readonly taken: ProofOnly<List<Note>> = proof_only([]),
   pub readonly finished: List<Note> = [],
   unfinished: Unfinished? = none,
   pub readonly now: Fraction = whole(0),
@@ -41,10 +54,23 @@ pub type Timeline {
   claim if @unfinished is some(note) { note.start.is_less_than(@now) }
   claim every note in @finished { is_from_table(note.sound, @pitches) }
   claim every method { @pitches == old @pitches }
-  claim every method except [take_finished] { @taken_until == old @taken_until }
+  claim every method except [take_finished] {
+    @taken_until == old @taken_until and @taken == old @taken
+  }
 
 // Whether the newest note, if there is one, is still open to holds.
 pub spec fn Timeline.awaits_holds(self) -> Bool { @unfinished is not none or @now == whole(0) }
+
+// Whether it has just these notes, of which only the newest is unfinished.
+pub spec fn Timeline.has_notes(self, written: [WrittenNote]) -> Bool {
+  newest = written.last() else return @taken + @finished == [] and @unfinished is none
+  are_as_written(@taken + @finished, written[..written.size - 1], @pitches)
+    and @unfinished is some(note)
+    and note.tone == newest.tone
+    and note.span == newest.span
+    and is_exactly(note.start, newest.start)
+    and is_exactly(@now, newest.end)
+}
 
 pub fn Timeline.new(pitches: [Pitch]) -> Timeline {
   claim result.pitches == pitches and result.taken_until == whole(0) and result.awaits_holds()
@@ -95,8 +121,9 @@ pub fn Timeline.finish_note(edit self) fails Overflow {
 // Returns the notes that were finished since the last call.
 pub fn Timeline.take_finished(edit self) -> List<Note> {
   claim result == old @finished and fills(result, old @taken_until, @taken_until)
-  claim @now == old @now
+  claim @now == old @now and @taken == old @taken + result
 
+  @taken = proof_only(@taken + @finished)
   if @finished.last() is some(note) { @taken_until = note.end }
   replace(edit @finished, [])
 }
