@@ -98,14 +98,15 @@ For every setup and text, unless the reader stops or a call panics:
   does, and `push` always keeps the newest note back.
 - **Nothing is padded.** The phrase is exactly as long as the notes, rests and holds that the parser
   found, each at the speed of the groups around it.
-- **A wrong cycle is reported.** A written mark is found wrong exactly when the stretch since the last
-  one isn't as long as the tala says. If the editor gets no mismatch, the phrase is a whole number of
+- **A wrong cycle is reported.** The editor gets a mismatch for just those marks whose stretch isn't
+  as long as the tala says, and for a short last cycle, each with the right mark, cycle and gap.
+  If the editor gets no mismatch, the phrase is a whole number of
   cycles.
 - **Every note that the parser found is given once, in order, with the table's pitch for its tone.**
   It's only unpitched if the table has no row for that tone, and a table with two is refused.
 
 These are only tested: which notes, holds and marks a text stands for, what a repeat plays
-again, that every wrong mark reaches the editor with the right figures, the guess at the
+again, the guess at the
 group, the reports of slips, that typing gives the same as pasting, and that ordinary text doesn't
 stop the reader. Made-up phrases are compared with a plain model in tests/model.tests, and
 test/hosts.sh runs the Rust caller's tests. Indexes and overflow that aren't proved safe are checked

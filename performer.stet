@@ -5,10 +5,10 @@ import ./groups { Groups }
 import ./parser { Step }
 import ./pitches { Pitch }
 import ./ratio { is_exactly, sum_is_exact }
-import ./score { Score, note_length, score_of }
+import ./score { Score, score_of }
 import ./span { Span }
 import ./suspects
-import ./tala { Ending, Mismatch, Position, Tala }
+import ./tala { Ending, Mismatch, Position, Tala, report_all }
 import ./timeline { Note, Timeline, are_as_written }
 
 pub type Performer {
@@ -18,6 +18,7 @@ pub type Performer {
   speeds: List<Positive>,
   pub readonly position: Position,
   mismatches: List<Mismatch> = [],
+  pub readonly taken_mismatches: ProofOnly<List<Mismatch>> = proof_only([]),
   pub readonly played: ProofOnly<List<Step>> = proof_only([]),
 }
 
@@ -27,14 +28,20 @@ pub spec fn Performer.tala(self) -> Tala {
 
 pub spec fn Performer.score(self) -> Score { score_of(@played, @tala()) }
 
+pub spec fn Performer.has_reports(self, score: Score) -> Bool {
+  report_all(@taken_mismatches + @mismatches, score.wrong_marks)
+}
+
 // Whether all that it has for the editor is as the score says. A step that fails leaves this true.
 pub spec fn Performer.gives(self, score: Score) -> Bool {
-  is_exactly(@timeline.now, score.length) and @timeline.has_notes(score.notes)
+  is_exactly(@timeline.now, score.length)
+    and @timeline.has_notes(score.notes)
+    and @has_reports(score)
 }
 
 // Whether it can also go on from the end of the score.
 pub spec fn Performer.follows(self, score: Score) -> Bool {
-  @gives(score) and @groups.speeds() == score.speeds
+  @gives(score) and @groups.speeds() == score.speeds and @position.follows(score)
 }
 
 // Whether every mark so far fell just where a metronome would put it, or a report is on its way.
@@ -55,7 +62,7 @@ pub fn Performer.play(edit self, step: Step) fails Overflow {
   proved require @follows(@score())
   claim @played == if succeeds { old @played + [step] } else { old @played }
   claim if succeeds { @follows(@score()) } else { @gives(@score()) }
-  claim @tala() == (old self).tala()
+  claim @tala() == (old self).tala() and @taken_mismatches == old @taken_mismatches
 
   claim @timeline.pitches == old @timeline.pitches
   claim @timeline.taken_until == old @timeline.taken_until
@@ -68,7 +75,6 @@ pub fn Performer.play(edit self, step: Step) fails Overflow {
   claim if step.action is not :strike(_) | :hold(_) { @timeline.now == old @timeline.now }
 
   spec score = @score()
-  spec unit = note_length(score.speeds, @groups.notes_per_beat)
   match step.action {
     :strike(stroke) => {
       length = @groups.length_of(stroke.units)
@@ -78,13 +84,19 @@ pub fn Performer.play(edit self, step: Step) fails Overflow {
         old @timeline.now,
         length,
         score.length,
-        unit.times(stroke.units),
+        score.length_of(stroke.units),
       )
     }
     :hold(units) => {
       length = @groups.length_of(units)
       @timeline.hold(length, step.span)
-      proof sum_is_exact(@timeline.now, old @timeline.now, length, score.length, unit.times(units))
+      proof sum_is_exact(
+        @timeline.now,
+        old @timeline.now,
+        length,
+        score.length,
+        score.length_of(units),
+      )
     }
     :retune(tone) => @timeline.retune(tone, step.span)
     :open(speed) => @groups.open(speed, step.span, @timeline.now)
@@ -104,6 +116,8 @@ pub fn Performer.finish(edit self, end: Span) fails Overflow {
     are_as_written(@timeline.taken + @timeline.finished, score.notes, @timeline.pitches)
   }
 
+  claim if succeeds { @has_reports(score.marked(:phrase, end)) }
+
   @check_mark(:phrase, end)
   @timeline.finish_note()
 }
@@ -112,13 +126,24 @@ pub fn Performer.finish(edit self, end: Span) fails Overflow {
 pub fn Performer.take_notes(edit self) -> List<Note> { @timeline.take_finished() }
 
 // Returns the mismatches that were found since the last call.
-pub fn Performer.take_mismatches(edit self) -> List<Mismatch> { replace(edit @mismatches, []) }
+pub fn Performer.take_mismatches(edit self) -> List<Mismatch> {
+  @taken_mismatches = proof_only(@taken_mismatches + @mismatches)
+  replace(edit @mismatches, [])
+}
 
 fn Performer.check_mark(edit self, ending: Ending, mark: Span) fails Overflow {
+  proved require @follows(@score())
+  spec marked = (old self).score().marked(ending, mark)
+  claim if succeeds {
+    @has_reports(marked) and @position.follows(marked)
+  } else {
+    @mismatches == old @mismatches
+  }
+
   // Nothing is ever added to fill a cycle.
   claim identical(@timeline, old @timeline)
 
-  if @position.check(ending, @timeline.now, mark) is some(mismatch) {
+  if @position.check(ending, @timeline.now, mark, proof_only(@score())) is some(mismatch) {
     tallies = @groups.tallies(mismatch.start, @timeline.now)
     excess = mismatch.written.minus(whole(mismatch.expected))
     suspect = suspects.likeliest(tallies, excess, @groups.plain_unit, @speeds)

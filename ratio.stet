@@ -14,9 +14,13 @@ pub spec fn Ratio.plus(self, other: Ratio) -> Ratio {
   }
 }
 
+pub spec fn Ratio.minus(self, other: Ratio) -> Ratio { @plus(other.times(-1)) }
+
 pub spec fn Ratio.times(self, factor: Int) -> Ratio {
   Ratio { numerator: @numerator * factor, denominator: @denominator }
 }
+
+pub spec fn Ratio.rounded_up(self) -> Int { @numerator.ceil_div(@denominator) }
 
 pub spec fn Ratio.equals(self, other: Ratio) -> Bool {
   @numerator * other.denominator == other.numerator * @denominator
@@ -36,6 +40,34 @@ pub proof fn sum_is_exact(total: Fraction, a: Fraction, b: Fraction, x: Ratio, y
 
   sums_are_equal(exact(a), exact(b), x, y)
   equals_carries_over(exact(total), exact(a).plus(exact(b)), x.plus(y))
+}
+
+pub proof fn difference_is_exact(total: Fraction, a: Fraction, b: Fraction, x: Ratio, y: Ratio) {
+  require is_sum(total, a, b), is_exactly(total, x), is_exactly(a, y)
+  claim is_exactly(b, x.minus(y))
+
+  sums_are_equal(exact(total), exact(a).times(-1), x, y.times(-1))
+  equals_carries_over(exact(b), exact(total).minus(exact(a)), x.minus(y))
+}
+
+// Equal numbers compare with whole numbers in the same way.
+pub proof fn compares_alike(fraction: Fraction, ratio: Ratio, number: Int) {
+  require is_exactly(fraction, ratio)
+  claim has_value(fraction, number, 1) == ratio.equals(ratio_of(number))
+}
+
+pub proof fn rounds_alike(fraction: Fraction, ratio: Ratio) {
+  require is_exactly(fraction, ratio)
+  claim fraction.numerator.ceil_div(fraction.denominator) == ratio.rounded_up()
+
+  spec up = ratio.rounded_up()
+  keeps_order(ratio, exact(fraction), up)
+  keeps_order(ratio, exact(fraction), up - 1)
+}
+
+proof fn keeps_order(a: Ratio, b: Ratio, number: Int) {
+  require a.equals(b)
+  claim (a.numerator <= number * a.denominator) == (b.numerator <= number * b.denominator)
 }
 
 proof fn sums_are_equal(a: Ratio, b: Ratio, x: Ratio, y: Ratio) {

@@ -12,7 +12,7 @@ import ./ratio { is_exactly }
 import ./scanner { Scanner }
 import ./score { Score }
 import ./signs { BadSigns, Sign, speeds_of }
-import ./tala { Mismatch, Tala, is_at_beat }
+import ./tala { Mismatch, Tala, is_at_beat, report_all }
 import ./timeline { Note, are_as_written, fills }
 
 // What the editor supplies.
@@ -49,6 +49,9 @@ spec fn Reader.score(self) -> Score { @performer.score() }
 // Every note that `push` has returned.
 spec fn Reader.notes_given(self) -> [Note] { @performer.timeline.taken }
 
+// Every mismatch that `push` has returned.
+spec fn Reader.mismatches_given(self) -> [Mismatch] { @performer.taken_mismatches }
+
 spec fn Reader.is_in_time(self) -> Bool { @performer.is_in_time() or @stopped is not none }
 
 export fn Reader.new(setup: Setup) -> Reader fails BadSigns | ListedTwice {
@@ -68,7 +71,9 @@ export fn Reader.new(setup: Setup) -> Reader fails BadSigns | ListedTwice {
   }
 
   claim if succeeds {
-    lists_each_once(setup.pitches) and result.notes_given() == []
+    lists_each_once(setup.pitches)
+      and result.notes_given() == []
+      and result.mismatches_given() == []
   }
 
   check_table(setup.pitches)
@@ -94,6 +99,12 @@ export fn Reader.push(edit self, text: Str) -> Reading fails Stopped {
   claim if succeeds {
     @notes_given() == (old self).notes_given() + result.notes
       and are_as_written(@notes_given(), @score().finished_notes(), @performer.timeline.pitches)
+  }
+
+  // It has a mismatch for every wrong mark so far, and for no other.
+  claim if succeeds {
+    @mismatches_given() == (old self).mismatches_given() + result.mismatches
+      and report_all(@mismatches_given(), @score().wrong_marks)
   }
 
   // These notes carry on exactly where the last call's ended.
@@ -127,7 +138,8 @@ export fn Reader.finish(take self) -> Reading fails Stopped {
   claim if old @stopped is not none { fails } else if succeeds { result.stopped is none }
 
   // Nothing is padded at the end either.
-  spec score = (old self).read_to_end().score()
+  spec last = (old self).read_to_end()
+  spec score = last.score().marked(:phrase, last.scanner.end)
   claim if succeeds { is_exactly(result.length, score.length) }
 
   // The editor now has every written note.
@@ -137,6 +149,11 @@ export fn Reader.finish(take self) -> Reading fails Stopped {
       score.notes,
       old @performer.timeline.pitches,
     )
+  }
+
+  // It has a mismatch for every wrong mark, and for a last cycle that's short, and for no other.
+  claim if succeeds {
+    report_all((old self).mismatches_given() + result.mismatches, score.wrong_marks)
   }
 
   // These notes reach exactly to the end of the phrase.
@@ -176,6 +193,7 @@ fn Reader.read(edit self, text: Str, is_end: Bool) {
   claim @performer.timeline.pitches == old @performer.timeline.pitches
   claim @performer.timeline.taken_until == old @performer.timeline.taken_until
   claim @notes_given() == (old self).notes_given()
+  claim @mismatches_given() == (old self).mismatches_given()
   claim @performer.tala() == (old @performer).tala()
   claim if (old self).is_in_time() { @is_in_time() }
   claim if (old @performer.timeline).awaits_holds() { @performer.timeline.awaits_holds() }

@@ -6,34 +6,49 @@ import ./parser { Step }
 import ./pitches { Tone }
 import ./ratio { Ratio, ratio_of }
 import ./span { Span }
-import ./tala { Count, Tala }
+import ./tala { Count, Ending, Tala }
 
 // A note with all of its holds so far. A rest has no tone.
 pub spec data WrittenNote { tone: Tone?, start: Ratio, end: Ratio, span: Span }
 
+// A mark that ends a stretch of the wrong length.
+pub spec data WrongMark { mark: Span, cycle: Int, start: Ratio, expected: Int, written: Ratio }
+
 pub spec data Score {
+  tala: Tala,
   // Of the groups that are open, outermost first.
-  speeds: [Positive],
-  length: Ratio,
-  notes: [WrittenNote],
-}
+  speeds: [Positive] = [],
+  length: Ratio = ratio_of(0),
+  notes: [WrittenNote] = [],
+  // When the last mark was, and the cycle and the section that it began.
+  last_mark: Ratio = ratio_of(0),
+  cycle: Int = 1,
+  section: Int = 0,
+  wrong_marks: [WrongMark] = [],
+} where 0 <= section < tala.sections.size
 
 pub spec fn score_of(steps: [Step], tala: Tala) -> Score {
-  last = steps.last() else return Score { speeds: [], length: ratio_of(0), notes: [] }
-  score_of(steps[..steps.size - 1], tala).after(last, tala)
+  claim result.tala == tala
+
+  last = steps.last() else return Score { tala }
+  score_of(steps[..steps.size - 1], tala).after(last)
 }
 
 // Only notes, rests and holds take any time.
-pub spec fn Score.after(self, step: Step, tala: Tala) -> Score {
-  unit = note_length(@speeds, tala.notes_per_beat)
+spec fn Score.after(self, step: Step) -> Score {
   match step.action {
-    :strike(stroke) => @struck(stroke.tone, unit.times(stroke.units), step.span)
-    :hold(units) => @held(unit.times(units), step.span)
+    :strike(stroke) => @struck(stroke.tone, @length_of(stroke.units), step.span)
+    :hold(units) => @held(@length_of(units), step.span)
     :retune(tone) => @retuned(tone, step.span)
     :open(speed) => Score { ..self, speeds: @speeds + [speed] }
     :close(_) => Score { ..self, speeds: @speeds[..max(@speeds.size - 1, 0)] }
-    :mark(_) => self
+    :mark(ending) => @marked(ending, step.span)
   }
+}
+
+// How many beats that many notes would last here.
+pub spec fn Score.length_of(self, units: Int) -> Ratio {
+  note_length(@speeds, @tala.notes_per_beat).times(units)
 }
 
 // All but the newest, which a hold could still make longer.
@@ -58,6 +73,35 @@ spec fn Score.held(self, beats: Ratio, span: Span) -> Score {
 spec fn Score.retuned(self, tone: Tone, span: Span) -> Score {
   last = @notes.last() else return self
   Score { ..self, notes: @notes.with_item_at(@notes.size - 1, WrittenNote { ..last, tone, span }) }
+}
+
+// The time since the last mark.
+pub spec fn Score.stretch(self) -> Ratio { @length.minus(@last_mark) }
+
+pub spec fn Score.marked(self, ending: Ending, mark: Span) -> Score {
+  (sections, written) = (@tala.sections, @stretch())
+  is_restated = written.numerator == 0 and (ending == :section or @section == 0)
+  if is_restated { return self }
+
+  next = if ending == :section { @section + 1 } else { sections.size }
+  due = sections[@section..next].sum()
+
+  // The end of the phrase is measured against the first end of a cycle that it hasn't passed.
+  overrun = if ending == :phrase { written.rounded_up() - due } else { 0 }
+  more_cycles = if overrun > 0 { overrun.ceil_div(max(sections.sum(), 1)) } else { 0 }
+  expected = due + more_cycles * sections.sum()
+  wrong = WrongMark { mark, cycle: @cycle + more_cycles, start: @last_mark, expected, written }
+  Score {
+    ..self,
+    last_mark: @length,
+    cycle: if next == sections.size { @cycle + 1 } else { @cycle },
+    section: if next == sections.size { 0 } else { next },
+    wrong_marks: if written.equals(ratio_of(expected)) {
+      @wrong_marks
+    } else {
+      @wrong_marks + [wrong]
+    },
+  }
 }
 
 // How many beats one note lasts, inside groups with these speeds.

@@ -2,6 +2,8 @@
 // time, so it can't pad or move a note.
 
 import ./fraction { Fraction, Overflow, Positive, has_value, is_sum, whole }
+import ./ratio { compares_alike, difference_is_exact, is_exactly, rounds_alike }
+import ./score { Score, WrongMark }
 import ./span { Span }
 import ./suspects { Suspect }
 
@@ -48,6 +50,29 @@ Mismatch is Shown {
   }
 }
 
+// Whether the mismatch has the right mark and figures. This says nothing of its suspect.
+pub spec fn Mismatch.reports(self, wrong: WrongMark) -> Bool {
+  @mark == wrong.mark
+    and @cycle == wrong.cycle
+    and @expected == wrong.expected
+    and is_exactly(@start, wrong.start)
+    and is_exactly(@written, wrong.written)
+    and is_gap(@gap, @written, whole(@expected))
+}
+
+spec fn is_gap(gap: Gap, written: Fraction, expected: Fraction) -> Bool {
+  match gap {
+    :short(beats) => is_sum(expected, written, beats)
+    :long(beats) => is_sum(written, expected, beats)
+  }
+}
+
+// Whether there's one mismatch for each wrong mark, in order, and no other.
+pub spec fn report_all(mismatches: [Mismatch], wrong_marks: [WrongMark]) -> Bool {
+  mismatches.size == wrong_marks.size
+    and every at, mismatch in mismatches { mismatch.reports(wrong_marks[at]) }
+}
+
 // Where the last mark was, in the tala and in time.
 pub type Position {
   pub readonly sections: Sections,
@@ -80,10 +105,25 @@ pub spec fn Position.is_in_time(self) -> Bool {
   is_at_beat(@last_mark, @sections[..@section].sum(), @sections)
 }
 
+pub spec fn Position.follows(self, score: Score) -> Bool {
+  @sections == score.tala.sections
+    and @cycle == score.cycle
+    and @section == score.section
+    and is_exactly(@last_mark, score.last_mark)
+}
+
 // Measures the stretch from the last mark to a mark at `now`. A section mark ends one section, and
 // the others end all that are left in the cycle.
-pub fn Position.check(edit self, ending: Ending, now: Fraction, mark: Span) -> Mismatch?
-    fails Overflow {
+pub fn Position.check(
+  edit self,
+  ending: Ending,
+  now: Fraction,
+  mark: Span,
+  score: ProofOnly<Score>,
+) -> Mismatch? fails Overflow {
+  proved require @follows(score) and is_exactly(now, score.length)
+
+  spec marked = score.marked(ending, mark)
   spec beats_due = if ending == :section {
     old @sections[@section..=@section].sum()
   } else {
@@ -94,6 +134,18 @@ pub fn Position.check(edit self, ending: Ending, now: Fraction, mark: Span) -> M
     is_later_by(now, old @last_mark, 0) and (ending == :section or old @section == 0)
 
   claim @sections == old @sections
+
+  // It finds just what the score does.
+  claim if succeeds { @follows(marked) }
+  claim if succeeds {
+    if result is some(mismatch) {
+      marked.wrong_marks.last() is some(wrong)
+        and marked.wrong_marks == score.wrong_marks + [wrong]
+        and mismatch.reports(wrong)
+    } else {
+      marked.wrong_marks == score.wrong_marks
+    }
+  }
 
   // A written mark is reported exactly when its stretch isn't as long as the tala says.
   claim if succeeds and ending != :phrase and not is_restated {
@@ -113,6 +165,9 @@ pub fn Position.check(edit self, ending: Ending, now: Fraction, mark: Span) -> M
 
   start = @last_mark
   written = now.minus(start)
+  proof difference_is_exact(now, start, written, score.length, score.last_mark)
+  proof compares_alike(written, score.stretch(), 0)
+  proof rounds_alike(written, score.stretch())
   spec beat = @sections[..@section].sum()
   proof moves_on(now, start, 0, beat, @sections)
 
@@ -134,6 +189,7 @@ pub fn Position.check(edit self, ending: Ending, now: Fraction, mark: Span) -> M
   expected = Int.of(due + i128(more_cycles) * cycle_beats) else fail Overflow {}
   cycle = @cycle.checked_add(more_cycles) else fail Overflow {}
   gap = gap_between(written, expected)
+  proof compares_alike(written, score.stretch(), expected)
   proof measures(now, start, written, expected)
   proof moves_on(now, start, expected, beat, @sections)
 
@@ -151,6 +207,7 @@ fn beats_in(sections: [Count]) -> Int {
 
 fn gap_between(written: Fraction, expected: Int) -> Gap? fails Overflow {
   claim if succeeds { (result is none) == has_value(written, expected, 1) }
+  claim if succeeds and result is some(gap) { is_gap(gap, written, whole(expected)) }
 
   excess = written.minus(whole(expected))
   if excess.numerator == 0 { return none }
