@@ -92,6 +92,7 @@ note, and a group can have any speed.
 ## What's proved
 For every setup and text, unless the reader stops or a call panics:
 
+- **The scanner loses no text,** and each sign that it finds has the arranger's meaning.
 - **The notes and rests fill the phrase exactly.** The first starts at 0, each has a length above 0
   and starts where the one before ends, and the last ends at the phrase's length. Nothing is rounded.
 - **Only a note, a rest or the end of the phrase finishes a note.** A hold, a bracket or a mark never

@@ -49,10 +49,11 @@ pub type Parser {
   repeat_allowance: Size,
   steps: List<Step> = [],
   problems: List<Problem> = [],
-  // Every step that `parse` has returned.
+  // Every token that `parse` has read, and every step that it has returned.
+  pub readonly tokens: ProofOnly<List<Token>> = proof_only([]),
   pub readonly given: ProofOnly<List<Step>> = proof_only([]),
 }
-  claim every method except [parse] { @given == old @given }
+  claim every method except [parse] { @tokens == old @tokens and @given == old @given }
 
 pub fn Parser.new(pitches: [Pitch], repeat_allowance: Size) -> Parser {
   Parser { pitches, repeat_allowance }
@@ -60,6 +61,7 @@ pub fn Parser.new(pitches: [Pitch], repeat_allowance: Size) -> Parser {
 
 // Returns the steps that this token adds.
 pub fn Parser.parse(edit self, token: Token) -> List<Step> fails Stopped {
+  claim @tokens == if succeeds { old @tokens + [token] } else { old @tokens }
   claim @given == if succeeds { old @given + result } else { old @given }
 
   span = token.span
@@ -82,6 +84,7 @@ pub fn Parser.parse(edit self, token: Token) -> List<Step> fails Stopped {
     some(:ignored) => {}
   }
 
+  @tokens = proof_only(@tokens + [token])
   @given = proof_only(@given + @steps)
   replace(edit @steps, [])
 }

@@ -9,7 +9,7 @@ import ./performer { Performer }
 import ./pitches { ListedTwice, Pitch, check_table, is_from_table, lists_each_once }
 import ./problem { Problem, Stopped }
 import ./ratio { is_exactly }
-import ./scanner { Scanner }
+import ./scanner { Scanner, text_of }
 import ./score { Score }
 import ./signs { BadSigns, Sign, speeds_of }
 import ./tala { Mismatch, Tala, is_at_beat, report_all }
@@ -38,10 +38,13 @@ pub data Reading {
 
 // Reads one phrase, from its start to its end.
 pub type Reader { scanner: Scanner, parser: Parser, performer: Performer, stopped: Stopped? = none }
-  // Every step that's written is played, and no other. A stop only leaves out the last ones.
+  // Every token is parsed and every step is played, and no others. A stop leaves out the last ones.
+  claim @parser.tokens.is_prefix_of(@scanner.given)
   claim @performer.played.is_prefix_of(@parser.given) and @performer.gives(@score())
   claim if @stopped is none {
-    @performer.played == @parser.given and @performer.follows(@score())
+    @parser.tokens == @scanner.given
+      and @performer.played == @parser.given
+      and @performer.follows(@score())
   }
 
 spec fn Reader.score(self) -> Score { @performer.score() }
@@ -76,6 +79,10 @@ export fn Reader.new(setup: Setup) -> Reader fails BadSigns | ListedTwice {
       and result.mismatches_given() == []
   }
 
+  claim if succeeds {
+    result.scanner.signs == setup.signs and result.scanner.text() == []
+  }
+
   check_table(setup.pitches)
   Reader {
     scanner: Scanner.new(setup.signs),
@@ -91,6 +98,10 @@ export fn Reader.push(edit self, text: Str) -> Reading fails Stopped {
   // A stop is never hidden, and is the only reason to refuse text.
   claim fails == (old @stopped is not none)
   claim if succeeds { result.stopped == @stopped } else { @stopped == old @stopped }
+
+  // The score is of just the text that was pushed.
+  claim if succeeds { @scanner.text() == (old @scanner).text() + text.bytes }
+  claim @scanner.signs == old @scanner.signs
 
   // Nothing is padded: the phrase is as long as its written notes, rests and holds.
   claim if succeeds { is_exactly(result.length, @score().length) }
@@ -181,6 +192,8 @@ export fn Reader.finish(take self) -> Reading fails Stopped {
 // finish's claims can speak of the whole phrase.
 fn Reader.read_to_end(take self) -> Reader {
   claim result.performer.tala() == (old @performer).tala()
+    and result.scanner.signs == old @scanner.signs
+  claim if result.stopped is none { text_of(result.parser.tokens) == (old @scanner).text() }
 
   if @stopped is none { @read("", is_end: true) }
   @parser.finish()
@@ -190,6 +203,9 @@ fn Reader.read_to_end(take self) -> Reader {
 // Plays as much of the text as is certain, or up to a stop.
 fn Reader.read(edit self, text: Str, is_end: Bool) {
   proved require @stopped is none
+  claim @scanner.text() == (old @scanner).text() + text.bytes
+    and @scanner.signs == old @scanner.signs
+  claim if is_end { text_of(@scanner.given) == @scanner.text() }
   claim @performer.timeline.pitches == old @performer.timeline.pitches
   claim @performer.timeline.taken_until == old @performer.timeline.taken_until
   claim @notes_given() == (old self).notes_given()
@@ -198,7 +214,10 @@ fn Reader.read(edit self, text: Str, is_end: Bool) {
   claim if (old self).is_in_time() { @is_in_time() }
   claim if (old @performer.timeline).awaits_holds() { @performer.timeline.awaits_holds() }
 
-  for token in @scanner.scan(text, is_end) {
+  tokens = @scanner.scan(text, is_end)
+  for done, token in tokens {
+    invariant @parser.tokens + tokens[done..] == @scanner.given
+
     steps = @parser.parse(token) catch stopped {
       @stopped = stopped
       return

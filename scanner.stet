@@ -1,7 +1,7 @@
 // Cuts arriving text into signs. Text that could still grow into a longer sign waits for more, so
 // it doesn't matter where one piece ends and the next begins.
 
-import ./signs { BadSigns, Meaning, Sign, meanings_of }
+import ./signs { BadSigns, Meaning, Sign, meaning_in, meanings_of }
 import ./span { Span }
 
 pub data Token {
@@ -11,6 +11,20 @@ pub data Token {
   // The count after the end of a repeat, which the span includes.
   digits: Text = "",
   span: Span,
+}
+
+// Whether the token means what the arranger's signs say. That it's the longest is only tested.
+pub spec fn Token.is_read_by(self, signs: [Sign]) -> Bool {
+  (@meaning == meaning_in(signs, @spelling) or (@meaning == :ignored and is_white(@spelling)))
+    and (@digits == "" or @meaning == :repeat_end)
+}
+
+spec fn is_white(text: Str) -> Bool {
+  every char in text.chars { char.is_space() }
+}
+
+pub spec fn text_of(tokens: [Token]) -> [u8] {
+  tokens.flat_map(token => token.spelling.bytes + token.digits.bytes)
 }
 
 const digit_set = ascii_set("0123456789")
@@ -25,9 +39,22 @@ pub type Scanner {
   offset: Int = 0,
   // The empty span just after the last token that isn't ignored.
   pub readonly end: Span = Span { line: 1, from: 0, to: 0 },
+  pub readonly signs: ProofOnly<List<Sign>>,
+  // Every token that `scan` has returned.
+  pub readonly given: ProofOnly<List<Token>> = proof_only([]),
 }
+  claim every spelling: Text { @meanings.get(spelling) == meaning_in(@signs, spelling) }
+  claim every token in @given { token.is_read_by(@signs) }
+  claim every method { @signs == old @signs }
+
+// All of the text that has arrived.
+pub spec fn Scanner.text(self) -> [u8] { text_of(@given) + @waiting.bytes }
 
 pub fn Scanner.new(signs: [Sign]) -> Scanner fails BadSigns {
+  claim if succeeds {
+    result.signs == signs and result.given == [] and result.text() == []
+  }
+
   var beginnings = Set<Text>()
   for sign in signs {
     var beginning = ""
@@ -37,14 +64,21 @@ pub fn Scanner.new(signs: [Sign]) -> Scanner fails BadSigns {
     }
   }
 
-  Scanner { meanings: meanings_of(signs), beginnings }
+  Scanner { meanings: meanings_of(signs), beginnings, signs: proof_only(signs) }
 }
 
 // Returns the tokens that are now certain. At the end of the phrase, they all are.
 pub fn Scanner.scan(edit self, text: Str, is_end: Bool = false) -> List<Token> {
+  // No text is lost or made up, and none is left waiting at the end.
+  claim @given == old @given + result and @text() == (old self).text() + text.bytes
+  claim if is_end { text_of(@given) == @text() }
+
   all = @waiting + text
   var rest: Str = all, tokens = List<Token>()
   while not rest.is_empty() {
+    invariant text_of(tokens) + rest.bytes == all.bytes
+    invariant every token in tokens { token.is_read_by(@signs) }
+
     token = @first_token(rest, is_end) else break
     rest = rest[token.spelling.size + token.digits.size..]
     @offset = token.span.to
@@ -54,11 +88,18 @@ pub fn Scanner.scan(edit self, text: Str, is_end: Bool = false) -> List<Token> {
   }
 
   @waiting = rest
+  @given = proof_only(@given + tokens)
   tokens
 }
 
 // Returns none if more text could change the answer.
 fn Scanner.first_token(self, text: Str, is_end: Bool) -> Token? {
+  claim if result is some(token) {
+    token.is_read_by(@signs) and text_of([token]).is_prefix_of(text.bytes)
+  }
+
+  claim if is_end and text != "" { result is not none }
+
   token = try @longest_sign(text, is_end)
   if token.meaning != :repeat_end { return token }
 
@@ -70,8 +111,25 @@ fn Scanner.first_token(self, text: Str, is_end: Bool) -> Token? {
 
 // Returns the first character if no sign fits, and none if a longer sign still might.
 fn Scanner.longest_sign(self, text: Str, is_end: Bool) -> Token? {
+  claim if result is some(token) {
+    token.is_read_by(@signs)
+      and token.digits == ""
+      and token.spelling.bytes.is_prefix_of(text.bytes)
+  }
+
+  claim if is_end and text != "" { result is not none }
+
   var longest: Token? = none, size = 0
   for char in text.chars {
+    invariant size + _rest.size == text.size
+      and _rest.bytes == text.bytes[size..]
+      and (longest is none) == (size == 0)
+    invariant if longest is some(token) {
+      token.is_read_by(@signs)
+        and token.digits == ""
+        and token.spelling.bytes.is_prefix_of(text.bytes)
+    }
+
     size += char.utf8_size()
     spelling = text[..size]
     meaning: Meaning? = if char.is_space() and longest is none {

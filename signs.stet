@@ -59,10 +59,20 @@ BadSigns is Shown {
   }
 }
 
+pub spec fn meaning_in(signs: [Sign], spelling: Str) -> Meaning? {
+  signs.first_where(sign => sign.spelling == spelling)?.meaning
+}
+
 // Returns each spelling's meaning, or fails if the signs couldn't be read in just one way.
 pub fn meanings_of(signs: [Sign]) -> Map<Text, Meaning> fails BadSigns {
+  claim if succeeds {
+    every spelling: Text { result.get(spelling) == meaning_in(signs, spelling) }
+  }
+
   var meanings = Map<Text, Meaning>()
-  for sign in signs {
+  for at, sign in signs {
+    invariant every other: Text { meanings.get(other) == meaning_in(signs[..at], other) }
+
     spelling = sign.spelling
     if spelling.is_empty() { fail :empty_spelling }
     if spelling.char_list().any(char => char.is_space()) { fail :space_in_spelling(spelling) }
