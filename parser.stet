@@ -1,6 +1,7 @@
 // Turns tokens into steps to play, and reports slips in the typing. It knows nothing about time.
 
 import ./fraction { Positive, whole }
+import ./notation { Notation, Opening, notation_of, repeated }
 import ./pitches { Pitch, Tone, look_up }
 import ./problem { Problem, Slip, Stopped }
 import ./scanner { Token }
@@ -55,12 +56,63 @@ pub type Parser {
 }
   claim every method except [parse] { @tokens == old @tokens and @given == old @given }
 
+pub spec fn Parser.notation(self) -> Notation { notation_of(@tokens) }
+
+// Whether it has made just this notation's steps, and can go on from its end.
+pub spec fn Parser.follows(self, notation: Notation) -> Bool {
+  @given + @steps == notation.steps and @has_cluster_of(notation) and @has_brackets_of(notation)
+}
+
+spec fn Parser.has_cluster_of(self, notation: Notation) -> Bool {
+  cluster = notation.cluster else return @note is none and @prefix is none
+  if cluster.swara is some(swara) {
+    @prefix is none
+      and @note is some(note)
+      and note.span == cluster.span
+      and note.tone.swara == swara
+      and note.tone.octave == cluster.octave
+  } else {
+    @note is none
+      and @prefix is some(prefix)
+      and prefix.span == cluster.span
+      and prefix.octaves == cluster.octave
+  }
+}
+
+spec fn Parser.has_brackets_of(self, notation: Notation) -> Bool {
+  recorded = @recorded else []
+  unrecorded = notation.steps.size - recorded.size
+  unrecorded >= 0
+    and recorded == notation.steps[unrecorded..]
+    and @brackets.size == notation.openings.size
+    and every depth, bracket in @brackets {
+      bracket.is_opening(notation.openings[depth], unrecorded, recorded.size)
+    }
+    and every inner in 0..@brackets.size {
+      every outer in 0..inner {
+        @brackets[inner].kind != :repeat(0) or @brackets[outer].kind is :group(_)
+      }
+    }
+}
+
+spec fn OpenBracket.is_opening(self, opening: Opening, unrecorded: Int, recorded: Int) -> Bool {
+  @span == opening.span and match @kind {
+    :group(end) => opening.end == end
+    :repeat(first) =>
+      opening.end is none and first < recorded and opening.first == unrecorded + first
+  }
+}
+
 pub fn Parser.new(pitches: [Pitch], repeat_allowance: Size) -> Parser {
+  claim result.tokens == [] and result.given == [] and result.follows(result.notation())
+
   Parser { pitches, repeat_allowance }
 }
 
 // Returns the steps that this token adds.
 pub fn Parser.parse(edit self, token: Token) -> List<Step> fails Stopped {
+  proved require @follows(@notation()) and @given == @notation().steps
+  claim if succeeds { @follows(@notation()) and @given == @notation().steps }
   claim @tokens == if succeeds { old @tokens + [token] } else { old @tokens }
   claim @given == if succeeds { old @given + result } else { old @given }
 
@@ -68,6 +120,14 @@ pub fn Parser.parse(edit self, token: Token) -> List<Step> fails Stopped {
   if token.meaning is not some(:octave_after(_)) { @end_note() }
   if token.meaning is not some(:octave_before(_) | :swara(_)) { @end_prefix() }
 
+  spec notation = @notation()
+  spec before = if notation.is_joined_by(token.meaning) {
+    notation
+  } else {
+    notation.without_cluster()
+  }
+
+  prove @follows(before)
   match token.meaning {
     none => @report(:unknown_text(token.spelling), span)
     some(:swara(swara)) => @begin_note(swara, span)
@@ -84,6 +144,7 @@ pub fn Parser.parse(edit self, token: Token) -> List<Step> fails Stopped {
     some(:ignored) => {}
   }
 
+  prove @follows(notation.after(token))
   @tokens = proof_only(@tokens + [token])
   @given = proof_only(@given + @steps)
   replace(edit @steps, [])
@@ -178,8 +239,24 @@ fn Parser.close_repeat(edit self, token: Token) fails Stopped {
   pass = if count > 1 { copy recorded[first..] } else { List<Step>() }
   if first > 0 { @recorded = recorded }
 
-  for _ in 1..count {
+  spec closed = @steps
+  spec closed_recording = @recorded
+  for passes in 1..count {
+    invariant @steps == closed + repeated(pass, passes - 1)
+    invariant (@recorded is none) == (closed_recording is none)
+    invariant if closed_recording is some(kept) {
+      @recorded is some(now) and now == kept + repeated(pass, passes - 1)
+    }
+
     @repeat_allowance = Size.of(@repeat_allowance - pass.size) else fail :too_many_repeats(span)
-    for step in pass { @add(step.action, step.span) }
+    for at, step in pass {
+      invariant @steps == closed + repeated(pass, passes - 1) + pass[..at]
+      invariant (@recorded is none) == (closed_recording is none)
+      invariant if closed_recording is some(kept) {
+        @recorded is some(now) and now == kept + repeated(pass, passes - 1) + pass[..at]
+      }
+
+      @add(step.action, step.span)
+    }
   }
 }

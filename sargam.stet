@@ -4,13 +4,14 @@
 // steps. A Performer plays the steps.
 
 import ./fraction { Fraction, Overflow, whole }
+import ./notation { notation_of }
 import ./parser { Parser }
 import ./performer { Performer }
 import ./pitches { ListedTwice, Pitch, check_table, is_from_table, lists_each_once }
 import ./problem { Problem, Stopped }
 import ./ratio { is_exactly }
 import ./scanner { Scanner, text_of }
-import ./score { Score }
+import ./score { Score, score_of }
 import ./signs { BadSigns, Sign, speeds_of }
 import ./tala { Mismatch, Tala, is_at_beat, report_all }
 import ./timeline { Note, are_as_written, fills }
@@ -39,11 +40,12 @@ pub data Reading {
 // Reads one phrase, from its start to its end.
 pub type Reader { scanner: Scanner, parser: Parser, performer: Performer, stopped: Stopped? = none }
   // Every token is parsed and every step is played, and no others. A stop leaves out the last ones.
-  claim @parser.tokens.is_prefix_of(@scanner.given)
+  claim @parser.tokens.is_prefix_of(@scanner.given) and @parser.given == @parser.notation().steps
   claim @performer.played.is_prefix_of(@parser.given) and @performer.gives(@score())
   claim if @stopped is none {
     @parser.tokens == @scanner.given
       and @performer.played == @parser.given
+      and @parser.follows(@parser.notation())
       and @performer.follows(@score())
   }
 
@@ -101,6 +103,10 @@ export fn Reader.push(edit self, text: Str) -> Reading fails Stopped {
 
   // The score is of just the text that was pushed.
   claim if succeeds { @scanner.text() == (old @scanner).text() + text.bytes }
+  claim if succeeds and result.stopped is none {
+    @score() == score_of(notation_of(@scanner.given).steps, @performer.tala())
+  }
+
   claim @scanner.signs == old @scanner.signs
 
   // Nothing is padded: the phrase is as long as its written notes, rests and holds.
@@ -183,6 +189,7 @@ export fn Reader.finish(take self) -> Reading fails Stopped {
 
   var ended = @read_to_end()
   if ended.stopped is some(stopped) { fail stopped }
+  ended.parser.finish()
   end = ended.scanner.end
   ended.performer.finish(end) catch Overflow(_) { fail Stopped.overflow(end) }
   take_reading(edit ended.parser, edit ended.performer, none)
@@ -196,7 +203,6 @@ fn Reader.read_to_end(take self) -> Reader {
   claim if result.stopped is none { text_of(result.parser.tokens) == (old @scanner).text() }
 
   if @stopped is none { @read("", is_end: true) }
-  @parser.finish()
   self
 }
 
