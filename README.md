@@ -95,6 +95,7 @@ For every setup and text, unless the reader stops or a call panics:
 - **The scanner loses no text,** and each sign that it finds has the arranger's meaning.
 - **The parser finds just the notes, holds, brackets and marks that those signs stand for,** with
   their octave marks added up and their repeats written out.
+- **Nothing is dropped without a report.** Every slip reaches the editor once, and no other does.
 - **The notes and rests fill the phrase exactly.** The first starts at 0, each has a length above 0
   and starts where the one before ends, and the last ends at the phrase's length. Nothing is rounded.
 - **Only a note, a rest or the end of the phrase finishes a note.** A hold, a bracket or a mark never
@@ -109,7 +110,7 @@ For every setup and text, unless the reader stops or a call panics:
   It's only unpitched if the table has no row for that tone, and a table with two is refused.
 
 These are only tested: that the longest sign is read, the guess at the
-group, the reports of slips, that typing gives the same as pasting, and that ordinary text doesn't
+group, that typing gives the same as pasting, and that ordinary text doesn't
 stop the reader. Made-up phrases are compared with a plain model in tests/model.tests, and
 test/hosts.sh runs the Rust caller's tests. Indexes and overflow that aren't proved safe are checked
 at run time.

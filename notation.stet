@@ -1,38 +1,51 @@
 // What a list of tokens means, written for claims and never run. The parser is proved to give just
-// these steps, so keep it plain, and don't have it call the code that it judges.
+// these steps and problems, so keep it plain, and don't have it call the code that it judges.
 
 import ./fraction { Fraction }
 import ./parser { Action, Step, Stroke }
-import ./pitches { Tone }
+import ./pitches { Pitch, Tone }
+import ./problem { Problem, Slip }
 import ./scanner { Token }
 import ./signs { Meaning, Swara }
 import ./span { Span }
 
 // A swara, octave marks or both, with nothing between them.
-pub spec data Cluster { swara: Text?, octave: Int, span: Span }
+pub spec data Cluster { swara: Swara?, octave: Int, span: Span }
 
 // `end` is the spelling that closes a group, and is none for a repeat. `first` is the position of
 // the bracket's own step.
 pub spec data Opening { end: Text?, span: Span, first: Int }
 
 pub spec data Notation {
+  pitches: [Pitch],
   steps: [Step] = [],
+  problems: [Problem] = [],
   // What the tokens end with, if the next one could join it.
   cluster: Cluster? = none,
   // The brackets that are open, outermost first.
   openings: [Opening] = [],
 }
 
-pub spec fn notation_of(tokens: [Token]) -> Notation {
-  last = tokens.last() else return Notation {}
-  notation_of(tokens[..tokens.size - 1]).after(last)
+pub spec fn notation_of(tokens: [Token], pitches: [Pitch]) -> Notation {
+  last = tokens.last() else return Notation { pitches }
+  notation_of(tokens[..tokens.size - 1], pitches).after(last)
+}
+
+// Its problems, with those that are only certain if the phrase ends here.
+pub spec fn Notation.final_problems(self) -> [Problem] {
+  @without_cluster().problems + @unclosed_brackets()
+}
+
+pub spec fn Notation.unclosed_brackets(self) -> [Problem] {
+  @openings.map(opening => Problem { slip: :unclosed_bracket, span: opening.span })
 }
 
 pub spec fn Notation.after(self, token: Token) -> Notation {
   (before, span) =
     (if @is_joined_by(token.meaning) { self } else { @without_cluster() }, token.span)
   match token.meaning {
-    none | some(:ignored) => before
+    some(:ignored) => before
+    none => before.with_problem(:unknown_text(token.spelling), span)
     some(:swara(swara)) => before.with_swara(swara, span)
     some(:octave_before(octaves)) => Notation { ..before, cluster: before.joined(octaves, span) }
     some(:octave_after(octaves)) => before.with_octave_after(octaves, span)
@@ -56,7 +69,21 @@ pub spec fn Notation.is_joined_by(self, meaning: Meaning?) -> Bool {
   }
 }
 
-pub spec fn Notation.without_cluster(self) -> Notation { Notation { ..self, cluster: none } }
+pub spec fn Notation.without_cluster(self) -> Notation {
+  cluster = @cluster else return self
+  ended = Notation { ..self, cluster: none }
+  swara = cluster.swara else return ended.with_problem(:stray_octave_mark, cluster.span)
+  tone = tone_of(swara, cluster.octave)
+  if @pitches.any(pitch => pitch.tone == tone) {
+    ended
+  } else {
+    ended.with_problem(:no_pitch(tone), cluster.span)
+  }
+}
+
+spec fn Notation.with_problem(self, slip: Slip, span: Span) -> Notation {
+  Notation { ..self, problems: @problems + [Problem { slip, span }] }
+}
 
 spec fn Notation.with_step(self, action: Action, span: Span) -> Notation {
   Notation { ..self, steps: @steps + [Step { action, span }] }
@@ -72,19 +99,21 @@ spec fn Notation.joined(self, octaves: Int, span: Span) -> Cluster {
 }
 
 spec fn Notation.with_swara(self, swara: Swara, span: Span) -> Notation {
-  cluster = Cluster { ..@joined(swara.octave, span), swara: swara.name }
-  stroke = Stroke { tone: tone_of(swara.name, cluster.octave), units: swara.units }
+  cluster = Cluster { ..@joined(swara.octave, span), swara }
+  stroke = Stroke { tone: tone_of(swara, cluster.octave), units: swara.units }
   Notation { ..@with_step(:strike(stroke), cluster.span), cluster }
 }
 
 spec fn Notation.with_octave_after(self, octaves: Int, span: Span) -> Notation {
-  swara = @cluster?.swara else return self
+  swara = @cluster?.swara else return @with_problem(:stray_octave_mark, span)
   cluster = @joined(octaves, span)
   Notation { ..@with_step(:retune(tone_of(swara, cluster.octave)), cluster.span), cluster }
 }
 
 // It would take 2^56 marks on one note to pass an Int, and then the parser would panic.
-spec fn tone_of(swara: Text, octave: Int) -> Tone { Tone { swara, octave: Int.of(octave) else 0 } }
+spec fn tone_of(swara: Swara, octave: Int) -> Tone {
+  Tone { swara: swara.name, octave: Int.of(octave) else 0 }
+}
 
 spec fn Notation.opened(self, end: Text?, span: Span) -> Notation {
   Notation { ..self, openings: @openings + [Opening { end, span, first: @steps.size }] }
@@ -94,7 +123,7 @@ pub spec fn Notation.with_group_end(self, token: Token) -> Notation {
   if @openings.last() is some(opening) and opening.end == token.spelling {
     Notation { ..@with_step(:close(none), token.span), openings: @openings[..@openings.size - 1] }
   } else {
-    self
+    @with_problem(:stray_bracket, token.span)
   }
 }
 
@@ -104,12 +133,12 @@ pub spec fn Notation.with_repeat_end(self, token: Token) -> Notation {
     steps = @with_step(:close(count), token.span).steps
     pass = steps[opening.first.clamp(0, steps.size)..]
     Notation {
-      ..self,
+      ..if count == 0 { @with_problem(:zero_count, token.span) } else { self },
       steps: steps + repeated(pass, count - 1),
       openings: @openings[..@openings.size - 1],
     }
   } else {
-    self
+    @with_problem(:stray_bracket, token.span)
   }
 }
 

@@ -40,7 +40,7 @@ type BracketKind =
 data OpenBracket { kind: BracketKind, span: Span }
 
 pub type Parser {
-  pitches: List<Pitch>,
+  pub readonly pitches: List<Pitch>,
   note: OpenNote? = none,
   prefix: Prefix? = none,
   brackets: List<OpenBracket> = [],
@@ -53,14 +53,23 @@ pub type Parser {
   // Every token that `parse` has read, and every step that it has returned.
   pub readonly tokens: ProofOnly<List<Token>> = proof_only([]),
   pub readonly given: ProofOnly<List<Step>> = proof_only([]),
+  pub readonly taken_problems: ProofOnly<List<Problem>> = proof_only([]),
 }
   claim every method except [parse] { @tokens == old @tokens and @given == old @given }
+  claim every method except [take_problems] { @taken_problems == old @taken_problems }
+  claim every method { @pitches == old @pitches }
 
-pub spec fn Parser.notation(self) -> Notation { notation_of(@tokens) }
+pub spec fn Parser.all_problems(self) -> [Problem] { @taken_problems + @problems }
 
-// Whether it has made just this notation's steps, and can go on from its end.
+pub spec fn Parser.notation(self) -> Notation { notation_of(@tokens, @pitches) }
+
+// Whether it has made just this notation's steps and problems, and can go on from its end.
 pub spec fn Parser.follows(self, notation: Notation) -> Bool {
-  @given + @steps == notation.steps and @has_cluster_of(notation) and @has_brackets_of(notation)
+  @given + @steps == notation.steps
+    and @all_problems() == notation.problems
+    and @pitches == notation.pitches
+    and @has_cluster_of(notation)
+    and @has_brackets_of(notation)
 }
 
 spec fn Parser.has_cluster_of(self, notation: Notation) -> Bool {
@@ -69,7 +78,7 @@ spec fn Parser.has_cluster_of(self, notation: Notation) -> Bool {
     @prefix is none
       and @note is some(note)
       and note.span == cluster.span
-      and note.tone.swara == swara
+      and note.tone.swara == swara.name
       and note.tone.octave == cluster.octave
   } else {
     @note is none
@@ -116,6 +125,14 @@ pub fn Parser.parse(edit self, token: Token) -> List<Step> fails Stopped {
   claim @tokens == if succeeds { old @tokens + [token] } else { old @tokens }
   claim @given == if succeeds { old @given + result } else { old @given }
 
+  // Whatever the notation says, a sign is never just dropped. It's played, it's reported, or it's
+  // an octave mark that waits for its note.
+  claim if succeeds and token.meaning != :ignored {
+    result.any(step => step.span.to == token.span.to)
+      or (@problems.size > old @problems.size and @problems.last()?.span == token.span)
+      or (token.meaning is some(:octave_before(_)) and @prefix?.span.to == token.span.to)
+  }
+
   span = token.span
   if token.meaning is not some(:octave_after(_)) { @end_note() }
   if token.meaning is not some(:octave_before(_) | :swara(_)) { @end_prefix() }
@@ -152,13 +169,27 @@ pub fn Parser.parse(edit self, token: Token) -> List<Step> fails Stopped {
 
 // Reports whatever the end of the phrase leaves incomplete.
 pub fn Parser.finish(edit self) {
+  proved require @follows(@notation())
+  claim @all_problems() == (old self).notation().final_problems()
+
   @end_note()
   @end_prefix()
-  for bracket in replace(edit @brackets, []) { @report(:unclosed_bracket, bracket.span) }
+  spec (ended, unclosed) = (@all_problems(), @notation().unclosed_brackets())
+  for depth, bracket in @brackets {
+    // The proof is found without this, but only by a long search.
+    invariant @all_problems() == ended + unclosed[..depth]
+
+    @problems.push(Problem { slip: :unclosed_bracket, span: bracket.span })
+  }
+
+  @brackets.clear()
 }
 
 // Returns the problems that were found since the last call.
-pub fn Parser.take_problems(edit self) -> List<Problem> { replace(edit @problems, []) }
+pub fn Parser.take_problems(edit self) -> List<Problem> {
+  @taken_problems = proof_only(@taken_problems + @problems)
+  replace(edit @problems, [])
+}
 
 fn Parser.add(edit self, take action: Action, span: Span) {
   step = Step { action, span }

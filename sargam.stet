@@ -4,7 +4,7 @@
 // steps. A Performer plays the steps.
 
 import ./fraction { Fraction, Overflow, whole }
-import ./notation { notation_of }
+import ./notation { Notation, notation_of }
 import ./parser { Parser }
 import ./performer { Performer }
 import ./pitches { ListedTwice, Pitch, check_table, is_from_table, lists_each_once }
@@ -41,6 +41,7 @@ pub data Reading {
 pub type Reader { scanner: Scanner, parser: Parser, performer: Performer, stopped: Stopped? = none }
   // Every token is parsed and every step is played, and no others. A stop leaves out the last ones.
   claim @parser.tokens.is_prefix_of(@scanner.given) and @parser.given == @parser.notation().steps
+  claim @parser.pitches == @performer.timeline.pitches
   claim @performer.played.is_prefix_of(@parser.given) and @performer.gives(@score())
   claim if @stopped is none {
     @parser.tokens == @scanner.given
@@ -49,6 +50,11 @@ pub type Reader { scanner: Scanner, parser: Parser, performer: Performer, stoppe
       and @performer.follows(@score())
   }
 
+// What all the tokens so far mean.
+spec fn Reader.notation(self) -> Notation {
+  notation_of(@scanner.given, @performer.timeline.pitches)
+}
+
 spec fn Reader.score(self) -> Score { @performer.score() }
 
 // Every note that `push` has returned.
@@ -56,6 +62,9 @@ spec fn Reader.notes_given(self) -> [Note] { @performer.timeline.taken }
 
 // Every mismatch that `push` has returned.
 spec fn Reader.mismatches_given(self) -> [Mismatch] { @performer.taken_mismatches }
+
+// Every problem that `push` has returned.
+spec fn Reader.problems_given(self) -> [Problem] { @parser.taken_problems }
 
 spec fn Reader.is_in_time(self) -> Bool { @performer.is_in_time() or @stopped is not none }
 
@@ -79,6 +88,7 @@ export fn Reader.new(setup: Setup) -> Reader fails BadSigns | ListedTwice {
     lists_each_once(setup.pitches)
       and result.notes_given() == []
       and result.mismatches_given() == []
+      and result.problems_given() == []
   }
 
   claim if succeeds {
@@ -104,7 +114,7 @@ export fn Reader.push(edit self, text: Str) -> Reading fails Stopped {
   // The score is of just the text that was pushed.
   claim if succeeds { @scanner.text() == (old @scanner).text() + text.bytes }
   claim if succeeds and result.stopped is none {
-    @score() == score_of(notation_of(@scanner.given).steps, @performer.tala())
+    @score() == score_of(@notation().steps, @performer.tala())
   }
 
   claim @scanner.signs == old @scanner.signs
@@ -123,6 +133,13 @@ export fn Reader.push(edit self, text: Str) -> Reading fails Stopped {
     @mismatches_given() == (old self).mismatches_given() + result.mismatches
       and report_all(@mismatches_given(), @score().wrong_marks)
   }
+
+  // It has every slip that's certain so far, and no other.
+  claim if succeeds {
+    @problems_given() == (old self).problems_given() + result.problems
+  }
+
+  claim if succeeds and result.stopped is none { @problems_given() == @notation().problems }
 
   // These notes carry on exactly where the last call's ended.
   claim if succeeds {
@@ -173,6 +190,11 @@ export fn Reader.finish(take self) -> Reading fails Stopped {
     report_all((old self).mismatches_given() + result.mismatches, score.wrong_marks)
   }
 
+  // It has every slip, and no other.
+  claim if succeeds {
+    (old self).problems_given() + result.problems == last.notation().final_problems()
+  }
+
   // These notes reach exactly to the end of the phrase.
   claim if succeeds {
     fills(result.notes, old @performer.timeline.taken_until, result.length)
@@ -216,6 +238,7 @@ fn Reader.read(edit self, text: Str, is_end: Bool) {
   claim @performer.timeline.taken_until == old @performer.timeline.taken_until
   claim @notes_given() == (old self).notes_given()
   claim @mismatches_given() == (old self).mismatches_given()
+  claim @problems_given() == (old self).problems_given()
   claim @performer.tala() == (old @performer).tala()
   claim if (old self).is_in_time() { @is_in_time() }
   claim if (old @performer.timeline).awaits_holds() { @performer.timeline.awaits_holds() }
