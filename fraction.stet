@@ -15,7 +15,11 @@ Fraction is Shown {
   }
 }
 
-pub fn whole(number: Int) -> Fraction { Fraction { numerator: number, denominator: 1 } }
+pub fn whole(number: Int) -> Fraction {
+  claim has_value(result, number, 1)
+
+  Fraction { numerator: number, denominator: 1 }
+}
 
 // Whether the fraction has the same value as `numerator / denominator`.
 pub spec fn has_value(fraction: Fraction, numerator: Int, denominator: Int) -> Bool {
@@ -63,6 +67,11 @@ pub fn Fraction.over(self, divisor: Fraction) -> Fraction fails Overflow {
 
 // Compares by value. Rust's own `<` on a Fraction compares the fields, so it puts 1/2 before 1/3.
 export fn Fraction.is_less_than(self, other: Fraction) -> Bool {
+  // Other claims call this, so it has one of its own.
+  claim every gap: Fraction {
+    if is_sum(other, self, gap) { result == (gap.numerator > 0) }
+  }
+
   i128(@numerator) * other.denominator < i128(other.numerator) * @denominator
 }
 

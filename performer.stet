@@ -8,7 +8,7 @@ import ./ratio { is_exactly, sum_is_exact }
 import ./score { Score, score_of }
 import ./span { Span }
 import ./suspects
-import ./tala { Ending, Mismatch, Position, Tala, report_all }
+import ./tala { Ending, Mismatch, Position, Tala, is_at_beat, report_all }
 import ./timeline { Note, Timeline, are_as_written }
 
 pub type Performer {
@@ -117,6 +117,9 @@ pub fn Performer.finish(edit self, end: Span) fails Overflow {
   }
 
   claim if succeeds { @has_reports(score.marked(:phrase, end)) }
+  claim if succeeds and (old self).is_in_time() and @mismatches.is_empty() {
+    is_at_beat(@timeline.now, 0, old @position.sections)
+  }
 
   @check_mark(:phrase, end)
   @timeline.finish_note()

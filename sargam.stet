@@ -41,7 +41,7 @@ pub data Reading {
 pub type Reader { scanner: Scanner, parser: Parser, performer: Performer, stopped: Stopped? = none }
   // Every token is parsed and every step is played, and no others. A stop leaves out the last ones.
   claim @parser.tokens.is_prefix_of(@scanner.given) and @parser.given == @parser.notation().steps
-  claim @parser.pitches == @performer.timeline.pitches
+  claim @parser.pitches == @pitches()
   claim @performer.played.is_prefix_of(@parser.given) and @performer.gives(@score())
   claim if @stopped is none {
     @parser.tokens == @scanner.given
@@ -49,50 +49,51 @@ pub type Reader { scanner: Scanner, parser: Parser, performer: Performer, stoppe
       and @parser.follows(@parser.notation())
       and @performer.follows(@score())
   }
+  claim every method { @has_setup_of(old self) }
+
+spec fn Reader.pitches(self) -> [Pitch] { @performer.timeline.pitches }
 
 // What all the tokens so far mean.
-spec fn Reader.notation(self) -> Notation {
-  notation_of(@scanner.given, @performer.timeline.pitches)
-}
+spec fn Reader.notation(self) -> Notation { notation_of(@scanner.given, @pitches()) }
 
+// What all the steps that were played mean.
 spec fn Reader.score(self) -> Score { @performer.score() }
 
-// Every note that `push` has returned.
+// All that `push` has returned so far.
 spec fn Reader.notes_given(self) -> [Note] { @performer.timeline.taken }
-
-// Every mismatch that `push` has returned.
 spec fn Reader.mismatches_given(self) -> [Mismatch] { @performer.taken_mismatches }
-
-// Every problem that `push` has returned.
 spec fn Reader.problems_given(self) -> [Problem] { @parser.taken_problems }
+
+spec fn Reader.has_setup_of(self, other: Reader) -> Bool {
+  @pitches() == other.pitches()
+    and @performer.tala() == other.performer.tala()
+    and @scanner.signs == other.scanner.signs
+}
 
 spec fn Reader.is_in_time(self) -> Bool { @performer.is_in_time() or @stopped is not none }
 
 export fn Reader.new(setup: Setup) -> Reader fails BadSigns | ListedTwice {
+  // It reads by this setup, whose table has only one pitch for a tone.
   claim if succeeds {
-    result.performer.timeline.pitches == setup.pitches
-      and result.performer.timeline.taken_until == whole(0)
+    result.pitches() == setup.pitches
+      and result.performer.tala() == setup.tala
+      and result.scanner.signs == setup.signs
+      and lists_each_once(setup.pitches)
+  }
+
+  // It has read nothing, and given nothing.
+  claim if succeeds {
+    result.scanner.text() == [] and result.scanner.given == [] and result.stopped is none
   }
 
   claim if succeeds {
-    result.performer.position.sections == setup.tala.sections and result.is_in_time()
-  }
-
-  claim if succeeds { result.performer.timeline.awaits_holds() }
-
-  claim if succeeds {
-    result.performer.tala() == setup.tala and result.parser.given == []
+    result.notes_given() == [] and result.mismatches_given() == [] and result.problems_given() == []
   }
 
   claim if succeeds {
-    lists_each_once(setup.pitches)
-      and result.notes_given() == []
-      and result.mismatches_given() == []
-      and result.problems_given() == []
-  }
-
-  claim if succeeds {
-    result.scanner.signs == setup.signs and result.scanner.text() == []
+    result.performer.timeline.taken_until == whole(0)
+      and result.performer.timeline.awaits_holds()
+      and result.is_in_time()
   }
 
   check_table(setup.pitches)
@@ -117,15 +118,13 @@ export fn Reader.push(edit self, text: Str) -> Reading fails Stopped {
     @score() == score_of(@notation().steps, @performer.tala())
   }
 
-  claim @scanner.signs == old @scanner.signs
-
   // Nothing is padded: the phrase is as long as its written notes, rests and holds.
   claim if succeeds { is_exactly(result.length, @score().length) }
 
   // The editor now has every written note but the newest, with its own pitch and all of its holds.
   claim if succeeds {
     @notes_given() == (old self).notes_given() + result.notes
-      and are_as_written(@notes_given(), @score().finished_notes(), @performer.timeline.pitches)
+      and are_as_written(@notes_given(), @score().finished_notes(), @pitches())
   }
 
   // It has a mismatch for every wrong mark so far, and for no other.
@@ -147,7 +146,7 @@ export fn Reader.push(edit self, text: Str) -> Reading fails Stopped {
   }
 
   claim if succeeds {
-    result.notes.all(note => is_from_table(note.sound, @performer.timeline.pitches))
+    result.notes.all(note => is_from_table(note.sound, @pitches()))
   }
 
   // The newest note is always kept back, since the next piece may begin with a hold.
@@ -156,8 +155,6 @@ export fn Reader.push(edit self, text: Str) -> Reading fails Stopped {
       and (result.length == whole(0) or @performer.timeline.taken_until.is_less_than(result.length))
   }
 
-  claim @performer.timeline.pitches == old @performer.timeline.pitches
-  claim @performer.tala() == (old @performer).tala()
   claim if succeeds and (old self).is_in_time() and result.mismatches.is_empty() { @is_in_time() }
 
   if @stopped is some(stopped) { fail stopped }
@@ -171,18 +168,20 @@ export fn Reader.push(edit self, text: Str) -> Reading fails Stopped {
 export fn Reader.finish(take self) -> Reading fails Stopped {
   claim if old @stopped is not none { fails } else if succeeds { result.stopped is none }
 
-  // Nothing is padded at the end either.
+  // The score is of all the text that was pushed, with none left waiting.
   spec last = (old self).read_to_end()
-  spec score = last.score().marked(:phrase, last.scanner.end)
+  spec score =
+    score_of(last.notation().steps, (old @performer).tala()).marked(:phrase, last.scanner.end)
+  claim if succeeds {
+    text_of(last.scanner.given) == (old @scanner).text() and last.has_setup_of(old self)
+  }
+
+  // Nothing is padded at the end either.
   claim if succeeds { is_exactly(result.length, score.length) }
 
   // The editor now has every written note.
   claim if succeeds {
-    are_as_written(
-      (old self).notes_given() + result.notes,
-      score.notes,
-      old @performer.timeline.pitches,
-    )
+    are_as_written((old self).notes_given() + result.notes, score.notes, (old self).pitches())
   }
 
   // It has a mismatch for every wrong mark, and for a last cycle that's short, and for no other.
@@ -201,7 +200,7 @@ export fn Reader.finish(take self) -> Reading fails Stopped {
   }
 
   claim if succeeds {
-    result.notes.all(note => is_from_table(note.sound, old @performer.timeline.pitches))
+    result.notes.all(note => is_from_table(note.sound, (old self).pitches()))
   }
 
   // If no call reported a mismatch, the phrase is a whole number of cycles.
@@ -220,10 +219,6 @@ export fn Reader.finish(take self) -> Reading fails Stopped {
 // Reads the text that was waiting in case more would follow. It returns the reader, so that
 // finish's claims can speak of the whole phrase.
 fn Reader.read_to_end(take self) -> Reader {
-  claim result.performer.tala() == (old @performer).tala()
-    and result.scanner.signs == old @scanner.signs
-  claim if result.stopped is none { text_of(result.parser.tokens) == (old @scanner).text() }
-
   if @stopped is none { @read("", is_end: true) }
   self
 }
@@ -232,14 +227,11 @@ fn Reader.read_to_end(take self) -> Reader {
 fn Reader.read(edit self, text: Str, is_end: Bool) {
   proved require @stopped is none
   claim @scanner.text() == (old @scanner).text() + text.bytes
-    and @scanner.signs == old @scanner.signs
   claim if is_end { text_of(@scanner.given) == @scanner.text() }
-  claim @performer.timeline.pitches == old @performer.timeline.pitches
   claim @performer.timeline.taken_until == old @performer.timeline.taken_until
   claim @notes_given() == (old self).notes_given()
   claim @mismatches_given() == (old self).mismatches_given()
   claim @problems_given() == (old self).problems_given()
-  claim @performer.tala() == (old @performer).tala()
   claim if (old self).is_in_time() { @is_in_time() }
   claim if (old @performer.timeline).awaits_holds() { @performer.timeline.awaits_holds() }
 

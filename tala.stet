@@ -193,6 +193,11 @@ pub fn Position.check(
   proof measures(now, start, written, expected)
   proof moves_on(now, start, expected, beat, @sections)
 
+  // The stretch should end some whole cycles after the start of the next section.
+  spec next_beat = @sections[..next_section % @sections.size].sum()
+  spec cycles_ended = more_cycles + if next_section == @sections.size { 1 } else { 0 }
+  proof comes_round(now, beat + expected, next_beat, cycles_ended, @sections)
+
   @last_mark = now
   @section = next_section % @sections.size
   if @section == 0 { @cycle += 1 }
@@ -230,4 +235,9 @@ proof fn moves_on(now: Fraction, start: Fraction, beats: Int, beat: Int, section
     spec before = start.numerator / start.denominator
     prove start.numerator == before * start.denominator
   }
+}
+
+proof fn comes_round(time: Fraction, beat: Int, earlier: Int, cycles: Int, sections: [Count]) {
+  require beat == earlier + cycles * sections.sum()
+  claim if is_at_beat(time, beat, sections) { is_at_beat(time, earlier, sections) }
 }
