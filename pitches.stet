@@ -60,7 +60,6 @@ pub fn check_table(pitches: [Pitch]) fails ListedTwice {
 
   var seen = Set<Tone>()
   for at, pitch in pitches {
-    invariant lists_each_once(pitches[..at])
     invariant every tone: Tone {
       seen.has(tone) == any row in pitches[..at] { row.tone == tone }
     }

@@ -38,7 +38,10 @@ pub proof fn sum_is_exact(total: Fraction, a: Fraction, b: Fraction, x: Ratio, y
   require is_sum(total, a, b), is_exactly(a, x), is_exactly(b, y)
   claim is_exactly(total, x.plus(y))
 
+  // a + b is x + y,
   sums_are_equal(exact(a), exact(b), x, y)
+
+  // and the total is a + b.
   equals_carries_over(exact(total), exact(a).plus(exact(b)), x.plus(y))
 }
 
@@ -46,7 +49,10 @@ pub proof fn difference_is_exact(total: Fraction, a: Fraction, b: Fraction, x: R
   require is_sum(total, a, b), is_exactly(total, x), is_exactly(a, y)
   claim is_exactly(b, x.minus(y))
 
+  // total - a is x - y,
   sums_are_equal(exact(total), exact(a).times(-1), x, y.times(-1))
+
+  // and b is total - a.
   equals_carries_over(exact(b), exact(total).minus(exact(a)), x.minus(y))
 }
 

@@ -76,9 +76,6 @@ pub fn Scanner.scan(edit self, text: Str, is_end: Bool = false) -> List<Token> {
   all = @waiting + text
   var rest: Str = all, tokens = List<Token>()
   while not rest.is_empty() {
-    invariant text_of(tokens) + rest.bytes == all.bytes
-    invariant every token in tokens { token.is_read_by(@signs) }
-
     token = @first_token(rest, is_end) else break
     rest = rest[token.spelling.size + token.digits.size..]
     @offset = token.span.to

@@ -86,9 +86,7 @@ pub spec fn Score.marked(self, ending: Ending, mark: Span) -> Score {
   next = if ending == :section { @section + 1 } else { sections.size }
   due = sections[@section..next].sum()
 
-  // The end of the phrase is measured against the first end of a cycle that it hasn't passed.
-  overrun = if ending == :phrase { written.rounded_up() - due } else { 0 }
-  more_cycles = if overrun > 0 { overrun.ceil_div(max(sections.sum(), 1)) } else { 0 }
+  more_cycles = @cycles_run_on(ending, due)
   expected = due + more_cycles * sections.sum()
   wrong = WrongMark { mark, cycle: @cycle + more_cycles, start: @last_mark, expected, written }
   Score {
@@ -102,6 +100,12 @@ pub spec fn Score.marked(self, ending: Ending, mark: Span) -> Score {
       @wrong_marks + [wrong]
     },
   }
+}
+
+// The end of the phrase is measured against the first end of a cycle that it hasn't passed.
+pub spec fn Score.cycles_run_on(self, ending: Ending, due: Int) -> Int {
+  overrun = if ending == :phrase { @stretch().rounded_up() - due } else { 0 }
+  if overrun > 0 { overrun.ceil_div(max(@tala.sections.sum(), 1)) } else { 0 }
 }
 
 // How many beats one note lasts, inside groups with these speeds.

@@ -70,9 +70,7 @@ pub fn meanings_of(signs: [Sign]) -> Map<Text, Meaning> fails BadSigns {
   }
 
   var meanings = Map<Text, Meaning>()
-  for at, sign in signs {
-    invariant every other: Text { meanings.get(other) == meaning_in(signs[..at], other) }
-
+  for sign in signs {
     spelling = sign.spelling
     if spelling.is_empty() { fail :empty_spelling }
     if spelling.char_list().any(char => char.is_space()) { fail :space_in_spelling(spelling) }

@@ -189,6 +189,10 @@ pub fn Position.check(
   expected = Int.of(due + i128(more_cycles) * cycle_beats) else fail Overflow {}
   cycle = @cycle.checked_add(more_cycles) else fail Overflow {}
   gap = gap_between(written, expected)
+
+  // The score expects as many beats.
+  prove more_cycles == score.cycles_run_on(ending, due)
+  prove expected == due + score.cycles_run_on(ending, due) * score.tala.sections.sum()
   proof compares_alike(written, score.stretch(), expected)
   proof measures(now, start, written, expected)
   proof moves_on(now, start, expected, beat, @sections)
