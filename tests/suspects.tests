@@ -1,10 +1,15 @@
-import ../fraction { whole }
-import ../signs { Group, Sign }
+import random
+
+import ../fraction { Fraction, whole }
+import ../sargam { Setup }
+import ../signs { Group, Sign, standard_signs }
+import ../suspects { Reason }
 import ./helpers { plain_setup, read, written_at }
+import ./made_up { made_up_phrase }
 
 // The group that's blamed for each mismatch, and why. A section mark is due after four beats.
-fn blamed(text: Str) -> Text {
-  read(text + " | S ; , ||").mismatches
+fn blamed(text: Str, setup: Setup = plain_setup()) -> Text {
+  read(text + " | S ; , ||", setup).mismatches
     .map(mismatch => match mismatch.suspect {
       none => "no group"
       some(suspect) => "{written_at(text, suspect.group)} {suspect.reason}"
@@ -48,6 +53,43 @@ test "a group that was in an earlier stretch isn't blamed" {
 test "no group is blamed where a plain note is likelier" {
   expect blamed("S R G") == "no group"
   expect blamed("S (R G M P)") == "no group"
+  expect blamed(`{S R}1 G`) == "no group"
+}
+
+test "of two uneven groups, the one that a note would make even is blamed" {
+  expect blamed("(S [R]) (S [R G]) (S R G)") == "(S R G) this group may lack 1 note"
+}
+
+test "a speed is suggested however the editor writes it" {
+  speed = Fraction { numerator: 10, denominator: 8 }
+  setup = plain_setup([Sign { spelling: "5(", meaning: :group_start(Group { speed, end: ")" }) }])
+  expect blamed("(S R G M P)", setup) == "(S R G M P) this group would fit at speed 5/4"
+}
+
+// The guess for each mark from this byte on, with where its group is from there.
+fn guesses(text: Str, setup: Setup, from: Int = 0) -> List<(Int, Int, Reason)?> {
+  read(text, setup).mismatches
+    .filter(mismatch => mismatch.mark.from >= from)
+    .map(
+      mismatch => mismatch.suspect.map(
+        one => (one.group.from - from, one.group.to - from, one.reason)
+      )
+    )
+}
+
+test "earlier cycles make no difference to a guess" (seed: Int) {
+  var rng = random.new(seed)
+  earlier = made_up_phrase(edit rng, standard_signs(), has_marks: true) + "||\n"
+  text = made_up_phrase(edit rng, standard_signs(), has_marks: true)
+  expect guesses(earlier + text, plain_setup(), earlier.size) == guesses(text, plain_setup())
+}
+
+test "a guess depends on the notes in a section, and not on how many make a beat" (seed: Int) {
+  var rng = random.new(seed), halved = plain_setup()
+  halved.tala.sections = [2, 1, 1]
+  halved.tala.notes_per_beat = 2
+  text = made_up_phrase(edit rng, standard_signs(), has_marks: true)
+  expect guesses(text, halved) == guesses(text, plain_setup())
 }
 
 test "with two slips, the first uneven group is blamed" {

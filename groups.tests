@@ -1,0 +1,27 @@
+fn at(from: Int) -> Span { Span { line: 1, from, to: from + 1 } }
+
+// Writes each tally as where it opens, and its passes and beats, with a star if a mark cuts it.
+fn tallied(groups: Groups, last_mark: Int, now: Int) -> Text {
+  groups.tallies(whole(last_mark), whole(now))
+    .map(
+      tally => "{tally.span.from}{if tally.is_cut { "*" } else { "" }}:{tally.passes}x{tally.length}"
+    )
+    .join(" ")
+}
+
+test "open groups are tallied innermost first, from the last mark" {
+  var groups = Groups.new(1)
+  groups.open(whole(2), at(0), whole(0))
+  groups.open(whole(2), at(5), whole(3))
+  expect tallied(groups, 2, 6) == "5*:1x3 0*:1x4"
+}
+
+test "a pass that a mark cuts is tallied apart from the whole ones" {
+  var groups = Groups.new(1)
+  for start in [0, 3, 6] {
+    groups.open(whole(1), at(0), whole(start))
+    groups.close(3, at(5), whole(2), whole(start + 3))
+  }
+
+  expect tallied(groups, 2, 9) == "0*:1x1 0:2x6"
+}

@@ -1,0 +1,30 @@
+const here = Span { line: 1, from: 0, to: 1 }
+
+fn beats(numerator: Int, denominator: Int = 1) -> Fraction { Fraction { numerator, denominator } }
+
+// The reason to blame this group for a stretch that's short by `lack`, with one note to a beat.
+fn reason_for(tally: Tally, lack: Fraction) -> Reason? {
+  likeliest([tally], whole(0).minus(lack), whole(1), [])?.reason
+}
+
+test "a group only closes late if whole notes of it could move outside" {
+  cut = Tally { span: here, speed: beats(2), unit: beats(1, 2), is_cut: true, length: beats(2) }
+  expect reason_for(cut, beats(2)) == :closes_late
+  expect reason_for(cut, beats(5, 2)) == :missing_notes(5)
+  expect reason_for(cut, beats(2, 3)) is none
+}
+
+test "a count is only blamed if all of its passes are in the stretch" {
+  both = Tally {
+    span: here,
+    speed: beats(1),
+    unit: beats(1),
+    is_cut: false,
+    count: 2,
+    passes: 2,
+    length: beats(2),
+  }
+
+  expect reason_for(both, beats(1)) == :wrong_count(3)
+  expect reason_for(Tally { ..both, passes: 1 }, beats(1)) is none
+}
