@@ -76,7 +76,7 @@ export fn Fraction.is_less_than(self, other: Fraction) -> Bool {
 }
 
 // Unlike `==`, this also works for a fraction from the editor that isn't in its lowest terms.
-pub fn Fraction.equals(self, other: Fraction) -> Bool {
+pub fn Fraction.is_same_as(self, other: Fraction) -> Bool {
   i128(@numerator) * other.denominator == i128(other.numerator) * @denominator
 }
 

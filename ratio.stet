@@ -22,7 +22,7 @@ pub spec fn Ratio.times(self, factor: Int) -> Ratio {
 
 pub spec fn Ratio.rounded_up(self) -> Int { @numerator.ceil_div(@denominator) }
 
-pub spec fn Ratio.equals(self, other: Ratio) -> Bool {
+pub spec fn Ratio.is_same_as(self, other: Ratio) -> Bool {
   @numerator * other.denominator == other.numerator * @denominator
 }
 
@@ -59,7 +59,7 @@ pub proof fn difference_is_exact(total: Fraction, a: Fraction, b: Fraction, x: R
 // Equal numbers compare with whole numbers in the same way.
 pub proof fn compares_alike(fraction: Fraction, ratio: Ratio, number: Int) {
   require is_exactly(fraction, ratio)
-  claim has_value(fraction, number, 1) == ratio.equals(ratio_of(number))
+  claim has_value(fraction, number, 1) == ratio.is_same_as(ratio_of(number))
 }
 
 pub proof fn rounds_alike(fraction: Fraction, ratio: Ratio) {
@@ -72,16 +72,16 @@ pub proof fn rounds_alike(fraction: Fraction, ratio: Ratio) {
 }
 
 proof fn keeps_order(a: Ratio, b: Ratio, number: Int) {
-  require a.equals(b)
+  require a.is_same_as(b)
   claim (a.numerator <= number * a.denominator) == (b.numerator <= number * b.denominator)
 }
 
 proof fn sums_are_equal(a: Ratio, b: Ratio, x: Ratio, y: Ratio) {
-  require a.equals(x), b.equals(y)
-  claim a.plus(b).equals(x.plus(y))
+  require a.is_same_as(x), b.is_same_as(y)
+  claim a.plus(b).is_same_as(x.plus(y))
 }
 
 proof fn equals_carries_over(a: Ratio, b: Ratio, c: Ratio) {
-  require a.equals(b), b.equals(c)
-  claim a.equals(c)
+  require a.is_same_as(b), b.is_same_as(c)
+  claim a.is_same_as(c)
 }

@@ -94,7 +94,7 @@ pub spec fn Score.marked(self, ending: Ending, mark: Span) -> Score {
     last_mark: @length,
     cycle: if next == sections.size { @cycle + 1 } else { @cycle },
     section: if next == sections.size { 0 } else { next },
-    wrong_marks: if written.equals(ratio_of(expected)) {
+    wrong_marks: if written.is_same_as(ratio_of(expected)) {
       @wrong_marks
     } else {
       @wrong_marks + [wrong]

@@ -113,13 +113,13 @@ fn bracket_slip(tally: Tally, excess: Fraction, speeds: [Positive]) -> Reason? f
   // The brackets may be of the wrong kind, or one pair too many or too few.
   speed = tally.speed.over(scale)
   is_writable = speed == whole(1)
-    or speeds.any(known => known.equals(speed) or known.times(tally.speed) == speed)
+    or speeds.any(known => known.is_same_as(speed) or known.times(tally.speed) == speed)
   if is_writable { :wrong_speed(speed) } else { none }
 }
 
 // The group's last few notes may have been meant for outside it.
 fn late_close(tally: Tally, excess: Fraction) -> Reason? fails Overflow {
-  if tally.speed.equals(whole(1)) { return none }
+  if tally.speed.is_same_as(whole(1)) { return none }
   tail = excess.over(whole(1).minus(tally.speed))
   fits = tail.numerator > 0 and not tally.length.is_less_than(tail)
   if fits and note_count(tail, tally.unit) is not none { :closes_late } else { none }
