@@ -90,27 +90,40 @@ note, and a group can have any speed.
 | `-` and white space | Nothing |
 
 ## What's proved
-For every setup and text, unless the reader stops or a call panics:
+Two plain definitions, which never run, say what a phrase means: notation.stet for its signs, and
+score.stet for its times and marks. `push` and `finish` are proved to give just what those say, for
+every setup and text, however it's cut into pieces, unless the reader stops or a call panics.
 
-- **The scanner loses no text,** and each sign that it finds has the arranger's meaning.
-- **The parser finds just the notes, holds, brackets and marks that those signs stand for,** with
-  their octave marks added up and their repeats written out.
-- **Nothing is dropped without a report.** Every slip reaches the editor once, and no other does.
+- **Nothing that's typed is dropped.** The signs that are found spell out the whole text, each with
+  the arranger's meaning. Each one is played, is reported, or is one that he has said to ignore, like
+  white space. Every slip reaches the editor once, and nothing else is called a slip.
+- **The notes are the ones that were written,** in order, with their octave marks, holds, speeds and
+  repeats.
+- **Each has the table's pitch for its own swara and octave.** It's only unpitched if the table has
+  no such row, and a table with two is refused.
+- **Nothing is padded.** The phrase is exactly as long as its written notes, rests and holds.
 - **The notes and rests fill the phrase exactly.** The first starts at 0, each has a length above 0
   and starts where the one before ends, and the last ends at the phrase's length. Nothing is rounded.
-- **Only a note, a rest or the end of the phrase finishes a note.** A hold, a bracket or a mark never
-  does, and `push` always keeps the newest note back.
-- **Nothing is padded.** The phrase is exactly as long as the notes, rests and holds that the parser
-  found, each at the speed of the groups around it.
-- **A wrong cycle is reported.** The editor gets a mismatch for just those marks whose stretch isn't
-  as long as the tala says, and for a short last cycle, each with the right mark, cycle and gap.
-  If the editor gets no mismatch, the phrase is a whole number of
-  cycles.
-- **Every note that the parser found is given once, in order, with the table's pitch for its tone.**
-  It's only unpitched if the table has no row for that tone, and a table with two is refused.
+- **`push` keeps back just the newest note,** which a hold could still make longer.
+- **Every written mark is checked.** The editor gets a mismatch for each stretch that isn't as long
+  as the tala says and for a short last cycle, with the right mark, cycle number and gap, and gets no
+  other. If it gets none, the phrase is a whole number of cycles.
+- **A stop is never hidden.** The `push` that stops says so, and every later call fails. The notes
+  and mismatches that were given are still right for the part that was played.
 
-These are only tested: that the longest sign is read, the guess at the
-group, that typing gives the same as pasting, and that ordinary text doesn't
-stop the reader. Made-up phrases are compared with a plain model in tests/model.tests, and
-test/hosts.sh runs the Rust caller's tests. Indexes and overflow that aren't proved safe are checked
-at run time.
+## What's only tested
+- **Where the text is cut into signs:** that the longest is read, that a count is all of its digits,
+  and the lines and bytes in a span. The proofs take the scanner's word for those.
+- **That typing gives the same as pasting,** which rests on that. The tests of the whole reader
+  compare the two, up to and including a stop.
+- **When the reader stops,** and that it gives all that came before. A reader that always stopped
+  would meet the proofs. So would one that refused every setup.
+- **That no call panics.** Some indexes and sums are checked at run time, as is that the parser only
+  closes a bracket that's open and only retunes a note that's there.
+- The guess at the group, that times are in their lowest terms, the standard signs, and the wording
+  of reports.
+
+The two definitions could be wrong themselves, so tests/model.tests compares the reader with a
+separate model, on well-formed and careless text under made-up signs, speeds, tables and talas.
+tests/stops.tests tries lengths and speeds at the limits of their types, and test/hosts.sh runs the
+Rust caller's tests.
