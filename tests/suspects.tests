@@ -46,6 +46,12 @@ test "a group that's left open is blamed for each stretch that it spoils" {
     == "( this group may need closing sooner; ( this group may need closing sooner"
 }
 
+test "a group that's left open is blamed, and not a group that it swallows" {
+  // He meant (S R G) (M P D) N.
+  expect blamed("(S R G (M P D) N")
+    == "( this group may need closing sooner; ( this group may need closing sooner"
+}
+
 test "a group that was in an earlier stretch isn't blamed" {
   expect blamed("(S R G) (M) P D | N S ; || S R G") == "no group"
 }
