@@ -1,0 +1,75 @@
+// Checks the guess at a group against phrases whose slip is known, and by mending the text and
+// reading it again. None of this knows how the guess is made.
+
+import random
+
+import ../fraction { Fraction }
+import ../sargam { Reading, Setup }
+import ../signs { standard_signs }
+import ../tala { Count, Mismatch }
+import ./helpers { plain_setup, read_pieces }
+import ./made_up { made_up_phrase }
+
+// A phrase with no marks, as one word for each note or other sign.
+fn made_up_words(edit rng: random.Rng) -> List<Text> {
+  text = made_up_phrase(edit rng, standard_signs(), has_marks: false, depth: 1)
+  text.words().map(word => "{word}")
+}
+
+fn read_words(words: [Text], setup: Setup = plain_setup()) -> Reading {
+  read_pieces([words.join(" ")], setup)
+}
+
+// The setup whose cycle is as long as these words, unless they aren't a whole number of beats.
+fn setup_to_fit(words: [Text]) -> Setup? {
+  var setup = plain_setup()
+  setup.tala.sections = [try Count.of(try read_words(words).length.to_int())]
+  setup
+}
+
+// What's wrong with these words as one cycle.
+fn mismatch_in(words: [Text], setup: Setup) -> Mismatch? {
+  read_words(words + ["||"], setup).mismatches.first()
+}
+
+fn is_opener(word: Str) -> Bool { word is "(" | "[" | "<" | `{` }
+fn is_closer(word: Str) -> Bool { word is ")" | "]" | ">" or word.starts_with(`}`) }
+
+// Whether no bracket is open after these words.
+fn is_balanced(words: [Text]) -> Bool {
+  words.count(word => is_opener(word)) == words.count(word => is_closer(word))
+}
+
+const brackets: List<(Text, Text)> = [("(", ")"), ("[", "]"), ("<", ">")]
+
+// How many slips a guess supposes, if it names a change that would mend the stretch.
+fn slips_supposed(mismatch: Mismatch) -> Int? {
+  match (try mismatch.suspect).reason {
+    :missing_notes(count) | :extra_notes(count) => count
+    :wrong_speed(_) | :wrong_count(_) | :closes_late => 1
+    :uneven => none
+  }
+}
+
+test "an open group is said to close late only if that's so, and is then one slip" (seed: Int) {
+  var rng = random.new(seed)
+  for _ in 0..10 {
+    (opener, closer) = brackets[rng.below(brackets.size)]
+    start = made_up_words(edit rng) + [opener]
+    rest = made_up_words(edit rng) + made_up_words(edit rng)
+    closed_sooner = List
+      .filled_by(rest.size, at => at)
+      .filter(at => is_balanced(rest[..at]))
+      .map(at => start + rest[..at] + [closer] + rest[at..])
+
+    // He meant one of those, or else something different.
+    meant = rng.choice(closed_sooner) else continue
+    setup = setup_to_fit(if rng.below(2) == 0 { meant } else { rest }) else continue
+    mismatch = mismatch_in(start + rest, setup) else continue
+    if closed_sooner.any(words => mismatch_in(words, setup) is none) {
+      expect slips_supposed(mismatch) == 1
+    } else {
+      expect mismatch.suspect?.reason != :closes_late
+    }
+  }
+}
