@@ -39,6 +39,8 @@ SPEC.md is a brief, so these were decided without the arranger.
   and then the one that closed first. A count of notes is only blamed on a group if it makes the
   group even, or if plain notes couldn't explain it with as few. Failing all that, the first uneven
   group is blamed, or none.
+- A bracket is only called late in a group that runs across a mark, and only if moving it back past
+  whole notes, holds and inner groups would mend the stretch.
 - A setup is refused if it has two pitches for a tone, two signs with one spelling, a spelling that's
   empty or has white space, or a group that nothing can close.
 - When the reader stops, the note that was still open to holds is never given, and the text after the

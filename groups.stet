@@ -22,9 +22,22 @@ pub data Tally {
   // How many times it was played, and for how many beats in all.
   passes: Int = 1,
   length: Fraction,
+  // When this part ends, and the times at which it could have been closed instead.
+  end: Fraction,
+  closings: List<Fraction>,
 }
 
-data OpenGroup { span: Span, speed: Positive, unit: Positive, start: Fraction }
+// Where a note, a rest, a hold or an inner group is written, and when it began.
+data Member { from: Int, start: Fraction }
+
+data OpenGroup {
+  span: Span,
+  speed: Positive,
+  unit: Positive,
+  start: Fraction,
+  // What's written directly inside it, in order.
+  members: List<Member> = [],
+}
 
 pub type Groups {
   pub readonly notes_per_beat: Count,
@@ -66,9 +79,22 @@ pub fn Groups.length_of(self, units: Units) -> Positive fails Overflow {
   @unit().times(whole(units))
 }
 
+// Call this as each note, rest or hold begins.
+pub fn Groups.add_member(edit self, span: Span, now: Fraction) {
+  claim @speeds() == (old self).speeds()
+
+  edit group = @open_groups.last() else return
+
+  // A repeat opens again for each pass, but is only written once.
+  if group.members.last()?.from != span.from {
+    group.members.push(Member { from: span.from, start: now })
+  }
+}
+
 pub fn Groups.open(edit self, speed: Positive, span: Span, now: Fraction) fails Overflow {
   claim if succeeds { @speeds() == (old self).speeds() + [speed] }
 
+  @add_member(span, now)
   @open_groups.push(OpenGroup { span, speed, unit: @unit().over(speed), start: now })
 }
 
@@ -103,6 +129,9 @@ pub fn Groups.clear_tallies(edit self) { @closed.clear() }
 
 fn OpenGroup.tally(self, last_mark: Fraction, now: Fraction) -> Tally fails Overflow {
   is_cut = @start.is_less_than(last_mark)
-  length = now.minus(if is_cut { last_mark } else { @start })
-  Tally { span: @span, speed: @speed, unit: @unit, is_cut, length }
+  start = if is_cut { last_mark } else { @start }
+  later = @members.partition_point(member => not start.is_less_than(member.start))
+  closings = [start] + @members[later..].map(member => member.start)
+  length = now.minus(start)
+  Tally { span: @span, speed: @speed, unit: @unit, is_cut, length, end: now, closings }
 }

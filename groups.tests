@@ -25,3 +25,16 @@ test "a pass that a mark cuts is tallied apart from the whole ones" {
 
   expect tallied(groups, 2, 9) == "0*:1x1 0:2x6"
 }
+
+test "a group could close at the last mark, or before anything in it since, but not mid-repeat" {
+  var groups = Groups.new(1)
+  groups.open(whole(2), at(0), whole(0))
+  for beat in 0..4 { groups.add_member(at(1 + beat), whole(beat)) }
+  for start in [4, 5] {
+    groups.open(whole(1), at(5), whole(start))
+    groups.add_member(at(6), whole(start))
+    groups.close(2, at(7), whole(2), whole(start + 1))
+  }
+
+  expect groups.tallies(whole(2), whole(6)).last()?.closings == [whole(2), whole(3), whole(4)]
+}

@@ -78,6 +78,7 @@ pub fn Performer.play(edit self, step: Step) fails Overflow {
   match step.action {
     :strike(stroke) => {
       length = @groups.length_of(stroke.units)
+      @groups.add_member(step.span, @timeline.now)
       @timeline.strike(stroke.tone, length, step.span)
       proof sum_is_exact(
         @timeline.now,
@@ -89,6 +90,7 @@ pub fn Performer.play(edit self, step: Step) fails Overflow {
     }
     :hold(units) => {
       length = @groups.length_of(units)
+      @groups.add_member(step.span, @timeline.now)
       @timeline.hold(length, step.span)
       proof sum_is_exact(
         @timeline.now,

@@ -117,10 +117,9 @@ fn bracket_slip(tally: Tally, excess: Fraction, speeds: [Positive]) -> Reason? f
   if is_writable { :wrong_speed(speed) } else { none }
 }
 
-// The group's last few notes may have been meant for outside it.
+// The last few things in the group may have been meant for outside it.
 fn late_close(tally: Tally, excess: Fraction) -> Reason? fails Overflow {
   if tally.speed.is_same_as(whole(1)) { return none }
   tail = excess.over(whole(1).minus(tally.speed))
-  fits = tail.numerator > 0 and not tally.length.is_less_than(tail)
-  if fits and note_count(tail, tally.unit) is not none { :closes_late } else { none }
+  if tally.closings.has(tally.end.minus(tail)) { :closes_late } else { none }
 }

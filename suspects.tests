@@ -7,8 +7,17 @@ fn reason_for(tally: Tally, lack: Fraction) -> Reason? {
   likeliest([tally], whole(0).minus(lack), whole(1), [])?.reason
 }
 
-test "a group only closes late if whole notes of it could move outside" {
-  cut = Tally { span: here, speed: beats(2), unit: beats(1, 2), is_cut: true, length: beats(2) }
+test "a group only closes late if it could have been closed at the right time" {
+  cut = Tally {
+    span: here,
+    speed: beats(2),
+    unit: beats(1, 2),
+    is_cut: true,
+    length: beats(2),
+    end: beats(2),
+    closings: [beats(0), beats(1, 2), beats(1), beats(3, 2)],
+  }
+
   expect reason_for(cut, beats(2)) == :closes_late
   expect reason_for(cut, beats(5, 2)) == :missing_notes(5)
   expect reason_for(cut, beats(2, 3)) is none
@@ -23,6 +32,8 @@ test "a count is only blamed if all of its passes are in the stretch" {
     count: 2,
     passes: 2,
     length: beats(2),
+    end: beats(1),
+    closings: [beats(0)],
   }
 
   expect reason_for(both, beats(1)) == :wrong_count(3)
