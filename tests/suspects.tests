@@ -62,6 +62,18 @@ test "no group is blamed where a plain note is likelier" {
   expect blamed(`{S R}1 G`) == "no group"
 }
 
+test "an uneven group isn't blamed for what one plain note explains" {
+  // He meant (S R G) (M P D) N.
+  expect blamed("(S R G) (M P D)") == "no group"
+  expect blamed("(S R G) (M P D) N N") == "no group"
+}
+
+test "three notes in a group aren't likelier than one plain note" {
+  var setup = plain_setup()
+  setup.tala.sections = [5, 2, 2]
+  expect blamed("[(S R G M P) (D N S R G M P)]", setup) == "no group"
+}
+
 test "of two uneven groups, the one that a note would make even is blamed" {
   expect blamed("(S [R]) (S [R G]) (S R G)") == "(S R G) this group may lack 1 note"
 }
