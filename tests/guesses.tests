@@ -73,3 +73,15 @@ test "an open group is said to close late only if that's so, and is then one sli
     }
   }
 }
+
+test "a plain note that's left out or added is never taken for more than one slip" (seed: Int) {
+  var rng = random.new(seed)
+  for _ in 0..50 {
+    (before, after) = (made_up_words(edit rng), made_up_words(edit rng))
+    (with_note, without) = (before + ["S"] + after, before + after)
+    (meant, typed) = if rng.below(2) == 0 { (with_note, without) } else { (without, with_note) }
+    setup = setup_to_fit(meant) else continue
+    mismatch = mismatch_in(typed, setup) else continue
+    expect mismatch.suspect is none or slips_supposed(mismatch) == 1
+  }
+}
