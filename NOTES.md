@@ -35,10 +35,12 @@ SPEC.md is a brief, so these were decided without the arranger.
 - A mark with no time since the last one just restates it, unless it's a cycle mark in mid-cycle.
 - The end of the phrase is checked against the next end of a cycle, so it's only ever short.
 - The group that's blamed is the one that the fewest slips would explain: notes missing or extra, the
-  wrong speed or count, or a late bracket. Among equals, one that the change makes even comes first,
-  and then the one that closed first. A count of notes is only blamed on a group if it makes the
-  group even, or if plain notes couldn't explain it with as few. Failing all that, the first uneven
-  group is blamed, or none.
+  wrong speed or count, or a late bracket. Among equals, one that would then be even comes first,
+  then one that's uneven now, and then the one that closed first. A group is even if it lasts a whole
+  number of the notes around it.
+- A count of notes is only blamed on a group if plain notes would need more, or as many where it
+  makes an uneven group even. If neither plain notes nor one group would explain a mismatch, the
+  first uneven group is blamed, or none.
 - A bracket is only called late in a group that runs across a mark, and only if moving it back past
   whole notes, holds and inner groups would mend the stretch.
 - A setup is refused if it has two pitches for a tone, two signs with one spelling, a spelling that's

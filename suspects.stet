@@ -16,8 +16,8 @@ pub type Reason =
   | wrong_count(Int)
   // The group runs across a mark, and should have closed sooner.
   | closes_late
-  // No change to one group explains it all, but this one doesn't last a whole number of the notes
-  // around it.
+  // Neither plain notes nor a change to one group would explain it all, but this group, or its part
+  // between these marks, doesn't last a whole number of the notes around it.
   | uneven
 
 // `group` goes from bracket to bracket, or is just the first one if the group is still open.
@@ -47,14 +47,18 @@ pub fn likeliest(
   plain_unit: Positive,
   speeds: [Positive],
 ) -> Suspect? {
+  // How many plain notes would explain it, if any number would.
+  plain_notes = note_count(excess, plain_unit)
+
   // A guess is only a hint, so a group that's too fine to reckon with mustn't stop the notes.
   candidates = tallies.flat_map(tally => {
-    candidates_in(tally, excess, plain_unit, speeds) catch Overflow(_) { List<Candidate>() }
+    candidates_in(tally, excess, plain_notes, speeds) catch Overflow(_) { List<Candidate>() }
   })
 
   // The first of equals wins, which is the innermost, and then the earliest.
   best = candidates.min_by(one => (one.slips, not one.becomes_even, one.was_even))
   if best is some(candidate) { return candidate.suspect }
+  if plain_notes is not none { return none }
 
   uneven = try tallies.first_where(tally => not (is_even(tally, tally.length) catch _ { true }))
   Suspect { group: uneven.span, reason: :uneven }
@@ -63,7 +67,7 @@ pub fn likeliest(
 fn candidates_in(
   tally: Tally,
   excess: Fraction,
-  plain_unit: Positive,
+  plain_notes: Int?,
   speeds: [Positive],
 ) -> List<Candidate> fails Overflow {
   mended_length = tally.length.minus(excess)
@@ -72,13 +76,13 @@ fn candidates_in(
   becomes_even = is_even(tally, mended_length)
   var explanations = List<(Reason, Int)>()
 
-  // Any group can be a few notes out, so blame it only if they make it even, or if it would take
-  // more plain notes to do the same.
+  // Any group can be a few notes out, so blame it only if it would take more plain notes to do the
+  // same, or as many where these make it even.
   if note_count(excess, tally.unit.times(whole(tally.passes))) is some(notes) {
-    plain_notes = note_count(excess, plain_unit)
     is_simpler = plain_notes is none or (plain_notes is some(plain) and notes < plain)
     reason: Reason = if excess.numerator > 0 { :extra_notes(notes) } else { :missing_notes(notes) }
-    if is_simpler or (becomes_even and not was_even) { explanations.push((reason, notes)) }
+    wins_tie = plain_notes == notes and becomes_even and not was_even
+    if is_simpler or wins_tie { explanations.push((reason, notes)) }
   }
 
   if bracket_slip(tally, excess, speeds) is some(reason) { explanations.push((reason, 1)) }
