@@ -74,6 +74,11 @@ test "three notes in a group aren't likelier than one plain note" {
   expect blamed("[(S R G M P) (D N S R G M P)]", setup) == "no group"
 }
 
+test "a line that's too long isn't put down to plain notes that it doesn't have" {
+  expect blamed("(S R G M P D N S R G)")
+    == "(S R G M P D N S R G) this group may have 2 notes too many"
+}
+
 test "of two uneven groups, the one that a note would make even is blamed" {
   expect blamed("(S [R]) (S [R G]) (S R G)") == "(S R G) this group may lack 1 note"
 }
