@@ -3,7 +3,7 @@
 
 import random
 
-import ../fraction { Fraction }
+import ../fraction { whole }
 import ../sargam { Reading, Setup }
 import ../signs { standard_signs }
 import ../tala { Count, Mismatch }
@@ -83,5 +83,30 @@ test "a plain note that's left out or added is never taken for more than one sli
     setup = setup_to_fit(meant) else continue
     mismatch = mismatch_in(typed, setup) else continue
     expect mismatch.suspect is none or slips_supposed(mismatch) == 1
+  }
+}
+
+// How many notes, rests and holds are played at the plain speed.
+fn plain_notes_in(words: [Text]) -> Int {
+  struck = words.map(word => word.replace(";", ", ,").replace(",", "S"))
+  read_words(struck).notes.count(note => note.length == whole(1))
+}
+
+test "notes that are added to a group are taken for no more slips, and real ones" (seed: Int) {
+  var rng = random.new(seed)
+  for _ in 0..50 {
+    (opener, closer) = brackets[rng.below(brackets.size)]
+    before = List<Text>.filled(rng.below(2), "S") + [opener] + made_up_words(edit rng) + ["S"]
+    added = List<Text>.filled(1 + rng.below(6), "S")
+    typed = before + added + [closer]
+    setup = setup_to_fit(before + [closer]) else continue
+    mismatch = mismatch_in(typed, setup) else panic("it's longer than the cycle")
+    if mismatch.suspect is none {
+      expect mismatch.gap is :long(beats)
+        and beats.to_int() is some(plain)
+        and plain <= min(added.size, plain_notes_in(typed))
+    } else {
+      expect slips_supposed(mismatch) is some(slips) and slips <= added.size
+    }
   }
 }
