@@ -40,7 +40,8 @@ SPEC.md is a brief, so these were decided without the arranger.
   number of the notes around it.
 - A count of notes is only blamed on a group if plain notes would need more, or as many where it
   makes an uneven group even. If neither plain notes nor one group would explain a mismatch, the
-  first uneven group is blamed, or none.
+  first uneven group is blamed, or none. Plain notes only explain a long stretch if it has that many
+  notes, rests or holds at the plain speed.
 - A bracket is only called late in a group that runs across a mark, and only if moving it back past
   whole notes, holds and inner groups would mend the stretch.
 - A setup is refused if it has two pitches for a tone, two signs with one spelling, a spelling that's

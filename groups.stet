@@ -42,6 +42,8 @@ data OpenGroup {
 pub type Groups {
   pub readonly notes_per_beat: Count,
   pub readonly plain_unit: Positive,
+  // How many notes of that length were played since the last mark, counting rests and holds.
+  pub readonly plain_played: i128 = 0,
   // Outermost first.
   open_groups: List<OpenGroup> = [],
   // In the order that they closed, by their place in the text and whether they're cut.
@@ -80,7 +82,14 @@ pub fn Groups.length_of(self, units: Units) -> Positive fails Overflow {
 }
 
 // Call this as each note, rest or hold begins.
-pub fn Groups.add_member(edit self, span: Span, now: Fraction) {
+pub fn Groups.add_notes(edit self, units: Units, span: Span, now: Fraction) {
+  claim @speeds() == (old self).speeds()
+
+  if @unit() == @plain_unit { @plain_played += units }
+  @add_member(span, now)
+}
+
+fn Groups.add_member(edit self, span: Span, now: Fraction) {
   claim @speeds() == (old self).speeds()
 
   edit group = @open_groups.last() else return
@@ -125,7 +134,10 @@ pub fn Groups.tallies(self, last_mark: Fraction, now: Fraction) -> List<Tally> f
 }
 
 // Call this after each mark.
-pub fn Groups.clear_tallies(edit self) { @closed.clear() }
+pub fn Groups.clear_tallies(edit self) {
+  @closed.clear()
+  @plain_played = 0
+}
 
 fn OpenGroup.tally(self, last_mark: Fraction, now: Fraction) -> Tally fails Overflow {
   is_cut = @start.is_less_than(last_mark)

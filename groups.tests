@@ -29,10 +29,10 @@ test "a pass that a mark cuts is tallied apart from the whole ones" {
 test "a group could close at the last mark, or before anything in it since, but not mid-repeat" {
   var groups = Groups.new(1)
   groups.open(whole(2), at(0), whole(0))
-  for beat in 0..4 { groups.add_member(at(1 + beat), whole(beat)) }
+  for beat in 0..4 { groups.add_notes(1, at(1 + beat), whole(beat)) }
   for start in [4, 5] {
     groups.open(whole(1), at(5), whole(start))
-    groups.add_member(at(6), whole(start))
+    groups.add_notes(1, at(6), whole(start))
     groups.close(2, at(7), whole(2), whole(start + 1))
   }
 

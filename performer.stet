@@ -78,7 +78,7 @@ pub fn Performer.play(edit self, step: Step) fails Overflow {
   match step.action {
     :strike(stroke) => {
       length = @groups.length_of(stroke.units)
-      @groups.add_member(step.span, @timeline.now)
+      @groups.add_notes(stroke.units, step.span, @timeline.now)
       @timeline.strike(stroke.tone, length, step.span)
       proof sum_is_exact(
         @timeline.now,
@@ -90,7 +90,7 @@ pub fn Performer.play(edit self, step: Step) fails Overflow {
     }
     :hold(units) => {
       length = @groups.length_of(units)
-      @groups.add_member(step.span, @timeline.now)
+      @groups.add_notes(units, step.span, @timeline.now)
       @timeline.hold(length, step.span)
       proof sum_is_exact(
         @timeline.now,
@@ -151,7 +151,7 @@ fn Performer.check_mark(edit self, ending: Ending, mark: Span) fails Overflow {
   if @position.check(ending, @timeline.now, mark, proof_only(@score())) is some(mismatch) {
     tallies = @groups.tallies(mismatch.start, @timeline.now)
     excess = mismatch.written.minus(whole(mismatch.expected))
-    suspect = suspects.likeliest(tallies, excess, @groups.plain_unit, @speeds)
+    suspect = suspects.likeliest(tallies, excess, @groups.plain_unit, @groups.plain_played, @speeds)
     @mismatches.push(Mismatch { ..mismatch, suspect })
   }
 

@@ -39,16 +39,21 @@ Reason is Shown {
 // One way to mend the stretch. `slips` is how many mistakes it supposes.
 data Candidate { suspect: Suspect, slips: Int, was_even: Bool, becomes_even: Bool }
 
-// `excess` is how many beats too long the stretch is, and is negative if it's short. `speeds` are
-// those that the arranger has signs for. Returns none if no group is likelier than the plain notes.
+// `excess` is how many beats too long the stretch is, and is negative if it's short. `plain_played`
+// is how many plain notes it has, and `speeds` are those that the arranger has signs for. Returns
+// none if no group is likelier than the plain notes.
 pub fn likeliest(
   tallies: [Tally],
   excess: Fraction,
   plain_unit: Positive,
+  plain_played: i128,
   speeds: [Positive],
 ) -> Suspect? {
-  // How many plain notes would explain it, if any number would.
-  plain_notes = note_count(excess, plain_unit)
+  // How many plain notes would explain it, if any number would. Extra ones have to be there.
+  var plain_notes = note_count(excess, plain_unit)
+  if excess.numerator > 0 and plain_notes is some(extra) and extra > plain_played {
+    plain_notes = none
+  }
 
   // A guess is only a hint, so a group that's too fine to reckon with mustn't stop the notes.
   candidates = tallies.flat_map(tally => {

@@ -4,7 +4,7 @@ fn beats(numerator: Int, denominator: Int = 1) -> Fraction { Fraction { numerato
 
 // The reason to blame this group for a stretch that's short by `lack`, with one note to a beat.
 fn reason_for(tally: Tally, lack: Fraction) -> Reason? {
-  likeliest([tally], whole(0).minus(lack), whole(1), [])?.reason
+  likeliest([tally], whole(0).minus(lack), whole(1), 0, [])?.reason
 }
 
 test "a group only closes late if it could have been closed at the right time" {

@@ -77,6 +77,13 @@ test "three notes in a group aren't likelier than one plain note" {
 test "a line that's too long isn't put down to plain notes that it doesn't have" {
   expect blamed("(S R G M P D N S R G)")
     == "(S R G M P D N S R G) this group may have 2 notes too many"
+  expect blamed("S ; ; ; , || (S R G M P D N S R G)")
+    == "(S R G M P D N S R G) this group may have 2 notes too many"
+}
+
+test "a hold, or a note in a repeat, is a plain note that could be extra" {
+  expect blamed("(S R G M P D N S) ; ,") == "no group"
+  expect blamed(`{S R G M P`) == "no group"
 }
 
 test "of two uneven groups, the one that a note would make even is blamed" {
