@@ -41,6 +41,11 @@ test "one slip in a repeat counts once, however often it's played" {
   expect blamed(`{S R G}2`) == `{S R G}2 this group may have 1 note too many`
 }
 
+test "no count is suggested for a repeat whose mark would be played again" {
+  // With a count of 2, there would be two short cycles.
+  expect blamed(`{|| S R}1`) == "no group"
+}
+
 test "a group that's left open is blamed for each stretch that it spoils" {
   expect blamed("S (R G M P")
     == "( this group may need closing sooner; ( this group may need closing sooner"
