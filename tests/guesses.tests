@@ -5,9 +5,9 @@ import random
 
 import ../fraction { whole }
 import ../sargam { Reading, Setup }
-import ../signs { standard_signs }
+import ../signs { Group, Sign, standard_signs }
 import ../tala { Count, Mismatch }
-import ./helpers { plain_setup, read_pieces }
+import ./helpers { plain_setup, read, read_pieces }
 import ./made_up { made_up_phrase }
 
 // A phrase with no marks, as one word for each note or other sign.
@@ -108,5 +108,45 @@ test "notes that are added to a group are taken for no more slips, and real ones
     } else {
       expect slips_supposed(mismatch) is some(slips) and slips <= added.size
     }
+  }
+}
+
+// If a change is suggested for the only mismatch, makes it, and expects none to be left.
+fn expect_advice_mends(text: Str, take setup: Setup) {
+  [mismatch] = read(text, setup).mismatches else return
+  suspect = mismatch.suspect else return
+  (from, to) = (suspect.group.from, suspect.group.to)
+  closer = from + text[from..to].trim_end_chars(ascii_set("0123456789")).size - 1
+  mended = match suspect.reason {
+    :missing_notes(count) => text[..closer] + ",".repeat(count) + text[closer..]
+    :wrong_count(count) => "{text[..=closer]}{count}{text[to..]}"
+    :wrong_speed(speed) => {
+      setup.signs.push(Sign { spelling: "@", meaning: :group_start(Group { speed, end: ")" }) })
+      "{text[..from]}@{text[from + 1..closer]}){text[to..]}"
+    }
+    // These don't say just what to type.
+    :extra_notes(_) | :closes_late | :uneven => return
+  }
+
+  expect read(mended, setup).mismatches.is_empty()
+}
+
+test "the change that's suggested for a group makes the cycle right" (seed: Int) {
+  var rng = random.new(seed)
+  text = made_up_phrase(edit rng, standard_signs(), has_marks: false) + "||"
+  expect_advice_mends(text, plain_setup())
+}
+
+test "it does so too where the line's first mark is inside brackets" (seed: Int) {
+  var rng = random.new(seed)
+  pairs = brackets + [(`{`, `}1`)]
+  for _ in 0..20 {
+    var words: List<Text> = ["||"] + made_up_words(edit rng)
+    for _ in 0..=rng.below(2) {
+      (opener, closer) = pairs[rng.below(pairs.size)]
+      words = [opener] + words + [closer] + List<Text>.filled(rng.below(2), "S")
+    }
+
+    expect_advice_mends(words.join(" ") + " ||", plain_setup())
   }
 }

@@ -314,27 +314,6 @@ test "they agree on every text of four keys" {
   }
 }
 
-test "the change that's suggested for a group makes the cycle right" (seed: Int) {
-  var rng = random.new(seed)
-  text = made_up_phrase(edit rng, standard_signs(), has_marks: false) + "||"
-  suspect = read(text).mismatches.first()?.suspect else return
-  (from, to) = (suspect.group.from, suspect.group.to)
-  closer = from + text[from..to].trim_end_chars(ascii_set("0123456789")).size - 1
-  var setup = plain_setup()
-  mended = match suspect.reason {
-    :missing_notes(count) => text[..closer] + ",".repeat(count) + text[closer..]
-    :wrong_count(count) => "{text[..=closer]}{count}{text[to..]}"
-    :wrong_speed(speed) => {
-      setup.signs.push(Sign { spelling: "@", meaning: :group_start(Group { speed, end: ")" }) })
-      "{text[..from]}@{text[from + 1..closer]}){text[to..]}"
-    }
-    // These don't say just what to type.
-    :extra_notes(_) | :closes_late | :uneven => return
-  }
-
-  expect read(mended, setup).mismatches.is_empty()
-}
-
 const keyboard: [u8] = `SR1P_,;'.()[]<>{{}}039|| x` + "\n"
 
 test "careless typing still fills the phrase, however it's cut into pieces" (seed: Int) {
