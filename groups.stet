@@ -15,8 +15,10 @@ pub data Tally {
   speed: Positive,
   // The length of one of its notes, in beats.
   unit: Positive,
-  // Whether a mark falls inside it.
+  // Whether it began before the last mark, or is still open at this one.
   is_cut: Bool,
+  // Whether it has closed with a mark in it, even one that comes before its first note.
+  has_mark: Bool = false,
   // Its count, if it's a repeat that has closed.
   count: Int? = none,
   // How many times it was played, and for how many beats in all.
@@ -35,6 +37,7 @@ data OpenGroup {
   speed: Positive,
   unit: Positive,
   start: Fraction,
+  marks_before: Int,
   // What's written directly inside it, in order.
   members: List<Member> = [],
 }
@@ -44,6 +47,7 @@ pub type Groups {
   pub readonly plain_unit: Positive,
   // How many notes of that length were played since the last mark, counting rests and holds.
   pub readonly plain_played: i128 = 0,
+  marks_played: Int = 0,
   // Outermost first.
   open_groups: List<OpenGroup> = [],
   // In the order that they closed, by their place in the text and whether they're cut.
@@ -104,7 +108,8 @@ pub fn Groups.open(edit self, speed: Positive, span: Span, now: Fraction) fails 
   claim if succeeds { @speeds() == (old self).speeds() + [speed] }
 
   @add_member(span, now)
-  @open_groups.push(OpenGroup { span, speed, unit: @unit().over(speed), start: now })
+  unit = @unit().over(speed)
+  @open_groups.push(OpenGroup { span, speed, unit, start: now, marks_before: @marks_played })
 }
 
 pub fn Groups.close(edit self, count: Int?, span: Span, last_mark: Fraction, now: Fraction)
@@ -112,7 +117,8 @@ pub fn Groups.close(edit self, count: Int?, span: Span, last_mark: Fraction, now
   claim @speeds() == (old self).speeds()[..max((old self).speeds().size - 1, 0)]
 
   group = @open_groups.pop() else panic("the parser only closes a group that it opened")
-  pass = Tally { ..group.tally(last_mark, now), span: group.span.through(span), count }
+  has_mark = @marks_played > group.marks_before
+  pass = Tally { ..group.tally(last_mark, now), span: group.span.through(span), has_mark, count }
   key = (pass.span.from, pass.is_cut)
   if edit @closed.get(key) is some(tally) {
     tally.length = tally.length.plus(pass.length)
@@ -137,6 +143,7 @@ pub fn Groups.tallies(self, last_mark: Fraction, now: Fraction) -> List<Tally> f
 pub fn Groups.clear_tallies(edit self) {
   @closed.clear()
   @plain_played = 0
+  @marks_played += 1
 }
 
 fn OpenGroup.tally(self, last_mark: Fraction, now: Fraction) -> Tally fails Overflow {

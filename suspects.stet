@@ -115,7 +115,8 @@ fn bracket_slip(tally: Tally, excess: Fraction, speeds: [Positive]) -> Reason? f
   if tally.is_cut { return late_close(tally, excess) }
   scale = tally.length.minus(excess).over(tally.length)
   if tally.count is some(count) {
-    if count == 0 or tally.passes % count != 0 { return none }
+    // Each pass of a repeat with a mark in it is in a stretch of its own.
+    if count == 0 or tally.has_mark { return none }
     return :wrong_count(try scale.times(whole(count)).to_int())
   }
 

@@ -37,5 +37,5 @@ test "a count is only blamed if all of its passes are in the stretch" {
   }
 
   expect reason_for(both, beats(1)) == :wrong_count(3)
-  expect reason_for(Tally { ..both, passes: 1 }, beats(1)) is none
+  expect reason_for(Tally { ..both, has_mark: true, passes: 1 }, beats(1)) is none
 }

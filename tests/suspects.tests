@@ -44,6 +44,7 @@ test "one slip in a repeat counts once, however often it's played" {
 test "no count is suggested for a repeat whose mark would be played again" {
   // With a count of 2, there would be two short cycles.
   expect blamed(`{|| S R}1`) == "no group"
+  expect blamed(`|| {S R}1`) == `{S R}1 this repeat would fit with a count of 2`
 }
 
 test "a group that's left open is blamed for each stretch that it spoils" {
