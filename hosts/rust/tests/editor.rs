@@ -73,6 +73,12 @@ length 15/2
 }
 
 #[test]
+fn the_player_points_to_a_mark_after_a_tab() {
+    let (printed, _) = printed("S ; ,\t| ,\t| ; ||\n", 1);
+    assert!(printed.contains("\n  S ; ,\t| ,\t| ; ||\n       \t   \t^\n"), "{printed}");
+}
+
+#[test]
 fn a_bad_setup_is_refused() {
     let mut setup = player::setup(1).unwrap();
     setup.signs.push(Sign { spelling: ",".into(), meaning: Meaning::Rest(1) });
