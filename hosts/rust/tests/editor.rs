@@ -78,6 +78,37 @@ fn the_player_points_to_a_mark_after_a_tab() {
     assert!(printed.contains("\n  S ; ,\t| ,\t| ; ||\n       \t   \t^\n"), "{printed}");
 }
 
+/// The line as a terminal shows it, with a tab stop at every eighth column.
+fn on_screen(line: &str) -> Vec<char> {
+    let mut cells = Vec::new();
+    for char in line.chars() {
+        match char {
+            '\t' => cells.resize((cells.len() / 8 + 1) * 8, ' '),
+            _ => cells.push(char),
+        }
+    }
+    cells
+}
+
+#[test]
+fn carets_are_under_just_the_group_however_the_line_is_spaced() {
+    let gaps = ["", " ", "\t", " \t\t", "\u{a0}"];
+    let endings =
+        [("G) | ; ; ||\n", "(,RG)"), ("\nG) | ; ; ||", "(,R"), ("\r\nG) | ; ; ||", "(,R")];
+    for (before, inside) in gaps.iter().flat_map(|a| gaps.map(|b| (a, b))) {
+        for (ending, group) in endings {
+            let (printed, _) = printed(&format!("{before}S ,{before}(,{inside}R{ending}"), 1);
+            let mut lines = printed.lines().skip_while(|line| !line.contains("this group")).skip(1);
+            let text = on_screen(lines.next().unwrap());
+            let carets = on_screen(lines.next().unwrap());
+            assert!(carets.len() <= text.len(), "{printed}");
+            let marked = text.iter().zip(&carets).filter(|(_, under)| **under == '^');
+            let marked: String = marked.map(|(char, _)| *char).collect();
+            assert_eq!(marked.replace(char::is_whitespace, ""), group, "{printed}");
+        }
+    }
+}
+
 #[test]
 fn a_bad_setup_is_refused() {
     let mut setup = player::setup(1).unwrap();
