@@ -87,9 +87,15 @@ fn underline(text: &str, span: Span, output: &mut impl Write) -> std::io::Result
     let (from, to) = (span.from as usize, span.to as usize);
     let start = text[..from].rfind('\n').map_or(0, |at| at + 1);
     let end = text[from..].find('\n').map_or(text.len(), |at| from + at);
-    let indent = " ".repeat(text[start..from].chars().count());
-    let carets = "^".repeat(text[from..to.min(end)].chars().count().max(1));
+    let indent = covered(&text[start..from], ' ');
+    let carets =
+        if from < to { covered(text[from..to.min(end)].trim_end(), '^') } else { "^".into() };
     writeln!(output, "  {}\n  {indent}{carets}", text[start..end].trim_end())
+}
+
+/// Puts `cover` in place of each character but a tab, whose width only the terminal knows.
+fn covered(text: &str, cover: char) -> String {
+    text.chars().map(|char| if char == '\t' { char } else { cover }).collect()
 }
 
 /// Runs the example in the library's README as a test.
