@@ -104,7 +104,9 @@ every setup and text, however it's cut into pieces, unless the reader stops or a
 - **Nothing is padded.** The phrase is exactly as long as its written notes, rests and holds.
 - **The notes and rests fill the phrase exactly.** The first starts at 0, each has a length above 0
   and starts where the one before ends, and the last ends at the phrase's length. Nothing is rounded.
-- **`push` keeps back just the newest note,** which a hold could still make longer.
+- **`push` keeps back just the newest note that it has read,** which a hold could still make longer.
+  It reads all of the text but an end that the next key could change, such as `R`, which may become
+  `R2`, or a repeat's count. So `S R` gives its `S` one key later.
 - **Every written mark is checked.** The editor gets a mismatch for each stretch that isn't as long
   as the tala says and for a short last cycle, with the right mark, cycle number and gap, and gets no
   other. If it gets none, the phrase is a whole number of cycles.

@@ -10,7 +10,7 @@ import ./performer { Performer }
 import ./pitches { ListedTwice, Pitch, check_table, is_from_table, lists_each_once }
 import ./problem { Problem, Stopped }
 import ./ratio { is_exactly }
-import ./scanner { Scanner, text_of }
+import ./scanner { Scanner, could_grow, text_of }
 import ./score { Score, score_of }
 import ./signs { BadSigns, Sign, speeds_of }
 import ./tala { Mismatch, Tala, is_at_beat, report_all }
@@ -31,7 +31,8 @@ pub data Reading {
   notes: List<Note>,
   mismatches: List<Mismatch>,
   problems: List<Problem>,
-  // The length of the phrase so far, in beats, including a note that isn't finished.
+  // The length of the phrase so far, in beats, including a note that isn't finished, but not a sign
+  // that the next key could still change.
   length: Fraction,
   // Why the rest of this call's text couldn't be read. If it's set, every later call fails with it.
   stopped: Stopped? = none,
@@ -112,8 +113,9 @@ export fn Reader.push(edit self, text: Str) -> Reading fails Stopped {
   claim fails == (old @stopped is not none)
   claim if succeeds { result.stopped == @stopped } else { @stopped == old @stopped }
 
-  // The score is of just the text that was pushed.
+  // The score is of just the text that was pushed, less an end that the next key could change.
   claim if succeeds { @scanner.text() == (old @scanner).text() + text.bytes }
+  claim @scanner.waiting == "" or could_grow(@scanner.waiting, @scanner.signs)
   claim if succeeds and result.stopped is none {
     @score() == score_of(@notation().steps, @performer.tala())
   }

@@ -23,6 +23,26 @@ spec fn is_white(text: Str) -> Bool {
   every char in text.chars { char.is_space() }
 }
 
+// Whether more text could still make this into a longer sign, or add to a repeat's count.
+pub spec fn could_grow(text: Str, signs: [Sign]) -> Bool {
+  begins_longer_sign(text, signs) or any size in 0..=text.size { is_repeat_end(text, size, signs) }
+}
+
+spec fn begins_longer_sign(text: Str, signs: [Sign]) -> Bool {
+  any sign in signs {
+    text.size < sign.spelling.size and text.bytes.is_prefix_of(sign.spelling.bytes)
+  }
+}
+
+// Whether the text is a repeat's end of this many bytes, and then nothing but digits.
+spec fn is_repeat_end(text: Str, size: Int, signs: [Sign]) -> Bool {
+  0 <= size <= text.size
+    and any sign in signs {
+      sign.meaning == :repeat_end and sign.spelling.bytes == text.bytes[..size]
+    }
+    and every at in size..text.size { text.bytes[at].is_digit() }
+}
+
 pub spec fn text_of(tokens: [Token]) -> [u8] {
   tokens.flat_map(token => token.spelling.bytes + token.digits.bytes)
 }
@@ -33,7 +53,7 @@ pub type Scanner {
   meanings: Map<Text, Meaning>,
   // Every text that a longer sign begins with.
   beginnings: Set<Text>,
-  waiting: Text = "",
+  pub readonly waiting: Text = "",
   // Where the waiting text begins in the phrase.
   line: Int = 1,
   offset: Int = 0,
@@ -45,6 +65,11 @@ pub type Scanner {
 }
   claim every spelling: Text { @meanings.get(spelling) == meaning_in(@signs, spelling) }
   claim every token in @given { token.is_read_by(@signs) }
+  claim every text: Text {
+    if @beginnings.has(text) { begins_longer_sign(text, @signs) }
+  }
+  // Text only waits for a reason.
+  claim @waiting == "" or could_grow(@waiting, @signs)
   claim every method { @signs == old @signs }
 
 // All of the text that has arrived.
@@ -57,8 +82,17 @@ pub fn Scanner.new(signs: [Sign]) -> Scanner fails BadSigns {
 
   var beginnings = Set<Text>()
   for sign in signs {
+    invariant every text: Text {
+      if beginnings.has(text) { begins_longer_sign(text, signs) }
+    }
+
     var beginning = ""
     for char in sign.spelling.chars {
+      invariant beginning.bytes + _rest.bytes == sign.spelling.bytes
+      invariant every text: Text {
+        if beginnings.has(text) { begins_longer_sign(text, signs) }
+      }
+
       beginnings.add(beginning)
       beginning.push_char(char)
     }
@@ -96,11 +130,13 @@ fn Scanner.first_token(self, text: Str, is_end: Bool) -> Token? {
   }
 
   claim if is_end and text != "" { result is not none }
+  claim if result is none and text != "" { could_grow(text, @signs) }
 
   token = try @longest_sign(text, is_end)
   if token.meaning != :repeat_end { return token }
 
   size = text.skip(token.spelling.size, digit_set)
+  prove size < text.size or is_repeat_end(text, token.spelling.size, @signs)
   if size == text.size and not is_end { return none }
   span = Span { ..token.span, to: @offset + size }
   Token { ..token, digits: text[token.spelling.size..size], span }
@@ -115,6 +151,7 @@ fn Scanner.longest_sign(self, text: Str, is_end: Bool) -> Token? {
   }
 
   claim if is_end and text != "" { result is not none }
+  claim if result is none and text != "" { begins_longer_sign(text, @signs) }
 
   var longest: Token? = none, size = 0
   for char in text.chars {
@@ -126,6 +163,8 @@ fn Scanner.longest_sign(self, text: Str, is_end: Bool) -> Token? {
         and token.digits == ""
         and token.spelling.bytes.is_prefix_of(text.bytes)
     }
+
+    invariant size == 0 or begins_longer_sign(text[..size], @signs)
 
     size += char.utf8_size()
     spelling = text[..size]
