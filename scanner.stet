@@ -82,10 +82,6 @@ pub fn Scanner.new(signs: [Sign]) -> Scanner fails BadSigns {
 
   var beginnings = Set<Text>()
   for sign in signs {
-    invariant every text: Text {
-      if beginnings.has(text) { begins_longer_sign(text, signs) }
-    }
-
     var beginning = ""
     for char in sign.spelling.chars {
       invariant beginning.bytes + _rest.bytes == sign.spelling.bytes
