@@ -11,6 +11,18 @@ SPEC.md is a brief, so these were decided without the arranger.
 - **What's a hold at the very start?** A rest, as in `, , S R` for a song that starts after the beat.
 - **Does a pitch repeat at the octave by itself?** No. The table has a row for each octave that he
   uses, since the library doesn't know whether its numbers are keys, cents or hertz.
+- **May he skip a section mark, and write a later one?** We assume not. In Adi tala,
+  `S R G M P D | N S ||` is reported as 2 long and then 2 short. If a mark could end any section, a
+  section that's really 2 beats too long would pass until the cycle's end.
+- **Can a last line with no closing mark be too long?** We assume not, since he may write no marks.
+  Half a beat too many is reported as a next cycle that's 15/2 short, and the guess goes by that. A
+  whole cycle too many isn't reported. If he does write marks, it could go by the nearer cycle's end.
+- **Which is likelier, one plain note or one bracket?** We assume the bracket. `S (R G) M |` is a beat
+  short, and `(R G)` is blamed. A bracket that's never closed also gets no more weight than any other
+  slip, since that's only known at the end.
+- **Should a `finish` that stops give what it had?** It only fails, so that an editor can't miss the
+  stop. That loses the last note and the slips that weren't yet reported, such as unclosed brackets.
+  It takes a phrase that ends in a huge count, or dozens of nested groups.
 
 ## Rules that must always hold
 1. My notes and rests add up exactly to the phrase's length, with no gap, overlap or rounding.
@@ -42,6 +54,7 @@ SPEC.md is a brief, so these were decided without the arranger.
   makes an uneven group even. If neither plain notes nor one group would explain a mismatch, the
   first uneven group is blamed, or none. Plain notes only explain a long stretch if it has that many
   notes, rests or holds at the plain speed.
+- A group with nothing in it is never blamed, and no count is suggested for a repeat with a mark in it.
 - A bracket is only called late in a group that runs across a mark, and only if moving it back past
   whole notes, holds and inner groups would mend the stretch.
 - A setup is refused if it has two pitches for a tone, two signs with one spelling, a spelling that's

@@ -66,12 +66,14 @@ fn main() -> Result<(), Box<dyn std::error::Error>> {
 ```
 
 - A reader only goes forward. After a backspace or an edit, read the phrase again with a new one.
-  The caller reads and prints 100,000 lines in about a second.
-- Compare times with `is_less_than`. Rust's `<` compares a `Fraction`'s fields, and not its value.
+  The caller reads and prints 100,000 lines in about a second. Each mismatch looks at every bracket
+  that's open, so 4,000 short lines that each leave a repeat open take as long.
+- Compare times with `is_less_than`. Rust's `<` compares a `Fraction`'s fields, and not its value,
+  and so do `max` and `sort`, which put 3 before 5/2.
 - A slip in the typing is a `Problem`, and the reading goes on. A reader only stops if a time won't
   fit in a fraction of two 64-bit numbers, or if repeats add more than `max_repeated_signs`, which is
   a million unless you change it. A `push` that stops still gives all that came before, with the
-  reason in `stopped`. Every later call fails with that reason.
+  reason in `stopped`. Every later call fails with that reason. A `finish` that stops just fails.
 
 ## The standard signs
 `standard_signs()` returns these as a list, which the editor can change or replace. A sign can be in
@@ -127,5 +129,6 @@ every setup and text, however it's cut into pieces, unless the reader stops or a
 
 The two definitions could be wrong themselves, so tests/model.tests compares the reader with a
 separate model, on well-formed and careless text under made-up signs, speeds, tables and talas.
+tests/guesses.tests checks the guess against slips that it planted, and by following its advice.
 tests/stops.tests tries lengths and speeds at the limits of their types, and test/hosts.sh runs the
 Rust caller's tests.

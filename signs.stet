@@ -30,7 +30,8 @@ pub type Meaning =
   | repeat_start
   // Digits straight after it say how many times to play in all. With none, that's twice.
   | repeat_end
-  // Ends the next section of the cycle. It needn't be written.
+  // Ends the next section of the cycle. It needn't be written, but then nor may any later one in
+  // that cycle, since they're counted from its start.
   | section_mark
   // Ends the cycle.
   | cycle_mark
