@@ -106,6 +106,8 @@ pub fn Performer.play(edit self, step: Step) fails Overflow {
     :mark(ending) => @check_mark(ending, step.span)
   }
 
+  // The proof is found without this, but only by a long search.
+  prove @follows(score.after(step))
   @played = proof_only(@played + [step])
 }
 

@@ -35,7 +35,7 @@ pub spec fn score_of(steps: [Step], tala: Tala) -> Score {
 }
 
 // Only notes, rests and holds take any time.
-spec fn Score.after(self, step: Step) -> Score {
+pub spec fn Score.after(self, step: Step) -> Score {
   match step.action {
     :strike(stroke) => @struck(stroke.tone, @length_of(stroke.units), step.span)
     :hold(units) => @held(@length_of(units), step.span)
