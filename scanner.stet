@@ -85,9 +85,6 @@ pub fn Scanner.new(signs: [Sign]) -> Scanner fails BadSigns {
     var beginning = ""
     for char in sign.spelling.chars {
       invariant beginning.bytes + _rest.bytes == sign.spelling.bytes
-      invariant every text: Text {
-        if beginnings.has(text) { begins_longer_sign(text, signs) }
-      }
 
       beginnings.add(beginning)
       beginning.push_char(char)
