@@ -1,42 +1,36 @@
 # Notes
 
 ## Open questions
-SPEC.md is a brief, so these were decided without the arranger.
+The ticket for song sheets left these open, so they were decided without the arranger.
 
-- **Does every cycle get its mark?** We assume so, once he writes marks at all. Two cycles with one
-  mark at the end are reported as one long cycle, because a line that lost its double-speed brackets
-  looks just the same.
-- **Where is the next cycle measured from, after a short one?** From the written mark, so that one
-  slip gives one report. The notes aren't moved, so they then run ahead of a metronome.
-- **What's a hold at the very start?** A rest, as in `, , S R` for a song that starts after the beat.
-- **Does a pitch repeat at the octave by itself?** No. The table has a row for each octave that he
-  uses, since the library doesn't know whether its numbers are keys, cents or hertz.
-- **May he skip a section mark, and write a later one?** We assume not. In Adi tala,
-  `S R G M P D | N S ||` is reported as 2 long and then 2 short. If a mark could end any section, a
-  section that's really 2 beats too long would pass until the cycle's end.
-- **Can a last line with no closing mark be too long?** We assume not, since he may write no marks.
-  Half a beat too many is reported as a next cycle that's 15/2 short, and the guess goes by that. A
-  whole cycle too many isn't reported. If he does write marks, it could go by the nearer cycle's end.
-- **Which is likelier, one plain note or one bracket?** We assume the bracket. `S (R G) M |` is a beat
-  short, and `(R G)` is blamed. A bracket that's never closed also gets no more weight than any other
-  slip, since that's only known at the end.
-- **Should a `finish` that stops give what it had?** It only fails, so that an editor can't miss the
-  stop. That loses the last note and the slips that weren't yet reported, such as unclosed brackets.
-  It takes a phrase that ends in a huge count, or dozens of nested groups.
+- **What's the place of a line's words?** We assume just the words, without their sign or the white
+  space around them. A sign with no words gives empty ones, placed just after it.
+- **Should `@17` be a nadai?** We assume not. It's `@1` and a slip at the `7`, since the longest sign
+  is read. The editor can add signs for other numbers.
+- **May words that touch a stop change what's given?** `{S R1}3333333333// x` stops in `push`, which
+  reports R1. Without the words, and with no line end, it's `finish` that stops, and that gives only
+  the stop. We left it, since a space there does the same and the editor gets the stop either way.
 
 ## Rules that must always hold
 1. My notes and rests add up exactly to the phrase's length, with no gap, overlap or rounding.
 2. A note isn't given to the editor while a hold could still make it longer.
-3. A short cycle is always reported, and nothing is ever added to fill it.
+3. A short cycle is reported whatever tala follows it, and nothing is ever added to fill it. Only a
+   pickup that I've marked may be short.
 4. Every pitch comes from my table. A note that isn't in it is never guessed.
-5. I get the same notes and reports whether I type the text a key at a time or paste it.
+5. I get the same notes, words, notices and reports whether I type the text a key at a time or paste
+   it.
 6. Nothing that I type is dropped without a report.
+7. Taking out my words changes no note, time or report, apart from places in the text.
+8. Every pass of a repeat lasts exactly as long as its first.
 
 ## Other rules
 - Where two signs fit, the longer is read. So `R` waits for the next key, which may make it `R2`,
   and `|` waits in case it's `||`. Digits straight after a repeat are always its count.
-- A hold goes at the speed of the place where it's written, and extends whatever was played last,
-  across brackets, marks, lines and the passes of a repeat.
+- A hold goes at the speed and nadai of the place where it's written, and extends whatever was played
+  last, across brackets, marks, lines, the passes of a repeat, words, and nadai, tala and pickup signs.
+  None of those takes time.
+- A hold at the very start is a rest, as in `, , S R` for a song that starts after the beat.
+- A pitch doesn't repeat at the octave by itself. The table has a row for each octave that's used.
 - An octave mark has to touch its note. Several add up.
 - A note that isn't in the table keeps its time. Text that isn't a sign takes none.
 - A closing bracket has to match the innermost open one, or it's reported and closes nothing. A group
@@ -44,8 +38,14 @@ SPEC.md is a brief, so these were decided without the arranger.
 - A slip inside a repeat is reported once, but a wrong cycle is reported in each pass.
 - Section marks are counted from the start of the cycle, and one after the last section ends it. A
   cycle mark ends all the sections that are left.
+- A section mark can't be skipped for a later one. In Adi tala, `S R G M P D | N S ||` is reported as
+  2 long and then 2 short.
+- Every cycle gets its mark, once marks are written at all. Two cycles with one mark at the end are
+  reported as one long cycle.
+- After a wrong stretch, the next is measured from the written mark. The notes aren't moved.
 - A mark with no time since the last one just restates it, unless it's a cycle mark in mid-cycle.
-- The end of the phrase is checked against the next end of a cycle, so it's only ever short.
+- The end of the phrase is checked against the next end of a cycle, so it's only ever short. Half a
+  beat too many is a next cycle that's 15/2 short, and a whole cycle too many isn't reported.
 - The group that's blamed is the one that the fewest slips would explain: notes missing or extra, the
   wrong speed or count, or a late bracket. Among equals, one that would then be even comes first,
   then one that's uneven now, and then the one that closed first. A group is even if it lasts a whole
@@ -54,6 +54,10 @@ SPEC.md is a brief, so these were decided without the arranger.
   makes an uneven group even. If neither plain notes nor one group would explain a mismatch, the
   first uneven group is blamed, or none. Plain notes only explain a long stretch if it has that many
   notes, rests or holds at the plain speed.
+- A bracket is likelier than one plain note: `S (R G) M |` is a beat short, and `(R G)` is blamed. A
+  bracket that's never closed gets no more weight than any other slip.
+- The guess goes by its stretch's nadai. If the stretch's notes, rests and holds aren't all at one
+  nadai, no group is blamed.
 - A group with nothing in it is never blamed, and no count is suggested for a repeat with a mark in it.
 - A bracket is only called late in a group that runs across a mark, and only if moving it back past
   whole notes, holds and inner groups would mend the stretch.
@@ -61,3 +65,34 @@ SPEC.md is a brief, so these were decided without the arranger.
   empty or has white space, or a group that nothing can close.
 - When the reader stops, the note that was still open to holds is never given, and the text after the
   stop isn't read. If it's `finish` that stops, it gives only the stop.
+
+### Words
+- The rest of the line after a words sign is words, and nothing in it is read as a sign. Only a line
+  feed ends a line.
+- Once the line or phrase ends, the editor gets the words without the sign or surrounding white
+  space, their place and their time. In a repeat they're given once, for the first pass, and don't
+  count towards `max_repeated_signs`.
+- A short last cycle is pointed out where the music ends, and not after any words that follow.
+
+### Nadai and tala
+- A phrase begins with the setup's tala and notes per beat.
+- A nadai sign may stand anywhere, and lasts until the next, past closing brackets too. Group speeds
+  multiply it.
+- A tala sign is first checked as `||` would be, under the old tala. Then the new tala begins at its
+  first section. Cycle numbers carry on, and the nadai stays.
+- Each pass of a repeat begins with the nadai and tala that held at its opening bracket. If going
+  back changes the sections, the closing bracket counts there as a tala sign, just after the pass has
+  closed. It's still one sign towards `max_repeated_signs`. After the last pass, whatever is in force
+  carries on.
+- Whenever a pickup ends or a tala sign is played, in every pass, the editor gets one notice with the
+  time and the sections now in force. A tala sign that ends a pickup gives just one, and one that
+  changes nothing still gives one.
+
+### Pickup
+- A pickup sign counts only once, and only before any note, rest, hold, opening bracket, `|` or `||`.
+  Anywhere else it's a slip that changes nothing.
+- The pickup runs to the first `||` or tala sign after it, and is cycle 0. It may last from nothing
+  to a whole cycle, and beyond that is reported as long.
+- A `|` that's written in it is a slip, and ends nothing in any pass.
+- If the phrase ends first, that's one slip at the pickup sign, with no mismatch and no notice.
+- Times still start at 0, and the last cycle still has to be whole.
