@@ -1,6 +1,8 @@
 // What a list of tokens means, written for claims and never run. The parser is proved to give just
 // these steps and problems, so keep it plain, and don't have it call the code that it judges.
 
+import unicode
+
 import ./fraction { Fraction }
 import ./parser { Action, Step, Stroke }
 import ./pitches { Pitch, Tone }
@@ -58,6 +60,7 @@ pub spec fn Notation.after(self, token: Token) -> Notation {
       before.opened(none, span).with_step(:open(Fraction { numerator: 1, denominator: 1 }), span)
     some(:group_end) => before.with_group_end(token)
     some(:repeat_end) => before.with_repeat_end(token)
+    some(:words) => before.with_words(unicode.trim(token.tail), span)
   }
 }
 
@@ -87,6 +90,11 @@ spec fn Notation.with_problem(self, slip: Slip, span: Span) -> Notation {
 
 spec fn Notation.with_step(self, action: Action, span: Span) -> Notation {
   Notation { ..self, steps: @steps + [Step { action, span }] }
+}
+
+// The words are at the end of their token.
+spec fn Notation.with_words(self, words: Str, token: Span) -> Notation {
+  @with_step(:words(words), Span { ..token, from: Int.of(token.to - words.size) else 0 })
 }
 
 spec fn Notation.joined(self, octaves: Int, span: Span) -> Cluster {
@@ -129,9 +137,9 @@ pub spec fn Notation.with_group_end(self, token: Token) -> Notation {
 
 pub spec fn Notation.with_repeat_end(self, token: Token) -> Notation {
   if @openings.last() is some(opening) and opening.end is none {
-    count = token.digits.to_int() else 2
+    count = token.tail.to_int() else 2
     steps = @with_step(:close(count), token.span).steps
-    pass = steps[opening.first.clamp(0, steps.size)..]
+    pass = steps[opening.first.clamp(0, steps.size)..].filter(step => step.action is not :words(_))
     Notation {
       ..if count == 0 { @with_problem(:zero_count, token.span) } else { self },
       steps: steps + repeated(pass, count - 1),

@@ -1,5 +1,7 @@
 // Turns tokens into steps to play, and reports slips in the typing. It knows nothing about time.
 
+import unicode
+
 import ./fraction { Positive, whole }
 import ./notation { Notation, Opening, notation_of, repeated }
 import ./pitches { Pitch, Tone, look_up }
@@ -22,6 +24,7 @@ pub type Action =
   // Ends the innermost group, and holds its count if it's a repeat. There always is one to end.
   | close(Int?)
   | mark(Ending)
+  | words(Text)
 
 pub data Step { action: Action, span: Span }
 
@@ -158,6 +161,7 @@ pub fn Parser.parse(edit self, token: Token) -> List<Step> fails Stopped {
     some(:repeat_end) => @close_repeat(token)
     some(:section_mark) => @add(:mark(:section), span)
     some(:cycle_mark) => @add(:mark(:cycle), span)
+    some(:words) => @add_words(token)
     some(:ignored) => {}
   }
 
@@ -198,6 +202,11 @@ fn Parser.add(edit self, take action: Action, span: Span) {
 }
 
 fn Parser.report(edit self, take slip: Slip, span: Span) { @problems.push(Problem { slip, span }) }
+
+fn Parser.add_words(edit self, token: Token) {
+  words = unicode.trim(token.tail)
+  @add(:words(words), Span { ..token.span, from: token.span.to - words.size })
+}
 
 fn Parser.begin_note(edit self, swara: Swara, span: Span) {
   var note = OpenNote { tone: Tone { swara: swara.name, octave: swara.octave }, span }
@@ -256,10 +265,10 @@ fn Parser.close_repeat(edit self, token: Token) fails Stopped {
   some(:repeat(first)) = @brackets.last()?.kind else return @report(:stray_bracket, span)
   _ = @brackets.pop()
 
-  count = if token.digits.is_empty() {
+  count = if token.tail.is_empty() {
     2
   } else {
-    token.digits.to_int() else fail :too_many_repeats(span)
+    token.tail.to_int() else fail :too_many_repeats(span)
   }
 
   if count == 0 { @report(:zero_count, span) }
@@ -267,7 +276,7 @@ fn Parser.close_repeat(edit self, token: Token) fails Stopped {
 
   // Only the outermost repeat starts at 0, and nothing will play its steps again.
   recorded = @recorded.take() else panic("an open repeat is being recorded")
-  pass = if count > 1 { copy recorded[first..] } else { List<Step>() }
+  pass = if count > 1 { without_words(recorded[first..]) } else { List<Step>() }
   if first > 0 { @recorded = recorded }
 
   spec closed = @steps
@@ -291,3 +300,6 @@ fn Parser.close_repeat(edit self, token: Token) fails Stopped {
     }
   }
 }
+
+// Words are only given for the first pass, so they never use up the allowance for repeats.
+fn without_words(steps: [Step]) -> List<Step> { steps.filter(step => step.action is not :words(_)) }

@@ -10,6 +10,7 @@ import ./span { Span }
 import ./suspects
 import ./tala { Ending, Mismatch, Position, Tala, is_at_beat, report_all }
 import ./timeline { Note, Timeline, are_as_written }
+import ./words { Words, say_all }
 
 pub type Performer {
   pub readonly timeline: Timeline,
@@ -19,6 +20,8 @@ pub type Performer {
   pub readonly position: Position,
   mismatches: List<Mismatch> = [],
   pub readonly taken_mismatches: ProofOnly<List<Mismatch>> = proof_only([]),
+  words: List<Words> = [],
+  pub readonly taken_words: ProofOnly<List<Words>> = proof_only([]),
   pub readonly played: ProofOnly<List<Step>> = proof_only([]),
 }
 
@@ -37,6 +40,7 @@ pub spec fn Performer.gives(self, score: Score) -> Bool {
   is_exactly(@timeline.now, score.length)
     and @timeline.has_notes(score.notes)
     and @has_reports(score)
+    and say_all(@taken_words + @words, score.words)
 }
 
 // Whether it can also go on from the end of the score.
@@ -63,6 +67,7 @@ pub fn Performer.play(edit self, step: Step) fails Overflow {
   claim @played == if succeeds { old @played + [step] } else { old @played }
   claim if succeeds { @follows(@score()) } else { @gives(@score()) }
   claim @tala() == (old self).tala() and @taken_mismatches == old @taken_mismatches
+  claim @taken_words == old @taken_words
 
   claim @timeline.pitches == old @timeline.pitches
   claim @timeline.taken_until == old @timeline.taken_until
@@ -104,6 +109,7 @@ pub fn Performer.play(edit self, step: Step) fails Overflow {
     :open(speed) => @groups.open(speed, step.span, @timeline.now)
     :close(count) => @groups.close(count, step.span, @position.last_mark, @timeline.now)
     :mark(ending) => @check_mark(ending, step.span)
+    :words(text) => @words.push(Words { text, time: @timeline.now, span: step.span })
   }
 
   // The proof is found without this, but only by a long search.
@@ -136,6 +142,12 @@ pub fn Performer.take_notes(edit self) -> List<Note> { @timeline.take_finished()
 pub fn Performer.take_mismatches(edit self) -> List<Mismatch> {
   @taken_mismatches = proof_only(@taken_mismatches + @mismatches)
   replace(edit @mismatches, [])
+}
+
+// Returns the words that were read since the last call.
+pub fn Performer.take_words(edit self) -> List<Words> {
+  @taken_words = proof_only(@taken_words + @words)
+  replace(edit @words, [])
 }
 
 fn Performer.check_mark(edit self, ending: Ending, mark: Span) fails Overflow {

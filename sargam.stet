@@ -15,6 +15,7 @@ import ./score { Score, score_of }
 import ./signs { BadSigns, Sign, speeds_of }
 import ./tala { Mismatch, Tala, is_at_beat, report_all }
 import ./timeline { Note, are_as_written, fills }
+import ./words { Words, say_all }
 
 // What the editor supplies.
 pub data Setup {
@@ -29,6 +30,7 @@ pub data Setup {
 // What became certain during one call. Nothing in it is given again or taken back.
 pub data Reading {
   notes: List<Note>,
+  words: List<Words>,
   mismatches: List<Mismatch>,
   problems: List<Problem>,
   // The length of the phrase so far, in beats, including a note that isn't finished, but not a sign
@@ -62,6 +64,7 @@ spec fn Reader.score(self) -> Score { @performer.score() }
 
 // All that `push` has returned so far.
 spec fn Reader.notes_given(self) -> [Note] { @performer.timeline.taken }
+spec fn Reader.words_given(self) -> [Words] { @performer.taken_words }
 spec fn Reader.mismatches_given(self) -> [Mismatch] { @performer.taken_mismatches }
 spec fn Reader.problems_given(self) -> [Problem] { @parser.taken_problems }
 
@@ -90,6 +93,8 @@ export fn Reader.new(setup: Setup) -> Reader fails BadSigns | ListedTwice {
   claim if succeeds {
     result.notes_given() == [] and result.mismatches_given() == [] and result.problems_given() == []
   }
+
+  claim if succeeds { result.words_given() == [] }
 
   claim if succeeds {
     result.performer.timeline.taken_until == whole(0)
@@ -127,6 +132,12 @@ export fn Reader.push(edit self, text: Str) -> Reading fails Stopped {
   claim if succeeds {
     @notes_given() == (old self).notes_given() + result.notes
       and are_as_written(@notes_given(), @score().finished_notes(), @pitches())
+  }
+
+  // It has the words of every line that has ended.
+  claim if succeeds {
+    @words_given() == (old self).words_given() + result.words
+      and say_all(@words_given(), @score().words)
   }
 
   // It has a mismatch for every wrong mark so far, and for no other.
@@ -186,6 +197,11 @@ export fn Reader.finish(take self) -> Reading fails Stopped {
     are_as_written((old self).notes_given() + result.notes, score.notes, (old self).pitches())
   }
 
+  // It has all of the words.
+  claim if succeeds {
+    say_all((old self).words_given() + result.words, score.words)
+  }
+
   // It has a mismatch for every wrong mark, and for a last cycle that's short, and for no other.
   claim if succeeds {
     report_all((old self).mismatches_given() + result.mismatches, score.wrong_marks)
@@ -232,6 +248,7 @@ fn Reader.read(edit self, text: Str, is_end: Bool) {
   claim if is_end { text_of(@scanner.given) == @scanner.text() }
   claim @performer.timeline.taken_until == old @performer.timeline.taken_until
   claim @notes_given() == (old self).notes_given()
+  claim @words_given() == (old self).words_given()
   claim @mismatches_given() == (old self).mismatches_given()
   claim @problems_given() == (old self).problems_given()
   claim if (old self).is_in_time() { @is_in_time() }
@@ -260,6 +277,7 @@ fn Reader.read(edit self, text: Str, is_end: Bool) {
 fn take_reading(edit parser: Parser, edit performer: Performer, stopped: Stopped?) -> Reading {
   Reading {
     notes: performer.take_notes(),
+    words: performer.take_words(),
     mismatches: performer.take_mismatches(),
     problems: parser.take_problems(),
     length: performer.timeline.now,

@@ -1,6 +1,8 @@
 // Cuts arriving text into signs. Text that could still grow into a longer sign waits for more, so
 // it doesn't matter where one piece ends and the next begins.
 
+import unicode
+
 import ./signs { BadSigns, Meaning, Sign, meaning_in, meanings_of }
 import ./span { Span }
 
@@ -8,24 +10,28 @@ pub data Token {
   // A character that's no part of a sign has no meaning. White space is `ignored`.
   meaning: Meaning?,
   spelling: Text,
-  // The count after the end of a repeat, which the span includes.
-  digits: Text = "",
+  // The count after the end of a repeat, or the line after a words sign, less the white space at
+  // its end. The span includes it.
+  tail: Text = "",
   span: Span,
 }
 
 // Whether the token means what the arranger's signs say. That it's the longest is only tested.
 pub spec fn Token.is_read_by(self, signs: [Sign]) -> Bool {
   (@meaning == meaning_in(signs, @spelling) or (@meaning == :ignored and is_white(@spelling)))
-    and (@digits == "" or @meaning == :repeat_end)
+    and (@tail == "" or @meaning == :repeat_end or (@meaning == :words and not @tail.has('\n')))
 }
 
 spec fn is_white(text: Str) -> Bool {
   every char in text.chars { char.is_space() }
 }
 
-// Whether more text could still make this into a longer sign, or add to a repeat's count.
+// Whether more text could still make this into a longer sign, or add to a repeat's count or to a
+// line's words.
 pub spec fn could_grow(text: Str, signs: [Sign]) -> Bool {
-  begins_longer_sign(text, signs) or any size in 0..=text.size { is_repeat_end(text, size, signs) }
+  begins_longer_sign(text, signs)
+    or any size in 0..=text.size { is_repeat_end(text, size, signs) }
+    or is_unfinished_words(text, signs)
 }
 
 spec fn begins_longer_sign(text: Str, signs: [Sign]) -> Bool {
@@ -43,8 +49,17 @@ spec fn is_repeat_end(text: Str, size: Int, signs: [Sign]) -> Bool {
     and every at in size..text.size { text.bytes[at].is_digit() }
 }
 
+// Whether the text is a words sign, and then a line that hasn't ended.
+spec fn is_unfinished_words(text: Str, signs: [Sign]) -> Bool {
+  any sign in signs {
+    sign.meaning == :words
+      and sign.spelling.bytes.is_prefix_of(text.bytes)
+      and every at in sign.spelling.size..text.size { text.bytes[at] != '\n' }
+  }
+}
+
 pub spec fn text_of(tokens: [Token]) -> [u8] {
-  tokens.flat_map(token => token.spelling.bytes + token.digits.bytes)
+  tokens.flat_map(token => token.spelling.bytes + token.tail.bytes)
 }
 
 const digit_set = ascii_set("0123456789")
@@ -54,10 +69,12 @@ pub type Scanner {
   // Every text that a longer sign begins with.
   beginnings: Set<Text>,
   pub readonly waiting: Text = "",
+  // Whether the waiting text is words, which only the end of their line can finish.
+  is_in_words: Bool = false,
   // Where the waiting text begins in the phrase.
   line: Int = 1,
   offset: Int = 0,
-  // The empty span just after the last token that isn't ignored.
+  // The empty span just after the last token of the music, which words are no part of.
   pub readonly end: Span = Span { line: 1, from: 0, to: 0 },
   pub readonly signs: ProofOnly<List<Sign>>,
   // Every token that `scan` has returned.
@@ -70,6 +87,7 @@ pub type Scanner {
   }
   // Text only waits for a reason.
   claim @waiting == "" or could_grow(@waiting, @signs)
+  claim if @is_in_words { is_unfinished_words(@waiting, @signs) }
   claim every method { @signs == old @signs }
 
 // All of the text that has arrived.
@@ -100,17 +118,24 @@ pub fn Scanner.scan(edit self, text: Str, is_end: Bool = false) -> List<Token> {
   claim @given == old @given + result and @text() == (old self).text() + text.bytes
   claim if is_end { text_of(@given) == @text() }
 
+  // Otherwise each key would copy and search the whole line again.
+  if @is_in_words and not is_end and not text.has('\n') {
+    @waiting += text
+    return []
+  }
+
   all = @waiting + text
   var rest: Str = all, tokens = List<Token>()
   while not rest.is_empty() {
     token = @first_token(rest, is_end) else break
-    rest = rest[token.spelling.size + token.digits.size..]
+    rest = rest[token.spelling.size + token.tail.size..]
     @offset = token.span.to
-    if token.meaning != :ignored { @end = Span { ..token.span, from: @offset } }
+    if token.meaning is not some(:ignored | :words) { @end = Span { ..token.span, from: @offset } }
     if token.spelling == "\n" { @line += 1 }
     tokens.push(token)
   }
 
+  @is_in_words = @longest_sign(rest, is_end)?.meaning == :words and not rest.has('\n')
   @waiting = rest
   @given = proof_only(@given + tokens)
   tokens
@@ -126,21 +151,31 @@ fn Scanner.first_token(self, text: Str, is_end: Bool) -> Token? {
   claim if result is none and text != "" { could_grow(text, @signs) }
 
   token = try @longest_sign(text, is_end)
-  if token.meaning != :repeat_end { return token }
+  start = token.spelling.size
+  match token.meaning {
+    some(:repeat_end) => {
+      end = text.skip(start, digit_set)
+      prove end < text.size or is_repeat_end(text, start, @signs)
+      if end == text.size and not is_end { return none }
+      token.with_tail(text[start..end])
+    }
+    some(:words) => {
+      (line, next_lines) = text[start..].cut('\n')
+      if next_lines is none and not is_end { return none }
+      token.with_tail(unicode.split_suffix_where(line, char => char.is_space()).0)
+    }
+    else => token
+  }
+}
 
-  size = text.skip(token.spelling.size, digit_set)
-  prove size < text.size or is_repeat_end(text, token.spelling.size, @signs)
-  if size == text.size and not is_end { return none }
-  span = Span { ..token.span, to: @offset + size }
-  Token { ..token, digits: text[token.spelling.size..size], span }
+fn Token.with_tail(take self, tail: Str) -> Token {
+  Token { ..self, tail, span: Span { ..@span, to: @span.to + tail.size } }
 }
 
 // Returns the first character if no sign fits, and none if a longer sign still might.
 fn Scanner.longest_sign(self, text: Str, is_end: Bool) -> Token? {
   claim if result is some(token) {
-    token.is_read_by(@signs)
-      and token.digits == ""
-      and token.spelling.bytes.is_prefix_of(text.bytes)
+    token.is_read_by(@signs) and token.tail == "" and token.spelling.bytes.is_prefix_of(text.bytes)
   }
 
   claim if is_end and text != "" { result is not none }
@@ -153,7 +188,7 @@ fn Scanner.longest_sign(self, text: Str, is_end: Bool) -> Token? {
       and (longest is none) == (size == 0)
     invariant if longest is some(token) {
       token.is_read_by(@signs)
-        and token.digits == ""
+        and token.tail == ""
         and token.spelling.bytes.is_prefix_of(text.bytes)
     }
 

@@ -14,6 +14,8 @@ pub spec data WrittenNote { tone: Tone?, start: Ratio, end: Ratio, span: Span }
 // A mark that ends a stretch of the wrong length.
 pub spec data WrongMark { mark: Span, cycle: Int, start: Ratio, expected: Int, written: Ratio }
 
+pub spec data WrittenWords { text: Text, time: Ratio, span: Span }
+
 pub spec data Score {
   tala: Tala,
   // Of the groups that are open, outermost first.
@@ -25,6 +27,7 @@ pub spec data Score {
   cycle: Int = 1,
   section: Int = 0,
   wrong_marks: [WrongMark] = [],
+  words: [WrittenWords] = [],
 } where 0 <= section < tala.sections.size
 
 pub spec fn score_of(steps: [Step], tala: Tala) -> Score {
@@ -43,6 +46,10 @@ pub spec fn Score.after(self, step: Step) -> Score {
     :open(speed) => Score { ..self, speeds: @speeds + [speed] }
     :close(_) => Score { ..self, speeds: @speeds[..max(@speeds.size - 1, 0)] }
     :mark(ending) => @marked(ending, step.span)
+    :words(text) => Score {
+      ..self,
+      words: @words + [WrittenWords { text, time: @length, span: step.span }],
+    }
   }
 }
 

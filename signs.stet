@@ -37,6 +37,8 @@ pub type Meaning =
   | cycle_mark
   // Takes no time, like a space.
   | ignored
+  // The rest of its line is words, such as a heading or lyrics, and nothing in it is a sign.
+  | words
 
 // A spelling may have several characters, in any script, but no white space. Where two fit the
 // text, as `R` and `R2` do, the longer one is read.
@@ -121,6 +123,7 @@ export fn standard_signs() -> List<Sign> {
     Sign { spelling: "|", meaning: :section_mark },
     Sign { spelling: "||", meaning: :cycle_mark },
     Sign { spelling: "-", meaning: :ignored },
+    Sign { spelling: "//", meaning: :words },
   ]
 }
 

@@ -37,7 +37,7 @@ pub fn plain_setup(more_signs: [Sign] = []) -> Setup {
 // All that the editor gets for a phrase that arrives in these pieces, up to any stop.
 pub fn read_pieces(pieces: [Text], setup: Setup) -> Reading {
   var reader = Reader.new(setup)
-  var all = Reading { notes: [], mismatches: [], problems: [], length: whole(0) }
+  var all = Reading { notes: [], words: [], mismatches: [], problems: [], length: whole(0) }
   for piece in pieces {
     if all.stopped is some(stopped) {
       expect reader.push(piece) fails failure and failure == stopped
@@ -59,6 +59,7 @@ fn joined(before: Reading, next: Reading) -> Reading {
   Reading {
     ..next,
     notes: before.notes + next.notes,
+    words: before.words + next.words,
     mismatches: before.mismatches + next.mismatches,
     problems: before.problems + next.problems,
   }

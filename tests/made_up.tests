@@ -9,7 +9,9 @@ import ../signs { Group, Meaning, Sign, Swara }
 import ../tala { Count, Tala }
 
 // Many of these begin with another, or run together into one.
-const spellings = `a ab abc b ba c R R2 2 ச சா ா Ṡ 𝄞 ( (( 5( ) )) [ ] { } }x | || ||| , ; ' . - _`
+const spellings =
+  `a ab abc b ba c R R2 2 ச சா ா Ṡ 𝄞 ( (( 5( ) )) [ ] { } }x | || ||| , ; ' . - _ / //`
+
 const swara_names: List<Text> = ["S", "R2", "ப"]
 
 // Some aren't in their lowest terms.
@@ -47,6 +49,7 @@ fn made_up_signs(edit rng: random.Rng) -> List<Sign> {
     :rest(1 + rng.below(3)),
     :hold(1),
     :hold(2 + rng.below(4)),
+    :words,
   ]
   for index in 0..3 {
     (numerator, denominator) = speeds[rng.below(speeds.size)]
@@ -74,15 +77,17 @@ fn made_up_signs(edit rng: random.Rng) -> List<Sign> {
 const deepest = 4
 
 // A phrase whose brackets all match, and whose octave marks all touch a note. With made-up signs,
-// a note and its marks may still run together into some other sign.
+// a note and its marks may still run together into some other sign. Only a sheet has words.
 pub fn made_up_phrase(
   edit rng: random.Rng,
   signs: [Sign],
   has_marks: Bool,
   depth: Int = 0,
+  is_sheet: Bool = false,
 ) -> Text {
   var text = ""
   for _ in 0..rng.below(if depth == 0 { 16 } else { 5 }) {
+    if is_sheet and rng.below(3) == 0 { text += made_up_sheet_sign(edit rng, signs) }
     text += match rng.below(12) {
       0 => pick(edit rng, signs, meaning => meaning is :rest(_))
       1 | 2 => pick(edit rng, signs, meaning => meaning is :hold(_))
@@ -91,13 +96,13 @@ pub fn made_up_phrase(
         start = pick(edit rng, signs, meaning => meaning is :group_start(_))
         some(:group_start(group)) = signs.first_where(sign => sign.spelling == start)?.meaning
           else panic("it was picked for its meaning")
-        "{start} {made_up_phrase(edit rng, signs, has_marks, depth + 1)}{group.end}"
+        "{start} {made_up_phrase(edit rng, signs, has_marks, depth + 1, is_sheet)}{group.end}"
       }
       7 if depth < deepest => {
         start = pick(edit rng, signs, meaning => meaning is :repeat_start)
         end = pick(edit rng, signs, meaning => meaning is :repeat_end)
           + ["", "1", "3"][rng.below(3)]
-        "{start} {made_up_phrase(edit rng, signs, has_marks, depth + 1)}{end}"
+        "{start} {made_up_phrase(edit rng, signs, has_marks, depth + 1, is_sheet)}{end}"
       }
       else => made_up_note(edit rng, signs)
     }
@@ -121,13 +126,19 @@ fn made_up_note(edit rng: random.Rng, signs: [Sign]) -> Text {
   note
 }
 
+const lyrics: List<Text> = ["", " Pallavi", ` S (2) || } `, "\u{a0}நின்னு\tகோரி\u{2003}\r", " // x"]
+
+fn made_up_sheet_sign(edit rng: random.Rng, signs: [Sign]) -> Text {
+  pick(edit rng, signs, meaning => meaning is :words) + lyrics[rng.below(lyrics.size)] + "\n"
+}
+
 const strays: List<Text> = ["x", "é", "0", "3", " ", "\r\n", "\u{a0}", "\u{0}"]
 
 // Signs in any order, with other characters among them and some stretches that make sense.
 pub fn careless_text(edit rng: random.Rng, signs: [Sign]) -> Text {
   pieces = List.filled_by(rng.below(25), _ => match rng.below(10) {
     0 | 1 => strays[rng.below(strays.size)]
-    2 => made_up_phrase(edit rng, signs, has_marks: true, depth: deepest - 1)
+    2 => made_up_phrase(edit rng, signs, has_marks: true, depth: deepest - 1, is_sheet: true)
     3 => pick(edit rng, signs, meaning => meaning is :repeat_start | :repeat_end)
     else => signs[rng.below(signs.size)].spelling
   })

@@ -12,11 +12,13 @@ import ../signs { Group, Meaning, Sign, standard_signs }
 import ../span { Span }
 import ../tala { Gap, Mismatch }
 import ../timeline { Note }
+import ../words { Words }
 import ./helpers { plain_setup, read, read_pieces, read_until_stopped }
 import ./made_up { careless_text, made_up_phrase, made_up_setup }
 
-// A sign, or a character that isn't one.
-data Word { meaning: Meaning?, spelling: Text, digits: Text, span: Span }
+// A sign, or a character that isn't one. `tail` is a repeat's count, or the rest of a line of
+// words.
+data Word { meaning: Meaning?, spelling: Text, tail: Text, span: Span }
 
 fn words_of(text: Str, signs: [Sign]) -> List<Word> {
   var words = List<Word>(), from = 0
@@ -28,8 +30,9 @@ fn words_of(text: Str, signs: [Sign]) -> List<Word> {
     spelling = sign?.spelling else "{first}"
     var to = from + spelling.size
     while meaning == :repeat_end and to < text.size and text[to].is_digit() { to += 1 }
+    while meaning == :words and to < text.size and text[to] != '\n' { to += 1 }
     span = Span { line: 1 + text[..from].count("\n"), from, to }
-    words.push(Word { meaning, spelling, digits: text[from + spelling.size..to], span })
+    words.push(Word { meaning, spelling, tail: text[from + spelling.size..to], span })
     from = to
   }
 
@@ -44,6 +47,7 @@ type Node =
   | hold(Sounded)
   | section_mark(Span)
   | cycle_mark(Span)
+  | words((Text, Span))
   | group((Fraction, List<Node>))
   | repeat((Int, List<Node>))
 
@@ -95,11 +99,28 @@ fn Tree.next_node(edit self) -> Node? {
     some(:cycle_mark) => :cycle_mark(word.span)
     some(:group_start(group)) => :group((group.speed, @enclosed(word).0))
     some(:repeat_start) => @next_repeat(word)
+    some(:words) => return :words(trimmed(word))
     else => return none
   }
 
   @played += 1
   node
+}
+
+// The words that follow a words sign, and their place.
+fn trimmed(word: Word) -> (Text, Span) {
+  var chars = word.tail.char_list()
+  var span = Span { ..word.span, from: word.span.to - word.tail.size }
+  while chars.last() is some(last) and last.is_space() {
+    span.to -= last.utf8_size()
+    _ = chars.pop()
+  }
+
+  while chars.first() is some(first) and first.is_space() {
+    span.from += chars.remove(0).utf8_size()
+  }
+
+  (chars.map(char => "{char}").join(""), span)
 }
 
 // Reads what follows an opening bracket, and the bracket that closes it, if any does.
@@ -119,7 +140,7 @@ fn Tree.next_repeat(edit self, opener: Word) -> Node {
   before = @played
   (inner, closing) = @enclosed(opener)
   closer = closing else return :repeat((1, inner))
-  count = closer.digits.to_int() else 2
+  count = closer.tail.to_int() else 2
   if count == 0 { _ = @report(:zero_count, closer.span) }
   added = max(count - 1, 0) * (@played - before + 1)
   @played += added
@@ -179,6 +200,7 @@ type Model {
   last_mark: Int = 0,
   beat: Int = 0,
   notes: List<Note> = [],
+  words: List<Words> = [],
   mismatches: List<Mismatch> = [],
 }
 
@@ -194,6 +216,9 @@ fn Model.play(edit self, nodes: [Node], ticks: Int) {
       }
       :cycle_mark(span) => if @now > @last_mark or @beat % @cycle_beats() > 0 {
         @mark((@beat + 1).round_up(@cycle_beats()), span)
+      }
+      :words((text, span)) => if @words.all(given => given.span != span) {
+        @words.push(Words { text, time: @beats(@now), span })
       }
       :group((speed, inner)) => @play(inner, ticks / speed.numerator * speed.denominator)
       :repeat((count, inner)) => for _ in 0..count { @play(inner, ticks) }
@@ -261,7 +286,7 @@ fn expect_as_model(text: Str, setup: Setup) {
   }
 
   model.play(nodes, ticks)
-  last = tree.words.last_where(word => word.meaning != :ignored)?.span
+  last = tree.words.last_where(word => word.meaning is not some(:ignored | :words))?.span
   model.finish(
     if last is some(span) {
       Span { ..span, from: span.to }
@@ -274,6 +299,7 @@ fn expect_as_model(text: Str, setup: Setup) {
   expect reading.problems.sorted_by(problem => problem.span.from)
     == tree.problems.sorted_by(problem => problem.span.from)
   expect reading.notes == model.notes and reading.length == model.beats(model.now)
+  expect reading.words == model.words
   expect reading.mismatches.map(mismatch => Mismatch { ..mismatch, suspect: none })
     == model.mismatches
 }
@@ -285,11 +311,18 @@ test "the notes and the mismatches agree with the model" (seed: Int) {
   expect read(text).problems.all(problem => problem.slip is :no_pitch(_))
 }
 
+test "they agree on a whole sheet" (seed: Int) {
+  var rng = random.new(seed)
+  text = made_up_phrase(edit rng, standard_signs(), has_marks: true, is_sheet: true)
+  expect_as_model(text, plain_setup())
+}
+
 test "they agree for any signs, speeds, table and tala" (seed: Int) {
   var rng = random.new(seed)
   for _ in 0..5 {
     setup = made_up_setup(edit rng)
     expect_as_model(made_up_phrase(edit rng, setup.signs, has_marks: true), setup)
+    expect_as_model(made_up_phrase(edit rng, setup.signs, has_marks: true, is_sheet: true), setup)
   }
 }
 

@@ -24,7 +24,7 @@ pub fn setup(notes_per_beat: u32) -> Result<Setup, Box<dyn Error>> {
     Ok(Setup::with_defaults(pitches, tala, standard_signs()?))
 }
 
-/// Reads a phrase a line at a time, and prints each note and report as soon as it's certain.
+/// Reads a phrase a line at a time, and prints all that it's given as soon as it's certain.
 /// Returns true if there was nothing to report.
 pub fn play(
     setup: &Setup,
@@ -62,6 +62,10 @@ fn show(reading: &Reading, text: &str, output: &mut impl Write) -> std::io::Resu
             Sound::Unpitched(_) => "no pitch".to_string(),
         };
         writeln!(output, "at {} for {}: {sound}", note.start, note.length)?;
+    }
+
+    for words in &reading.words {
+        writeln!(output, "at {}: words \"{}\"", words.time, words.text)?;
     }
 
     for problem in &reading.problems {

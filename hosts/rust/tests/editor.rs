@@ -32,6 +32,17 @@ fn fractions_compare_by_value() {
 }
 
 #[test]
+fn the_player_prints_words_with_their_times() {
+    let expected = "\
+at 0: words \"Pallavi\"
+at 0 for 8: key 60
+at 8: words \"நின்னு கோரி ||\"
+length 8
+";
+    assert_eq!(printed("// Pallavi\r\nS ;;; , || // நின்னு கோரி || ", 1), (expected.into(), true));
+}
+
+#[test]
 fn the_player_points_to_a_slip() {
     let expected = "\
 at 0 for 3: key 60

@@ -47,3 +47,14 @@ fn deep_brackets_need_no_stack() {
     let (code, printed) = run_player("{".repeat(100_000) + "S;;;," + &"}1".repeat(100_000));
     assert_eq!((code, printed.as_str()), (Some(0), "at 0 for 8: key 60\nlength 8\n"));
 }
+
+#[test]
+fn a_long_line_of_words_can_be_typed_a_key_at_a_time() {
+    let mut reader = stet_sargam::Reader::new(&player::setup(1).unwrap()).unwrap();
+    let words = "la".repeat(250_000);
+    for key in format!("// {words}").split_inclusive(|_| true) {
+        assert_eq!(reader.push(key).unwrap().words, []);
+    }
+
+    assert!(reader.finish().unwrap().words[0].text == words);
+}
