@@ -89,6 +89,7 @@ note, and a group can have any speed.
 | `(S R)`, `[S R G]`, `<S>` | Double speed, three in the time of two, half speed. They nest |
 | `{S R}`, `{S R}3` | Playing twice, or that many times in all. They nest |
 | `\|` and `\|\|` | The end of the next section, and of the cycle |
+| `@1`…`@16` | The nadai: that many plain notes to a beat, until the next such sign |
 | `// Pallavi` | Words, to the end of the line. They come in `reading.words`, with their time |
 | `-` and white space | Nothing |
 

@@ -1,5 +1,5 @@
-// Keeps track of the groups that are open, which decide how long a note lasts, and of the time that
-// each group has taken since the last mark.
+// Keeps track of the nadai and the groups that are open, which decide how long a note lasts, and of
+// the time that each group has taken since the last mark.
 
 import ./fraction { Fraction, Overflow, Positive, whole }
 import ./ratio { is_exactly }
@@ -13,8 +13,9 @@ pub data Tally {
   // From bracket to bracket, or just the first one if the group is still open.
   span: Span,
   speed: Positive,
-  // The length of one of its notes, in beats.
+  // The length of one of its notes, in beats, at this nadai.
   unit: Positive,
+  notes_per_beat: Count,
   // Whether it began before the last mark, or is still open at this one.
   is_cut: Bool,
   // Whether it has closed with a mark in it, even one that comes before its first note.
@@ -35,17 +36,23 @@ data Member { from: Int, start: Fraction }
 data OpenGroup {
   span: Span,
   speed: Positive,
+  // The length of one of its notes at the nadai that it opened in. Keeping that, and not the length
+  // now, saves a nadai sign from visiting every open group.
   unit: Positive,
+  notes_per_beat: Count,
   start: Fraction,
   marks_before: Int,
   // What's written directly inside it, in order.
   members: List<Member> = [],
 }
 
+// The nadai of the notes, rests and holds since the last mark.
+pub type StretchNadai = empty | all_at(Count) | mixed
+
 pub type Groups {
   pub readonly notes_per_beat: Count,
-  pub readonly plain_unit: Positive,
-  // How many notes of that length were played since the last mark, counting rests and holds.
+  pub readonly stretch_nadai: StretchNadai = :empty,
+  // How many notes of the plain length were played since the last mark, counting rests and holds.
   pub readonly plain_played: i128 = 0,
   marks_played: Int = 0,
   // Outermost first.
@@ -53,11 +60,10 @@ pub type Groups {
   // In the order that they closed, by their place in the text and whether they're cut.
   closed: Map<(Int, Bool), Tally> = Map(),
 }
-  claim is_exactly(@plain_unit, note_length([], @notes_per_beat))
   claim every depth, group in @open_groups {
-    is_exactly(group.unit, note_length(speeds_in(@open_groups[..=depth]), @notes_per_beat))
+    is_exactly(group.unit, note_length(speeds_in(@open_groups[..=depth]), group.notes_per_beat))
   }
-  claim every method { @notes_per_beat == old @notes_per_beat }
+  claim every method except [set_nadai] { @notes_per_beat == old @notes_per_beat }
 
 spec fn speeds_in(groups: [OpenGroup]) -> [Positive] { groups.map(group => group.speed) }
 
@@ -66,14 +72,31 @@ pub spec fn Groups.speeds(self) -> [Positive] { speeds_in(@open_groups) }
 pub fn Groups.new(notes_per_beat: Count) -> Groups {
   claim result.notes_per_beat == notes_per_beat and result.speeds() == []
 
-  Groups { notes_per_beat, plain_unit: Fraction { numerator: 1, denominator: notes_per_beat } }
+  Groups { notes_per_beat }
+}
+
+// The length of a note that's in no group, in beats.
+pub fn plain_unit(notes_per_beat: Count) -> Positive {
+  Fraction { numerator: 1, denominator: notes_per_beat }
+}
+
+// The length at one nadai of a note that lasts `unit` at another.
+fn rescaled(unit: Positive, from: Count, to: Count) -> Positive fails Overflow {
+  if from == to { unit } else { unit.times(Fraction { numerator: from, denominator: to }) }
+}
+
+pub fn Groups.set_nadai(edit self, notes_per_beat: Count) {
+  claim @notes_per_beat == notes_per_beat and @speeds() == (old self).speeds()
+
+  @notes_per_beat = notes_per_beat
 }
 
 // The length of one note at the current speed, in beats.
-pub fn Groups.unit(self) -> Positive {
-  claim is_exactly(result, note_length(@speeds(), @notes_per_beat))
+pub fn Groups.unit(self) -> Positive fails Overflow {
+  claim if succeeds { is_exactly(result, note_length(@speeds(), @notes_per_beat)) }
 
-  @open_groups.last()?.unit else @plain_unit
+  group = @open_groups.last() else return plain_unit(@notes_per_beat)
+  rescaled(group.unit, from: group.notes_per_beat, to: @notes_per_beat)
 }
 
 // The length of that many notes at the current speed, in beats.
@@ -86,10 +109,12 @@ pub fn Groups.length_of(self, units: Units) -> Positive fails Overflow {
 }
 
 // Call this as each note, rest or hold begins.
-pub fn Groups.add_notes(edit self, units: Units, span: Span, now: Fraction) {
+pub fn Groups.add_notes(edit self, units: Units, span: Span, now: Fraction) fails Overflow {
   claim @speeds() == (old self).speeds()
 
-  if @unit() == @plain_unit { @plain_played += units }
+  if @unit() == plain_unit(@notes_per_beat) { @plain_played += units }
+  same = StretchNadai.all_at(@notes_per_beat)
+  @stretch_nadai = if @stretch_nadai == :empty or @stretch_nadai == same { same } else { :mixed }
   @add_member(span, now)
 }
 
@@ -109,7 +134,14 @@ pub fn Groups.open(edit self, speed: Positive, span: Span, now: Fraction) fails 
 
   @add_member(span, now)
   unit = @unit().over(speed)
-  @open_groups.push(OpenGroup { span, speed, unit, start: now, marks_before: @marks_played })
+  @open_groups.push(OpenGroup {
+    span,
+    speed,
+    unit,
+    notes_per_beat: @notes_per_beat,
+    start: now,
+    marks_before: @marks_played,
+  })
 }
 
 pub fn Groups.close(edit self, count: Int?, span: Span, last_mark: Fraction, now: Fraction)
@@ -142,6 +174,7 @@ pub fn Groups.tallies(self, last_mark: Fraction, now: Fraction) -> List<Tally> f
 // Call this after each mark.
 pub fn Groups.clear_tallies(edit self) {
   @closed.clear()
+  @stretch_nadai = :empty
   @plain_played = 0
   @marks_played += 1
 }
@@ -152,5 +185,25 @@ fn OpenGroup.tally(self, last_mark: Fraction, now: Fraction) -> Tally fails Over
   later = @members.partition_point(member => not start.is_less_than(member.start))
   closings = [start] + @members[later..].map(member => member.start)
   length = now.minus(start)
-  Tally { span: @span, speed: @speed, unit: @unit, is_cut, length, end: now, closings }
+  Tally {
+    span: @span,
+    speed: @speed,
+    unit: @unit,
+    notes_per_beat: @notes_per_beat,
+    is_cut,
+    length,
+    end: now,
+    closings,
+  }
+}
+
+// The same tally for notes that were played at this nadai, which needn't be the one that the group
+// opened in. Returns none if they'd be too fine to reckon with, since a guess mustn't stop the
+// notes.
+pub fn Tally.at_nadai(take self, notes_per_beat: Count) -> Tally? {
+  unit = rescaled(@unit, from: @notes_per_beat, to: notes_per_beat) catch Overflow(_) {
+    return none
+  }
+
+  Tally { ..self, unit, notes_per_beat }
 }

@@ -60,6 +60,7 @@ pub spec fn Notation.after(self, token: Token) -> Notation {
       before.opened(none, span).with_step(:open(Fraction { numerator: 1, denominator: 1 }), span)
     some(:group_end) => before.with_group_end(token)
     some(:repeat_end) => before.with_repeat_end(token)
+    some(:nadai(notes_per_beat)) => before.with_step(:nadai(notes_per_beat), span)
     some(:words) => before.with_words(unicode.trim(token.tail), span)
   }
 }

@@ -9,7 +9,7 @@ import ./problem { Problem, Slip, Stopped }
 import ./scanner { Token }
 import ./signs { Group, Octaves, Swara, Units }
 import ./span { Span }
-import ./tala { Ending }
+import ./tala { Count, Ending }
 
 // A rest has no tone.
 pub data Stroke { tone: Tone?, units: Units }
@@ -25,6 +25,7 @@ pub type Action =
   | close(Int?)
   | mark(Ending)
   | words(Text)
+  | nadai(Count)
 
 pub data Step { action: Action, span: Span }
 
@@ -162,6 +163,7 @@ pub fn Parser.parse(edit self, token: Token) -> List<Step> fails Stopped {
     some(:section_mark) => @add(:mark(:section), span)
     some(:cycle_mark) => @add(:mark(:cycle), span)
     some(:words) => @add_words(token)
+    some(:nadai(notes_per_beat)) => @add(:nadai(notes_per_beat), span)
     some(:ignored) => {}
   }
 

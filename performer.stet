@@ -1,18 +1,20 @@
 // Plays the parser's steps onto a timeline, and checks each mark against the tala.
 
 import ./fraction { Overflow, Positive, whole }
-import ./groups { Groups }
+import ./groups { Groups, plain_unit }
 import ./parser { Step }
 import ./pitches { Pitch }
 import ./ratio { is_exactly, sum_is_exact }
 import ./score { Score, score_of }
 import ./span { Span }
-import ./suspects
+import ./suspects { Suspect }
 import ./tala { Ending, Mismatch, Position, Tala, is_at_beat, report_all }
 import ./timeline { Note, Timeline, are_as_written }
 import ./words { Words, say_all }
 
 pub type Performer {
+  // What the phrase begins with.
+  pub readonly first_tala: ProofOnly<Tala>,
   pub readonly timeline: Timeline,
   groups: Groups,
   // The speeds that the arranger has signs for.
@@ -25,11 +27,12 @@ pub type Performer {
   pub readonly played: ProofOnly<List<Step>> = proof_only([]),
 }
 
-pub spec fn Performer.tala(self) -> Tala {
+// The tala and the nadai that are in force.
+spec fn Performer.tala(self) -> Tala {
   Tala { sections: @position.sections, notes_per_beat: @groups.notes_per_beat }
 }
 
-pub spec fn Performer.score(self) -> Score { score_of(@played, @tala()) }
+pub spec fn Performer.score(self) -> Score { score_of(@played, @first_tala) }
 
 pub spec fn Performer.has_reports(self, score: Score) -> Bool {
   report_all(@taken_mismatches + @mismatches, score.wrong_marks)
@@ -45,16 +48,20 @@ pub spec fn Performer.gives(self, score: Score) -> Bool {
 
 // Whether it can also go on from the end of the score.
 pub spec fn Performer.follows(self, score: Score) -> Bool {
-  @gives(score) and @groups.speeds() == score.speeds and @position.follows(score)
+  @gives(score)
+    and @tala() == score.tala
+    and @groups.speeds() == score.speeds
+    and @position.follows(score)
 }
 
 // Whether every mark so far fell just where a metronome would put it, or a report is on its way.
 pub spec fn Performer.is_in_time(self) -> Bool { @position.is_in_time() or @mismatches.size > 0 }
 
 pub fn Performer.new(pitches: [Pitch], tala: Tala, speeds: [Positive]) -> Performer {
-  claim result.played == [] and result.tala() == tala and result.follows(result.score())
+  claim result.played == [] and result.first_tala == tala and result.follows(result.score())
 
   Performer {
+    first_tala: proof_only(tala),
     timeline: Timeline.new(pitches),
     groups: Groups.new(tala.notes_per_beat),
     speeds,
@@ -66,7 +73,7 @@ pub fn Performer.play(edit self, step: Step) fails Overflow {
   proved require @follows(@score())
   claim @played == if succeeds { old @played + [step] } else { old @played }
   claim if succeeds { @follows(@score()) } else { @gives(@score()) }
-  claim @tala() == (old self).tala() and @taken_mismatches == old @taken_mismatches
+  claim @first_tala == old @first_tala and @taken_mismatches == old @taken_mismatches
   claim @taken_words == old @taken_words
 
   claim @timeline.pitches == old @timeline.pitches
@@ -109,6 +116,7 @@ pub fn Performer.play(edit self, step: Step) fails Overflow {
     :open(speed) => @groups.open(speed, step.span, @timeline.now)
     :close(count) => @groups.close(count, step.span, @position.last_mark, @timeline.now)
     :mark(ending) => @check_mark(ending, step.span)
+    :nadai(notes_per_beat) => @groups.set_nadai(notes_per_beat)
     :words(text) => @words.push(Words { text, time: @timeline.now, span: step.span })
   }
 
@@ -163,11 +171,15 @@ fn Performer.check_mark(edit self, ending: Ending, mark: Span) fails Overflow {
   claim identical(@timeline, old @timeline)
 
   if @position.check(ending, @timeline.now, mark, proof_only(@score())) is some(mismatch) {
-    tallies = @groups.tallies(mismatch.start, @timeline.now)
-    excess = mismatch.written.minus(whole(mismatch.expected))
-    suspect = suspects.likeliest(tallies, excess, @groups.plain_unit, @groups.plain_played, @speeds)
-    @mismatches.push(Mismatch { ..mismatch, suspect })
+    @mismatches.push(Mismatch { ..mismatch, suspect: @suspect_for(mismatch) })
   }
 
   @groups.clear_tallies()
+}
+
+fn Performer.suspect_for(self, mismatch: Mismatch) -> Suspect? fails Overflow {
+  :all_at(nadai) = @groups.stretch_nadai else return none
+  tallies = @groups.tallies(mismatch.start, @timeline.now).filter_map(one => one.at_nadai(nadai))
+  excess = mismatch.written.minus(whole(mismatch.expected))
+  suspects.likeliest(tallies, excess, plain_unit(nadai), @groups.plain_played, @speeds)
 }

@@ -20,6 +20,7 @@ import ./words { Words, say_all }
 // What the editor supplies.
 pub data Setup {
   pitches: List<Pitch>,
+  // The tala and the nadai that a phrase begins with.
   tala: Tala,
   signs: List<Sign>,
   // How many signs a phrase's repeats may add to what's written, counting their brackets. Without
@@ -70,7 +71,7 @@ spec fn Reader.problems_given(self) -> [Problem] { @parser.taken_problems }
 
 spec fn Reader.has_setup_of(self, other: Reader) -> Bool {
   @pitches() == other.pitches()
-    and @performer.tala() == other.performer.tala()
+    and @performer.first_tala == other.performer.first_tala
     and @scanner.signs == other.scanner.signs
 }
 
@@ -80,7 +81,7 @@ export fn Reader.new(setup: Setup) -> Reader fails BadSigns | ListedTwice {
   // It reads by this setup, whose table has only one pitch for a tone.
   claim if succeeds {
     result.pitches() == setup.pitches
-      and result.performer.tala() == setup.tala
+      and result.performer.first_tala == setup.tala
       and result.scanner.signs == setup.signs
       and lists_each_once(setup.pitches)
   }
@@ -122,7 +123,7 @@ export fn Reader.push(edit self, text: Str) -> Reading fails Stopped {
   claim if succeeds { @scanner.text() == (old @scanner).text() + text.bytes }
   claim @scanner.waiting == "" or could_grow(@scanner.waiting, @scanner.signs)
   claim if succeeds and result.stopped is none {
-    @score() == score_of(@notation().steps, @performer.tala())
+    @score() == score_of(@notation().steps, @performer.first_tala)
   }
 
   // Nothing is padded: the phrase is as long as its written notes, rests and holds.
@@ -184,7 +185,7 @@ export fn Reader.finish(take self) -> Reading fails Stopped {
   // The score is of all the text that was pushed, with none left waiting.
   spec last = (old self).read_to_end()
   spec score =
-    score_of(last.notation().steps, (old @performer).tala()).marked(:phrase, last.scanner.end)
+    score_of(last.notation().steps, (old @performer).first_tala).marked(:phrase, last.scanner.end)
   claim if succeeds {
     text_of(last.scanner.given) == (old @scanner).text() and last.has_setup_of(old self)
   }

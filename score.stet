@@ -17,6 +17,7 @@ pub spec data WrongMark { mark: Span, cycle: Int, start: Ratio, expected: Int, w
 pub spec data WrittenWords { text: Text, time: Ratio, span: Span }
 
 pub spec data Score {
+  // The tala and the nadai that are in force.
   tala: Tala,
   // Of the groups that are open, outermost first.
   speeds: [Positive] = [],
@@ -31,8 +32,6 @@ pub spec data Score {
 } where 0 <= section < tala.sections.size
 
 pub spec fn score_of(steps: [Step], tala: Tala) -> Score {
-  claim result.tala == tala
-
   last = steps.last() else return Score { tala }
   score_of(steps[..steps.size - 1], tala).after(last)
 }
@@ -46,6 +45,7 @@ pub spec fn Score.after(self, step: Step) -> Score {
     :open(speed) => Score { ..self, speeds: @speeds + [speed] }
     :close(_) => Score { ..self, speeds: @speeds[..max(@speeds.size - 1, 0)] }
     :mark(ending) => @marked(ending, step.span)
+    :nadai(notes_per_beat) => Score { ..self, tala: Tala { ..@tala, notes_per_beat } }
     :words(text) => Score {
       ..self,
       words: @words + [WrittenWords { text, time: @length, span: step.span }],
@@ -117,8 +117,13 @@ pub spec fn Score.cycles_run_on(self, ending: Ending, due: Int) -> Int {
 
 // How many beats one note lasts, inside groups with these speeds.
 pub spec fn note_length(speeds: [Positive], notes_per_beat: Count) -> Ratio {
-  speed = speeds.last() else return Ratio { numerator: 1, denominator: notes_per_beat }
-  outside = note_length(speeds[..speeds.size - 1], notes_per_beat)
+  plain = in_plain_notes(speeds)
+  Ratio { numerator: plain.numerator, denominator: plain.denominator * notes_per_beat }
+}
+
+spec fn in_plain_notes(speeds: [Positive]) -> Ratio {
+  speed = speeds.last() else return ratio_of(1)
+  outside = in_plain_notes(speeds[..speeds.size - 1])
   Ratio {
     numerator: outside.numerator * speed.denominator,
     denominator: outside.denominator * speed.numerator,

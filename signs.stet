@@ -1,8 +1,9 @@
 // The arranger's typing conventions: what he types, and what each sign means.
 
 import ./fraction { Fraction, Positive }
+import ./tala { Count }
 
-// A length in plain notes. The tala says how many of those make a beat.
+// A length in plain notes. The nadai says how many of those make a beat.
 pub type Units = Int where it >= 1
 
 // A number of octaves, where up is positive.
@@ -39,6 +40,9 @@ pub type Meaning =
   | ignored
   // The rest of its line is words, such as a heading or lyrics, and nothing in it is a sign.
   | words
+  // How many plain notes make a beat, from here until the next such sign, even past closing
+  // brackets.
+  | nadai(Count)
 
 // A spelling may have several characters, in any script, but no white space. Where two fit the
 // text, as `R` and `R2` do, the longer one is read.
@@ -106,25 +110,28 @@ export fn standard_signs() -> List<Sign> {
     meaning: :swara(Swara { name, octave: 0, units: 1 }),
   })
 
-  swaras + [
-    Sign { spelling: "_", meaning: :rest(1) },
-    Sign { spelling: ",", meaning: :hold(1) },
-    Sign { spelling: ";", meaning: :hold(2) },
-    Sign { spelling: "'", meaning: :octave_after(1) },
-    Sign { spelling: ".", meaning: :octave_after(-1) },
-    group_start("(", ")", Fraction { numerator: 2, denominator: 1 }),
-    group_start("[", "]", Fraction { numerator: 3, denominator: 2 }),
-    group_start("<", ">", Fraction { numerator: 1, denominator: 2 }),
-    Sign { spelling: ")", meaning: :group_end },
-    Sign { spelling: "]", meaning: :group_end },
-    Sign { spelling: ">", meaning: :group_end },
-    Sign { spelling: `{`, meaning: :repeat_start },
-    Sign { spelling: `}`, meaning: :repeat_end },
-    Sign { spelling: "|", meaning: :section_mark },
-    Sign { spelling: "||", meaning: :cycle_mark },
-    Sign { spelling: "-", meaning: :ignored },
-    Sign { spelling: "//", meaning: :words },
-  ]
+  nadais = List.filled_by(16, at => Sign { spelling: "@{at + 1}", meaning: :nadai(Count(at + 1)) })
+  swaras
+    + [
+      Sign { spelling: "_", meaning: :rest(1) },
+      Sign { spelling: ",", meaning: :hold(1) },
+      Sign { spelling: ";", meaning: :hold(2) },
+      Sign { spelling: "'", meaning: :octave_after(1) },
+      Sign { spelling: ".", meaning: :octave_after(-1) },
+      group_start("(", ")", Fraction { numerator: 2, denominator: 1 }),
+      group_start("[", "]", Fraction { numerator: 3, denominator: 2 }),
+      group_start("<", ">", Fraction { numerator: 1, denominator: 2 }),
+      Sign { spelling: ")", meaning: :group_end },
+      Sign { spelling: "]", meaning: :group_end },
+      Sign { spelling: ">", meaning: :group_end },
+      Sign { spelling: `{`, meaning: :repeat_start },
+      Sign { spelling: `}`, meaning: :repeat_end },
+      Sign { spelling: "|", meaning: :section_mark },
+      Sign { spelling: "||", meaning: :cycle_mark },
+      Sign { spelling: "-", meaning: :ignored },
+      Sign { spelling: "//", meaning: :words },
+    ]
+    + nadais
 }
 
 fn group_start(spelling: Str, end: Str, speed: Positive) -> Sign {

@@ -12,6 +12,7 @@ test "a group only closes late if it could have been closed at the right time" {
     span: here,
     speed: beats(2),
     unit: beats(1, 2),
+    notes_per_beat: 1,
     is_cut: true,
     length: beats(2),
     end: beats(2),
@@ -28,6 +29,7 @@ test "a count is only blamed if all of its passes are in the stretch" {
     span: here,
     speed: beats(1),
     unit: beats(1),
+    notes_per_beat: 1,
     is_cut: false,
     count: 2,
     passes: 2,

@@ -10,7 +10,7 @@ import ../tala { Count, Tala }
 
 // Many of these begin with another, or run together into one.
 const spellings =
-  `a ab abc b ba c R R2 2 ச சா ா Ṡ 𝄞 ( (( 5( ) )) [ ] { } }x | || ||| , ; ' . - _ / //`
+  `a ab abc b ba c R R2 2 ச சா ா Ṡ 𝄞 ( (( 5( ) )) [ ] { } }x | || ||| , ; ' . - _ / // @ @2`
 
 const swara_names: List<Text> = ["S", "R2", "ப"]
 
@@ -50,6 +50,8 @@ fn made_up_signs(edit rng: random.Rng) -> List<Sign> {
     :hold(1),
     :hold(2 + rng.below(4)),
     :words,
+    :nadai(Count(1 + rng.below(4))),
+    :nadai(Count(1 + rng.below(7))),
   ]
   for index in 0..3 {
     (numerator, denominator) = speeds[rng.below(speeds.size)]
@@ -77,7 +79,8 @@ fn made_up_signs(edit rng: random.Rng) -> List<Sign> {
 const deepest = 4
 
 // A phrase whose brackets all match, and whose octave marks all touch a note. With made-up signs,
-// a note and its marks may still run together into some other sign. Only a sheet has words.
+// a note and its marks may still run together into some other sign. Only a sheet has words and
+// nadai signs.
 pub fn made_up_phrase(
   edit rng: random.Rng,
   signs: [Sign],
@@ -129,7 +132,11 @@ fn made_up_note(edit rng: random.Rng, signs: [Sign]) -> Text {
 const lyrics: List<Text> = ["", " Pallavi", ` S (2) || } `, "\u{a0}நின்னு\tகோரி\u{2003}\r", " // x"]
 
 fn made_up_sheet_sign(edit rng: random.Rng, signs: [Sign]) -> Text {
-  pick(edit rng, signs, meaning => meaning is :words) + lyrics[rng.below(lyrics.size)] + "\n"
+  match rng.below(2) {
+    0 => pick(edit rng, signs, meaning => meaning is :nadai(_)) + " "
+    else =>
+      pick(edit rng, signs, meaning => meaning is :words) + lyrics[rng.below(lyrics.size)] + "\n"
+  }
 }
 
 const strays: List<Text> = ["x", "é", "0", "3", " ", "\r\n", "\u{a0}", "\u{0}"]

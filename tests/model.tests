@@ -48,6 +48,7 @@ type Node =
   | section_mark(Span)
   | cycle_mark(Span)
   | words((Text, Span))
+  | nadai(Int)
   | group((Fraction, List<Node>))
   | repeat((Int, List<Node>))
 
@@ -99,6 +100,7 @@ fn Tree.next_node(edit self) -> Node? {
     some(:cycle_mark) => :cycle_mark(word.span)
     some(:group_start(group)) => :group((group.speed, @enclosed(word).0))
     some(:repeat_start) => @next_repeat(word)
+    some(:nadai(notes_per_beat)) => :nadai(notes_per_beat)
     some(:words) => return :words(trimmed(word))
     else => return none
   }
@@ -190,8 +192,19 @@ fn ticks_for(nodes: [Node]) -> Int {
   ticks
 }
 
+// A number that each nadai in the text divides, and so does the setup's.
+fn common_nadai(words: [Word], setup: Setup) -> Int {
+  var common = Int(setup.tala.notes_per_beat)
+  for word in words {
+    if word.meaning is some(:nadai(nadai)) { common *= nadai / common.gcd(nadai) }
+  }
+
+  common
+}
+
 type Model {
   ticks_per_beat: Int,
+  nadai: Int,
   // The beats of the cycle at which its sections end.
   section_ends: List<Int>,
   now: Int = 0,
@@ -204,11 +217,14 @@ type Model {
   mismatches: List<Mismatch> = [],
 }
 
+// `ticks` is how long a note would last here at one note to a beat.
 fn Model.play(edit self, nodes: [Node], ticks: Int) {
   for node in nodes {
     match node {
-      :note(note) => @add(note, ticks)
-      :hold(hold) => if @notes.is_empty() { @add(hold, ticks) } else { @hold(hold.units * ticks) }
+      :note(note) => @add(note, ticks / @nadai)
+      :hold(hold) if @notes.is_empty() => @add(hold, ticks / @nadai)
+      :hold(hold) => @hold(hold.units * ticks / @nadai)
+      :nadai(nadai) => @nadai = nadai
       :section_mark(span) => if @now > @last_mark {
         var beat = @beat + 1
         while not @section_ends.has((beat - 1) % @cycle_beats() + 1) { beat += 1 }
@@ -279,9 +295,10 @@ fn expect_as_model(text: Str, setup: Setup) {
     return
   }
 
-  (ticks, sections) = (ticks_for(nodes), setup.tala.sections)
+  (ticks, sections) = (ticks_for(nodes) * common_nadai(tree.words, setup), setup.tala.sections)
   var model = Model {
-    ticks_per_beat: ticks * setup.tala.notes_per_beat,
+    ticks_per_beat: ticks,
+    nadai: setup.tala.notes_per_beat,
     section_ends: List.filled_by(sections.size, at => sections[..=at].sum(beats => Int(beats))),
   }
 

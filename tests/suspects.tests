@@ -4,6 +4,7 @@ import ../fraction { Fraction, whole }
 import ../sargam { Setup }
 import ../signs { Group, Sign, standard_signs }
 import ../suspects { Reason }
+import ../tala { Count }
 import ./helpers { plain_setup, read, written_at }
 import ./made_up { made_up_phrase }
 
@@ -126,6 +127,37 @@ test "a guess depends on the notes in a section, and not on how many make a beat
   halved.tala.notes_per_beat = 2
   text = made_up_phrase(edit rng, standard_signs(), has_marks: true)
   expect guesses(text, halved) == guesses(text, plain_setup())
+}
+
+test "the guess goes by the stretch's nadai, and blames no group if it has two" {
+  ending = " | S R G M | P D N S' ||"
+  [one] = read("@2 S R (G M P) D N S' ," + ending).mismatches else panic("there's one mismatch")
+  [two] = read("S R @2 (G M P) D N" + ending).mismatches else panic("there's one mismatch")
+  expect one.gap == :short(Fraction { numerator: 1, denominator: 4 }) and two.gap == one.gap
+  expect (one.mark.from, two.mark.from) == (24, 19)
+  expect one.suspect is some(suspect)
+    and (suspect.group.from, suspect.group.to, suspect.reason) == (7, 14, :missing_notes(1))
+  expect two.suspect is none
+}
+
+test "only notes, rests and holds give a stretch its nadai" {
+  expect blamed("(@2 S R G @3) @2 ; ; ; @1") == "(@2 S R G @3) this group may lack 1 note"
+  expect blamed("(S R) (G M P) @2 " + each(";", "_ _") + " @1") == "no group"
+  expect blamed("@2 S ; ; ; , @1 ; ; || (S R) (G M P) D") == "(G M P) this group may lack 1 note"
+}
+
+// Another nadai is in force at every bracket and mark.
+test "a guess is the same whether the nadai comes from signs or from the setup" (seed: Int) {
+  var rng = random.new(seed), setup = plain_setup()
+  setup.tala.notes_per_beat = Count(1 + rng.below(4))
+  var signed = "", blank = ""
+  for word in made_up_phrase(edit rng, standard_signs(), has_marks: true).words() {
+    nadai = if word[0] is 'A'..='Z' | ',' | ';' | '_' { setup.tala.notes_per_beat } else { 7 }
+    signed += "@{nadai} {word} "
+    blank += "-- {word} "
+  }
+
+  expect read(signed) == read(blank, setup)
 }
 
 test "with two slips, the first uneven group is blamed" {
