@@ -61,6 +61,7 @@ pub spec fn Notation.after(self, token: Token) -> Notation {
     some(:group_end) => before.with_group_end(token)
     some(:repeat_end) => before.with_repeat_end(token)
     some(:nadai(notes_per_beat)) => before.with_step(:nadai(notes_per_beat), span)
+    some(:tala(sections)) => before.with_step(:tala(sections), span)
     some(:words) => before.with_words(unicode.trim(token.tail), span)
   }
 }

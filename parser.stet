@@ -9,7 +9,7 @@ import ./problem { Problem, Slip, Stopped }
 import ./scanner { Token }
 import ./signs { Group, Octaves, Swara, Units }
 import ./span { Span }
-import ./tala { Count, Ending }
+import ./tala { Count, Ending, Sections }
 
 // A rest has no tone.
 pub data Stroke { tone: Tone?, units: Units }
@@ -26,6 +26,7 @@ pub type Action =
   | mark(Ending)
   | words(Text)
   | nadai(Count)
+  | tala(Sections)
 
 pub data Step { action: Action, span: Span }
 
@@ -164,6 +165,7 @@ pub fn Parser.parse(edit self, token: Token) -> List<Step> fails Stopped {
     some(:cycle_mark) => @add(:mark(:cycle), span)
     some(:words) => @add_words(token)
     some(:nadai(notes_per_beat)) => @add(:nadai(notes_per_beat), span)
+    some(:tala(sections)) => @add(:tala(sections), span)
     some(:ignored) => {}
   }
 

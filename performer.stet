@@ -8,7 +8,7 @@ import ./ratio { is_exactly, sum_is_exact }
 import ./score { Score, score_of }
 import ./span { Span }
 import ./suspects { Suspect }
-import ./tala { Ending, Mismatch, Position, Tala, is_at_beat, report_all }
+import ./tala { Ending, Mismatch, Notice, Position, Sections, Tala, announce_all, report_all }
 import ./timeline { Note, Timeline, are_as_written }
 import ./words { Words, say_all }
 
@@ -24,6 +24,8 @@ pub type Performer {
   pub readonly taken_mismatches: ProofOnly<List<Mismatch>> = proof_only([]),
   words: List<Words> = [],
   pub readonly taken_words: ProofOnly<List<Words>> = proof_only([]),
+  notices: List<Notice> = [],
+  pub readonly taken_notices: ProofOnly<List<Notice>> = proof_only([]),
   pub readonly played: ProofOnly<List<Step>> = proof_only([]),
 }
 
@@ -33,6 +35,11 @@ spec fn Performer.tala(self) -> Tala {
 }
 
 pub spec fn Performer.score(self) -> Score { score_of(@played, @first_tala) }
+
+// The last notice, or else how the phrase began.
+pub spec fn Performer.metronome(self) -> Notice {
+  (@taken_notices + @notices).last() else Notice { time: whole(0), sections: @first_tala.sections }
+}
 
 pub spec fn Performer.has_reports(self, score: Score) -> Bool {
   report_all(@taken_mismatches + @mismatches, score.wrong_marks)
@@ -44,6 +51,7 @@ pub spec fn Performer.gives(self, score: Score) -> Bool {
     and @timeline.has_notes(score.notes)
     and @has_reports(score)
     and say_all(@taken_words + @words, score.words)
+    and announce_all(@taken_notices + @notices, score.notices)
 }
 
 // Whether it can also go on from the end of the score.
@@ -55,7 +63,10 @@ pub spec fn Performer.follows(self, score: Score) -> Bool {
 }
 
 // Whether every mark so far fell just where a metronome would put it, or a report is on its way.
-pub spec fn Performer.is_in_time(self) -> Bool { @position.is_in_time() or @mismatches.size > 0 }
+pub spec fn Performer.is_in_time(self) -> Bool {
+  @metronome() == Notice { time: @position.began, sections: @position.sections }
+    and (@position.is_in_time() or @mismatches.size > 0)
+}
 
 pub fn Performer.new(pitches: [Pitch], tala: Tala, speeds: [Positive]) -> Performer {
   claim result.played == [] and result.first_tala == tala and result.follows(result.score())
@@ -74,13 +85,18 @@ pub fn Performer.play(edit self, step: Step) fails Overflow {
   claim @played == if succeeds { old @played + [step] } else { old @played }
   claim if succeeds { @follows(@score()) } else { @gives(@score()) }
   claim @first_tala == old @first_tala and @taken_mismatches == old @taken_mismatches
-  claim @taken_words == old @taken_words
+  claim @taken_words == old @taken_words and @taken_notices == old @taken_notices
 
   claim @timeline.pitches == old @timeline.pitches
   claim @timeline.taken_until == old @timeline.taken_until
     and @timeline.taken == old @timeline.taken
   claim if succeeds and (old self).is_in_time() { @is_in_time() }
   claim if (old @timeline).awaits_holds() { @timeline.awaits_holds() }
+
+  // Whatever tala follows, a short cycle doesn't pass without a report.
+  claim if succeeds and (old self).is_in_time() and @mismatches.is_empty() {
+    (old self).metronome().has_cycle_at(@metronome().time)
+  }
 
   // Only another note or a rest finishes a note, and only those and holds take any time.
   claim if step.action is not :strike(_) { @timeline.finished == old @timeline.finished }
@@ -117,6 +133,7 @@ pub fn Performer.play(edit self, step: Step) fails Overflow {
     :close(count) => @groups.close(count, step.span, @position.last_mark, @timeline.now)
     :mark(ending) => @check_mark(ending, step.span)
     :nadai(notes_per_beat) => @groups.set_nadai(notes_per_beat)
+    :tala(sections) => @begin_tala(sections, step.span)
     :words(text) => @words.push(Words { text, time: @timeline.now, span: step.span })
   }
 
@@ -136,7 +153,7 @@ pub fn Performer.finish(edit self, end: Span) fails Overflow {
 
   claim if succeeds { @has_reports(score.marked(:phrase, end)) }
   claim if succeeds and (old self).is_in_time() and @mismatches.is_empty() {
-    is_at_beat(@timeline.now, 0, old @position.sections)
+    (old self).metronome().has_cycle_at(@timeline.now)
   }
 
   @check_mark(:phrase, end)
@@ -156,6 +173,20 @@ pub fn Performer.take_mismatches(edit self) -> List<Mismatch> {
 pub fn Performer.take_words(edit self) -> List<Words> {
   @taken_words = proof_only(@taken_words + @words)
   replace(edit @words, [])
+}
+
+// Returns the notices that were made since the last call.
+pub fn Performer.take_notices(edit self) -> List<Notice> {
+  @taken_notices = proof_only(@taken_notices + @notices)
+  replace(edit @notices, [])
+}
+
+fn Performer.begin_tala(edit self, sections: Sections, sign: Span) fails Overflow {
+  proved require @follows(@score())
+
+  @check_mark(:cycle, sign)
+  @position.begin_tala(sections)
+  @notices.push(Notice { time: @timeline.now, sections })
 }
 
 fn Performer.check_mark(edit self, ending: Ending, mark: Span) fails Overflow {

@@ -13,7 +13,7 @@ import ./ratio { is_exactly }
 import ./scanner { Scanner, could_grow, text_of }
 import ./score { Score, score_of }
 import ./signs { BadSigns, Sign, speeds_of }
-import ./tala { Mismatch, Tala, is_at_beat, report_all }
+import ./tala { Mismatch, Notice, Tala, announce_all, report_all }
 import ./timeline { Note, are_as_written, fills }
 import ./words { Words, say_all }
 
@@ -32,6 +32,7 @@ pub data Setup {
 pub data Reading {
   notes: List<Note>,
   words: List<Words>,
+  notices: List<Notice>,
   mismatches: List<Mismatch>,
   problems: List<Problem>,
   // The length of the phrase so far, in beats, including a note that isn't finished, but not a sign
@@ -66,6 +67,7 @@ spec fn Reader.score(self) -> Score { @performer.score() }
 // All that `push` has returned so far.
 spec fn Reader.notes_given(self) -> [Note] { @performer.timeline.taken }
 spec fn Reader.words_given(self) -> [Words] { @performer.taken_words }
+spec fn Reader.notices_given(self) -> [Notice] { @performer.taken_notices }
 spec fn Reader.mismatches_given(self) -> [Mismatch] { @performer.taken_mismatches }
 spec fn Reader.problems_given(self) -> [Problem] { @parser.taken_problems }
 
@@ -95,7 +97,7 @@ export fn Reader.new(setup: Setup) -> Reader fails BadSigns | ListedTwice {
     result.notes_given() == [] and result.mismatches_given() == [] and result.problems_given() == []
   }
 
-  claim if succeeds { result.words_given() == [] }
+  claim if succeeds { result.words_given() == [] and result.notices_given() == [] }
 
   claim if succeeds {
     result.performer.timeline.taken_until == whole(0)
@@ -139,6 +141,12 @@ export fn Reader.push(edit self, text: Str) -> Reading fails Stopped {
   claim if succeeds {
     @words_given() == (old self).words_given() + result.words
       and say_all(@words_given(), @score().words)
+  }
+
+  // It has a notice for every tala that has begun, and no other.
+  claim if succeeds {
+    @notices_given() == (old self).notices_given() + result.notices
+      and announce_all(@notices_given(), @score().notices)
   }
 
   // It has a mismatch for every wrong mark so far, and for no other.
@@ -198,9 +206,13 @@ export fn Reader.finish(take self) -> Reading fails Stopped {
     are_as_written((old self).notes_given() + result.notes, score.notes, (old self).pitches())
   }
 
-  // It has all of the words.
+  // It has all of the words and the notices.
   claim if succeeds {
     say_all((old self).words_given() + result.words, score.words)
+  }
+
+  claim if succeeds {
+    announce_all((old self).notices_given() + result.notices, score.notices)
   }
 
   // It has a mismatch for every wrong mark, and for a last cycle that's short, and for no other.
@@ -222,9 +234,9 @@ export fn Reader.finish(take self) -> Reading fails Stopped {
     result.notes.all(note => is_from_table(note.sound, (old self).pitches()))
   }
 
-  // If no call reported a mismatch, the phrase is a whole number of cycles.
+  // If no call reported a mismatch, the phrase ends a whole number of cycles after its last notice.
   claim if succeeds and (old self).is_in_time() and result.mismatches.is_empty() {
-    is_at_beat(result.length, 0, old @performer.position.sections)
+    last.performer.metronome().has_cycle_at(result.length)
   }
 
   var ended = @read_to_end()
@@ -250,6 +262,7 @@ fn Reader.read(edit self, text: Str, is_end: Bool) {
   claim @performer.timeline.taken_until == old @performer.timeline.taken_until
   claim @notes_given() == (old self).notes_given()
   claim @words_given() == (old self).words_given()
+  claim @notices_given() == (old self).notices_given()
   claim @mismatches_given() == (old self).mismatches_given()
   claim @problems_given() == (old self).problems_given()
   claim if (old self).is_in_time() { @is_in_time() }
@@ -279,6 +292,7 @@ fn take_reading(edit parser: Parser, edit performer: Performer, stopped: Stopped
   Reading {
     notes: performer.take_notes(),
     words: performer.take_words(),
+    notices: performer.take_notices(),
     mismatches: performer.take_mismatches(),
     problems: parser.take_problems(),
     length: performer.timeline.now,

@@ -6,7 +6,7 @@ import ./parser { Step }
 import ./pitches { Tone }
 import ./ratio { Ratio, ratio_of }
 import ./span { Span }
-import ./tala { Count, Ending, Tala }
+import ./tala { Count, Ending, Sections, Tala }
 
 // A note with all of its holds so far. A rest has no tone.
 pub spec data WrittenNote { tone: Tone?, start: Ratio, end: Ratio, span: Span }
@@ -15,6 +15,9 @@ pub spec data WrittenNote { tone: Tone?, start: Ratio, end: Ratio, span: Span }
 pub spec data WrongMark { mark: Span, cycle: Int, start: Ratio, expected: Int, written: Ratio }
 
 pub spec data WrittenWords { text: Text, time: Ratio, span: Span }
+
+// A tala that begins.
+pub spec data WrittenNotice { time: Ratio, sections: Sections }
 
 pub spec data Score {
   // The tala and the nadai that are in force.
@@ -29,6 +32,7 @@ pub spec data Score {
   section: Int = 0,
   wrong_marks: [WrongMark] = [],
   words: [WrittenWords] = [],
+  notices: [WrittenNotice] = [],
 } where 0 <= section < tala.sections.size
 
 pub spec fn score_of(steps: [Step], tala: Tala) -> Score {
@@ -46,6 +50,7 @@ pub spec fn Score.after(self, step: Step) -> Score {
     :close(_) => Score { ..self, speeds: @speeds[..max(@speeds.size - 1, 0)] }
     :mark(ending) => @marked(ending, step.span)
     :nadai(notes_per_beat) => Score { ..self, tala: Tala { ..@tala, notes_per_beat } }
+    :tala(sections) => @in_new_tala(sections, step.span)
     :words(text) => Score {
       ..self,
       words: @words + [WrittenWords { text, time: @length, span: step.span }],
@@ -106,6 +111,16 @@ pub spec fn Score.marked(self, ending: Ending, mark: Span) -> Score {
     } else {
       @wrong_marks + [wrong]
     },
+  }
+}
+
+// The cycle before it is checked under the old tala.
+pub spec fn Score.in_new_tala(self, sections: Sections, sign: Span) -> Score {
+  Score {
+    ..@marked(:cycle, sign),
+    tala: Tala { ..@tala, sections },
+    section: 0,
+    notices: @notices + [WrittenNotice { time: @length, sections }],
   }
 }
 

@@ -1,7 +1,7 @@
 // The arranger's typing conventions: what he types, and what each sign means.
 
 import ./fraction { Fraction, Positive }
-import ./tala { Count }
+import ./tala { Count, Sections }
 
 // A length in plain notes. The nadai says how many of those make a beat.
 pub type Units = Int where it >= 1
@@ -43,6 +43,8 @@ pub type Meaning =
   // How many plain notes make a beat, from here until the next such sign, even past closing
   // brackets.
   | nadai(Count)
+  // Ends the cycle as a cycle mark would, and begins a tala with these sections.
+  | tala(Sections)
 
 // A spelling may have several characters, in any script, but no white space. Where two fit the
 // text, as `R` and `R2` do, the longer one is read.
@@ -111,27 +113,31 @@ export fn standard_signs() -> List<Sign> {
   })
 
   nadais = List.filled_by(16, at => Sign { spelling: "@{at + 1}", meaning: :nadai(Count(at + 1)) })
-  swaras
-    + [
-      Sign { spelling: "_", meaning: :rest(1) },
-      Sign { spelling: ",", meaning: :hold(1) },
-      Sign { spelling: ";", meaning: :hold(2) },
-      Sign { spelling: "'", meaning: :octave_after(1) },
-      Sign { spelling: ".", meaning: :octave_after(-1) },
-      group_start("(", ")", Fraction { numerator: 2, denominator: 1 }),
-      group_start("[", "]", Fraction { numerator: 3, denominator: 2 }),
-      group_start("<", ">", Fraction { numerator: 1, denominator: 2 }),
-      Sign { spelling: ")", meaning: :group_end },
-      Sign { spelling: "]", meaning: :group_end },
-      Sign { spelling: ">", meaning: :group_end },
-      Sign { spelling: `{`, meaning: :repeat_start },
-      Sign { spelling: `}`, meaning: :repeat_end },
-      Sign { spelling: "|", meaning: :section_mark },
-      Sign { spelling: "||", meaning: :cycle_mark },
-      Sign { spelling: "-", meaning: :ignored },
-      Sign { spelling: "//", meaning: :words },
-    ]
-    + nadais
+  others: List<Sign> = [
+    Sign { spelling: "_", meaning: :rest(1) },
+    Sign { spelling: ",", meaning: :hold(1) },
+    Sign { spelling: ";", meaning: :hold(2) },
+    Sign { spelling: "'", meaning: :octave_after(1) },
+    Sign { spelling: ".", meaning: :octave_after(-1) },
+    group_start("(", ")", Fraction { numerator: 2, denominator: 1 }),
+    group_start("[", "]", Fraction { numerator: 3, denominator: 2 }),
+    group_start("<", ">", Fraction { numerator: 1, denominator: 2 }),
+    Sign { spelling: ")", meaning: :group_end },
+    Sign { spelling: "]", meaning: :group_end },
+    Sign { spelling: ">", meaning: :group_end },
+    Sign { spelling: `{`, meaning: :repeat_start },
+    Sign { spelling: `}`, meaning: :repeat_end },
+    Sign { spelling: "|", meaning: :section_mark },
+    Sign { spelling: "||", meaning: :cycle_mark },
+    Sign { spelling: "-", meaning: :ignored },
+    Sign { spelling: "//", meaning: :words },
+    Sign { spelling: "=adi", meaning: :tala([4, 2, 2]) },
+    Sign { spelling: "=rupakam", meaning: :tala([1, 2]) },
+    Sign { spelling: "=misra", meaning: :tala([3, 2, 2]) },
+    Sign { spelling: "=khanda", meaning: :tala([2, 3]) },
+  ]
+
+  swaras + others + nadais
 }
 
 fn group_start(spelling: Str, end: Str, speed: Positive) -> Sign {

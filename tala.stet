@@ -3,7 +3,7 @@
 
 import ./fraction { Fraction, Overflow, Positive, has_value, is_sum, whole }
 import ./ratio { compares_alike, difference_is_exact, is_exactly, rounds_alike }
-import ./score { Score, WrongMark }
+import ./score { Score, WrittenNotice, WrongMark }
 import ./span { Span }
 import ./suspects { Suspect }
 
@@ -73,9 +73,26 @@ pub spec fn report_all(mismatches: [Mismatch], wrong_marks: [WrongMark]) -> Bool
     and every at, mismatch in mismatches { mismatch.reports(wrong_marks[at]) }
 }
 
+// A cycle with these sections begins at this time, so a metronome should start again there.
+pub data Notice { time: Fraction, sections: Sections }
+
+// Whether a metronome that follows this notice begins a cycle at that time.
+pub spec fn Notice.has_cycle_at(self, time: Fraction) -> Bool {
+  is_at_beat(time, 0, @time, @sections)
+}
+
+// Whether there's one notice for each tala that began, in order, and no other.
+pub spec fn announce_all(notices: [Notice], written: [WrittenNotice]) -> Bool {
+  notices.size == written.size and every at, notice in notices {
+    is_exactly(notice.time, written[at].time) and notice.sections == written[at].sections
+  }
+}
+
 // Where the last mark was, in the tala and in time.
 pub type Position {
   pub readonly sections: Sections,
+  // When this tala began.
+  pub readonly began: ProofOnly<Fraction> = proof_only(whole(0)),
   cycle: Int = 1,
   // The section that's being written.
   section: Size = 0,
@@ -88,11 +105,21 @@ pub fn Position.new(sections: Sections) -> Position {
   Position { sections }
 }
 
-// Whether `time` is this many beats after the start of some cycle.
-pub spec fn is_at_beat(time: Fraction, beat: Int, sections: [Count]) -> Bool {
-  time.numerator % time.denominator == 0
-    and sections.sum() > 0
-    and (time.numerator / time.denominator - beat) % sections.sum() == 0
+// Begins a tala at its first section. Call this once the cycle before it has been checked.
+pub fn Position.begin_tala(edit self, take sections: Sections) {
+  self = Position { sections, began: proof_only(@last_mark), cycle: @cycle, last_mark: @last_mark }
+}
+
+// Whether `time` is this many beats after the start of some cycle, in a tala that began at `began`.
+spec fn is_at_beat(time: Fraction, beat: Int, began: Fraction, sections: [Count]) -> Bool {
+  beats = beats_between(began, time)
+  is_later_by(time, began, beats) and sections.sum() > 0 and (beats - beat) % sections.sum() == 0
+}
+
+// Leaves out any part of a beat.
+spec fn beats_between(start: Fraction, end: Fraction) -> Int {
+  (end.numerator * start.denominator - start.numerator * end.denominator)
+    / (end.denominator * start.denominator)
 }
 
 // Whether `time` is exactly this many beats after `start`.
@@ -102,7 +129,7 @@ spec fn is_later_by(time: Fraction, start: Fraction, beats: Int) -> Bool {
 
 // Whether the last mark fell just where a metronome would put it.
 pub spec fn Position.is_in_time(self) -> Bool {
-  is_at_beat(@last_mark, @sections[..@section].sum(), @sections)
+  is_at_beat(@last_mark, @sections[..@section].sum(), @began, @sections)
 }
 
 pub spec fn Position.follows(self, score: Score) -> Bool {
@@ -133,7 +160,7 @@ pub fn Position.check(
   spec is_restated =
     is_later_by(now, old @last_mark, 0) and (ending == :section or old @section == 0)
 
-  claim @sections == old @sections
+  claim @sections == old @sections and @began == old @began
 
   // It finds just what the score does.
   claim if succeeds { @follows(marked) }
@@ -160,7 +187,7 @@ pub fn Position.check(
 
   // Whatever that rule says, a phrase can't drift from the tala without a report.
   claim if succeeds and result is none and (old self).is_in_time() {
-    @is_in_time() and (ending == :section or is_at_beat(now, 0, @sections))
+    @is_in_time() and (ending == :section or is_at_beat(now, 0, @began, @sections))
   }
 
   start = @last_mark
@@ -169,7 +196,7 @@ pub fn Position.check(
   proof compares_alike(written, score.stretch(), 0)
   proof rounds_alike(written, score.stretch())
   spec beat = @sections[..@section].sum()
-  proof moves_on(now, start, 0, beat, @sections)
+  proof moves_on(now, start, 0, beat, @began, @sections)
 
   // Lines often begin with the mark that the line before ended with.
   if written.numerator == 0 and (ending == :section or @section == 0) { return none }
@@ -195,12 +222,12 @@ pub fn Position.check(
   prove expected == due + score.cycles_run_on(ending, due) * score.tala.sections.sum()
   proof compares_alike(written, score.stretch(), expected)
   proof measures(now, start, written, expected)
-  proof moves_on(now, start, expected, beat, @sections)
+  proof moves_on(now, start, expected, beat, @began, @sections)
 
   // The stretch should end some whole cycles after the start of the next section.
   spec next_beat = @sections[..next_section % @sections.size].sum()
   spec cycles_ended = more_cycles + if next_section == @sections.size { 1 } else { 0 }
-  proof comes_round(now, beat + expected, next_beat, cycles_ended, @sections)
+  proof comes_round(now, beat + expected, next_beat, cycles_ended, @began, @sections)
 
   @last_mark = now
   @section = next_section % @sections.size
@@ -230,18 +257,27 @@ proof fn measures(now: Fraction, start: Fraction, written: Fraction, beats: Int)
 }
 
 // A whole number of beats in time is the same number of beats in the tala.
-proof fn moves_on(now: Fraction, start: Fraction, beats: Int, beat: Int, sections: [Count]) {
-  claim if is_at_beat(start, beat, sections) and is_later_by(now, start, beats) {
-    is_at_beat(now, beat + beats, sections)
-  }
-
-  if is_at_beat(start, beat, sections) and is_later_by(now, start, beats) {
-    spec before = start.numerator / start.denominator
-    prove start.numerator == before * start.denominator
+proof fn moves_on(
+  now: Fraction,
+  start: Fraction,
+  beats: Int,
+  beat: Int,
+  began: Fraction,
+  sections: [Count],
+) {
+  claim if is_at_beat(start, beat, began, sections) and is_later_by(now, start, beats) {
+    is_at_beat(now, beat + beats, began, sections)
   }
 }
 
-proof fn comes_round(time: Fraction, beat: Int, earlier: Int, cycles: Int, sections: [Count]) {
+proof fn comes_round(
+  time: Fraction,
+  beat: Int,
+  earlier: Int,
+  cycles: Int,
+  began: Fraction,
+  sections: [Count],
+) {
   require beat == earlier + cycles * sections.sum()
-  claim if is_at_beat(time, beat, sections) { is_at_beat(time, earlier, sections) }
+  claim if is_at_beat(time, beat, began, sections) { is_at_beat(time, earlier, began, sections) }
 }

@@ -37,7 +37,15 @@ pub fn plain_setup(more_signs: [Sign] = []) -> Setup {
 // All that the editor gets for a phrase that arrives in these pieces, up to any stop.
 pub fn read_pieces(pieces: [Text], setup: Setup) -> Reading {
   var reader = Reader.new(setup)
-  var all = Reading { notes: [], words: [], mismatches: [], problems: [], length: whole(0) }
+  var all = Reading {
+    notes: [],
+    words: [],
+    notices: [],
+    mismatches: [],
+    problems: [],
+    length: whole(0),
+  }
+
   for piece in pieces {
     if all.stopped is some(stopped) {
       expect reader.push(piece) fails failure and failure == stopped
@@ -60,6 +68,7 @@ fn joined(before: Reading, next: Reading) -> Reading {
     ..next,
     notes: before.notes + next.notes,
     words: before.words + next.words,
+    notices: before.notices + next.notices,
     mismatches: before.mismatches + next.mismatches,
     problems: before.problems + next.problems,
   }
@@ -102,4 +111,14 @@ pub fn written_at(text: Str, span: Span) -> Text { text[span.from..span.to] }
 // Each problem, after the text that it points to.
 pub fn slips(text: Str, setup: Setup = plain_setup()) -> List<Text> {
   read(text, setup).problems.map(problem => "{written_at(text, problem.span)}: {problem.slip}")
+}
+
+// Each mismatch, after the sign that it points to.
+pub fn mismatched(text: Str) -> List<Text> {
+  read(text).mismatches.map(mismatch => "{written_at(text, mismatch.mark)}: {mismatch}")
+}
+
+// Each notice's sections and time.
+pub fn announced(text: Str, setup: Setup = plain_setup()) -> Text {
+  read(text, setup).notices.map(notice => "{notice.sections} at {notice.time}").join("; ")
 }

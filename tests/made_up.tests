@@ -6,11 +6,11 @@ import ../fraction { Fraction }
 import ../pitches { Pitch, Tone }
 import ../sargam { Setup }
 import ../signs { Group, Meaning, Sign, Swara }
-import ../tala { Count, Tala }
+import ../tala { Count, Sections, Tala }
 
 // Many of these begin with another, or run together into one.
 const spellings =
-  `a ab abc b ba c R R2 2 ச சா ா Ṡ 𝄞 ( (( 5( ) )) [ ] { } }x | || ||| , ; ' . - _ / // @ @2`
+  `a ab abc b ba c R R2 2 ச சா ா Ṡ 𝄞 ( (( 5( ) )) [ ] { } }x | || ||| , ; ' . - _ / // @ @2 = =a`
 
 const swara_names: List<Text> = ["S", "R2", "ப"]
 
@@ -18,9 +18,13 @@ const swara_names: List<Text> = ["S", "R2", "ப"]
 const speeds = [(2, 1), (3, 2), (1, 2), (5, 4), (7, 4), (10, 8), (3, 1), (2, 3), (4, 4), (11, 8)]
 
 pub fn made_up_setup(edit rng: random.Rng) -> Setup {
-  sections = List.filled_by(1 + rng.below(4), _ => Count(1 + rng.below(4)))
+  sections = made_up_sections(edit rng)
   tala = Tala { sections, notes_per_beat: Count(1 + rng.below(3) * rng.below(4)) }
   Setup { pitches: made_up_table(edit rng), tala, signs: made_up_signs(edit rng) }
+}
+
+fn made_up_sections(edit rng: random.Rng) -> Sections {
+  List.filled_by(1 + rng.below(4), _ => Count(1 + rng.below(4)))
 }
 
 // It's in no order and has holes, and no pitch can be worked out from another.
@@ -50,6 +54,8 @@ fn made_up_signs(edit rng: random.Rng) -> List<Sign> {
     :hold(1),
     :hold(2 + rng.below(4)),
     :words,
+    :tala(made_up_sections(edit rng)),
+    :tala(made_up_sections(edit rng)),
     :nadai(Count(1 + rng.below(4))),
     :nadai(Count(1 + rng.below(7))),
   ]
@@ -79,8 +85,8 @@ fn made_up_signs(edit rng: random.Rng) -> List<Sign> {
 const deepest = 4
 
 // A phrase whose brackets all match, and whose octave marks all touch a note. With made-up signs,
-// a note and its marks may still run together into some other sign. Only a sheet has words and
-// nadai signs.
+// a note and its marks may still run together into some other sign. Only a sheet has words, and
+// nadai and tala signs.
 pub fn made_up_phrase(
   edit rng: random.Rng,
   signs: [Sign],
@@ -132,8 +138,9 @@ fn made_up_note(edit rng: random.Rng, signs: [Sign]) -> Text {
 const lyrics: List<Text> = ["", " Pallavi", ` S (2) || } `, "\u{a0}நின்னு\tகோரி\u{2003}\r", " // x"]
 
 fn made_up_sheet_sign(edit rng: random.Rng, signs: [Sign]) -> Text {
-  match rng.below(2) {
+  match rng.below(3) {
     0 => pick(edit rng, signs, meaning => meaning is :nadai(_)) + " "
+    1 => pick(edit rng, signs, meaning => meaning is :tala(_)) + " "
     else =>
       pick(edit rng, signs, meaning => meaning is :words) + lyrics[rng.below(lyrics.size)] + "\n"
   }

@@ -10,7 +10,7 @@ import ../problem { Problem, Slip }
 import ../sargam { Setup }
 import ../signs { Group, Meaning, Sign, standard_signs }
 import ../span { Span }
-import ../tala { Gap, Mismatch }
+import ../tala { Gap, Mismatch, Notice, Sections }
 import ../timeline { Note }
 import ../words { Words }
 import ./helpers { plain_setup, read, read_pieces, read_until_stopped }
@@ -49,6 +49,7 @@ type Node =
   | cycle_mark(Span)
   | words((Text, Span))
   | nadai(Int)
+  | tala((Sections, Span))
   | group((Fraction, List<Node>))
   | repeat((Int, List<Node>))
 
@@ -101,6 +102,7 @@ fn Tree.next_node(edit self) -> Node? {
     some(:group_start(group)) => :group((group.speed, @enclosed(word).0))
     some(:repeat_start) => @next_repeat(word)
     some(:nadai(notes_per_beat)) => :nadai(notes_per_beat)
+    some(:tala(sections)) => :tala((sections, word.span))
     some(:words) => return :words(trimmed(word))
     else => return none
   }
@@ -205,15 +207,17 @@ fn common_nadai(words: [Word], setup: Setup) -> Int {
 type Model {
   ticks_per_beat: Int,
   nadai: Int,
-  // The beats of the cycle at which its sections end.
-  section_ends: List<Int>,
+  sections: Sections,
+  // How many cycles ended before this tala began.
+  cycles_before: Int = 0,
   now: Int = 0,
   note_start: Int = 0,
-  // When the last mark was, and which beat it stood for, counting on from cycle to cycle.
+  // When the last mark was, and which beat it stood for, counting from the start of this tala.
   last_mark: Int = 0,
   beat: Int = 0,
   notes: List<Note> = [],
   words: List<Words> = [],
+  notices: List<Notice> = [],
   mismatches: List<Mismatch> = [],
 }
 
@@ -227,12 +231,11 @@ fn Model.play(edit self, nodes: [Node], ticks: Int) {
       :nadai(nadai) => @nadai = nadai
       :section_mark(span) => if @now > @last_mark {
         var beat = @beat + 1
-        while not @section_ends.has((beat - 1) % @cycle_beats() + 1) { beat += 1 }
+        while not @section_ends().has((beat - 1) % @cycle_beats() + 1) { beat += 1 }
         @mark(beat, span)
       }
-      :cycle_mark(span) => if @now > @last_mark or @beat % @cycle_beats() > 0 {
-        @mark((@beat + 1).round_up(@cycle_beats()), span)
-      }
+      :cycle_mark(span) => @end_cycle(span)
+      :tala((sections, span)) => @change_tala(sections, span)
       :words((text, span)) => if @words.all(given => given.span != span) {
         @words.push(Words { text, time: @beats(@now), span })
       }
@@ -242,7 +245,25 @@ fn Model.play(edit self, nodes: [Node], ticks: Int) {
   }
 }
 
-fn Model.cycle_beats(self) -> Int { @section_ends[@section_ends.size - 1] }
+fn Model.end_cycle(edit self, span: Span) {
+  if @now > @last_mark or @beat % @cycle_beats() > 0 {
+    @mark((@beat + 1).round_up(@cycle_beats()), span)
+  }
+}
+
+fn Model.change_tala(edit self, sections: Sections, span: Span) {
+  @end_cycle(span)
+  @cycles_before += @beat / @cycle_beats()
+  (@sections, @beat) = (sections, 0)
+  @notices.push(Notice { time: @beats(@now), sections })
+}
+
+// The beats of the cycle at which its sections end.
+fn Model.section_ends(self) -> List<Int> {
+  List.filled_by(@sections.size, at => @sections[..=at].sum(beats => Int(beats)))
+}
+
+fn Model.cycle_beats(self) -> Int { @sections.sum(beats => Int(beats)) }
 
 fn Model.beats(self, ticks: Int) -> Fraction {
   factor = ticks.gcd(@ticks_per_beat)
@@ -268,7 +289,7 @@ fn Model.mark(edit self, beat: Int, mark: Span) {
     gap: Gap = if excess > 0 { :long(@beats(excess)) } else { :short(@beats(-excess)) }
     @mismatches.push(Mismatch {
       mark,
-      cycle: beat.ceil_div(@cycle_beats()),
+      cycle: @cycles_before + beat.ceil_div(@cycle_beats()),
       start: @beats(@last_mark),
       expected: beat - @beat,
       written: @beats(@now - @last_mark),
@@ -295,11 +316,11 @@ fn expect_as_model(text: Str, setup: Setup) {
     return
   }
 
-  (ticks, sections) = (ticks_for(nodes) * common_nadai(tree.words, setup), setup.tala.sections)
+  ticks = ticks_for(nodes) * common_nadai(tree.words, setup)
   var model = Model {
     ticks_per_beat: ticks,
     nadai: setup.tala.notes_per_beat,
-    section_ends: List.filled_by(sections.size, at => sections[..=at].sum(beats => Int(beats))),
+    sections: setup.tala.sections,
   }
 
   model.play(nodes, ticks)
@@ -316,7 +337,7 @@ fn expect_as_model(text: Str, setup: Setup) {
   expect reading.problems.sorted_by(problem => problem.span.from)
     == tree.problems.sorted_by(problem => problem.span.from)
   expect reading.notes == model.notes and reading.length == model.beats(model.now)
-  expect reading.words == model.words
+  expect reading.words == model.words and reading.notices == model.notices
   expect reading.mismatches.map(mismatch => Mismatch { ..mismatch, suspect: none })
     == model.mismatches
 }

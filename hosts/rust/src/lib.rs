@@ -64,6 +64,11 @@ fn show(reading: &Reading, text: &str, output: &mut impl Write) -> std::io::Resu
         writeln!(output, "at {} for {}: {sound}", note.start, note.length)?;
     }
 
+    for notice in &reading.notices {
+        let sections: Vec<String> = notice.sections.iter().map(u32::to_string).collect();
+        writeln!(output, "at {}: tala {}", notice.time, sections.join(", "))?;
+    }
+
     for words in &reading.words {
         writeln!(output, "at {}: words \"{}\"", words.time, words.text)?;
     }

@@ -43,6 +43,12 @@ length 8
 }
 
 #[test]
+fn the_player_prints_notices_with_their_times() {
+    let expected = "at 8: tala 3, 2, 2\nat 0 for 15: key 60\nlength 15\n";
+    assert_eq!(printed("S ;;; , =misra ; , | ; | ; ||\n", 1), (expected.into(), true));
+}
+
+#[test]
 fn the_player_points_to_a_slip() {
     let expected = "\
 at 0 for 3: key 60
@@ -132,6 +138,12 @@ fn a_bad_setup_is_refused() {
     let mut no_sections = player::setup(1).unwrap();
     no_sections.tala.sections.clear();
     assert!(matches!(Reader::new(&no_sections), Err(stet::Error::Call(_))));
+
+    for meaning in [Meaning::Tala(vec![]), Meaning::Tala(vec![0]), Meaning::Nadai(0)] {
+        let mut bad_sign = player::setup(1).unwrap();
+        bad_sign.signs.push(Sign { spelling: "x".into(), meaning });
+        assert!(matches!(Reader::new(&bad_sign), Err(stet::Error::Call(_))));
+    }
 
     let no_notes_in_a_beat = player::setup(0).unwrap();
     assert!(matches!(Reader::new(&no_notes_in_a_beat), Err(stet::Error::Call(_))));
