@@ -140,11 +140,14 @@ pub spec fn Notation.with_group_end(self, token: Token) -> Notation {
 pub spec fn Notation.with_repeat_end(self, token: Token) -> Notation {
   if @openings.last() is some(opening) and opening.end is none {
     count = token.tail.to_int() else 2
-    steps = @with_step(:close(count), token.span).steps
-    pass = steps[opening.first.clamp(0, steps.size)..].filter(step => step.action is not :words(_))
+    written = @steps[opening.first.clamp(0, @steps.size)..]
+    again = [Step { action: :go_back(count), span: token.span }]
+      + written.filter(step => step.action is not :words(_))
     Notation {
       ..if count == 0 { @with_problem(:zero_count, token.span) } else { self },
-      steps: steps + repeated(pass, count - 1),
+      steps: @steps
+        + repeated(again, count - 1)
+        + [Step { action: :close(count), span: token.span }],
       openings: @openings[..@openings.size - 1],
     }
   } else {

@@ -23,6 +23,9 @@ pub type Action =
   | open(Positive)
   // Ends the innermost group, and holds its count if it's a repeat. There always is one to end.
   | close(Int?)
+  // Closes a pass of a repeat with this count, and goes back to the nadai and the tala that it
+  // opened in, since another pass follows.
+  | go_back(Int)
   | mark(Ending)
   | words(Text)
   | nadai(Count)
@@ -276,33 +279,38 @@ fn Parser.close_repeat(edit self, token: Token) fails Stopped {
   }
 
   if count == 0 { @report(:zero_count, span) }
-  @add(:close(count), span)
 
   // Only the outermost repeat starts at 0, and nothing will play its steps again.
   recorded = @recorded.take() else panic("an open repeat is being recorded")
-  pass = if count > 1 { without_words(recorded[first..]) } else { List<Step>() }
+  var pass = List<Step>()
+  if count > 1 {
+    pass = [Step { action: :go_back(count), span }] + without_words(recorded[first..])
+  }
+
   if first > 0 { @recorded = recorded }
 
-  spec closed = @steps
-  spec closed_recording = @recorded
+  spec first_pass = @steps
+  spec first_recording = @recorded
   for passes in 1..count {
-    invariant @steps == closed + repeated(pass, passes - 1)
-    invariant (@recorded is none) == (closed_recording is none)
-    invariant if closed_recording is some(kept) {
+    invariant @steps == first_pass + repeated(pass, passes - 1)
+    invariant (@recorded is none) == (first_recording is none)
+    invariant if first_recording is some(kept) {
       @recorded is some(now) and now == kept + repeated(pass, passes - 1)
     }
 
     @repeat_allowance = Size.of(@repeat_allowance - pass.size) else fail :too_many_repeats(span)
     for at, step in pass {
-      invariant @steps == closed + repeated(pass, passes - 1) + pass[..at]
-      invariant (@recorded is none) == (closed_recording is none)
-      invariant if closed_recording is some(kept) {
+      invariant @steps == first_pass + repeated(pass, passes - 1) + pass[..at]
+      invariant (@recorded is none) == (first_recording is none)
+      invariant if first_recording is some(kept) {
         @recorded is some(now) and now == kept + repeated(pass, passes - 1) + pass[..at]
       }
 
       @add(step.action, step.span)
     }
   }
+
+  @add(:close(count), span)
 }
 
 // Words are only given for the first pass, so they never use up the allowance for repeats.

@@ -17,6 +17,8 @@ pub type Performer {
   pub readonly first_tala: ProofOnly<Tala>,
   pub readonly timeline: Timeline,
   groups: Groups,
+  // What was in force as each open group began, which is what a repeat goes back to.
+  opened_in: List<Tala> = [],
   // The speeds that the arranger has signs for.
   speeds: List<Positive>,
   pub readonly position: Position,
@@ -30,7 +32,7 @@ pub type Performer {
 }
 
 // The tala and the nadai that are in force.
-spec fn Performer.tala(self) -> Tala {
+fn Performer.tala(self) -> Tala {
   Tala { sections: @position.sections, notes_per_beat: @groups.notes_per_beat }
 }
 
@@ -59,6 +61,7 @@ pub spec fn Performer.follows(self, score: Score) -> Bool {
   @gives(score)
     and @tala() == score.tala
     and @groups.speeds() == score.speeds
+    and @opened_in == score.opened_in
     and @position.follows(score)
 }
 
@@ -129,11 +132,21 @@ pub fn Performer.play(edit self, step: Step) fails Overflow {
       )
     }
     :retune(tone) => @timeline.retune(tone, step.span)
-    :open(speed) => @groups.open(speed, step.span, @timeline.now)
-    :close(count) => @groups.close(count, step.span, @position.last_mark, @timeline.now)
-    :mark(ending) => @check_mark(ending, step.span)
+    :open(speed) => {
+      @groups.open(speed, step.span, @timeline.now)
+      @opened_in.push(@tala())
+    }
+    :close(count) => _ = @close(count, step.span)
+    :go_back(count) => {
+      Tala { sections, notes_per_beat } = @close(count, step.span)
+      @groups.set_nadai(notes_per_beat)
+      if sections != @position.sections {
+        @begin_tala(sections, step.span, proof_only(score.closed().in_nadai(notes_per_beat)))
+      }
+    }
+    :mark(ending) => @check_mark(ending, step.span, proof_only(score))
     :nadai(notes_per_beat) => @groups.set_nadai(notes_per_beat)
-    :tala(sections) => @begin_tala(sections, step.span)
+    :tala(sections) => @begin_tala(sections, step.span, proof_only(score))
     :words(text) => @words.push(Words { text, time: @timeline.now, span: step.span })
   }
 
@@ -156,7 +169,7 @@ pub fn Performer.finish(edit self, end: Span) fails Overflow {
     (old self).metronome().has_cycle_at(@timeline.now)
   }
 
-  @check_mark(:phrase, end)
+  @check_mark(:phrase, end, proof_only(score))
   @timeline.finish_note()
 }
 
@@ -181,17 +194,25 @@ pub fn Performer.take_notices(edit self) -> List<Notice> {
   replace(edit @notices, [])
 }
 
-fn Performer.begin_tala(edit self, sections: Sections, sign: Span) fails Overflow {
-  proved require @follows(@score())
+// Ends the innermost group, and returns what was in force as it began.
+fn Performer.close(edit self, count: Int?, bracket: Span) -> Tala fails Overflow {
+  @groups.close(count, bracket, @position.last_mark, @timeline.now)
+  @opened_in.pop() else panic("the parser only closes a group that it opened")
+}
 
-  @check_mark(:cycle, sign)
+fn Performer.begin_tala(edit self, sections: Sections, sign: Span, score: ProofOnly<Score>)
+    fails Overflow {
+  proved require @follows(score)
+
+  @check_mark(:cycle, sign, score)
   @position.begin_tala(sections)
   @notices.push(Notice { time: @timeline.now, sections })
 }
 
-fn Performer.check_mark(edit self, ending: Ending, mark: Span) fails Overflow {
-  proved require @follows(@score())
-  spec marked = (old self).score().marked(ending, mark)
+fn Performer.check_mark(edit self, ending: Ending, mark: Span, score: ProofOnly<Score>)
+    fails Overflow {
+  proved require @follows(score)
+  spec marked = score.marked(ending, mark)
   claim if succeeds {
     @has_reports(marked) and @position.follows(marked)
   } else {
@@ -201,7 +222,7 @@ fn Performer.check_mark(edit self, ending: Ending, mark: Span) fails Overflow {
   // Nothing is ever added to fill a cycle.
   claim identical(@timeline, old @timeline)
 
-  if @position.check(ending, @timeline.now, mark, proof_only(@score())) is some(mismatch) {
+  if @position.check(ending, @timeline.now, mark, score) is some(mismatch) {
     @mismatches.push(Mismatch { ..mismatch, suspect: @suspect_for(mismatch) })
   }
 

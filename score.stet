@@ -24,6 +24,8 @@ pub spec data Score {
   tala: Tala,
   // Of the groups that are open, outermost first.
   speeds: [Positive] = [],
+  // What was in force as each of them opened.
+  opened_in: [Tala] = [],
   length: Ratio = ratio_of(0),
   notes: [WrittenNote] = [],
   // When the last mark was, and the cycle and the section that it began.
@@ -46,10 +48,11 @@ pub spec fn Score.after(self, step: Step) -> Score {
     :strike(stroke) => @struck(stroke.tone, @length_of(stroke.units), step.span)
     :hold(units) => @held(@length_of(units), step.span)
     :retune(tone) => @retuned(tone, step.span)
-    :open(speed) => Score { ..self, speeds: @speeds + [speed] }
-    :close(_) => Score { ..self, speeds: @speeds[..max(@speeds.size - 1, 0)] }
+    :open(speed) => Score { ..self, speeds: @speeds + [speed], opened_in: @opened_in + [@tala] }
+    :close(_) => @closed()
+    :go_back(_) => @closed().back_in(@opened_in.last() else @tala, step.span)
     :mark(ending) => @marked(ending, step.span)
-    :nadai(notes_per_beat) => Score { ..self, tala: Tala { ..@tala, notes_per_beat } }
+    :nadai(notes_per_beat) => @in_nadai(notes_per_beat)
     :tala(sections) => @in_new_tala(sections, step.span)
     :words(text) => Score {
       ..self,
@@ -85,6 +88,24 @@ spec fn Score.held(self, beats: Ratio, span: Span) -> Score {
 spec fn Score.retuned(self, tone: Tone, span: Span) -> Score {
   last = @notes.last() else return self
   Score { ..self, notes: @notes.with_item_at(@notes.size - 1, WrittenNote { ..last, tone, span }) }
+}
+
+pub spec fn Score.closed(self) -> Score {
+  Score {
+    ..self,
+    speeds: @speeds[..max(@speeds.size - 1, 0)],
+    opened_in: @opened_in[..max(@opened_in.size - 1, 0)],
+  }
+}
+
+pub spec fn Score.in_nadai(self, notes_per_beat: Count) -> Score {
+  Score { ..self, tala: Tala { ..@tala, notes_per_beat } }
+}
+
+// A repeat's closing bracket counts as a tala sign if going back changes the sections.
+pub spec fn Score.back_in(self, tala: Tala, bracket: Span) -> Score {
+  back = @in_nadai(tala.notes_per_beat)
+  if tala.sections == @tala.sections { back } else { back.in_new_tala(tala.sections, bracket) }
 }
 
 // The time since the last mark.

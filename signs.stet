@@ -29,7 +29,8 @@ pub type Meaning =
   | group_start(Group)
   | group_end
   | repeat_start
-  // Digits straight after it say how many times to play in all. With none, that's twice.
+  // Digits straight after it say how many times to play in all. With none, that's twice. Each pass
+  // begins with the nadai and the tala that held at the repeat's start.
   | repeat_end
   // Ends the next section of the cycle. It needn't be written, but then nor may any later one in
   // that cycle, since they're counted from its start.

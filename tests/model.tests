@@ -51,7 +51,8 @@ type Node =
   | nadai(Int)
   | tala((Sections, Span))
   | group((Fraction, List<Node>))
-  | repeat((Int, List<Node>))
+  // Holds its closing bracket too, which has no effect if there's just one pass.
+  | repeat((Int, List<Node>, Span))
 
 type Tree {
   setup: Setup,
@@ -143,13 +144,13 @@ fn Tree.enclosed(edit self, opener: Word) -> (List<Node>, Word?) {
 fn Tree.next_repeat(edit self, opener: Word) -> Node {
   before = @played
   (inner, closing) = @enclosed(opener)
-  closer = closing else return :repeat((1, inner))
+  closer = closing else return :repeat((1, inner, opener.span))
   count = closer.tail.to_int() else 2
   if count == 0 { _ = @report(:zero_count, closer.span) }
   added = max(count - 1, 0) * (@played - before + 1)
   @played += added
   @repeated += added
-  :repeat((max(count, 1), inner))
+  :repeat((max(count, 1), inner, closer.span))
 }
 
 // Reads a swara with the octave marks on each side of it.
@@ -184,7 +185,7 @@ fn ticks_for(nodes: [Node]) -> Int {
   for node in nodes {
     needed = match node {
       :group((speed, inner)) => speed.numerator * ticks_for(inner)
-      :repeat((_, inner)) => ticks_for(inner)
+      :repeat((_, inner, _)) => ticks_for(inner)
       else => 1
     }
 
@@ -240,7 +241,14 @@ fn Model.play(edit self, nodes: [Node], ticks: Int) {
         @words.push(Words { text, time: @beats(@now), span })
       }
       :group((speed, inner)) => @play(inner, ticks / speed.numerator * speed.denominator)
-      :repeat((count, inner)) => for _ in 0..count { @play(inner, ticks) }
+      :repeat((count, inner, closer)) => {
+        (nadai, sections) = (@nadai, copy @sections)
+        for _ in 0..count {
+          @nadai = nadai
+          if @sections != sections { @change_tala(sections, closer) }
+          @play(inner, ticks)
+        }
+      }
     }
   }
 }
@@ -385,7 +393,7 @@ test "they agree on every text of four keys" {
   }
 }
 
-const keyboard: [u8] = `SR1P_,;'.()[]<>{{}}039|| x` + "\n"
+const keyboard: [u8] = `SR1P_,;'.()[]<>{{}}039|| x@@/` + "\n"
 
 test "careless typing still fills the phrase, however it's cut into pieces" (seed: Int) {
   var rng = random.new(seed), pieces = List<Text>()

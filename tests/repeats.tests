@@ -1,6 +1,10 @@
+import random
+
+import ../fraction { whole }
 import ../sargam { Reader }
-import ../signs { Sign }
-import ./helpers { plain_setup, played, read, shown, slips }
+import ../signs { Sign, standard_signs }
+import ./helpers { announced, mismatched, plain_setup, played, read, shown, slips }
+import ./made_up { made_up_phrase }
 
 expect played(`{S R'} G`) == "60:1 74:1 60:1 74:1 64:1"
 expect played(`{S}3 {R}1 {}9`) == "60:1 60:1 60:1 62:1"
@@ -49,4 +53,55 @@ test "the editor limits how much a phrase's repeats may add" {
   expect read(`{{{}999}999}999`) fails :too_many_repeats(_)
   expect read(`{S}9223372036854775807`) fails :too_many_repeats(_)
   expect read(`{S}99999999999999999999`) fails :too_many_repeats(_)
+}
+
+test "each pass begins with the first one's nadai, and the last one's carries on" {
+  text = `{S R @2 G M P D} || N`
+  notes = read(text).notes.map(note => "{note.start}:{note.length}")
+  expect notes[6] == "4:1" and notes[12] == "8:1/2" and slips(text).is_empty()
+  expect mismatched(text) == [": cycle 2 is short by 15/2, with 1/2 of 8 beats up to here"]
+}
+
+expect played(`{S @2 {R @4 G} M} P`)
+  == "60:1 62:1/2 64:1/4 62:1/2 64:1/4 65:1/4 ".repeat(2) + "67:1/4"
+
+test "a closing bracket that goes back to other sections counts as a tala sign" {
+  (right, short) =
+    (`{S R G M | P D | N S' || =rupakam S | R G ||}`, `{S R G M | P D | N S' || =rupakam S | R}`)
+  expect read(right).length == whole(22) and mismatched(right).is_empty()
+  expect announced(right) == "[1, 2] at 8; [4, 2, 2] at 11; [1, 2] at 19"
+  expect slips(right).is_empty() and slips(short).is_empty()
+  expect mismatched(short) == [
+    `}: cycle 2 is short by 1, with 1 of 2 beats up to here`,
+    ": cycle 4 is short by 1, with 1 of 2 beats up to here",
+  ]
+}
+
+test "a closing bracket that changes no sections ends no cycle" {
+  expect announced(`{=adi S R G M}`) == "[4, 2, 2] at 0; [4, 2, 2] at 4"
+  expect announced(`{=khanda S =adi R}`)
+    == "[2, 3] at 0; [4, 2, 2] at 1; [2, 3] at 2; [4, 2, 2] at 3"
+  expect announced(`{=khanda S` + each("", `}0`, `}1`)) == "[2, 3] at 0"
+}
+
+test "nadai and tala signs count towards the limit, and going back adds nothing" {
+  var setup = plain_setup()
+  setup.max_repeated_signs = 5
+  expect read(`{S @2 =misra}`, setup).notes.size == 2
+  expect read(`{S @2 @3 =misra}`, setup) fails :too_many_repeats(_)
+}
+
+// This needs no model, so it can't share a model's mistakes.
+test "every pass lasts exactly as long as the first, wherever the repeat stands" (seed: Int) {
+  var rng = random.new(seed)
+  [before, inside] = List.filled_by(2, _ => {
+    made_up_phrase(edit rng, standard_signs(), has_marks: true, depth: 1, is_sheet: true)
+  }) else never
+
+  opened = before + ["", "(", "[ <", `{`][rng.below(4)]
+  start = read(opened).length
+  first = read(opened + inside).length.minus(start)
+  for count in 1..=4 {
+    expect read(opened + "\{{inside}}{count}").length.minus(start) == first.times(whole(count))
+  }
 }
