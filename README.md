@@ -91,6 +91,7 @@ note, and a group can have any speed.
 | `\|` and `\|\|` | The end of the next section, and of the cycle |
 | `@1`…`@16` | The nadai: that many plain notes to a beat, until the next such sign |
 | `=adi`, `=rupakam`, `=misra`, `=khanda` | The end of the cycle, and then a tala of 4, 2, 2, of 1, 2, of 3, 2, 2, or of 2, 3 |
+| `~` | A pickup, which may be short. It comes before the music, and runs to the first `\|\|` or tala sign |
 | `// Pallavi` | Words, to the end of the line. They come in `reading.words`, with their time |
 | `-` and white space | Nothing |
 

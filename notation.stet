@@ -4,7 +4,7 @@
 import unicode
 
 import ./fraction { Fraction }
-import ./parser { Action, Step, Stroke }
+import ./parser { Action, Pickup, Step, Stroke }
 import ./pitches { Pitch, Tone }
 import ./problem { Problem, Slip }
 import ./scanner { Token }
@@ -26,6 +26,7 @@ pub spec data Notation {
   cluster: Cluster? = none,
   // The brackets that are open, outermost first.
   openings: [Opening] = [],
+  pickup: Pickup = :possible,
 }
 
 pub spec fn notation_of(tokens: [Token], pitches: [Pitch]) -> Notation {
@@ -35,7 +36,11 @@ pub spec fn notation_of(tokens: [Token], pitches: [Pitch]) -> Notation {
 
 // Its problems, with those that are only certain if the phrase ends here.
 pub spec fn Notation.final_problems(self) -> [Problem] {
-  @without_cluster().problems + @unclosed_brackets()
+  @without_cluster().problems + @unfinished_pickup() + @unclosed_brackets()
+}
+
+spec fn Notation.unfinished_pickup(self) -> [Problem] {
+  if @pickup is :open(span) { [Problem { slip: :unfinished_pickup, span }] } else { [] }
 }
 
 pub spec fn Notation.unclosed_brackets(self) -> [Problem] {
@@ -43,6 +48,21 @@ pub spec fn Notation.unclosed_brackets(self) -> [Problem] {
 }
 
 pub spec fn Notation.after(self, token: Token) -> Notation {
+  Notation { ..@with_token(token), pickup: @pickup_after(token) }
+}
+
+spec fn Notation.pickup_after(self, token: Token) -> Pickup {
+  is_music = token.meaning is some(:swara(_) | :rest(_) | :hold(_))
+    or token.meaning is some(:group_start(_) | :repeat_start | :section_mark | :cycle_mark)
+  match @pickup {
+    :possible if token.meaning == :pickup => :open(token.span)
+    :possible if is_music => :past
+    :open(_) if token.meaning is some(:cycle_mark | :tala(_)) => :past
+    else => @pickup
+  }
+}
+
+pub spec fn Notation.with_token(self, token: Token) -> Notation {
   (before, span) =
     (if @is_joined_by(token.meaning) { self } else { @without_cluster() }, token.span)
   match token.meaning {
@@ -53,6 +73,7 @@ pub spec fn Notation.after(self, token: Token) -> Notation {
     some(:octave_after(octaves)) => before.with_octave_after(octaves, span)
     some(:rest(units)) => before.with_step(:strike(Stroke { tone: none, units }), span)
     some(:hold(units)) => before.with_step(:hold(units), span)
+    some(:section_mark) if @pickup is :open(_) => before.with_problem(:section_mark_in_pickup, span)
     some(:section_mark) => before.with_step(:mark(:section), span)
     some(:cycle_mark) => before.with_step(:mark(:cycle), span)
     some(:group_start(group)) => before.opened(group.end, span).with_step(:open(group.speed), span)
@@ -62,6 +83,8 @@ pub spec fn Notation.after(self, token: Token) -> Notation {
     some(:repeat_end) => before.with_repeat_end(token)
     some(:nadai(notes_per_beat)) => before.with_step(:nadai(notes_per_beat), span)
     some(:tala(sections)) => before.with_step(:tala(sections), span)
+    some(:pickup) if @pickup == :possible => before.with_step(:pickup, span)
+    some(:pickup) => before.with_problem(:stray_pickup, span)
     some(:words) => before.with_words(unicode.trim(token.tail), span)
   }
 }

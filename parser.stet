@@ -7,7 +7,7 @@ import ./notation { Notation, Opening, notation_of, repeated }
 import ./pitches { Pitch, Tone, look_up }
 import ./problem { Problem, Slip, Stopped }
 import ./scanner { Token }
-import ./signs { Group, Octaves, Swara, Units }
+import ./signs { Group, Meaning, Octaves, Swara, Units }
 import ./span { Span }
 import ./tala { Count, Ending, Sections }
 
@@ -30,6 +30,7 @@ pub type Action =
   | words(Text)
   | nadai(Count)
   | tala(Sections)
+  | pickup
 
 pub data Step { action: Action, span: Span }
 
@@ -47,11 +48,19 @@ type BracketKind =
 
 data OpenBracket { kind: BracketKind, span: Span }
 
+pub type Pickup =
+  // The music hasn't begun, so a pickup sign would count.
+  | possible
+  // Holds the place of its sign.
+  | open(Span)
+  | past
+
 pub type Parser {
   pub readonly pitches: List<Pitch>,
   note: OpenNote? = none,
   prefix: Prefix? = none,
   brackets: List<OpenBracket> = [],
+  pickup: Pickup = :possible,
   // Every step since the outermost open repeat began, with the repeats inside it written out.
   recorded: List<Step>? = none,
   // How many more steps repeats may add to this phrase.
@@ -76,6 +85,7 @@ pub spec fn Parser.follows(self, notation: Notation) -> Bool {
   @given + @steps == notation.steps
     and @all_problems() == notation.problems
     and @pitches == notation.pitches
+    and @pickup == notation.pickup
     and @has_cluster_of(notation)
     and @has_brackets_of(notation)
 }
@@ -164,18 +174,43 @@ pub fn Parser.parse(edit self, token: Token) -> List<Step> fails Stopped {
     some(:group_end) => @close_group(token)
     some(:repeat_start) => @open_repeat(span)
     some(:repeat_end) => @close_repeat(token)
+    some(:section_mark) if @pickup is :open(_) => @report(:section_mark_in_pickup, span)
     some(:section_mark) => @add(:mark(:section), span)
     some(:cycle_mark) => @add(:mark(:cycle), span)
     some(:words) => @add_words(token)
     some(:nadai(notes_per_beat)) => @add(:nadai(notes_per_beat), span)
     some(:tala(sections)) => @add(:tala(sections), span)
+    some(:pickup) if @pickup == :possible => @add(:pickup, span)
+    some(:pickup) => @report(:stray_pickup, span)
     some(:ignored) => {}
   }
 
+  if token.meaning is some(meaning) { @pickup = pickup_after(@pickup, meaning, span) }
   prove @follows(notation.after(token))
   @tokens = proof_only(@tokens + [token])
   @given = proof_only(@given + @steps)
   replace(edit @steps, [])
+}
+
+fn pickup_after(pickup: Pickup, meaning: Meaning, span: Span) -> Pickup {
+  match meaning {
+    :pickup => if pickup == :possible { :open(span) } else { pickup }
+    :cycle_mark => :past
+    :tala(_) => if pickup is :open(_) { :past } else { pickup }
+    :swara(_) | :rest(_) | :hold(_) | :group_start(_) | :repeat_start | :section_mark => if pickup
+        == :possible {
+      :past
+    } else {
+      pickup
+    }
+    :octave_after(_)
+      | :octave_before(_)
+      | :group_end
+      | :repeat_end
+      | :nadai(_)
+      | :words
+      | :ignored => pickup
+  }
 }
 
 // Reports whatever the end of the phrase leaves incomplete.
@@ -185,6 +220,7 @@ pub fn Parser.finish(edit self) {
 
   @end_note()
   @end_prefix()
+  if @pickup is :open(sign) { @report(:unfinished_pickup, sign) }
   spec (ended, unclosed) = (@all_problems(), @notation().unclosed_brackets())
   for depth, bracket in @brackets {
     // The proof is found without this, but only by a long search.

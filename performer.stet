@@ -96,9 +96,9 @@ pub fn Performer.play(edit self, step: Step) fails Overflow {
   claim if succeeds and (old self).is_in_time() { @is_in_time() }
   claim if (old @timeline).awaits_holds() { @timeline.awaits_holds() }
 
-  // Whatever tala follows, a short cycle doesn't pass without a report.
+  // Whatever tala follows, a short cycle doesn't pass without a report. Only a pickup may.
   claim if succeeds and (old self).is_in_time() and @mismatches.is_empty() {
-    (old self).metronome().has_cycle_at(@metronome().time)
+    (old self).metronome().has_cycle_at(@metronome().time) or (old @position).is_in_pickup()
   }
 
   // Only another note or a rest finishes a note, and only those and holds take any time.
@@ -144,6 +144,10 @@ pub fn Performer.play(edit self, step: Step) fails Overflow {
         @begin_tala(sections, step.span, proof_only(score.closed().in_nadai(notes_per_beat)))
       }
     }
+    :pickup => @position.begin_pickup()
+    // The tala stays the same, but the metronome has to start again.
+    :mark(:cycle) if @position.is_in_pickup() =>
+      @begin_tala(@position.sections, step.span, proof_only(score))
     :mark(ending) => @check_mark(ending, step.span, proof_only(score))
     :nadai(notes_per_beat) => @groups.set_nadai(notes_per_beat)
     :tala(sections) => @begin_tala(sections, step.span, proof_only(score))
@@ -166,7 +170,7 @@ pub fn Performer.finish(edit self, end: Span) fails Overflow {
 
   claim if succeeds { @has_reports(score.marked(:phrase, end)) }
   claim if succeeds and (old self).is_in_time() and @mismatches.is_empty() {
-    (old self).metronome().has_cycle_at(@timeline.now)
+    (old self).metronome().has_cycle_at(@timeline.now) or (old @position).is_in_pickup()
   }
 
   @check_mark(:phrase, end, proof_only(score))
@@ -222,7 +226,15 @@ fn Performer.check_mark(edit self, ending: Ending, mark: Span, score: ProofOnly<
   // Nothing is ever added to fill a cycle.
   claim identical(@timeline, old @timeline)
 
-  if @position.check(ending, @timeline.now, mark, score) is some(mismatch) {
+  found = if not @position.is_in_pickup() {
+    @position.check(ending, @timeline.now, mark, score)
+  } else if ending == :cycle {
+    @position.end_pickup(@timeline.now, mark, score)
+  } else {
+    none  // The parser reports a phrase that ends in its pickup.
+  }
+
+  if found is some(mismatch) {
     @mismatches.push(Mismatch { ..mismatch, suspect: @suspect_for(mismatch) })
   }
 

@@ -16,6 +16,13 @@ pub type Slip =
   | unclosed_bracket
   // A repeat's count is 0. It played once, as it was typed.
   | zero_count
+  // A second pickup sign, or one after a note, a rest, a hold, an opening bracket or a mark. It
+  // changes nothing.
+  | stray_pickup
+  // A section mark that's written in a pickup. It ends nothing, in any pass of a repeat.
+  | section_mark_in_pickup
+  // The phrase ended before its pickup did, so no cycle was checked.
+  | unfinished_pickup
 
 // A slip in the typing. It's reported once, where it's written, and the reading goes on.
 pub data Problem { slip: Slip, span: Span }
@@ -29,6 +36,9 @@ Slip is Shown {
       :stray_bracket => "this doesn't close the innermost open bracket"
       :unclosed_bracket => "this bracket is never closed"
       :zero_count => "a repeat's count has to be 1 or more"
+      :stray_pickup => "a pickup can only be marked once, before the music begins"
+      :section_mark_in_pickup => "a pickup has no sections to mark"
+      :unfinished_pickup => "this pickup is never ended by a cycle mark or a tala sign"
     }
   }
 }

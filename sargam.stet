@@ -143,7 +143,7 @@ export fn Reader.push(edit self, text: Str) -> Reading fails Stopped {
       and say_all(@words_given(), @score().words)
   }
 
-  // It has a notice for every tala that has begun, and no other.
+  // It has a notice for every tala sign that was played and for the end of a pickup, and no other.
   claim if succeeds {
     @notices_given() == (old self).notices_given() + result.notices
       and announce_all(@notices_given(), @score().notices)
@@ -234,9 +234,10 @@ export fn Reader.finish(take self) -> Reading fails Stopped {
     result.notes.all(note => is_from_table(note.sound, (old self).pitches()))
   }
 
-  // If no call reported a mismatch, the phrase ends a whole number of cycles after its last notice.
+  // If no call reported a mismatch, the phrase ends a whole number of cycles after its last notice,
+  // unless it's all pickup.
   claim if succeeds and (old self).is_in_time() and result.mismatches.is_empty() {
-    last.performer.metronome().has_cycle_at(result.length)
+    last.performer.metronome().has_cycle_at(result.length) or last.performer.position.is_in_pickup()
   }
 
   var ended = @read_to_end()

@@ -16,7 +16,7 @@ pub spec data WrongMark { mark: Span, cycle: Int, start: Ratio, expected: Int, w
 
 pub spec data WrittenWords { text: Text, time: Ratio, span: Span }
 
-// A tala that begins.
+// A tala that begins, at its sign or at the end of a pickup.
 pub spec data WrittenNotice { time: Ratio, sections: Sections }
 
 pub spec data Score {
@@ -28,7 +28,7 @@ pub spec data Score {
   opened_in: [Tala] = [],
   length: Ratio = ratio_of(0),
   notes: [WrittenNote] = [],
-  // When the last mark was, and the cycle and the section that it began.
+  // When the last mark was, and the cycle and the section that it began. A pickup is cycle 0.
   last_mark: Ratio = ratio_of(0),
   cycle: Int = 1,
   section: Int = 0,
@@ -51,6 +51,8 @@ pub spec fn Score.after(self, step: Step) -> Score {
     :open(speed) => Score { ..self, speeds: @speeds + [speed], opened_in: @opened_in + [@tala] }
     :close(_) => @closed()
     :go_back(_) => @closed().back_in(@opened_in.last() else @tala, step.span)
+    :pickup => Score { ..self, cycle: 0 }
+    :mark(:cycle) if @cycle == 0 => @in_new_tala(@tala.sections, step.span)
     :mark(ending) => @marked(ending, step.span)
     :nadai(notes_per_beat) => @in_nadai(notes_per_beat)
     :tala(sections) => @in_new_tala(sections, step.span)
@@ -112,6 +114,10 @@ pub spec fn Score.back_in(self, tala: Tala, bracket: Span) -> Score {
 pub spec fn Score.stretch(self) -> Ratio { @length.minus(@last_mark) }
 
 pub spec fn Score.marked(self, ending: Ending, mark: Span) -> Score {
+  if @cycle == 0 {
+    return if ending == :cycle { @after_pickup(mark) } else { self }
+  }
+
   (sections, written) = (@tala.sections, @stretch())
   is_restated = written.numerator == 0 and (ending == :section or @section == 0)
   if is_restated { return self }
@@ -131,6 +137,22 @@ pub spec fn Score.marked(self, ending: Ending, mark: Span) -> Score {
       @wrong_marks
     } else {
       @wrong_marks + [wrong]
+    },
+  }
+}
+
+// A pickup may last from nothing to a whole cycle.
+pub spec fn Score.after_pickup(self, mark: Span) -> Score {
+  (expected, written) = (@tala.sections.sum(), @stretch())
+  wrong = WrongMark { mark, cycle: 0, start: @last_mark, expected, written }
+  Score {
+    ..self,
+    last_mark: @length,
+    cycle: 1,
+    wrong_marks: if written.rounded_up() > expected {
+      @wrong_marks + [wrong]
+    } else {
+      @wrong_marks
     },
   }
 }

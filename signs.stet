@@ -46,6 +46,8 @@ pub type Meaning =
   | nadai(Count)
   // Ends the cycle as a cycle mark would, and begins a tala with these sections.
   | tala(Sections)
+  // Begins a pickup, which runs to the first cycle mark or tala sign, and may be short of a cycle.
+  | pickup
 
 // A spelling may have several characters, in any script, but no white space. Where two fit the
 // text, as `R` and `R2` do, the longer one is read.
@@ -136,6 +138,7 @@ export fn standard_signs() -> List<Sign> {
     Sign { spelling: "=rupakam", meaning: :tala([1, 2]) },
     Sign { spelling: "=misra", meaning: :tala([3, 2, 2]) },
     Sign { spelling: "=khanda", meaning: :tala([2, 3]) },
+    Sign { spelling: "~", meaning: :pickup },
   ]
 
   swaras + others + nadais

@@ -27,7 +27,7 @@ pub type Gap = short(Positive) | long(Positive)
 pub data Mismatch {
   // The mark that ends the stretch, or an empty span at the end of the phrase.
   mark: Span,
-  // The cycle that this mark is in, counting from 1.
+  // The cycle that this mark is in, counting from 1. A pickup is cycle 0.
   cycle: Int,
   // When the stretch begins.
   start: Fraction,
@@ -105,6 +105,10 @@ pub fn Position.new(sections: Sections) -> Position {
   Position { sections }
 }
 
+pub fn Position.begin_pickup(edit self) { @cycle = 0 }
+
+pub fn Position.is_in_pickup(self) -> Bool { @cycle == 0 }
+
 // Begins a tala at its first section. Call this once the cycle before it has been checked.
 pub fn Position.begin_tala(edit self, take sections: Sections) {
   self = Position { sections, began: proof_only(@last_mark), cycle: @cycle, last_mark: @last_mark }
@@ -148,7 +152,7 @@ pub fn Position.check(
   mark: Span,
   score: ProofOnly<Score>,
 ) -> Mismatch? fails Overflow {
-  proved require @follows(score) and is_exactly(now, score.length)
+  proved require @follows(score) and is_exactly(now, score.length) and not @is_in_pickup()
 
   spec marked = score.marked(ending, mark)
   spec beats_due = if ending == :section {
@@ -163,16 +167,7 @@ pub fn Position.check(
   claim @sections == old @sections and @began == old @began
 
   // It finds just what the score does.
-  claim if succeeds { @follows(marked) }
-  claim if succeeds {
-    if result is some(mismatch) {
-      marked.wrong_marks.last() is some(wrong)
-        and marked.wrong_marks == score.wrong_marks + [wrong]
-        and mismatch.reports(wrong)
-    } else {
-      marked.wrong_marks == score.wrong_marks
-    }
-  }
+  claim if succeeds { @follows(marked) and reports_change(result, score, marked) }
 
   // A written mark is reported exactly when its stretch isn't as long as the tala says.
   claim if succeeds and ending != :phrase and not is_restated {
@@ -233,6 +228,39 @@ pub fn Position.check(
   @section = next_section % @sections.size
   if @section == 0 { @cycle += 1 }
   Mismatch { mark, cycle, start, expected, written, gap: try gap }
+}
+
+// Ends the pickup at `now`. It's only wrong if it's longer than a whole cycle.
+pub fn Position.end_pickup(
+  edit self,
+  now: Fraction,
+  mark: Span,
+  score: ProofOnly<Score>,
+) -> Mismatch? fails Overflow {
+  proved require @follows(score) and is_exactly(now, score.length)
+  spec ended = score.after_pickup(mark)
+  claim if succeeds {
+    @follows(ended) and @last_mark == now and reports_change(result, score, ended)
+  }
+
+  (start, expected) = (@last_mark, beats_in(@sections))
+  written = now.minus(start)
+  proof difference_is_exact(now, start, written, score.length, score.last_mark)
+  proof rounds_alike(written, score.stretch())
+
+  @last_mark = now
+  @cycle = 1
+  if not whole(expected).is_less_than(written) { return none }
+  gap = Gap.long(written.minus(whole(expected)))
+  Mismatch { mark, cycle: 0, start, expected, written, gap }
+}
+
+// Whether this reports the one wrong mark that was added to the score, or is none if none was.
+spec fn reports_change(found: Mismatch?, before: Score, after: Score) -> Bool {
+  mismatch = found else return after.wrong_marks == before.wrong_marks
+  after.wrong_marks.last() is some(wrong)
+    and after.wrong_marks == before.wrong_marks + [wrong]
+    and mismatch.reports(wrong)
 }
 
 fn beats_in(sections: [Count]) -> Int {

@@ -10,7 +10,7 @@ import ../tala { Count, Sections, Tala }
 
 // Many of these begin with another, or run together into one.
 const spellings =
-  `a ab abc b ba c R R2 2 ச சா ா Ṡ 𝄞 ( (( 5( ) )) [ ] { } }x | || ||| , ; ' . - _ / // @ @2 = =a`
+  `a ab abc b ba c R R2 2 ச சா ா Ṡ 𝄞 ( (( 5( ) )) [ ] { } }x | || ||| , ; ' . - _ / // @ @2 = =a ~`
 
 const swara_names: List<Text> = ["S", "R2", "ப"]
 
@@ -54,6 +54,7 @@ fn made_up_signs(edit rng: random.Rng) -> List<Sign> {
     :hold(1),
     :hold(2 + rng.below(4)),
     :words,
+    :pickup,
     :tala(made_up_sections(edit rng)),
     :tala(made_up_sections(edit rng)),
     :nadai(Count(1 + rng.below(4))),
@@ -86,7 +87,7 @@ const deepest = 4
 
 // A phrase whose brackets all match, and whose octave marks all touch a note. With made-up signs,
 // a note and its marks may still run together into some other sign. Only a sheet has words, and
-// nadai and tala signs.
+// nadai, tala and pickup signs.
 pub fn made_up_phrase(
   edit rng: random.Rng,
   signs: [Sign],
@@ -95,6 +96,11 @@ pub fn made_up_phrase(
   is_sheet: Bool = false,
 ) -> Text {
   var text = ""
+  if is_sheet and depth == 0 and rng.below(2) == 0 {
+    for _ in 0..rng.below(3) { text += made_up_sheet_sign(edit rng, signs) }
+    text += pick(edit rng, signs, meaning => meaning is :pickup) + " "
+  }
+
   for _ in 0..rng.below(if depth == 0 { 16 } else { 5 }) {
     if is_sheet and rng.below(3) == 0 { text += made_up_sheet_sign(edit rng, signs) }
     text += match rng.below(12) {
@@ -157,7 +163,8 @@ pub fn careless_text(edit rng: random.Rng, signs: [Sign]) -> Text {
     else => signs[rng.below(signs.size)].spelling
   })
 
-  pieces.join("")
+  start = if rng.below(3) == 0 { pick(edit rng, signs, meaning => meaning is :pickup) } else { "" }
+  start + pieces.join("")
 }
 
 // The spelling of any sign that's wanted, or nothing if the arranger has none.

@@ -49,10 +49,31 @@ type Node =
   | cycle_mark(Span)
   | words((Text, Span))
   | nadai(Int)
+  | pickup
   | tala((Sections, Span))
   | group((Fraction, List<Node>))
   // Holds its closing bracket too, which has no effect if there's just one pass.
   | repeat((Int, List<Node>, Span))
+
+// The positions of the pickup sign that counts, and of what ends its pickup, if anything does.
+fn pickup_in(words: [Word]) -> (Int, Int?)? {
+  sign = try words.find_where(word => word.meaning == :pickup)
+  is_late = words[..sign].any(word => {
+    word.meaning is some(
+      :swara(_)
+        | :rest(_)
+        | :hold(_)
+        | :group_start(_)
+        | :repeat_start
+        | :section_mark
+        | :cycle_mark
+    )
+  })
+
+  if is_late { return none }
+  size = words[sign..].find_where(word => word.meaning is some(:cycle_mark | :tala(_)))
+  (sign, size.map(count => sign + count))
+}
 
 type Tree {
   setup: Setup,
@@ -98,6 +119,15 @@ fn Tree.next_node(edit self) -> Node? {
     some(:group_end | :repeat_end) => return @report(:stray_bracket, word.span)
     some(:rest(units)) => :note(Sounded { sound: :rest, units, span: word.span })
     some(:hold(units)) => :hold(Sounded { sound: :rest, units, span: word.span })
+    some(:section_mark)
+      if pickup_in(@words) is some((sign, end)) and sign < @at <= (end else @at) =>
+        return @report(:section_mark_in_pickup, word.span)
+    some(:pickup) => {
+      some((sign, end)) = pickup_in(@words) else return @report(:stray_pickup, word.span)
+      if sign != @at - 1 { return @report(:stray_pickup, word.span) }
+      if end is none { _ = @report(:unfinished_pickup, word.span) }
+      :pickup
+    }
     some(:section_mark) => :section_mark(word.span)
     some(:cycle_mark) => :cycle_mark(word.span)
     some(:group_start(group)) => :group((group.speed, @enclosed(word).0))
@@ -211,6 +241,7 @@ type Model {
   sections: Sections,
   // How many cycles ended before this tala began.
   cycles_before: Int = 0,
+  is_in_pickup: Bool = false,
   now: Int = 0,
   note_start: Int = 0,
   // When the last mark was, and which beat it stood for, counting from the start of this tala.
@@ -235,6 +266,8 @@ fn Model.play(edit self, nodes: [Node], ticks: Int) {
         while not @section_ends().has((beat - 1) % @cycle_beats() + 1) { beat += 1 }
         @mark(beat, span)
       }
+      :pickup => @is_in_pickup = true
+      :cycle_mark(span) if @is_in_pickup => @change_tala(@sections, span)
       :cycle_mark(span) => @end_cycle(span)
       :tala((sections, span)) => @change_tala(sections, span)
       :words((text, span)) => if @words.all(given => given.span != span) {
@@ -260,8 +293,15 @@ fn Model.end_cycle(edit self, span: Span) {
 }
 
 fn Model.change_tala(edit self, sections: Sections, span: Span) {
-  @end_cycle(span)
-  @cycles_before += @beat / @cycle_beats()
+  if @is_in_pickup {
+    @cycles_before = -1
+    if @now > @cycle_beats() * @ticks_per_beat { @mark(@cycle_beats(), span) }
+    (@is_in_pickup, @last_mark, @cycles_before) = (false, @now, 0)
+  } else {
+    @end_cycle(span)
+    @cycles_before += @beat / @cycle_beats()
+  }
+
   (@sections, @beat) = (sections, 0)
   @notices.push(Notice { time: @beats(@now), sections })
 }
@@ -309,6 +349,7 @@ fn Model.mark(edit self, beat: Int, mark: Span) {
 }
 
 fn Model.finish(edit self, end: Span) {
+  if @is_in_pickup { return }
   var beat = @beat.round_up(@cycle_beats())
   while (beat - @beat) * @ticks_per_beat < @now - @last_mark { beat += @cycle_beats() }
   @mark(beat, end)
@@ -393,7 +434,19 @@ test "they agree on every text of four keys" {
   }
 }
 
-const keyboard: [u8] = `SR1P_,;'.()[]<>{{}}039|| x@@/` + "\n"
+test "they agree on every short run of the signs that begin and end a pickup" {
+  signs = `~ S | || { } =rupakam @2`.words().list()
+  start = each("", "~")
+  for a in signs {
+    for b in signs {
+      for c in signs {
+        for d in signs { expect_as_model("{start} {a} {b} {c} {d}", plain_setup()) }
+      }
+    }
+  }
+}
+
+const keyboard: [u8] = `SR1P_,;'.()[]<>{{}}039|| x@@/~` + "\n"
 
 test "careless typing still fills the phrase, however it's cut into pieces" (seed: Int) {
   var rng = random.new(seed), pieces = List<Text>()

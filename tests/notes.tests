@@ -79,8 +79,8 @@ test "a table with two pitches for one tone is refused" {
 }
 
 test "a time that doesn't fit stops the reader for good" {
-  var reader = Reader.new(plain_setup([Sign { spelling: "~", meaning: :hold(Int.max_value()) }]))
-  expect reader.push("S ~").stopped is some(:overflow(_))
+  var reader = Reader.new(plain_setup([Sign { spelling: "^", meaning: :hold(Int.max_value()) }]))
+  expect reader.push("S ^").stopped is some(:overflow(_))
   expect reader.push("P") fails :overflow(_)
   expect reader.finish() fails :overflow(_)
 }

@@ -19,8 +19,8 @@ test "a stuck key in a count loses nothing that came before it" {
 }
 
 test "a time that doesn't fit loses nothing that came before it" {
-  setup = plain_setup([Sign { spelling: "~", meaning: :hold(Int.max_value()) }])
-  reading = read_until_stopped("S x R | G ~ M x", setup)
+  setup = plain_setup([Sign { spelling: "^", meaning: :hold(Int.max_value()) }])
+  reading = read_until_stopped("S x R | G ^ M x", setup)
 
   // G is kept back, since its hold couldn't be added.
   expect shown(reading.notes) == "60:1 62:1"
@@ -32,13 +32,13 @@ test "a time that doesn't fit loses nothing that came before it" {
 const sizes = [1, 2, 3, 7, 1 << 31, 3_037_000_493, 1 << 62, Int.max_value() - 1, Int.max_value()]
 const counts: List<Count> = [1, 2, 7, 4_294_967_291, 4_294_967_295]
 
-const keys = `S X ~ , ' x % # ( ) ) { {S} } 3 0 | || - @1 @7 $ =adi`
+const keys = `S X ^ ~ , ' x % # ( ) ) { {S} } 3 0 | || - @1 @7 $ =adi`
 
 // Lengths, speeds and a tala that may be as large or as fine as their types allow.
 fn extreme_setup(edit rng: random.Rng) -> Setup {
   [held, sung, a, b, c, d] = List.filled_by(6, _ => sizes[rng.below(sizes.size)]) else never
   var setup = plain_setup([
-    Sign { spelling: "~", meaning: :hold(held) },
+    Sign { spelling: "^", meaning: :hold(held) },
     Sign { spelling: "X", meaning: :swara(Swara { name: "S", octave: 127, units: sung }) },
     group_start("%", a, b),
     group_start("#", c, d),
