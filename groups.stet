@@ -1,9 +1,9 @@
 // Keeps track of the nadai and the groups that are open, which decide how long a note lasts, and of
 // the time that each group has taken since the last mark.
 
-import ./fraction { Fraction, Overflow, Positive, whole }
-import ./ratio { is_exactly }
-import ./score { note_length }
+import ./fraction { Fraction, Overflow, Positive, has_value, whole }
+import ./ratio { Ratio, is_exactly }
+import ./score { in_plain_notes, note_length }
 import ./signs { Units }
 import ./span { Span }
 import ./tala { Count }
@@ -82,6 +82,10 @@ pub fn plain_unit(notes_per_beat: Count) -> Positive {
 
 // The length at one nadai of a note that lasts `unit` at another.
 fn rescaled(unit: Positive, from: Count, to: Count) -> Positive fails Overflow {
+  claim if succeeds {
+    has_value(result, unit.numerator * from, unit.denominator * to)
+  }
+
   if from == to { unit } else { unit.times(Fraction { numerator: from, denominator: to }) }
 }
 
@@ -96,7 +100,15 @@ pub fn Groups.unit(self) -> Positive fails Overflow {
   claim if succeeds { is_exactly(result, note_length(@speeds(), @notes_per_beat)) }
 
   group = @open_groups.last() else return plain_unit(@notes_per_beat)
-  rescaled(group.unit, from: group.notes_per_beat, to: @notes_per_beat)
+  unit = rescaled(group.unit, from: group.notes_per_beat, to: @notes_per_beat)
+  proof rescaling_is_exact(
+    unit,
+    group.unit,
+    in_plain_notes(@speeds()),
+    group.notes_per_beat,
+    @notes_per_beat,
+  )
+  unit
 }
 
 // The length of that many notes at the current speed, in beats.
@@ -133,7 +145,9 @@ pub fn Groups.open(edit self, speed: Positive, span: Span, now: Fraction) fails 
   claim if succeeds { @speeds() == (old self).speeds() + [speed] }
 
   @add_member(span, now)
-  unit = @unit().over(speed)
+  outside = @unit()
+  unit = outside.over(speed)
+  proof speeding_is_exact(unit, outside, @speeds(), speed, @notes_per_beat)
   @open_groups.push(OpenGroup {
     span,
     speed,
@@ -206,4 +220,32 @@ pub fn Tally.at_nadai(take self, notes_per_beat: Count) -> Tally? {
   }
 
   Tally { ..self, unit, notes_per_beat }
+}
+
+proof fn rescaling_is_exact(
+  unit: Fraction,
+  before: Fraction,
+  plain: Ratio,
+  from: Count,
+  to: Count,
+) {
+  require has_value(before, plain.numerator, plain.denominator * from)
+  require has_value(unit, before.numerator * from, before.denominator * to)
+  claim has_value(unit, plain.numerator, plain.denominator * to)
+}
+
+proof fn speeding_is_exact(
+  unit: Fraction,
+  outside: Fraction,
+  speeds: [Positive],
+  speed: Positive,
+  nadai: Count,
+) {
+  require is_exactly(outside, note_length(speeds, nadai))
+  require has_value(
+    unit,
+    outside.numerator * speed.denominator,
+    outside.denominator * speed.numerator,
+  )
+  claim is_exactly(unit, note_length(speeds + [speed], nadai))
 }

@@ -164,8 +164,7 @@ pub spec fn Notation.with_repeat_end(self, token: Token) -> Notation {
   if @openings.last() is some(opening) and opening.end is none {
     count = token.tail.to_int() else 2
     written = @steps[opening.first.clamp(0, @steps.size)..]
-    again = [Step { action: :go_back(count), span: token.span }]
-      + written.filter(step => step.action is not :words(_))
+    again = [Step { action: :go_back(count), span: token.span }] + music_in(written)
     Notation {
       ..if count == 0 { @with_problem(:zero_count, token.span) } else { self },
       steps: @steps
@@ -177,6 +176,8 @@ pub spec fn Notation.with_repeat_end(self, token: Token) -> Notation {
     @with_problem(:stray_bracket, token.span)
   }
 }
+
+pub spec fn music_in(steps: [Step]) -> [Step] { steps.filter(step => step.action is not :words(_)) }
 
 pub spec fn repeated(steps: [Step], times: Int) -> [Step] {
   if times <= 0 { [] } else { repeated(steps, times - 1) + steps }

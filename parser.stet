@@ -3,7 +3,7 @@
 import unicode
 
 import ./fraction { Positive, whole }
-import ./notation { Notation, Opening, notation_of, repeated }
+import ./notation { Notation, Opening, music_in, notation_of, repeated }
 import ./pitches { Pitch, Tone, look_up }
 import ./problem { Problem, Slip, Stopped }
 import ./scanner { Token }
@@ -173,7 +173,7 @@ pub fn Parser.parse(edit self, token: Token) -> List<Step> fails Stopped {
     some(:group_start(group)) => @open_group(group, span)
     some(:group_end) => @close_group(token)
     some(:repeat_start) => @open_repeat(span)
-    some(:repeat_end) => @close_repeat(token)
+    some(:repeat_end) => @close_repeat(token, proof_only(before))
     some(:section_mark) if @pickup is :open(_) => @report(:section_mark_in_pickup, span)
     some(:section_mark) => @add(:mark(:section), span)
     some(:cycle_mark) => @add(:mark(:cycle), span)
@@ -185,6 +185,8 @@ pub fn Parser.parse(edit self, token: Token) -> List<Step> fails Stopped {
     some(:ignored) => {}
   }
 
+  // The proof is found without this, but only by a long search.
+  prove @follows(notation.with_token(token))
   if token.meaning is some(meaning) { @pickup = pickup_after(@pickup, meaning, span) }
   prove @follows(notation.after(token))
   @tokens = proof_only(@tokens + [token])
@@ -303,7 +305,10 @@ fn Parser.open_repeat(edit self, span: Span) {
   @add(:open(whole(1)), span)
 }
 
-fn Parser.close_repeat(edit self, token: Token) fails Stopped {
+fn Parser.close_repeat(edit self, token: Token, notation: ProofOnly<Notation>) fails Stopped {
+  proved require @follows(notation)
+  claim if succeeds { @follows(notation.with_repeat_end(token)) }
+
   span = token.span
   some(:repeat(first)) = @brackets.last()?.kind else return @report(:stray_bracket, span)
   _ = @brackets.pop()
@@ -318,6 +323,8 @@ fn Parser.close_repeat(edit self, token: Token) fails Stopped {
 
   // Only the outermost repeat starts at 0, and nothing will play its steps again.
   recorded = @recorded.take() else panic("an open repeat is being recorded")
+  prove notation.openings.last() is some(opening)
+    and recorded[first..] == notation.steps[opening.first..]
   var pass = List<Step>()
   if count > 1 {
     pass = [Step { action: :go_back(count), span }] + without_words(recorded[first..])
@@ -350,4 +357,8 @@ fn Parser.close_repeat(edit self, token: Token) fails Stopped {
 }
 
 // Words are only given for the first pass, so they never use up the allowance for repeats.
-fn without_words(steps: [Step]) -> List<Step> { steps.filter(step => step.action is not :words(_)) }
+fn without_words(steps: [Step]) -> List<Step> {
+  claim result == music_in(steps)
+
+  steps.filter(step => step.action is not :words(_))
+}

@@ -207,9 +207,14 @@ fn Performer.close(edit self, count: Int?, bracket: Span) -> Tala fails Overflow
 fn Performer.begin_tala(edit self, sections: Sections, sign: Span, score: ProofOnly<Score>)
     fails Overflow {
   proved require @follows(score)
+  claim if succeeds { @follows(score.in_new_tala(sections, sign)) } else { @gives(score) }
+  claim if succeeds { @is_in_time() and @metronome().time == @timeline.now }
+  claim if succeeds and (old self).is_in_time() and @mismatches.is_empty() {
+    (old self).metronome().has_cycle_at(@timeline.now) or (old @position).is_in_pickup()
+  }
 
   @check_mark(:cycle, sign, score)
-  @position.begin_tala(sections)
+  @position.begin_tala(sections, @timeline.now)
   @notices.push(Notice { time: @timeline.now, sections })
 }
 
@@ -221,6 +226,10 @@ fn Performer.check_mark(edit self, ending: Ending, mark: Span, score: ProofOnly<
     @has_reports(marked) and @position.follows(marked)
   } else {
     @mismatches == old @mismatches
+  }
+
+  claim if succeeds and (old self).is_in_time() and not (old @position).is_in_pickup() {
+    @is_in_time()
   }
 
   // Nothing is ever added to fill a cycle.

@@ -162,6 +162,7 @@ pub spec fn Score.in_new_tala(self, sections: Sections, sign: Span) -> Score {
   Score {
     ..@marked(:cycle, sign),
     tala: Tala { ..@tala, sections },
+    last_mark: @length,
     section: 0,
     notices: @notices + [WrittenNotice { time: @length, sections }],
   }
@@ -179,7 +180,8 @@ pub spec fn note_length(speeds: [Positive], notes_per_beat: Count) -> Ratio {
   Ratio { numerator: plain.numerator, denominator: plain.denominator * notes_per_beat }
 }
 
-spec fn in_plain_notes(speeds: [Positive]) -> Ratio {
+// The same, counted in plain notes.
+pub spec fn in_plain_notes(speeds: [Positive]) -> Ratio {
   speed = speeds.last() else return ratio_of(1)
   outside = in_plain_notes(speeds[..speeds.size - 1])
   Ratio {

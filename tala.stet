@@ -110,8 +110,10 @@ pub fn Position.begin_pickup(edit self) { @cycle = 0 }
 pub fn Position.is_in_pickup(self) -> Bool { @cycle == 0 }
 
 // Begins a tala at its first section. Call this once the cycle before it has been checked.
-pub fn Position.begin_tala(edit self, take sections: Sections) {
-  self = Position { sections, began: proof_only(@last_mark), cycle: @cycle, last_mark: @last_mark }
+pub fn Position.begin_tala(edit self, take sections: Sections, now: Fraction) {
+  claim @is_in_time()
+
+  self = Position { sections, began: proof_only(now), cycle: @cycle, last_mark: now }
 }
 
 // Whether `time` is this many beats after the start of some cycle, in a tala that began at `began`.
