@@ -163,8 +163,7 @@ pub spec fn Notation.with_group_end(self, token: Token) -> Notation {
 pub spec fn Notation.with_repeat_end(self, token: Token) -> Notation {
   if @openings.last() is some(opening) and opening.end is none {
     count = token.tail.to_int() else 2
-    written = @steps[opening.first.clamp(0, @steps.size)..]
-    again = [Step { action: :go_back(count), span: token.span }] + music_in(written)
+    again = @next_pass(opening, Step { action: :go_back(count), span: token.span })
     Notation {
       ..if count == 0 { @with_problem(:zero_count, token.span) } else { self },
       steps: @steps
@@ -175,6 +174,11 @@ pub spec fn Notation.with_repeat_end(self, token: Token) -> Notation {
   } else {
     @with_problem(:stray_bracket, token.span)
   }
+}
+
+// What a repeat adds for each pass after its first.
+pub spec fn Notation.next_pass(self, opening: Opening, going_back: Step) -> [Step] {
+  [going_back] + music_in(@steps[opening.first.clamp(0, @steps.size)..])
 }
 
 pub spec fn music_in(steps: [Step]) -> [Step] { steps.filter(step => step.action is not :words(_)) }

@@ -56,6 +56,23 @@ pub proof fn difference_is_exact(total: Fraction, a: Fraction, b: Fraction, x: R
   equals_carries_over(exact(b), exact(total).minus(exact(a)), x.minus(y))
 }
 
+// Two stretches that are equally long still are, once the same is added to the end of each.
+pub proof fn grow_alike(
+  start: Ratio,
+  end: Ratio,
+  other_start: Ratio,
+  other_end: Ratio,
+  more: Ratio,
+) {
+  require end.minus(start).is_same_as(other_end.minus(other_start))
+  claim end.plus(more).minus(start).is_same_as(other_end.plus(more).minus(other_start))
+
+  prove end.plus(more).minus(start) == end.minus(start).plus(more)
+  prove other_end.plus(more).minus(other_start) == other_end.minus(other_start).plus(more)
+
+  sums_are_equal(end.minus(start), more, other_end.minus(other_start), more)
+}
+
 // Equal numbers compare with whole numbers in the same way.
 pub proof fn compares_alike(fraction: Fraction, ratio: Ratio, number: Int) {
   require is_exactly(fraction, ratio)

@@ -1,0 +1,170 @@
+// Rules that follow from notation.stet and score.stet together. The reader is proved to give what
+// those two say, so these hold for it, and they'd catch a mistake in either.
+
+import ./notation { Notation, Opening, music_in, notation_of, repeated }
+import ./parser { Step }
+import ./pitches { Pitch }
+import ./ratio { Ratio, grow_alike }
+import ./scanner { Token }
+import ./score { Score, score_of }
+import ./tala { Tala }
+
+// Every pass of a repeat lasts exactly as long as its first. `tokens` are all that's written before
+// its closing bracket, and `earlier` passes come between the first and this one.
+pub proof fn passes_last_alike(
+  tokens: [Token],
+  pitches: [Pitch],
+  tala: Tala,
+  opening: Opening,
+  going_back: Step,
+  earlier: Int,
+) {
+  spec notation = notation_of(tokens, pitches)
+  spec pass = notation.next_pass(opening, going_back)
+
+  require notation.openings.last() == opening, going_back.action is :go_back(_), earlier >= 0
+
+  claim 0 <= opening.first <= notation.steps.size
+    and beats_of(pass, notation.steps + repeated(pass, earlier), tala)
+      .is_same_as(beats_of(notation.steps[opening.first..], notation.steps[..opening.first], tala))
+
+  always_nests(tokens, pitches, tala)
+  passes_end_alike(notation, tala, opening, going_back, earlier)
+  pass_is_like_first(notation, tala, opening, going_back, notation.steps + repeated(pass, earlier))
+}
+
+// How long these steps last, when they're played after those.
+spec fn beats_of(steps: [Step], before: [Step], tala: Tala) -> Ratio {
+  score_of(before + steps, tala).length.minus(score_of(before, tala).length)
+}
+
+// Whether the same steps would last as long after either score.
+spec fn go_alike(a: Score, b: Score) -> Bool {
+  a.tala == b.tala and a.speeds == b.speeds and a.opened_in == b.opened_in
+}
+
+// Whether closing each open bracket would bring the score back to how it went before that bracket.
+spec fn nests(notation: Notation, tala: Tala) -> Bool {
+  score = score_of(notation.steps, tala)
+  score.speeds.size == notation.openings.size
+    and score.opened_in.size == notation.openings.size
+    and every depth, opening in notation.openings {
+      0 <= opening.first <= notation.steps.size
+        and is_inside(score, depth, score_of(notation.steps[..opening.first], tala))
+    }
+}
+
+spec fn is_inside(score: Score, depth: Int, outside: Score) -> Bool {
+  0 <= depth < min(score.speeds.size, score.opened_in.size)
+    and outside.tala == score.opened_in[depth]
+    and outside.speeds == score.speeds[..depth]
+    and outside.opened_in == score.opened_in[..depth]
+}
+
+proof fn always_nests(tokens: [Token], pitches: [Pitch], tala: Tala) {
+  claim nests(notation_of(tokens, pitches), tala)
+
+  if tokens.last() is some(last) {
+    always_nests(tokens[..tokens.size - 1], pitches, tala)
+    token_keeps_nesting(notation_of(tokens[..tokens.size - 1], pitches), last, tala)
+  }
+}
+
+proof fn token_keeps_nesting(notation: Notation, token: Token, tala: Tala) {
+  require nests(notation, tala)
+  claim nests(notation.after(token), tala)
+
+  if token.meaning == :repeat_end and notation.openings.last() is some(opening) {
+    spec count = token.tail.to_int() else 2
+    passes_end_alike(
+      notation,
+      tala,
+      opening,
+      Step { action: :go_back(count), span: token.span },
+      count - 1,
+    )
+  }
+}
+
+proof fn passes_end_alike(
+  notation: Notation,
+  tala: Tala,
+  opening: Opening,
+  going_back: Step,
+  passes: Int,
+) {
+  require nests(notation, tala),
+    notation.openings.last() == opening,
+    going_back.action is :go_back(_)
+
+  spec pass = notation.next_pass(opening, going_back)
+  claim go_alike(
+    score_of(notation.steps + repeated(pass, passes), tala),
+    score_of(notation.steps, tala),
+  )
+
+  if passes > 0 {
+    passes_end_alike(notation, tala, opening, going_back, passes - 1)
+    pass_is_like_first(
+      notation,
+      tala,
+      opening,
+      going_back,
+      notation.steps + repeated(pass, passes - 1),
+    )
+  }
+}
+
+proof fn pass_is_like_first(
+  notation: Notation,
+  tala: Tala,
+  opening: Opening,
+  going_back: Step,
+  before: [Step],
+) {
+  require nests(notation, tala),
+    notation.openings.last() == opening,
+    going_back.action is :go_back(_)
+  require go_alike(score_of(before, tala), score_of(notation.steps, tala))
+
+  spec pass = notation.next_pass(opening, going_back)
+  claim go_alike(score_of(before + pass, tala), score_of(notation.steps, tala))
+  claim beats_of(pass, before, tala)
+    .is_same_as(beats_of(notation.steps[opening.first..], notation.steps[..opening.first], tala))
+
+  spec (outside, written) = (notation.steps[..opening.first], notation.steps[opening.first..])
+  prove outside + written == notation.steps
+  prove before + [going_back] + music_in(written) == before + pass
+  prove score_of(before + [going_back], tala) == score_of(before, tala).after(going_back)
+  steps_last_alike(written, before + [going_back], outside, tala)
+}
+
+proof fn steps_last_alike(steps: [Step], a: [Step], b: [Step], tala: Tala) {
+  require go_alike(score_of(a, tala), score_of(b, tala))
+  claim go_alike(score_of(a + music_in(steps), tala), score_of(b + steps, tala))
+  claim beats_of(music_in(steps), a, tala).is_same_as(beats_of(steps, b, tala))
+
+  if steps.last() is some(last) {
+    spec rest = steps[..steps.size - 1]
+    steps_last_alike(rest, a, b, tala)
+    spec (x, y) = (score_of(a + music_in(rest), tala), score_of(b + rest, tala))
+    prove score_of(b + steps, tala) == y.after(last)
+    prove score_of(a + music_in(steps), tala)
+      == if last.action is :words(_) { x } else { x.after(last) }
+    step_lasts_alike(last, score_of(a, tala).length, x, score_of(b, tala).length, y)
+  }
+}
+
+proof fn step_lasts_alike(step: Step, a_start: Ratio, a: Score, b_start: Ratio, b: Score) {
+  require go_alike(a, b), a.length.minus(a_start).is_same_as(b.length.minus(b_start))
+  claim go_alike(a.after(step), b.after(step))
+  claim a.after(step).length.minus(a_start).is_same_as(b.after(step).length.minus(b_start))
+
+  if step.action is :strike(stroke) {
+    grow_alike(a_start, a.length, b_start, b.length, a.length_of(stroke.units))
+  }
+
+  if step.action is :hold(units) {
+    grow_alike(a_start, a.length, b_start, b.length, a.length_of(units))
+  }
+}
