@@ -33,6 +33,26 @@ pub proof fn passes_last_alike(
   pass_is_like_first(notation, tala, opening, going_back, notation.steps + repeated(pass, earlier))
 }
 
+// Reading the words as white space changes no slip, and nothing in the score but its words.
+pub proof fn words_change_nothing(tokens: [Token], pitches: [Pitch], tala: Tala) {
+  spec (worded, blank) = (notation_of(tokens, pitches), notation_of(blanked(tokens), pitches))
+  claim blank.final_problems() == worded.final_problems()
+  claim score_of(blank.steps, tala) == Score { ..score_of(worded.steps, tala), words: [] }
+
+  blanking_leaves_music(tokens, pitches)
+  music_scores_alike(worded.steps, tala)
+}
+
+// A phrase that ends in its pickup gets no mismatch, but it never passes without a slip.
+pub proof fn unfinished_pickup_is_reported(tokens: [Token], pitches: [Pitch], tala: Tala) {
+  spec notation = notation_of(tokens, pitches)
+  claim if score_of(notation.steps, tala).cycle == 0 {
+    notation.final_problems().any(problem => problem.slip == :unfinished_pickup)
+  }
+
+  only_marked_pickups(tokens, pitches, tala)
+}
+
 // How long these steps last, when they're played after those.
 spec fn beats_of(steps: [Step], before: [Step], tala: Tala) -> Ratio {
   score_of(before + steps, tala).length.minus(score_of(before, tala).length)
@@ -167,4 +187,127 @@ proof fn step_lasts_alike(step: Step, a_start: Ratio, a: Score, b_start: Ratio, 
   if step.action is :hold(units) {
     grow_alike(a_start, a.length, b_start, b.length, a.length_of(units))
   }
+}
+
+spec fn blanked(tokens: [Token]) -> [Token] {
+  tokens.map(token => if token.meaning == :words {
+    Token { ..token, meaning: :ignored }
+  } else {
+    token
+  })
+}
+
+// Whether `blank` is what `worded` would be without its words.
+spec fn is_music_of(blank: Notation, worded: Notation) -> Bool {
+  blank == Notation { ..worded, steps: music_in(worded.steps), openings: blank.openings }
+    and blank.openings.size == worded.openings.size
+    and every depth, opening in worded.openings {
+      0 <= opening.first <= worded.steps.size
+        and blank.openings[depth]
+          == Opening { ..opening, first: music_in(worded.steps[..opening.first]).size }
+    }
+}
+
+proof fn blanking_leaves_music(tokens: [Token], pitches: [Pitch]) {
+  claim is_music_of(notation_of(blanked(tokens), pitches), notation_of(tokens, pitches))
+
+  if tokens.last() is some(last) {
+    spec rest = tokens[..tokens.size - 1]
+    blanking_leaves_music(rest, pitches)
+    prove blanked(tokens) == blanked(rest) + blanked([last])
+    token_leaves_music(notation_of(blanked(rest), pitches), notation_of(rest, pitches), last)
+  }
+}
+
+proof fn token_leaves_music(blank: Notation, worded: Notation, token: Token) {
+  require is_music_of(blank, worded)
+  claim is_music_of(blank.after(blanked([token])[0]), worded.after(token))
+
+  if token.meaning == :repeat_end {
+    prove is_music_of(blank.without_cluster(), worded.without_cluster())
+    repeat_leaves_music(blank.without_cluster(), worded.without_cluster(), token)
+  }
+}
+
+proof fn repeat_leaves_music(blank: Notation, worded: Notation, token: Token) {
+  require is_music_of(blank, worded)
+  claim is_music_of(blank.with_repeat_end(token), worded.with_repeat_end(token))
+
+  if worded.openings.last() is some(opening) and blank.openings.last() is some(blank_opening) {
+    spec count = token.tail.to_int() else 2
+    spec going_back = Step { action: :go_back(count), span: token.span }
+    spec (outside, written) = (worded.steps[..opening.first], worded.steps[opening.first..])
+    prove worded.steps == outside + written
+    prove blank.steps == music_in(outside) + music_in(written)
+    prove blank.steps[blank_opening.first..] == music_in(written)
+    prove blank.next_pass(blank_opening, going_back) == worded.next_pass(opening, going_back)
+    passes_are_music(worded.next_pass(opening, going_back), count - 1)
+  }
+}
+
+proof fn passes_are_music(pass: [Step], passes: Int) {
+  require music_in(pass) == pass
+  claim music_in(repeated(pass, passes)) == repeated(pass, passes)
+
+  if passes > 0 { passes_are_music(pass, passes - 1) }
+}
+
+proof fn music_scores_alike(steps: [Step], tala: Tala) {
+  claim score_of(music_in(steps), tala) == Score { ..score_of(steps, tala), words: [] }
+
+  if steps.last() is some(last) {
+    spec rest = steps[..steps.size - 1]
+    music_scores_alike(rest, tala)
+    prove music_in(steps) == music_in(rest) + music_in([last])
+  }
+}
+
+// Whether the score is only in a pickup while a marked one is open, and no repeat could begin
+// another.
+spec fn has_only_marked_pickup(notation: Notation, tala: Tala) -> Bool {
+  cycle = score_of(notation.steps, tala).cycle
+  (cycle > 0 or (cycle == 0 and notation.pickup is :open(_)))
+    and (notation.pickup != :possible or notation.openings.size == 0)
+    and every opening in notation.openings {
+      0 <= opening.first <= notation.steps.size and has_no_pickup(notation.steps[opening.first..])
+    }
+}
+
+spec fn has_no_pickup(steps: [Step]) -> Bool {
+  every step in steps { step.action != :pickup }
+}
+
+proof fn only_marked_pickups(tokens: [Token], pitches: [Pitch], tala: Tala) {
+  claim has_only_marked_pickup(notation_of(tokens, pitches), tala)
+
+  if tokens.last() is some(last) {
+    only_marked_pickups(tokens[..tokens.size - 1], pitches, tala)
+    token_begins_no_other_pickup(notation_of(tokens[..tokens.size - 1], pitches), last, tala)
+  }
+}
+
+proof fn token_begins_no_other_pickup(notation: Notation, token: Token, tala: Tala) {
+  require has_only_marked_pickup(notation, tala)
+  claim has_only_marked_pickup(notation.after(token), tala)
+
+  if token.meaning == :repeat_end and notation.openings.last() is some(opening) {
+    spec count = token.tail.to_int() else 2
+    spec pass = notation.next_pass(opening, Step { action: :go_back(count), span: token.span })
+    passes_have_no_pickup(pass, count - 1)
+    cycles_count_up(notation.steps, repeated(pass, count - 1), tala)
+  }
+}
+
+proof fn passes_have_no_pickup(pass: [Step], passes: Int) {
+  require has_no_pickup(pass)
+  claim has_no_pickup(repeated(pass, passes))
+
+  if passes > 0 { passes_have_no_pickup(pass, passes - 1) }
+}
+
+proof fn cycles_count_up(before: [Step], steps: [Step], tala: Tala) {
+  require has_no_pickup(steps)
+  claim score_of(before + steps, tala).cycle >= score_of(before, tala).cycle
+
+  if steps.size > 0 { cycles_count_up(before, steps[..steps.size - 1], tala) }
 }
