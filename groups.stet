@@ -174,15 +174,16 @@ pub fn Groups.close(edit self, count: Int?, span: Span, last_mark: Fraction, now
   }
 }
 
-// The groups that were played between the last mark and one at `now`. Each comes before any that
-// it's inside.
-pub fn Groups.tallies(self, last_mark: Fraction, now: Fraction) -> List<Tally> fails Overflow {
+// The groups that were played between the last mark and one at `now`, with the length of their
+// notes at this nadai. Each comes before any that it's inside.
+pub fn Groups.tallies(self, last_mark: Fraction, now: Fraction, nadai: Count) -> List<Tally>
+    fails Overflow {
   var tallies = @closed.values()
   for group in reverse @open_groups {
     tallies.push(Tally { ..group.tally(last_mark, now), is_cut: true })
   }
 
-  tallies.filter(tally => tally.length.numerator > 0)
+  tallies.filter_map(tally => if tally.length.numerator > 0 { tally.at_nadai(nadai) } else { none })
 }
 
 // Call this after each mark.
@@ -214,7 +215,7 @@ fn OpenGroup.tally(self, last_mark: Fraction, now: Fraction) -> Tally fails Over
 // The same tally for notes that were played at this nadai, which needn't be the one that the group
 // opened in. Returns none if they'd be too fine to reckon with, since a guess mustn't stop the
 // notes.
-pub fn Tally.at_nadai(take self, notes_per_beat: Count) -> Tally? {
+fn Tally.at_nadai(take self, notes_per_beat: Count) -> Tally? {
   unit = rescaled(@unit, from: @notes_per_beat, to: notes_per_beat) catch Overflow(_) {
     return none
   }

@@ -2,7 +2,7 @@ fn at(from: Int) -> Span { Span { line: 1, from, to: from + 1 } }
 
 // Writes each tally as where it opens, and its passes and beats, with a star if a mark cuts it.
 fn tallied(groups: Groups, last_mark: Int, now: Int) -> Text {
-  groups.tallies(whole(last_mark), whole(now))
+  groups.tallies(whole(last_mark), whole(now), nadai: 1)
     .map(
       tally => "{tally.span.from}{if tally.is_cut { "*" } else { "" }}:{tally.passes}x{tally.length}"
     )
@@ -36,5 +36,6 @@ test "a group could close at the last mark, or before anything in it since, but 
     groups.close(2, at(7), whole(2), whole(start + 1))
   }
 
-  expect groups.tallies(whole(2), whole(6)).last()?.closings == [whole(2), whole(3), whole(4)]
+  expect groups.tallies(whole(2), whole(6), nadai: 1).last()?.closings
+    == [whole(2), whole(3), whole(4)]
 }

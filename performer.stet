@@ -252,7 +252,7 @@ fn Performer.check_mark(edit self, ending: Ending, mark: Span, score: ProofOnly<
 
 fn Performer.suspect_for(self, mismatch: Mismatch) -> Suspect? fails Overflow {
   :all_at(nadai) = @groups.stretch_nadai else return none
-  tallies = @groups.tallies(mismatch.start, @timeline.now).filter_map(one => one.at_nadai(nadai))
+  tallies = @groups.tallies(mismatch.start, @timeline.now, nadai)
   excess = mismatch.written.minus(whole(mismatch.expected))
   suspects.likeliest(tallies, excess, plain_unit(nadai), @groups.plain_played, @speeds)
 }
