@@ -86,7 +86,7 @@ test "a time that doesn't fit stops the reader for good" {
 }
 
 // A mark has a hold before it, since one with no time since the last just restates it.
-const any_keys = `S S R1 _ , ; ' . v ( ) [ ] < > { } }3 }0 ,| ,|| x ச`
+const any_keys = `S S R1 _ , ; ' . v ( ) [ ] < > { } }3 }0 ,| ,|| x ச ~`
 
 // This needs no model, so it can't share a model's mistakes.
 test "nothing that's typed is dropped: blank out any key, and the editor sees it" (seed: Int) {

@@ -34,6 +34,24 @@ fn every_short_line_of_a_long_phrase_is_reported() {
 }
 
 #[test]
+fn a_long_sheet_keeps_time_through_its_nadais_and_talas() {
+    let verse =
+        "// la\n=adi @1 S R G M | @3 , D N S' N D | @2 P , (M G) R || @1 {=rupakam S | R G}\n";
+    let (code, printed) = run_player("~ (P) ||\n".to_string() + &verse.repeat(10_000));
+    assert_eq!(code, Some(0));
+    assert_eq!(printed.matches("words").count(), 10_000);
+    assert_eq!(printed.matches("tala").count(), 1 + 4 * 10_000);
+    assert!(printed.ends_with("length 280001/2\n"));
+}
+
+#[test]
+fn a_nadai_sign_costs_no_more_inside_deep_brackets() {
+    let (_, printed) =
+        run_player("{".repeat(100_000) + &"@2 , @3 , ".repeat(48_000) + &"}1".repeat(100_000));
+    assert_eq!(printed, "at 0 for 40000: rest\nlength 40000\n");
+}
+
+#[test]
 fn repeats_reach_the_default_limit_and_no_further() {
     // Each pass after the first adds 8 notes and 2 brackets.
     let (code, printed) = run_player("{SRGMPDNS}100001".into());
