@@ -64,7 +64,8 @@ The ticket for song sheets left these open, so they were decided without the arr
 - A setup is refused if it has two pitches for a tone, two signs with one spelling, a spelling that's
   empty or has white space, or a group that nothing can close.
 - When the reader stops, the note that was still open to holds is never given, and the text after the
-  stop isn't read. If it's `finish` that stops, it gives only the stop.
+  stop isn't read. If it's `finish` that stops, it gives only the stop, and loses the last note and any
+  words and slips that weren't yet given.
 
 ### Words
 - The rest of the line after a words sign is words, and nothing in it is read as a sign. Only a line

@@ -3,6 +3,7 @@
 A library for a Rust editor, which turns sargam notation into timed notes as it's typed. The editor
 supplies the pitches, the tala and the typing conventions, and keeps playback. The library gives
 exact times in beats, checks the cycle marks, and names the group that's likeliest to be at fault.
+It reads a whole song sheet, with its headings and lyrics, a pickup, and changes of nadai and tala.
 
 ## Try it
 Build the crate, and give the small caller in hosts/rust a line of Adi tala:
@@ -29,6 +30,30 @@ at 11/2 for 2: key 72
 length 15/2
 ```
 
+Give it this sheet, and it also prints the words, and a notice wherever a metronome should start again.
+A note comes once the next one shows that no hold follows, so it may be printed after those.
+
+```text
+// Pallavi
+~ @2 P D ||
+@1 S' ; , | N , | P , =rupakam
+G | R S ||
+```
+```text
+at 0: words "Pallavi"
+at 0 for 1/2: key 67
+at 1: tala 4, 2, 2
+at 1/2 for 1/2: key 69
+at 1 for 4: key 72
+at 5 for 2: key 71
+at 9: tala 1, 2
+at 7 for 2: key 67
+at 9 for 1: key 64
+at 10 for 1: key 62
+at 11 for 1: key 60
+length 12
+```
+
 ## Call it
 Add `stet_sargam = { path = "dist/rust" }` to your dependencies. `cargo doc` describes each type.
 
@@ -50,6 +75,12 @@ fn main() -> Result<(), Box<dyn std::error::Error>> {
     for reading in readings {
         for note in reading.notes {
             println!("{:?} at {} for {}", note.sound, note.start, note.length);
+        }
+        for words in reading.words {
+            println!("{} at {}", words.text, words.time);
+        }
+        for notice in reading.notices {
+            println!("a cycle of {:?} begins at {}", notice.sections, notice.time);
         }
         for mismatch in reading.mismatches {
             println!("line {}: {mismatch}", mismatch.mark.line);
@@ -78,7 +109,8 @@ fn main() -> Result<(), Box<dyn std::error::Error>> {
 ## The standard signs
 `standard_signs()` returns these as a list, which the editor can change or replace. A sign can be in
 any script, a swara's sign can carry its own octave or length, an octave mark can come before its
-note, and a group can have any speed.
+note, a group can have any speed, a nadai sign any number, and a tala sign any sections. NOTES.md has
+the rules for each.
 
 | Type | For |
 |-|-|
@@ -87,12 +119,12 @@ note, and a group can have any speed.
 | `,` and `;` | Holding the note or rest before for one more note, or for two |
 | `_` | A rest |
 | `(S R)`, `[S R G]`, `<S>` | Double speed, three in the time of two, half speed. They nest |
-| `{S R}`, `{S R}3` | Playing twice, or that many times in all. They nest |
+| `{S R}`, `{S R}3` | Playing twice, or that many times in all. They nest, and each pass begins in the first one's nadai and tala |
 | `\|` and `\|\|` | The end of the next section, and of the cycle |
 | `@1`…`@16` | The nadai: that many plain notes to a beat, until the next such sign |
 | `=adi`, `=rupakam`, `=misra`, `=khanda` | The end of the cycle, and then a tala of 4, 2, 2, of 1, 2, of 3, 2, 2, or of 2, 3 |
 | `~` | A pickup, which may be short. It comes before the music, and runs to the first `\|\|` or tala sign |
-| `// Pallavi` | Words, to the end of the line. They come in `reading.words`, with their time |
+| `// Pallavi` | Words, to the end of the line |
 | `-` and white space | Nothing |
 
 ## What's proved
@@ -103,8 +135,9 @@ every setup and text, however it's cut into pieces, unless the reader stops or a
 - **Nothing that's typed is dropped.** The signs that are found spell out the whole text, each with
   the arranger's meaning. Each one is played, is reported, or is one that he has said to ignore, like
   white space. Every slip reaches the editor once, and nothing else is called a slip.
-- **The notes are the ones that were written,** in order, with their octave marks, holds, speeds and
-  repeats.
+- **The notes are the ones that were written,** in order, with their octave marks, holds, speeds,
+  nadais and repeats.
+- **Every pass of a repeat lasts exactly as long as its first,** whatever signs are in it.
 - **Each has the table's pitch for its own swara and octave.** It's only unpitched if the table has
   no such row, and a table with two is refused.
 - **Nothing is padded.** The phrase is exactly as long as its written notes, rests and holds.
@@ -112,27 +145,39 @@ every setup and text, however it's cut into pieces, unless the reader stops or a
   and starts where the one before ends, and the last ends at the phrase's length. Nothing is rounded.
 - **`push` keeps back just the newest note that it has read,** which a hold could still make longer.
   It reads all of the text but an end that the next key could change, such as `R`, which may become
-  `R2`, or a repeat's count. So `S R` gives its `S` one key later.
+  `R2`, a repeat's count, or words whose line hasn't ended. So `S R` gives its `S` one key later.
+- **Words are given once,** with their time and without the white space around them, and never run
+  past the end of their line. Reading them as white space would change no note, time, notice or slip,
+  and no mismatch's figures.
+- **There's one notice for each tala sign that's played and for the end of a pickup,** with its time
+  and sections, and no other. A closing bracket that goes back to other sections is such a sign.
 - **Every written mark is checked.** The editor gets a mismatch for each stretch that isn't as long
-  as the tala says and for a short last cycle, with the right mark, cycle number and gap, and gets no
-  other. If it gets none, the phrase is a whole number of cycles.
-- **A stop is never hidden.** The `push` that stops says so, and every later call fails. The notes
-  and mismatches that were given are still right for the part that was played.
+  as the tala says, for a pickup that's longer than a cycle and for a short last cycle, with the right
+  mark, cycle number and gap, and gets no other.
+- **Only a marked pickup may be short.** If there's no mismatch, each notice and the end of the phrase
+  come a whole number of cycles after the notice before, or the start, unless they end the pickup. A
+  phrase that ends in its pickup always has a slip.
+- **A stop is never hidden.** The `push` that stops says so, and every later call fails. The notes,
+  words, notices and mismatches that were given are still right for the part that was played.
 
 ## What's only tested
 - **Where the text is cut into signs:** that the longest is read, that a count is all of its digits,
-  and the lines and bytes in a span. The proofs take the scanner's word for those.
+  that words take all of their line, and the lines and bytes in a span, including where a short last
+  cycle is pointed out. The proofs take the scanner's word for those.
 - **That typing gives the same as pasting,** which rests on that. The tests of the whole reader
   compare the two, up to and including a stop.
 - **When the reader stops,** and that it gives all that came before. A reader that always stopped
   would meet the proofs. So would one that refused every setup.
 - **That no call panics.** Some indexes and sums are checked at run time, as is that the parser only
   closes a bracket that's open and only retunes a note that's there.
+- **That taking out words changes no guess at a group, and no stop.** NOTES.md has one exception.
 - The guess at the group, that times are in their lowest terms, the standard signs, and the wording
   of reports.
 
-The two definitions could be wrong themselves, so tests/model.tests compares the reader with a
-separate model, on well-formed and careless text under made-up signs, speeds, tables and talas.
+The two definitions could be wrong themselves. So proved.stet proves from them the rules above on
+passes, on reading words as white space and on an unfinished pickup, and tests/model.tests compares
+the reader with a separate model, on well-formed and careless text under made-up signs, speeds, tables
+and talas.
 tests/guesses.tests checks the guess against slips that it planted, and by following its advice.
 tests/stops.tests tries lengths and speeds at the limits of their types, and test/hosts.sh runs the
 Rust caller's tests.
