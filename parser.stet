@@ -323,8 +323,6 @@ fn Parser.close_repeat(edit self, token: Token, notation: ProofOnly<Notation>) f
 
   // Only the outermost repeat starts at 0, and nothing will play its steps again.
   recorded = @recorded.take() else panic("an open repeat is being recorded")
-  prove notation.openings.last() is some(opening)
-    and recorded[first..] == notation.steps[opening.first..]
   var pass = List<Step>()
   if count > 1 {
     pass = [Step { action: :go_back(count), span }] + without_words(recorded[first..])
@@ -344,7 +342,6 @@ fn Parser.close_repeat(edit self, token: Token, notation: ProofOnly<Notation>) f
     @repeat_allowance = Size.of(@repeat_allowance - pass.size) else fail :too_many_repeats(span)
     for at, step in pass {
       invariant @steps == first_pass + repeated(pass, passes - 1) + pass[..at]
-      invariant (@recorded is none) == (first_recording is none)
       invariant if first_recording is some(kept) {
         @recorded is some(now) and now == kept + repeated(pass, passes - 1) + pass[..at]
       }

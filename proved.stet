@@ -153,7 +153,6 @@ proof fn pass_is_like_first(
     .is_same_as(beats_of(notation.steps[opening.first..], notation.steps[..opening.first], tala))
 
   spec (outside, written) = (notation.steps[..opening.first], notation.steps[opening.first..])
-  prove outside + written == notation.steps
   prove before + [going_back] + music_in(written) == before + pass
   prove score_of(before + [going_back], tala) == score_of(before, tala).after(going_back)
   steps_last_alike(written, before + [going_back], outside, tala)
@@ -236,10 +235,6 @@ proof fn repeat_leaves_music(blank: Notation, worded: Notation, token: Token) {
   if worded.openings.last() is some(opening) and blank.openings.last() is some(blank_opening) {
     spec count = token.tail.to_int() else 2
     spec going_back = Step { action: :go_back(count), span: token.span }
-    spec (outside, written) = (worded.steps[..opening.first], worded.steps[opening.first..])
-    prove worded.steps == outside + written
-    prove blank.steps == music_in(outside) + music_in(written)
-    prove blank.steps[blank_opening.first..] == music_in(written)
     prove blank.next_pass(blank_opening, going_back) == worded.next_pass(opening, going_back)
     passes_are_music(worded.next_pass(opening, going_back), count - 1)
   }

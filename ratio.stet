@@ -66,11 +66,6 @@ pub proof fn grow_alike(
 ) {
   require end.minus(start).is_same_as(other_end.minus(other_start))
   claim end.plus(more).minus(start).is_same_as(other_end.plus(more).minus(other_start))
-
-  prove end.plus(more).minus(start) == end.minus(start).plus(more)
-  prove other_end.plus(more).minus(other_start) == other_end.minus(other_start).plus(more)
-
-  sums_are_equal(end.minus(start), more, other_end.minus(other_start), more)
 }
 
 // Equal numbers compare with whole numbers in the same way.
