@@ -1,21 +1,19 @@
 # Notes
 
 ## Open questions
-The ticket for song sheets left these open, so they were decided without the arranger.
-
-- **What's the place of a line's words?** We assume just the words, without their sign or the white
-  space around them. A sign with no words gives empty ones, placed just after it.
-- **Should `@17` be a nadai?** We assume not. It's `@1` and a slip at the `7`, since the longest sign
-  is read. The editor can add signs for other numbers.
-- **May words that touch a stop change what's given?** `{S R1}3333333333// x` stops in `push`, which
-  reports R1. Without the words, and with no line end, it's `finish` that stops, and that gives only
-  the stop. We left it, since a space there does the same and the editor gets the stop either way.
+- **How long is a `*` in a later pass of a repeat?** The ticket holds it to the end of the cycle, but
+  then the passes of `S {R *}` would last 7 and 8, against rule 8. We keep that rule: a `*` lasts as
+  long as it did when it was first played. So R lasts 7 both times, and the last cycle is reported as
+  1 short. Should rule 8 give way for a `*`?
+- **May two `*` in one pass trade time?** We assume not. Worked out afresh, the notes of
+  `S S {R * | G *}` would last 6 and 4, and then 8 and 2, which meets rule 8 by chance. We play 6 and
+  4 twice. It takes a `|` between the two that's reported as wrong anyway.
 
 ## Rules that must always hold
 1. My notes and rests add up exactly to the phrase's length, with no gap, overlap or rounding.
 2. A note isn't given to the editor while a hold could still make it longer.
-3. A short cycle is reported whatever tala follows it, and nothing is ever added to fill it. Only a
-   pickup that I've marked may be short.
+3. A short cycle is reported whatever tala follows it, and only a `*` that I've typed fills one out.
+   Only a pickup that I've marked may be short.
 4. Every pitch comes from my table. A note that isn't in it is never guessed.
 5. I get the same notes, words, notices and reports whether I type the text a key at a time or paste
    it.
@@ -26,9 +24,9 @@ The ticket for song sheets left these open, so they were decided without the arr
 ## Other rules
 - Where two signs fit, the longer is read. So `R` waits for the next key, which may make it `R2`,
   and `|` waits in case it's `||`. Digits straight after a repeat are always its count.
-- A hold goes at the speed and nadai of the place where it's written, and extends whatever was played
-  last, across brackets, marks, lines, the passes of a repeat, words, and nadai, tala and pickup signs.
-  None of those takes time.
+- A hold other than `*` goes at the speed and nadai of the place where it's written. Any hold extends
+  whatever was played last, across brackets, marks, lines, the passes of a repeat, words, and nadai,
+  tala and pickup signs. None of those takes time.
 - A hold at the very start is a rest, as in `, , S R` for a song that starts after the beat.
 - A pitch doesn't repeat at the octave by itself. The table has a row for each octave that's used.
 - An octave mark has to touch its note. Several add up.
@@ -67,18 +65,35 @@ The ticket for song sheets left these open, so they were decided without the arr
   stop isn't read. If it's `finish` that stops, it gives only the stop, and loses the last note and any
   words and slips that weren't yet given.
 
+### Holding to the end of the cycle
+- A `*` is a hold that lasts until the next end of a cycle, whatever the group speeds and the nadai.
+- That end is counted from the last written mark, under the tala in force, and on through whole
+  cycles if need be. An earlier wrong stretch isn't made up for.
+- It always takes some time. Exactly at the end of a cycle, it holds for the whole of the next one.
+- In a later pass of a repeat it lasts as long as it did in the first, wherever that ends.
+- It isn't a mark. Marks after it are checked as ever, and more holds may follow it.
+- No group is blamed for a stretch in which it's played.
+- Written in a pickup, it's a slip, and takes no time in any pass.
+
 ### Words
 - The rest of the line after a words sign is words, and nothing in it is read as a sign. Only a line
   feed ends a line.
 - Once the line or phrase ends, the editor gets the words without the sign or surrounding white
   space, their place and their time. In a repeat they're given once, for the first pass, and don't
   count towards `max_repeated_signs`.
+- Their place is just the words, without their sign or the white space around them. A sign with no
+  words gives empty ones, placed just after it.
+- Words that touch a stop may change what's given, as a space there would. `{S R1}3333333333// x`
+  stops in `push`, which reports R1. Without the words, and with no line end, it's `finish` that
+  stops, and that gives only the stop.
 - A short last cycle is pointed out where the music ends, and not after any words that follow.
 
 ### Nadai and tala
 - A phrase begins with the setup's tala and notes per beat.
 - A nadai sign may stand anywhere, and lasts until the next, past closing brackets too. Group speeds
   multiply it.
+- `@17` is `@1` and a slip at the `7`, since the longest sign is read. The editor can add signs for
+  other numbers.
 - A tala sign is first checked as `||` would be, under the old tala. Then the new tala begins at its
   first section. Cycle numbers carry on, and the nadai stays.
 - Each pass of a repeat begins with the nadai and tala that held at its opening bracket. If going
