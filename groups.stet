@@ -46,7 +46,8 @@ data OpenGroup {
   members: List<Member> = [],
 }
 
-// The nadai of the notes, rests and holds since the last mark.
+// The nadai of the notes, rests and holds since the last mark. A hold to the end of the cycle is at
+// no nadai, so a stretch that has one is mixed.
 pub type StretchNadai = empty | all_at(Count) | mixed
 
 pub type Groups {
@@ -129,6 +130,9 @@ pub fn Groups.add_notes(edit self, units: Units, span: Span, now: Fraction) fail
   @stretch_nadai = if @stretch_nadai == :empty or @stretch_nadai == same { same } else { :mixed }
   @add_member(span, now)
 }
+
+// Call this for a hold to the end of the cycle, so that no group is blamed for its stretch.
+pub fn Groups.add_cycle_hold(edit self) { @stretch_nadai = :mixed }
 
 fn Groups.add_member(edit self, span: Span, now: Fraction) {
   claim @speeds() == (old self).speeds()

@@ -52,7 +52,7 @@ pub spec fn Notation.after(self, token: Token) -> Notation {
 }
 
 spec fn Notation.pickup_after(self, token: Token) -> Pickup {
-  is_music = token.meaning is some(:swara(_) | :rest(_) | :hold(_))
+  is_music = token.meaning is some(:swara(_) | :rest(_) | :hold(_) | :cycle_hold)
     or token.meaning is some(:group_start(_) | :repeat_start | :section_mark | :cycle_mark)
   match @pickup {
     :possible if token.meaning == :pickup => :open(token.span)
@@ -73,6 +73,8 @@ pub spec fn Notation.with_token(self, token: Token) -> Notation {
     some(:octave_after(octaves)) => before.with_octave_after(octaves, span)
     some(:rest(units)) => before.with_step(:strike(Stroke { tone: none, units }), span)
     some(:hold(units)) => before.with_step(:hold(units), span)
+    some(:cycle_hold) if @pickup is :open(_) => before.with_problem(:cycle_hold_in_pickup, span)
+    some(:cycle_hold) => before.with_step(:cycle_hold, span)
     some(:section_mark) if @pickup is :open(_) => before.with_problem(:section_mark_in_pickup, span)
     some(:section_mark) => before.with_step(:mark(:section), span)
     some(:cycle_mark) => before.with_step(:mark(:cycle), span)

@@ -17,6 +17,7 @@ pub data Stroke { tone: Tone?, units: Units }
 pub type Action =
   | strike(Stroke)
   | hold(Units)
+  | cycle_hold
   // A note is struck as soon as it's typed, and an octave mark after it then corrects its tone.
   | retune(Tone)
   // Begins a group at this speed. Each pass of a repeat is a group at speed 1.
@@ -168,6 +169,8 @@ pub fn Parser.parse(edit self, token: Token) -> List<Step> fails Stopped {
     some(:swara(swara)) => @begin_note(swara, span)
     some(:rest(units)) => @add(:strike(Stroke { tone: none, units }), span)
     some(:hold(units)) => @add(:hold(units), span)
+    some(:cycle_hold) if @pickup is :open(_) => @report(:cycle_hold_in_pickup, span)
+    some(:cycle_hold) => @add(:cycle_hold, span)
     some(:octave_after(octaves)) => @shift_last_note(octaves, span)
     some(:octave_before(octaves)) => @shift_next_note(octaves, span)
     some(:group_start(group)) => @open_group(group, span)
@@ -199,12 +202,13 @@ fn pickup_after(pickup: Pickup, meaning: Meaning, span: Span) -> Pickup {
     :pickup => if pickup == :possible { :open(span) } else { pickup }
     :cycle_mark => :past
     :tala(_) => if pickup is :open(_) { :past } else { pickup }
-    :swara(_) | :rest(_) | :hold(_) | :group_start(_) | :repeat_start | :section_mark => if pickup
-        == :possible {
-      :past
-    } else {
-      pickup
-    }
+    :swara(_)
+      | :rest(_)
+      | :hold(_)
+      | :cycle_hold
+      | :group_start(_)
+      | :repeat_start
+      | :section_mark => if pickup == :possible { :past } else { pickup }
     :octave_after(_)
       | :octave_before(_)
       | :group_end

@@ -19,6 +19,9 @@ pub type Performer {
   groups: Groups,
   // What was in force as each open group began, which is what a repeat goes back to.
   opened_in: List<Tala> = [],
+  // How long each hold to the end of the cycle lasted when it was first played, by where its sign
+  // begins.
+  cycle_holds: Map<Int, Positive> = Map(),
   // The speeds that the arranger has signs for.
   speeds: List<Positive>,
   pub readonly position: Position,
@@ -103,7 +106,9 @@ pub fn Performer.play(edit self, step: Step) fails Overflow {
 
   // Only another note or a rest finishes a note, and only those and holds take any time.
   claim if step.action is not :strike(_) { @timeline.finished == old @timeline.finished }
-  claim if step.action is not :strike(_) | :hold(_) { @timeline.now == old @timeline.now }
+  claim if step.action is not :strike(_) | :hold(_) | :cycle_hold {
+    @timeline.now == old @timeline.now
+  }
 
   spec score = @score()
   match step.action {
@@ -131,6 +136,7 @@ pub fn Performer.play(edit self, step: Step) fails Overflow {
         score.length_of(units),
       )
     }
+    :cycle_hold => @hold_to_cycle_end(step.span)
     :retune(tone) => @timeline.retune(tone, step.span)
     :open(speed) => {
       @groups.open(speed, step.span, @timeline.now)
@@ -196,6 +202,15 @@ pub fn Performer.take_words(edit self) -> List<Words> {
 pub fn Performer.take_notices(edit self) -> List<Notice> {
   @taken_notices = proof_only(@taken_notices + @notices)
   replace(edit @notices, [])
+}
+
+// A later pass of a repeat may begin elsewhere in the cycle, but has to last as long as the first.
+// So each sign's length is only worked out once.
+fn Performer.hold_to_cycle_end(edit self, sign: Span) fails Overflow {
+  length = @cycle_holds.get(sign.from) else @position.rest_of_cycle(@timeline.now)
+  @timeline.hold(length, sign)
+  @cycle_holds[sign.from] = length
+  @groups.add_cycle_hold()
 }
 
 // Ends the innermost group, and returns what was in force as it began.

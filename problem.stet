@@ -23,6 +23,8 @@ pub type Slip =
   | section_mark_in_pickup
   // The phrase ended before its pickup did, so no cycle was checked.
   | unfinished_pickup
+  // A hold to the end of the cycle that's written in a pickup. It takes no time, in any pass.
+  | cycle_hold_in_pickup
 
 // A slip in the typing. It's reported once, where it's written, and the reading goes on.
 pub data Problem { slip: Slip, span: Span }
@@ -39,6 +41,7 @@ Slip is Shown {
       :stray_pickup => "a pickup can only be marked once, before the music begins"
       :section_mark_in_pickup => "a pickup has no sections to mark"
       :unfinished_pickup => "this pickup is never ended by a cycle mark or a tala sign"
+      :cycle_hold_in_pickup => "a pickup can't be held to the end of a cycle"
     }
   }
 }

@@ -22,6 +22,8 @@ pub spec fn Ratio.times(self, factor: Int) -> Ratio {
 
 pub spec fn Ratio.rounded_up(self) -> Int { @numerator.ceil_div(@denominator) }
 
+pub spec fn Ratio.rounded_down(self) -> Int { @numerator.floor_div(@denominator) }
+
 pub spec fn Ratio.is_same_as(self, other: Ratio) -> Bool {
   @numerator * other.denominator == other.numerator * @denominator
 }

@@ -11,6 +11,9 @@ import ./tala { Count, Ending, Sections, Tala }
 // A note with all of its holds so far. A rest has no tone.
 pub spec data WrittenNote { tone: Tone?, start: Ratio, end: Ratio, span: Span }
 
+// A hold to the end of the cycle, as it was first played. `from` is where its sign begins.
+pub spec data WrittenCycleHold { from: Int, beats: Ratio }
+
 // A mark that ends a stretch of the wrong length.
 pub spec data WrongMark { mark: Span, cycle: Int, start: Ratio, expected: Int, written: Ratio }
 
@@ -28,6 +31,7 @@ pub spec data Score {
   opened_in: [Tala] = [],
   length: Ratio = ratio_of(0),
   notes: [WrittenNote] = [],
+  cycle_holds: [WrittenCycleHold] = [],
   // When the last mark was, and the cycle and the section that it began. A pickup is cycle 0.
   last_mark: Ratio = ratio_of(0),
   cycle: Int = 1,
@@ -47,6 +51,7 @@ pub spec fn Score.after(self, step: Step) -> Score {
   match step.action {
     :strike(stroke) => @struck(stroke.tone, @length_of(stroke.units), step.span)
     :hold(units) => @held(@length_of(units), step.span)
+    :cycle_hold => @held_to_cycle_end(step.span)
     :retune(tone) => @retuned(tone, step.span)
     :open(speed) => Score { ..self, speeds: @speeds + [speed], opened_in: @opened_in + [@tala] }
     :close(_) => @closed()
@@ -87,6 +92,18 @@ spec fn Score.held(self, beats: Ratio, span: Span) -> Score {
   }
 }
 
+// Its length is worked out when it's first played, so that the passes of a repeat last alike.
+spec fn Score.held_to_cycle_end(self, span: Span) -> Score {
+  if @first_held(span.from) is some(beats) { return @held(beats, span) }
+  hold = WrittenCycleHold { from: span.from, beats: @rest_of_cycle() }
+  Score { ..@held(hold.beats, span), cycle_holds: @cycle_holds + [hold] }
+}
+
+// How long the sign that begins there held for, if it has been played.
+pub spec fn Score.first_held(self, from: Int) -> Ratio? {
+  @cycle_holds.first_where(hold => hold.from == from)?.beats
+}
+
 spec fn Score.retuned(self, tone: Tone, span: Span) -> Score {
   last = @notes.last() else return self
   Score { ..self, notes: @notes.with_item_at(@notes.size - 1, WrittenNote { ..last, tone, span }) }
@@ -112,6 +129,15 @@ pub spec fn Score.back_in(self, tala: Tala, bracket: Span) -> Score {
 
 // The time since the last mark.
 pub spec fn Score.stretch(self) -> Ratio { @length.minus(@last_mark) }
+
+// The time until the first end of a cycle that's still to come, counting from the last mark.
+pub spec fn Score.rest_of_cycle(self) -> Ratio {
+  (sections, written) = (@tala.sections, @stretch())
+  due = sections[@section..].sum()
+  overrun = written.rounded_down() - due
+  more_cycles = if overrun >= 0 { overrun / max(sections.sum(), 1) + 1 } else { 0 }
+  ratio_of(due + more_cycles * sections.sum()).minus(written)
+}
 
 pub spec fn Score.marked(self, ending: Ending, mark: Span) -> Score {
   if @cycle == 0 {

@@ -48,6 +48,9 @@ pub type Meaning =
   | tala(Sections)
   // Begins a pickup, which runs to the first cycle mark or tala sign, and may be short of a cycle.
   | pickup
+  // A hold that lasts until the next end of a cycle, at any speed and nadai. In a later pass of a
+  // repeat, it lasts as long as it did in the first.
+  | cycle_hold
 
 // A spelling may have several characters, in any script, but no white space. Where two fit the
 // text, as `R` and `R2` do, the longer one is read.
@@ -139,6 +142,7 @@ export fn standard_signs() -> List<Sign> {
     Sign { spelling: "=misra", meaning: :tala([3, 2, 2]) },
     Sign { spelling: "=khanda", meaning: :tala([2, 3]) },
     Sign { spelling: "~", meaning: :pickup },
+    Sign { spelling: "*", meaning: :cycle_hold },
   ]
 
   swaras + others + nadais

@@ -232,6 +232,17 @@ pub fn Position.check(
   Mismatch { mark, cycle, start, expected, written, gap: try gap }
 }
 
+// The time from `now` to the next end of a cycle, counting from the last mark. At the very end of
+// one, that's the whole of the next.
+pub fn Position.rest_of_cycle(self, now: Fraction) -> Positive fails Overflow {
+  written = now.minus(@last_mark)
+  (due, cycle_beats) = (beats_in(@sections[@section..]), beats_in(@sections))
+  beats_done = written.numerator.floor_div(written.denominator)
+  more_cycles = if beats_done >= due { (beats_done - due) / cycle_beats + 1 } else { 0 }
+  end = Int.of(due + i128(more_cycles) * cycle_beats) else fail Overflow {}
+  whole(end).minus(written)
+}
+
 // Ends the pickup at `now`. It's only wrong if it's longer than a whole cycle.
 pub fn Position.end_pickup(
   edit self,

@@ -9,8 +9,7 @@ import ../signs { Group, Meaning, Sign, Swara }
 import ../tala { Count, Sections, Tala }
 
 // Many of these begin with another, or run together into one.
-const spellings =
-  `a ab abc b ba c R R2 2 ச சா ா Ṡ 𝄞 ( (( 5( ) )) [ ] { } }x | || ||| , ; ' . - _ / // @ @2 = =a ~`
+const spellings = `a ab abc b ba c R R2 2 ச சா ா Ṡ 𝄞 ( (( 5( ) )) [ ] { } }x | || ||| , ; ' . - _ / // @ @2 = =a ~ *`
 
 const swara_names: List<Text> = ["S", "R2", "ப"]
 
@@ -53,6 +52,7 @@ fn made_up_signs(edit rng: random.Rng) -> List<Sign> {
     :rest(1 + rng.below(3)),
     :hold(1),
     :hold(2 + rng.below(4)),
+    :cycle_hold,
     :words,
     :pickup,
     :tala(made_up_sections(edit rng)),
@@ -86,8 +86,8 @@ fn made_up_signs(edit rng: random.Rng) -> List<Sign> {
 const deepest = 4
 
 // A phrase whose brackets all match, and whose octave marks all touch a note. With made-up signs,
-// a note and its marks may still run together into some other sign. Only a sheet has words, and
-// nadai, tala and pickup signs.
+// a note and its marks may still run together into some other sign. Only a sheet has words, holds
+// to the end of the cycle, and nadai, tala and pickup signs.
 pub fn made_up_phrase(
   edit rng: random.Rng,
   signs: [Sign],
@@ -103,6 +103,10 @@ pub fn made_up_phrase(
 
   for _ in 0..rng.below(if depth == 0 { 16 } else { 5 }) {
     if is_sheet and rng.below(3) == 0 { text += made_up_sheet_sign(edit rng, signs) }
+    if is_sheet and rng.below(10) == 0 {
+      text += pick(edit rng, signs, meaning => meaning is :cycle_hold) + " "
+    }
+
     text += match rng.below(12) {
       0 => pick(edit rng, signs, meaning => meaning is :rest(_))
       1 | 2 => pick(edit rng, signs, meaning => meaning is :hold(_))

@@ -45,6 +45,7 @@ type Node =
   | note(Sounded)
   // Its sound is what it is if there's nothing to hold.
   | hold(Sounded)
+  | cycle_hold(Span)
   | section_mark(Span)
   | cycle_mark(Span)
   | words((Text, Span))
@@ -63,6 +64,7 @@ fn pickup_in(words: [Word]) -> (Int, Int?)? {
       :swara(_)
         | :rest(_)
         | :hold(_)
+        | :cycle_hold
         | :group_start(_)
         | :repeat_start
         | :section_mark
@@ -109,6 +111,11 @@ fn closes(word: Word, opener: Word?) -> Bool {
   }
 }
 
+// Whether the word that was just read is written in the pickup.
+fn Tree.is_in_pickup(self) -> Bool {
+  pickup_in(@words) is some((sign, end)) and sign < @at <= (end else @at)
+}
+
 fn Tree.next_node(edit self) -> Node? {
   word = @words[@at]
   if word.meaning is some(:octave_before(_) | :swara(_)) { return @next_note() }
@@ -119,9 +126,9 @@ fn Tree.next_node(edit self) -> Node? {
     some(:group_end | :repeat_end) => return @report(:stray_bracket, word.span)
     some(:rest(units)) => :note(Sounded { sound: :rest, units, span: word.span })
     some(:hold(units)) => :hold(Sounded { sound: :rest, units, span: word.span })
-    some(:section_mark)
-      if pickup_in(@words) is some((sign, end)) and sign < @at <= (end else @at) =>
-        return @report(:section_mark_in_pickup, word.span)
+    some(:cycle_hold) if @is_in_pickup() => return @report(:cycle_hold_in_pickup, word.span)
+    some(:cycle_hold) => :cycle_hold(word.span)
+    some(:section_mark) if @is_in_pickup() => return @report(:section_mark_in_pickup, word.span)
     some(:pickup) => {
       some((sign, end)) = pickup_in(@words) else return @report(:stray_pickup, word.span)
       if sign != @at - 1 { return @report(:stray_pickup, word.span) }
@@ -248,6 +255,8 @@ type Model {
   last_mark: Int = 0,
   beat: Int = 0,
   notes: List<Note> = [],
+  // Each hold to the end of the cycle that has been played, and its ticks.
+  cycle_holds: List<(Span, Int)> = [],
   words: List<Words> = [],
   notices: List<Notice> = [],
   mismatches: List<Mismatch> = [],
@@ -260,6 +269,7 @@ fn Model.play(edit self, nodes: [Node], ticks: Int) {
       :note(note) => @add(note, ticks / @nadai)
       :hold(hold) if @notes.is_empty() => @add(hold, ticks / @nadai)
       :hold(hold) => @hold(hold.units * ticks / @nadai)
+      :cycle_hold(span) => @hold_to_cycle_end(span)
       :nadai(nadai) => @nadai = nadai
       :section_mark(span) => if @now > @last_mark {
         var beat = @beat + 1
@@ -283,6 +293,18 @@ fn Model.play(edit self, nodes: [Node], ticks: Int) {
         }
       }
     }
+  }
+}
+
+fn Model.hold_to_cycle_end(edit self, span: Span) {
+  var end = @last_mark - (@beat % @cycle_beats()) * @ticks_per_beat
+  while end <= @now { end += @cycle_beats() * @ticks_per_beat }
+  @cycle_holds.push((span, end - @now))
+  (_, ticks) = @cycle_holds.first_where(played => played.0 == span) else panic("it was just added")
+  if @notes.is_empty() {
+    @add(Sounded { sound: :rest, units: 1, span }, ticks)
+  } else {
+    @hold(ticks)
   }
 }
 
@@ -435,7 +457,7 @@ test "they agree on every text of four keys" {
 }
 
 test "they agree on every short run of the signs that begin and end a pickup" {
-  signs = `~ S | || { } =rupakam @2`.words().list()
+  signs = `~ S | || { } =rupakam @2 *`.words().list()
   start = each("", "~")
   for a in signs {
     for b in signs {
@@ -446,7 +468,7 @@ test "they agree on every short run of the signs that begin and end a pickup" {
   }
 }
 
-const keyboard: [u8] = `SR1P_,;'.()[]<>{{}}039|| x@@/~` + "\n"
+const keyboard: [u8] = `SR1P_,;'.()[]<>{{}}039|| x@@/~*` + "\n"
 
 test "careless typing still fills the phrase, however it's cut into pieces" (seed: Int) {
   var rng = random.new(seed), pieces = List<Text>()

@@ -32,7 +32,7 @@ test "a time that doesn't fit loses nothing that came before it" {
 const sizes = [1, 2, 3, 7, 1 << 31, 3_037_000_493, 1 << 62, Int.max_value() - 1, Int.max_value()]
 const counts: List<Count> = [1, 2, 7, 4_294_967_291, 4_294_967_295]
 
-const keys = `S X ^ ~ , ' x % # ( ) ) { {S} } 3 0 | || - @1 @7 $ =adi`
+const keys = `S X ^ ~ , ' x % # ( ) ) { {S} } 3 0 | || - @1 @7 $ =adi *`
 
 // Lengths, speeds and a tala that may be as large or as fine as their types allow.
 fn extreme_setup(edit rng: random.Rng) -> Setup {
