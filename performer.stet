@@ -66,6 +66,17 @@ pub spec fn Performer.follows(self, score: Score) -> Bool {
     and @groups.speeds() == score.speeds
     and @opened_in == score.opened_in
     and @position.follows(score)
+    and @has_cycle_holds(score)
+}
+
+spec fn Performer.has_cycle_holds(self, score: Score) -> Bool {
+  every from: Int {
+    if @cycle_holds.get(from) is some(length) {
+      score.first_held(from) is some(beats) and is_exactly(length, beats)
+    } else {
+      score.first_held(from) is none
+    }
+  }
 }
 
 // Whether every mark so far fell just where a metronome would put it, or a report is on its way.
@@ -136,7 +147,7 @@ pub fn Performer.play(edit self, step: Step) fails Overflow {
         score.length_of(units),
       )
     }
-    :cycle_hold => @hold_to_cycle_end(step.span)
+    :cycle_hold => @hold_to_cycle_end(step.span, proof_only(score))
     :retune(tone) => @timeline.retune(tone, step.span)
     :open(speed) => {
       @groups.open(speed, step.span, @timeline.now)
@@ -206,9 +217,14 @@ pub fn Performer.take_notices(edit self) -> List<Notice> {
 
 // A later pass of a repeat may begin elsewhere in the cycle, but has to last as long as the first.
 // So each sign's length is only worked out once.
-fn Performer.hold_to_cycle_end(edit self, sign: Span) fails Overflow {
-  length = @cycle_holds.get(sign.from) else @position.rest_of_cycle(@timeline.now)
+fn Performer.hold_to_cycle_end(edit self, sign: Span, score: ProofOnly<Score>) fails Overflow {
+  proved require @follows(score)
+  claim if succeeds { @follows(score.held_to_cycle_end(sign)) } else { @gives(score) }
+
+  length = @cycle_holds.get(sign.from) else @position.rest_of_cycle(@timeline.now, score)
+  spec beats = score.first_held(sign.from) else score.rest_of_cycle()
   @timeline.hold(length, sign)
+  proof sum_is_exact(@timeline.now, old @timeline.now, length, score.length, beats)
   @cycle_holds[sign.from] = length
   @groups.add_cycle_hold()
 }

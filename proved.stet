@@ -58,10 +58,13 @@ spec fn beats_of(steps: [Step], before: [Step], tala: Tala) -> Ratio {
   score_of(before + steps, tala).length.minus(score_of(before, tala).length)
 }
 
-// Whether the same steps would last as long after either score.
+// Whether the same notes, rests and plain holds would last as long after either score.
 spec fn go_alike(a: Score, b: Score) -> Bool {
   a.tala == b.tala and a.speeds == b.speeds and a.opened_in == b.opened_in
 }
+
+// Whether they've also fixed the same lengths for holds to the end of the cycle.
+spec fn end_alike(a: Score, b: Score) -> Bool { go_alike(a, b) and a.cycle_holds == b.cycle_holds }
 
 // Whether closing each open bracket would bring the score back to how it went before that bracket.
 spec fn nests(notation: Notation, tala: Tala) -> Bool {
@@ -118,7 +121,7 @@ proof fn passes_end_alike(
     going_back.action is :go_back(_)
 
   spec pass = notation.next_pass(opening, going_back)
-  claim go_alike(
+  claim end_alike(
     score_of(notation.steps + repeated(pass, passes), tala),
     score_of(notation.steps, tala),
   )
@@ -145,10 +148,10 @@ proof fn pass_is_like_first(
   require nests(notation, tala),
     notation.openings.last() == opening,
     going_back.action is :go_back(_)
-  require go_alike(score_of(before, tala), score_of(notation.steps, tala))
+  require end_alike(score_of(before, tala), score_of(notation.steps, tala))
 
   spec pass = notation.next_pass(opening, going_back)
-  claim go_alike(score_of(before + pass, tala), score_of(notation.steps, tala))
+  claim end_alike(score_of(before + pass, tala), score_of(notation.steps, tala))
   claim beats_of(pass, before, tala)
     .is_same_as(beats_of(notation.steps[opening.first..], notation.steps[..opening.first], tala))
 
@@ -160,14 +163,17 @@ proof fn pass_is_like_first(
 
 proof fn steps_last_alike(steps: [Step], a: [Step], b: [Step], tala: Tala) {
   require go_alike(score_of(a, tala), score_of(b, tala))
+  require score_of(b + steps, tala).cycle_holds.is_prefix_of(score_of(a, tala).cycle_holds)
+  claim score_of(a + music_in(steps), tala).cycle_holds == score_of(a, tala).cycle_holds
   claim go_alike(score_of(a + music_in(steps), tala), score_of(b + steps, tala))
   claim beats_of(music_in(steps), a, tala).is_same_as(beats_of(steps, b, tala))
 
   if steps.last() is some(last) {
     spec rest = steps[..steps.size - 1]
-    steps_last_alike(rest, a, b, tala)
     spec (x, y) = (score_of(a + music_in(rest), tala), score_of(b + rest, tala))
     prove score_of(b + steps, tala) == y.after(last)
+    prove y.cycle_holds.is_prefix_of(y.after(last).cycle_holds)
+    steps_last_alike(rest, a, b, tala)
     prove score_of(a + music_in(steps), tala)
       == if last.action is :words(_) { x } else { x.after(last) }
     step_lasts_alike(last, score_of(a, tala).length, x, score_of(b, tala).length, y)
@@ -176,7 +182,8 @@ proof fn steps_last_alike(steps: [Step], a: [Step], b: [Step], tala: Tala) {
 
 proof fn step_lasts_alike(step: Step, a_start: Ratio, a: Score, b_start: Ratio, b: Score) {
   require go_alike(a, b), a.length.minus(a_start).is_same_as(b.length.minus(b_start))
-  claim go_alike(a.after(step), b.after(step))
+  require b.after(step).cycle_holds.is_prefix_of(a.cycle_holds)
+  claim go_alike(a.after(step), b.after(step)) and a.after(step).cycle_holds == a.cycle_holds
   claim a.after(step).length.minus(a_start).is_same_as(b.after(step).length.minus(b_start))
 
   if step.action is :strike(stroke) {
@@ -185,6 +192,12 @@ proof fn step_lasts_alike(step: Step, a_start: Ratio, a: Score, b_start: Ratio, 
 
   if step.action is :hold(units) {
     grow_alike(a_start, a.length, b_start, b.length, a.length_of(units))
+  }
+
+  if step.action == :cycle_hold {
+    spec beats = b.first_held(step.span.from) else b.rest_of_cycle()
+    prove a.first_held(step.span.from) == beats
+    grow_alike(a_start, a.length, b_start, b.length, beats)
   }
 }
 

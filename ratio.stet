@@ -85,6 +85,15 @@ pub proof fn rounds_alike(fraction: Fraction, ratio: Ratio) {
   keeps_order(ratio, exact(fraction), up - 1)
 }
 
+pub proof fn rounds_down_alike(fraction: Fraction, ratio: Ratio) {
+  require is_exactly(fraction, ratio)
+  claim fraction.numerator.floor_div(fraction.denominator) == ratio.rounded_down()
+
+  spec down = ratio.rounded_down()
+  keeps_order(ratio.times(-1), exact(fraction).times(-1), -down)
+  keeps_order(ratio.times(-1), exact(fraction).times(-1), -down - 1)
+}
+
 proof fn keeps_order(a: Ratio, b: Ratio, number: Int) {
   require a.is_same_as(b)
   claim (a.numerator <= number * a.denominator) == (b.numerator <= number * b.denominator)

@@ -93,7 +93,7 @@ spec fn Score.held(self, beats: Ratio, span: Span) -> Score {
 }
 
 // Its length is worked out when it's first played, so that the passes of a repeat last alike.
-spec fn Score.held_to_cycle_end(self, span: Span) -> Score {
+pub spec fn Score.held_to_cycle_end(self, span: Span) -> Score {
   if @first_held(span.from) is some(beats) { return @held(beats, span) }
   hold = WrittenCycleHold { from: span.from, beats: @rest_of_cycle() }
   Score { ..@held(hold.beats, span), cycle_holds: @cycle_holds + [hold] }

@@ -2,7 +2,9 @@
 // time, so it can't pad or move a note.
 
 import ./fraction { Fraction, Overflow, Positive, has_value, is_sum, whole }
-import ./ratio { compares_alike, difference_is_exact, is_exactly, rounds_alike }
+import ./ratio {
+  compares_alike, difference_is_exact, is_exactly, ratio_of, rounds_alike, rounds_down_alike,
+}
 import ./score { Score, WrittenNotice, WrongMark }
 import ./span { Span }
 import ./suspects { Suspect }
@@ -234,13 +236,21 @@ pub fn Position.check(
 
 // The time from `now` to the next end of a cycle, counting from the last mark. At the very end of
 // one, that's the whole of the next.
-pub fn Position.rest_of_cycle(self, now: Fraction) -> Positive fails Overflow {
+pub fn Position.rest_of_cycle(self, now: Fraction, score: ProofOnly<Score>) -> Positive
+    fails Overflow {
+  proved require @follows(score) and is_exactly(now, score.length)
+  claim if succeeds { is_exactly(result, score.rest_of_cycle()) }
+
   written = now.minus(@last_mark)
+  proof difference_is_exact(now, @last_mark, written, score.length, score.last_mark)
+  proof rounds_down_alike(written, score.stretch())
   (due, cycle_beats) = (beats_in(@sections[@section..]), beats_in(@sections))
   beats_done = written.numerator.floor_div(written.denominator)
   more_cycles = if beats_done >= due { (beats_done - due) / cycle_beats + 1 } else { 0 }
   end = Int.of(due + i128(more_cycles) * cycle_beats) else fail Overflow {}
-  whole(end).minus(written)
+  rest = whole(end).minus(written)
+  proof difference_is_exact(whole(end), written, rest, ratio_of(end), score.stretch())
+  rest
 }
 
 // Ends the pickup at `now`. It's only wrong if it's longer than a whole cycle.
