@@ -4,9 +4,10 @@
 import ./notation { Notation, Opening, music_in, notation_of, repeated }
 import ./parser { Step }
 import ./pitches { Pitch }
-import ./ratio { Ratio, grow_alike }
+import ./ratio { Ratio, grow_alike, reaches, rest_rounds_up, stays_after }
 import ./scanner { Token }
 import ./score { Score, score_of }
+import ./span { Span }
 import ./tala { Tala }
 
 // Every pass of a repeat lasts exactly as long as its first. `tokens` are all that's written before
@@ -51,6 +52,38 @@ pub proof fn unfinished_pickup_is_reported(tokens: [Token], pitches: [Pitch], ta
   }
 
   only_marked_pickups(tokens, pitches, tala)
+}
+
+// Without a hold to the end of the cycle, the notes are the same in any tala, so none was stretched
+// or added to fill a cycle.
+pub proof fn only_cycle_holds_fill(tokens: [Token], pitches: [Pitch], tala: Tala, other: Tala) {
+  spec steps = notation_of(tokens, pitches).steps
+
+  require every token in tokens { token.meaning != :cycle_hold }
+  require other.notes_per_beat == tala.notes_per_beat
+
+  claim sound_alike(score_of(steps, tala), score_of(steps, other))
+
+  only_written_cycle_holds(tokens, pitches)
+  talas_sound_alike(steps, tala, other)
+}
+
+// When a hold to the end of the cycle is first played, it takes some time but no more than a cycle,
+// and the phrase could end there with nothing more to report.
+pub proof fn cycle_hold_ends_cycle(steps: [Step], tala: Tala, sign: Span, end: Span) {
+  spec before = score_of(steps, tala)
+  spec held = before.after(Step { action: :cycle_hold, span: sign })
+  spec beats = before.rest_of_cycle()
+
+  require before.first_held(sign.from) is none
+
+  claim held.length == before.length.plus(beats)
+  claim 0 < beats.rounded_up() <= before.tala.sections.sum()
+  claim held.marked(:phrase, end).wrong_marks == before.wrong_marks
+
+  time_runs_forward(steps, tala)
+  rest_is_within_cycle(before)
+  rest_ends_cycle(before, held, end)
 }
 
 // How long these steps last, when they're played after those.
@@ -318,4 +351,118 @@ proof fn cycles_count_up(before: [Step], steps: [Step], tala: Tala) {
   claim score_of(before + steps, tala).cycle >= score_of(before, tala).cycle
 
   if steps.size > 0 { cycles_count_up(before, steps[..steps.size - 1], tala) }
+}
+
+spec fn has_no_cycle_hold(steps: [Step]) -> Bool {
+  every step in steps { step.action != :cycle_hold }
+}
+
+proof fn only_written_cycle_holds(tokens: [Token], pitches: [Pitch]) {
+  require every token in tokens { token.meaning != :cycle_hold }
+  claim has_no_cycle_hold(notation_of(tokens, pitches).steps)
+
+  if tokens.last() is some(last) {
+    only_written_cycle_holds(tokens[..tokens.size - 1], pitches)
+    token_adds_no_cycle_hold(notation_of(tokens[..tokens.size - 1], pitches), last)
+  }
+}
+
+proof fn token_adds_no_cycle_hold(notation: Notation, token: Token) {
+  require has_no_cycle_hold(notation.steps), token.meaning != :cycle_hold
+  claim has_no_cycle_hold(notation.after(token).steps)
+
+  if token.meaning == :repeat_end and notation.openings.last() is some(opening) {
+    spec count = token.tail.to_int() else 2
+    spec pass = notation.next_pass(opening, Step { action: :go_back(count), span: token.span })
+    passes_have_no_cycle_hold(pass, count - 1)
+  }
+}
+
+proof fn passes_have_no_cycle_hold(pass: [Step], passes: Int) {
+  require has_no_cycle_hold(pass)
+  claim has_no_cycle_hold(repeated(pass, passes))
+
+  if passes > 0 { passes_have_no_cycle_hold(pass, passes - 1) }
+}
+
+// Whether they have the same notes so far, and the same speeds and nadais to go on with.
+spec fn sound_alike(a: Score, b: Score) -> Bool {
+  a.notes == b.notes
+    and a.length == b.length
+    and a.speeds == b.speeds
+    and a.tala.notes_per_beat == b.tala.notes_per_beat
+    and a.opened_in.size == b.opened_in.size
+    and every depth, tala in a.opened_in {
+      tala.notes_per_beat == b.opened_in[depth].notes_per_beat
+    }
+}
+
+proof fn talas_sound_alike(steps: [Step], tala: Tala, other: Tala) {
+  require has_no_cycle_hold(steps), other.notes_per_beat == tala.notes_per_beat
+  claim sound_alike(score_of(steps, tala), score_of(steps, other))
+
+  if steps.last() is some(last) {
+    spec rest = steps[..steps.size - 1]
+    talas_sound_alike(rest, tala, other)
+    step_sounds_alike(last, score_of(rest, tala), score_of(rest, other))
+  }
+}
+
+proof fn step_sounds_alike(step: Step, a: Score, b: Score) {
+  require sound_alike(a, b), step.action != :cycle_hold
+  claim sound_alike(a.after(step), b.after(step))
+}
+
+// Whether the last mark isn't still to come, and no hold could go back before it.
+spec fn runs_forward(score: Score) -> Bool {
+  score.stretch().numerator >= 0 and every hold in score.cycle_holds { hold.beats.numerator > 0 }
+}
+
+proof fn time_runs_forward(steps: [Step], tala: Tala) {
+  claim runs_forward(score_of(steps, tala))
+
+  if steps.last() is some(last) {
+    time_runs_forward(steps[..steps.size - 1], tala)
+    step_runs_forward(last, score_of(steps[..steps.size - 1], tala))
+  }
+}
+
+proof fn step_runs_forward(step: Step, score: Score) {
+  require runs_forward(score)
+  claim runs_forward(score.after(step))
+
+  rest_is_within_cycle(score)
+  spec beats = match step.action {
+    :strike(stroke) => score.length_of(stroke.units)
+    :hold(units) => score.length_of(units)
+    else => score.first_held(step.span.from) else score.rest_of_cycle()
+  }
+
+  prove beats.numerator > 0
+  stays_after(score.last_mark, score.length, beats)
+}
+
+proof fn rest_is_within_cycle(score: Score) {
+  require score.stretch().numerator >= 0
+  claim 0 < score.rest_of_cycle().rounded_up() <= score.tala.sections.sum()
+
+  spec (due, cycle) = (score.tala.sections[score.section..].sum(), score.tala.sections.sum())
+  spec end = due + score.cycle_ends_reached(due) * cycle
+  prove 0 < end - score.stretch().rounded_down() <= cycle
+  rest_rounds_up(end, score.stretch())
+}
+
+proof fn rest_ends_cycle(before: Score, held: Score, end: Span) {
+  require held.length == before.length.plus(before.rest_of_cycle())
+  require held.last_mark == before.last_mark,
+    held.section == before.section,
+    held.tala == before.tala
+  claim held.marked(:phrase, end).wrong_marks == held.wrong_marks
+
+  spec sections = before.tala.sections
+  spec due = sections[before.section..].sum()
+  spec beats = due + before.cycle_ends_reached(due) * sections.sum()
+  reaches(before.last_mark, before.length, beats)
+  prove held.stretch().rounded_up() == beats
+  prove held.cycles_run_on(:phrase, due) == before.cycle_ends_reached(due)
 }

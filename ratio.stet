@@ -70,6 +70,21 @@ pub proof fn grow_alike(
   claim end.plus(more).minus(start).is_same_as(other_end.plus(more).minus(other_start))
 }
 
+pub proof fn stays_after(start: Ratio, end: Ratio, more: Ratio) {
+  require end.minus(start).numerator >= 0, more.numerator > 0
+  claim end.plus(more).minus(start).numerator >= 0
+}
+
+// A stretch has this many beats, once what it lacks is added to its end.
+pub proof fn reaches(start: Ratio, end: Ratio, beats: Int) {
+  spec longer = end.plus(ratio_of(beats).minus(end.minus(start))).minus(start)
+  claim longer.is_same_as(ratio_of(beats)) and longer.rounded_up() == beats
+}
+
+pub proof fn rest_rounds_up(total: Int, part: Ratio) {
+  claim ratio_of(total).minus(part).rounded_up() == total - part.rounded_down()
+}
+
 // Equal numbers compare with whole numbers in the same way.
 pub proof fn compares_alike(fraction: Fraction, ratio: Ratio, number: Int) {
   require is_exactly(fraction, ratio)

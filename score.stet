@@ -132,11 +132,14 @@ pub spec fn Score.stretch(self) -> Ratio { @length.minus(@last_mark) }
 
 // The time until the first end of a cycle that's still to come, counting from the last mark.
 pub spec fn Score.rest_of_cycle(self) -> Ratio {
-  (sections, written) = (@tala.sections, @stretch())
-  due = sections[@section..].sum()
-  overrun = written.rounded_down() - due
-  more_cycles = if overrun >= 0 { overrun / max(sections.sum(), 1) + 1 } else { 0 }
-  ratio_of(due + more_cycles * sections.sum()).minus(written)
+  due = @tala.sections[@section..].sum()
+  ratio_of(due + @cycle_ends_reached(due) * @tala.sections.sum()).minus(@stretch())
+}
+
+// How many ends of cycles the stretch has reached, if the first was due after this many beats.
+pub spec fn Score.cycle_ends_reached(self, due: Int) -> Int {
+  overrun = @stretch().rounded_down() - due
+  if overrun >= 0 { overrun / max(@tala.sections.sum(), 1) + 1 } else { 0 }
 }
 
 pub spec fn Score.marked(self, ending: Ending, mark: Span) -> Score {
@@ -208,6 +211,8 @@ pub spec fn note_length(speeds: [Positive], notes_per_beat: Count) -> Ratio {
 
 // The same, counted in plain notes.
 pub spec fn in_plain_notes(speeds: [Positive]) -> Ratio {
+  claim result.numerator > 0
+
   speed = speeds.last() else return ratio_of(1)
   outside = in_plain_notes(speeds[..speeds.size - 1])
   Ratio {
