@@ -49,6 +49,16 @@ fn the_player_prints_notices_with_their_times() {
 }
 
 #[test]
+fn the_editor_spells_a_hold_to_the_end_of_the_cycle() {
+    let mut setup = player::setup(4).unwrap();
+    setup.signs.push(Sign { spelling: "…".into(), meaning: Meaning::CycleHold });
+    let mut reader = Reader::new(&setup).unwrap();
+    assert_eq!(reader.push("S P … ||").unwrap().notes.len(), 1);
+    let last = reader.finish().unwrap();
+    assert_eq!((last.notes[0].length, last.mismatches.len()), (ratio(31, 4), 0));
+}
+
+#[test]
 fn the_player_points_to_a_slip() {
     let expected = "\
 at 0 for 3: key 60

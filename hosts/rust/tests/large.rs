@@ -45,6 +45,22 @@ fn a_long_sheet_keeps_time_through_its_nadais_and_talas() {
 }
 
 #[test]
+fn a_long_sheet_of_karvais_keeps_time() {
+    let (code, printed) = run_player("@3 S (R G) * || {_ * ||}3 P;;;;;, | D *||\n".repeat(20_000));
+    assert_eq!(code, Some(0));
+    assert!(printed.ends_with("at 799996 for 4: key 69\nlength 800000\n"));
+}
+
+#[test]
+fn a_repeated_karvai_reaches_the_default_limit_and_no_further() {
+    // Each pass after the first adds a note, its hold and 2 brackets.
+    let (code, printed) = run_player("{S *}250001".into());
+    assert_eq!(code, Some(0));
+    assert!(printed.ends_with("at 2000000 for 8: key 60\nlength 2000008\n"));
+    assert_eq!(run_player("{S *}250002".into()).0, Some(2));
+}
+
+#[test]
 fn a_nadai_sign_costs_no_more_inside_deep_brackets() {
     let (_, printed) =
         run_player("{".repeat(100_000) + &"@2 , @3 , ".repeat(48_000) + &"}1".repeat(100_000));
