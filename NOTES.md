@@ -7,7 +7,7 @@
   1 short. Should rule 8 give way for a `*`?
 - **May two `*` in one pass trade time?** We assume not. Worked out afresh, the notes of
   `S S {R * | G *}` would last 6 and 4, and then 8 and 2, which meets rule 8 by chance. We play 6 and
-  4 twice. It takes a `|` between the two that's reported as wrong anyway.
+  4 twice. This only comes up with a `|` between the two that would be wrong in some pass.
 
 ## Rules that must always hold
 1. My notes and rests add up exactly to the phrase's length, with no gap, overlap or rounding.

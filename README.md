@@ -117,6 +117,7 @@ the rules for each.
 | `S R G M P D N`, or `R1`…`R3`, `G1`…`G3`, `M1`, `M2`, `D1`…`D3`, `N1`…`N3` | A note, whose pitch is looked up by that name |
 | `S'`, `N.`, `S''` | An octave up, an octave down, two up |
 | `,` and `;` | Holding the note or rest before for one more note, or for two |
+| `*` | Holding it until the next end of a cycle, at any speed and nadai. In a later pass of a repeat, it lasts as long as in the first |
 | `_` | A rest |
 | `(S R)`, `[S R G]`, `<S>` | Double speed, three in the time of two, half speed. They nest |
 | `{S R}`, `{S R}3` | Playing twice, or that many times in all. They nest, and each pass begins in the first one's nadai and tala |
@@ -141,6 +142,11 @@ every setup and text, however it's cut into pieces, unless the reader stops or a
 - **Each has the table's pitch for its own swara and octave.** It's only unpitched if the table has
   no such row, and a table with two is refused.
 - **Nothing is padded.** The phrase is exactly as long as its written notes, rests and holds.
+- **Only a `*` fills out a cycle.** Without one, the notes and their times would be the same whatever
+  tala the phrase began in.
+- **A `*` reaches the next end of a cycle when it's first played,** counting from the last mark. It
+  takes some time but no more than a cycle, and the phrase could end there with no further mismatch.
+  In a later pass it lasts as long again, wherever that ends. Written in a pickup, it's only a slip.
 - **The notes and rests fill the phrase exactly.** The first starts at 0, each has a length above 0
   and starts where the one before ends, and the last ends at the phrase's length. Nothing is rounded.
 - **`push` keeps back just the newest note that it has read,** which a hold could still make longer.
@@ -163,7 +169,8 @@ every setup and text, however it's cut into pieces, unless the reader stops or a
 ## What's only tested
 - **Where the text is cut into signs:** that the longest is read, that a count is all of its digits,
   that words take all of their line, and the lines and bytes in a span, including where a short last
-  cycle is pointed out. The proofs take the scanner's word for those.
+  cycle is pointed out. The proofs take the scanner's word for those, and tell one `*` from another
+  by its span.
 - **That typing gives the same as pasting,** which rests on that. The tests of the whole reader
   compare the two, up to and including a stop.
 - **When the reader stops,** and that it gives all that came before. A reader that always stopped
@@ -171,13 +178,13 @@ every setup and text, however it's cut into pieces, unless the reader stops or a
 - **That no call panics.** Some indexes and sums are checked at run time, as is that the parser only
   closes a bracket that's open and only retunes a note that's there.
 - **That taking out words changes no guess at a group, and no stop.** NOTES.md has one exception.
-- The guess at the group, that times are in their lowest terms, the standard signs, and the wording
-  of reports.
+- The guess at the group, including that there's none for a stretch with a `*`, that times are in
+  their lowest terms, the standard signs, and the wording of reports.
 
 The two definitions could be wrong themselves. So proved.stet proves from them the rules above on
-passes, on reading words as white space and on an unfinished pickup, and tests/model.tests compares
-the reader with a separate model, on well-formed and careless text under made-up signs, speeds, tables
-and talas.
+passes, on `*` and the end of the cycle, on reading words as white space and on an unfinished pickup,
+and tests/model.tests compares the reader with a separate model, on well-formed and careless text
+under made-up signs, speeds, tables and talas.
 tests/guesses.tests checks the guess against slips that it planted, and by following its advice.
 tests/stops.tests tries lengths and speeds at the limits of their types, and test/hosts.sh runs the
 Rust caller's tests.
