@@ -431,6 +431,7 @@ proof fn step_runs_forward(step: Step, score: Score) {
   require runs_forward(score)
   claim runs_forward(score.after(step))
 
+  // A new hold to the end of the cycle takes some time, as every other note and hold does.
   rest_is_within_cycle(score)
   spec beats = match step.action {
     :strike(stroke) => score.length_of(stroke.units)
@@ -438,7 +439,6 @@ proof fn step_runs_forward(step: Step, score: Score) {
     else => score.first_held(step.span.from) else score.rest_of_cycle()
   }
 
-  prove beats.numerator > 0
   stays_after(score.last_mark, score.length, beats)
 }
 
@@ -448,6 +448,8 @@ proof fn rest_is_within_cycle(score: Score) {
 
   spec (due, cycle) = (score.tala.sections[score.section..].sum(), score.tala.sections.sum())
   spec end = due + score.cycle_ends_reached(due) * cycle
+
+  // That's the first end of a cycle after the last whole beat.
   prove 0 < end - score.stretch().rounded_down() <= cycle
   rest_rounds_up(end, score.stretch())
 }

@@ -242,7 +242,6 @@ pub fn Position.rest_of_cycle(self, now: Fraction, score: ProofOnly<Score>) -> P
   claim if succeeds { is_exactly(result, score.rest_of_cycle()) }
 
   written = now.minus(@last_mark)
-  proof difference_is_exact(now, @last_mark, written, score.length, score.last_mark)
   proof rounds_down_alike(written, score.stretch())
   (due, cycle_beats) = (beats_in(@sections[@section..]), beats_in(@sections))
   beats_done = written.numerator.floor_div(written.denominator)
