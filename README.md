@@ -129,40 +129,42 @@ the rules for each.
 | `-` and white space | Nothing |
 
 ## What's proved
-Two plain definitions, which never run, say what a phrase means: notation.stet for its signs, and
-score.stet for its times and marks. `push` and `finish` are proved to give just what those say, for
-every setup and text, however it's cut into pieces, unless the reader stops or a call panics.
+These rules hold for every setup and text, unless the reader stops or a call panics. They start from
+the signs that the reader finds. That it cuts the text into the right signs is only tested, and so is
+that typing gives the same as pasting.
 
 - **Nothing that's typed is dropped.** The signs that are found spell out the whole text, each with
   the arranger's meaning. Each one is played, is reported, or is one that he has said to ignore, like
   white space. Every slip reaches the editor once, and nothing else is called a slip.
 - **The notes are the ones that were written,** in order, with their octave marks, holds, speeds,
   nadais and repeats.
+- **Each note has the table's pitch for its own swara and octave.** It's only unpitched if the table
+  has no such row, and a table with two is refused.
 - **Every pass of a repeat lasts exactly as long as its first,** whatever signs are in it.
-- **Each has the table's pitch for its own swara and octave.** It's only unpitched if the table has
-  no such row, and a table with two is refused.
-- **Nothing is padded.** The phrase is exactly as long as its written notes, rests and holds.
-- **Only a `*` fills out a cycle.** Without one, the notes and their times would be the same whatever
-  tala the phrase began in.
-- **A `*` reaches the next end of a cycle when it's first played,** counting from the last mark. It
-  takes some time but no more than a cycle, and the phrase could end there with no further mismatch.
-  In a later pass it lasts as long again, wherever that ends. Written in a pickup, it's only a slip.
 - **The notes and rests fill the phrase exactly.** The first starts at 0, each has a length above 0
   and starts where the one before ends, and the last ends at the phrase's length. Nothing is rounded.
+- **Nothing is padded.** The phrase is exactly as long as its written notes, rests and holds.
+- **Only a `*` fills out a cycle.** Without one, the notes and their times would be the same if the
+  phrase began in another tala, at the same nadai.
+- **A `*` reaches the next end of a cycle when it's first played,** counting from the last mark. It
+  takes some time, but no more than a cycle. In a later pass of a repeat it lasts as long again, so
+  it may end in mid-cycle, which isn't itself reported. Written in a pickup, it's only a slip.
 - **`push` keeps back just the newest note that it has read,** which a hold could still make longer.
-  It reads all of the text but an end that the next key could change, such as `R`, which may become
-  `R2`, a repeat's count, or words whose line hasn't ended. So `S R` gives its `S` one key later.
+  It also waits to read an ending that the next key could change: an `R` that may become `R2`, a
+  repeat's count, or words whose line hasn't ended. So `S R` gives its `S` one key later.
 - **Words are given once,** with their time and without the white space around them, and never run
   past the end of their line. Reading them as white space would change no note, time, notice or slip,
   and no mismatch's figures.
-- **There's one notice for each tala sign that's played and for the end of a pickup,** with its time
-  and sections, and no other. A closing bracket that goes back to other sections is such a sign.
-- **Every written mark is checked.** The editor gets a mismatch for each stretch that isn't as long
-  as the tala says, for a pickup that's longer than a cycle and for a short last cycle, with the right
-  mark, cycle number and gap, and gets no other.
-- **Only a marked pickup may be short.** If there's no mismatch, each notice and the end of the phrase
-  come a whole number of cycles after the notice before, or the start, unless they end the pickup. A
-  phrase that ends in its pickup always has a slip.
+- **There's one notice each time a tala sign is played or a pickup ends,** with its time and sections,
+  and no other. A repeat that goes back to another tala counts as a tala sign.
+- **Every written mark is checked.** The editor gets a mismatch, with the right mark, cycle number and
+  gap, wherever the time since the last mark isn't what the tala says. A mark straight after another
+  just restates it, unless it ends the cycle early. The only other mismatches are for a pickup that's
+  longer than a cycle, and for a short last cycle.
+- **The end of the phrase is only checked for being short.** With no closing mark, a whole cycle too
+  many isn't reported, and a little too much is reported as a next cycle that's short.
+- **Only a marked pickup may be short.** If there's no mismatch, then apart from the pickup, each tala
+  lasts a whole number of its cycles. A phrase that ends in its pickup always has a slip.
 - **A stop is never hidden.** The `push` that stops says so, and every later call fails. The notes,
   words, notices and mismatches that were given are still right for the part that was played.
 
@@ -178,13 +180,14 @@ every setup and text, however it's cut into pieces, unless the reader stops or a
 - **That no call panics.** Some indexes and sums are checked at run time, as is that the parser only
   closes a bracket that's open and only retunes a note that's there.
 - **That taking out words changes no guess at a group, and no stop.** NOTES.md has one exception.
-- The guess at the group, including that there's none for a stretch with a `*`, that times are in
-  their lowest terms, the standard signs, and the wording of reports.
+- **The guess at the group,** including that there's none for a stretch with a `*`.
+- That times are in their lowest terms, the standard signs, and the wording of reports.
 
-The two definitions could be wrong themselves. So proved.stet proves from them the rules above on
-passes, on `*` and the end of the cycle, on reading words as white space and on an unfinished pickup,
-and tests/model.tests compares the reader with a separate model, on well-formed and careless text
-under made-up signs, speeds, tables and talas.
+The proofs show that `push` and `finish` follow two plain definitions of what a phrase means:
+notation.stet for its signs, and score.stet for its times and marks. Those could be wrong themselves.
+So proved.stet proves from them the rules above on passes, on `*`, on reading words as white space
+and on an unfinished pickup. And tests/model.tests compares the reader with a separate model, on
+well-formed and careless text under made-up signs, speeds, tables and talas.
 tests/guesses.tests checks the guess against slips that it planted, and by following its advice.
 tests/stops.tests tries lengths and speeds at the limits of their types, and test/hosts.sh runs the
 Rust caller's tests.
