@@ -1,13 +1,7 @@
 # Notes
 
 ## Open questions
-- **How long is a `*` in a later pass of a repeat?** The ticket holds it to the end of the cycle, but
-  then the passes of `S {R *}` would last 7 and 8, against rule 8. We keep that rule: a `*` lasts as
-  long as it did when it was first played. So R lasts 7 both times, and the last cycle is reported as
-  1 short. Should rule 8 give way for a `*`?
-- **May two `*` in one pass trade time?** We assume not. Worked out afresh, the notes of
-  `S S {R * | G *}` would last 6 and 4, and then 8 and 2, which meets rule 8 by chance. We play 6 and
-  4 twice. This only comes up with a `|` between the two that would be wrong in some pass.
+None.
 
 ## Rules that must always hold
 1. My notes and rests add up exactly to the phrase's length, with no gap, overlap or rounding.
@@ -70,7 +64,9 @@
 - That end is counted from the last written mark, under the tala in force, and on through whole
   cycles if need be. An earlier wrong stretch isn't made up for.
 - It always takes some time. Exactly at the end of a cycle, it holds for the whole of the next one.
-- In a later pass of a repeat it lasts as long as it did in the first, wherever that ends.
+- In a later pass of a repeat it lasts as long as it did in the first, wherever that ends. So in
+  `S {R *}`, R lasts 7 both times, and the last cycle is reported as 1 short.
+- Two in one pass never trade time. The notes of `S S {R * | G *}` last 6 and 4 in both passes.
 - It isn't a mark. Marks after it are checked as ever, and more holds may follow it.
 - No group is blamed for a stretch in which it's played.
 - Written in a pickup, it's a slip, and takes no time in any pass.
