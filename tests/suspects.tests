@@ -189,3 +189,28 @@ test "a group that's too fine to reckon with doesn't stop the notes" {
   reading = read("@S R G M P)", setup)
   expect reading.notes.size == 5 and reading.mismatches[0].suspect?.reason == :uneven
 }
+
+// Each mismatch's beats, with the group that's blamed for it and why.
+fn reported(text: Str, setup: Setup = plain_setup()) -> List<Text> {
+  reading = read(text, setup)
+  expect reading.problems.is_empty()
+  reading.mismatches.map(mismatch => {
+    guess = mismatch.suspect.map(one => "{written_at(text, one.group)} {one.reason}")
+    "{mismatch.written} of {mismatch.expected}: {guess else "no group"}"
+  })
+}
+
+test "a repeat isn't blamed for the notes of a group inside it" {
+  guess = "(S R G M P D N S R G) this group may have 2 notes too many"
+  expect reported(`{(S R G M P D N S R G)} ||`) == ["10 of 8: {guess}"]
+  expect reported(`{(S R G M P D N S R G) | P D | N S ||}3`) == List.filled(3, "5 of 4: {guess}")
+}
+
+test "in double brackets, the outer pair is only blamed for notes of its own" {
+  expect reported("S R ((S R G M P D N S R G)) | P D | N S ||")
+    == ["9/2 of 4: (S R G M P D N S R G) this group may have 2 notes too many"]
+  expect reported("((S R G M P D N S R G M P D N)) | P D | N S ||")
+    == ["7/2 of 4: (S R G M P D N S R G M P D N) this group may lack 2 notes"]
+  expect reported("S R (G M P (D N S R)) | P D | N S ||")
+    == ["9/2 of 4: (G M P (D N S R)) this group may have 1 note too many"]
+}
