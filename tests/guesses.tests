@@ -3,9 +3,10 @@
 
 import random
 
-import ../fraction { whole }
+import ../fraction { Fraction, whole }
 import ../sargam { Reading, Setup }
 import ../signs { Group, Sign, standard_signs }
+import ../suspects { Reason }
 import ../tala { Count, Mismatch }
 import ./helpers { plain_setup, read, read_pieces }
 import ./made_up { made_up_phrase }
@@ -148,5 +149,98 @@ test "it does so too where the line's first mark is inside brackets" (seed: Int)
     }
 
     expect_advice_mends(words.join(" ") + " ||", plain_setup())
+  }
+}
+
+// A phrase with marks, at a nadai of its own.
+fn made_up_marked_words(edit rng: random.Rng) -> List<Text> {
+  text = made_up_phrase(edit rng, standard_signs(), has_marks: true, depth: 1)
+  "@{1 + rng.below(3)} {text}".words().map(word => "{word}")
+}
+
+// The position of the word that begins at this byte.
+fn word_at(words: [Text], from: Int) -> Int { words.join(" ")[..from].count(" ") }
+
+// When each stretch begins, and when the last one ends. A tala sign gives a notice of its time.
+fn stretch_times(words: [Text]) -> List<Fraction> {
+  reading = read_words(words.map(word => if word is "|" | "||" { "=adi" } else { word }))
+  [whole(0)] + reading.notices.map(notice => notice.time) + [reading.length]
+}
+
+// The position of each note, rest or hold that's played in the stretch. A `;` is there twice.
+fn played_in(words: [Text], mismatch: Mismatch) -> List<Int> {
+  struck = words.map(word => word.replace(";", "SS").replace(",", "S"))
+  end = mismatch.start.plus(mismatch.written)
+  read_words(struck).notes
+    .filter(note => not note.start.is_less_than(mismatch.start) and note.start.is_less_than(end))
+    .map(note => note.span.from)
+    .sorted()
+    .chunks_by(from => from)
+    .map(passes => word_at(struck, passes[0]))
+}
+
+// The position of the bracket that closes the one at `opener`.
+fn closer_of(words: [Text], opener: Int) -> Int {
+  var closer = opener
+  while not is_balanced(words[opener..=closer]) { closer += 1 }
+  closer
+}
+
+fn replaced(take words: List<Text>, at: Int, word: Str) -> List<Text> {
+  words[at] = word
+  words
+}
+
+fn without_notes(take words: List<Text>, positions: [Int]) -> List<Text> {
+  for at in positions {
+    words[at] = if words[at] == ";" { "," } else { "" }
+  }
+
+  words
+}
+
+// Whether changing `typed` to `mended` makes the mismatch's stretch as long as it should be.
+fn mends(typed: [Text], mended: [Text], mismatch: Mismatch) -> Bool {
+  at = stretch_times(typed).find_last_where(time => time == mismatch.start)
+    else panic("it begins at a mark")
+  times = stretch_times(mended)
+  times[at + 1].minus(times[at]) == whole(mismatch.expected)
+}
+
+test "a count of notes can be followed among the group's own notes in that stretch" (seed: Int) {
+  var rng = random.new(seed)
+  for _ in 0..5 {
+    words = made_up_marked_words(edit rng)
+    for mismatch in read_words(words).mismatches.first_items(8) {
+      suspect = mismatch.suspect else continue
+      opener = word_at(words, suspect.group.from)
+      closer = closer_of(words, opener)
+      var own = played_in(words, mismatch)
+        .filter(at => opener < at < closer and is_balanced(words[opener + 1..at]))
+      rng.shuffle(edit own)
+      if suspect.reason is :extra_notes(count) {
+        expect own.size >= count and mends(words, without_notes(words, own[..count]), mismatch)
+      }
+
+      if suspect.reason is :missing_notes(count) {
+        expect own.first() is some(at)
+          and mends(words, replaced(words, at, words[at] + ",".repeat(count)), mismatch)
+      }
+    }
+  }
+}
+
+// Each mismatch's guess, with the position of the word that opens its group.
+fn guesses_in(words: [Text]) -> List<(Int, Reason)?> {
+  read_words(words).mismatches
+    .map(mismatch => mismatch.suspect.map(one => (word_at(words, one.group.from), one.reason)))
+}
+
+test "a repeat around whole cycles changes no guess" (seed: Int) {
+  var rng = random.new(seed)
+  for _ in 0..10 {
+    cycles = made_up_marked_words(edit rng) + ["||"]
+    once = guesses_in(["-"] + cycles)
+    expect guesses_in([`{`] + cycles + [`}3`]) == once + once + once
   }
 }
