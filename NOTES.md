@@ -14,6 +14,8 @@ None.
 6. Nothing that I type is dropped without a report.
 7. Taking out my words changes no note, time or report, apart from places in the text.
 8. Every pass of a repeat lasts exactly as long as its first.
+9. A count of notes is always one that I could follow, in that group itself, to make that stretch
+   right.
 
 ## Other rules
 - Where two signs fit, the longer is read. So `R` waits for the next key, which may make it `R2`,
@@ -46,6 +48,9 @@ None.
   makes an uneven group even. If neither plain notes nor one group would explain a mismatch, the
   first uneven group is blamed, or none. Plain notes only explain a long stretch if it has that many
   notes, rests or holds at the plain speed.
+- A group's own notes are the notes, rests and holds that are written directly in it and played in
+  that stretch, with `;` as two. It needs at least one to lack any, and enough to lose the extra ones.
+- A repeat around whole cycles and their `||` changes no guess.
 - A bracket is likelier than one plain note: `S (R G) M |` is a beat short, and `(R G)` is blamed. A
   bracket that's never closed gets no more weight than any other slip.
 - The guess goes by its stretch's nadai. If the stretch's notes, rests and holds aren't all at one

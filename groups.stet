@@ -25,13 +25,17 @@ pub data Tally {
   // How many times it was played, and for how many beats in all.
   passes: Int = 1,
   length: Fraction,
+  // How many notes, rests and holds are written directly in the group and played in this stretch.
+  // Each counts once, however often it's played.
+  own_notes: i128,
   // When this part ends, and the times at which it could have been closed instead.
   end: Fraction,
   closings: List<Fraction>,
 }
 
-// Where a note, a rest, a hold or an inner group is written, and when it began.
-data Member { from: Int, start: Fraction }
+// Where a note, a rest, a hold or an inner group is written, when it began, and how many notes it
+// counts as, which for a group is 0.
+data Member { from: Int, start: Fraction, notes: Int }
 
 data OpenGroup {
   span: Span,
@@ -128,27 +132,25 @@ pub fn Groups.add_notes(edit self, units: Units, span: Span, now: Fraction) fail
   if @unit() == plain_unit(@notes_per_beat) { @plain_played += units }
   same = StretchNadai.all_at(@notes_per_beat)
   @stretch_nadai = if @stretch_nadai == :empty or @stretch_nadai == same { same } else { :mixed }
-  @add_member(span, now)
+  @add_member(Member { from: span.from, start: now, notes: units })
 }
 
 // Call this for a hold to the end of the cycle, so that no group is blamed for its stretch.
 pub fn Groups.add_cycle_hold(edit self) { @stretch_nadai = :mixed }
 
-fn Groups.add_member(edit self, span: Span, now: Fraction) {
+fn Groups.add_member(edit self, member: Member) {
   claim @speeds() == (old self).speeds()
 
   edit group = @open_groups.last() else return
 
   // A repeat opens again for each pass, but is only written once.
-  if group.members.last()?.from != span.from {
-    group.members.push(Member { from: span.from, start: now })
-  }
+  if group.members.last()?.from != member.from { group.members.push(member) }
 }
 
 pub fn Groups.open(edit self, speed: Positive, span: Span, now: Fraction) fails Overflow {
   claim if succeeds { @speeds() == (old self).speeds() + [speed] }
 
-  @add_member(span, now)
+  @add_member(Member { from: span.from, start: now, notes: 0 })
   outside = @unit()
   unit = outside.over(speed)
   proof speeding_is_exact(unit, outside, @speeds(), speed, @notes_per_beat)
@@ -182,11 +184,20 @@ pub fn Groups.close(edit self, count: Int?, span: Span, last_mark: Fraction, now
 // notes at this nadai. Each comes before any that it's inside.
 pub fn Groups.tallies(self, last_mark: Fraction, now: Fraction, nadai: Count) -> List<Tally>
     fails Overflow {
-  var tallies = @closed.values()
+  var closed = copy @closed, open = List<Tally>()
   for group in reverse @open_groups {
-    tallies.push(Tally { ..group.tally(last_mark, now), is_cut: true })
+    var tally = Tally { ..group.tally(last_mark, now), is_cut: true }
+
+    // In a repeat, the stretch may also have the end of this group's pass before.
+    if edit closed.get((group.span.from, true)) is some(before) {
+      tally.own_notes += before.own_notes
+      before.own_notes = tally.own_notes
+    }
+
+    open.push(tally)
   }
 
+  tallies = closed.values() + open
   tallies.filter_map(tally => if tally.length.numerator > 0 { tally.at_nadai(nadai) } else { none })
 }
 
@@ -204,6 +215,7 @@ fn OpenGroup.tally(self, last_mark: Fraction, now: Fraction) -> Tally fails Over
   later = @members.partition_point(member => not start.is_less_than(member.start))
   closings = [start] + @members[later..].map(member => member.start)
   length = now.minus(start)
+  first = @members.partition_point(member => member.start.is_less_than(start))
   Tally {
     span: @span,
     speed: @speed,
@@ -211,6 +223,7 @@ fn OpenGroup.tally(self, last_mark: Fraction, now: Fraction) -> Tally fails Over
     notes_per_beat: @notes_per_beat,
     is_cut,
     length,
+    own_notes: @members[first..].sum(member => i128(member.notes)),
     end: now,
     closings,
   }

@@ -5,8 +5,8 @@ import ./fraction { Fraction, Overflow, Positive, whole }
 import ./groups { Tally }
 import ./span { Span }
 
-// Each of these but `uneven` accounts for the whole mismatch. Notes are counted at the group's own
-// speed, for each time that it's played, and may as well be holds or rests.
+// Each of these but `uneven` accounts for the whole mismatch. Notes are those that are written
+// directly in the group, and may as well be holds or rests.
 pub type Reason =
   | missing_notes(Int)
   | extra_notes(Int)
@@ -82,8 +82,10 @@ fn candidates_in(
   var explanations = List<(Reason, Int)>()
 
   // Any group can be a few notes out, so blame it only if it would take more plain notes to do the
-  // same, or as many where these make it even.
-  if note_count(excess, tally.unit.times(whole(tally.passes))) is some(notes) {
+  // same, or as many where these make it even. Extra notes have to be its own, and so does one that
+  // the missing ones would go beside.
+  if note_count(excess, tally.unit.times(whole(tally.passes))) is some(notes)
+      and tally.own_notes >= if excess.numerator > 0 { notes } else { 1 } {
     is_simpler = plain_notes is none or (plain_notes is some(plain) and notes < plain)
     reason: Reason = if excess.numerator > 0 { :extra_notes(notes) } else { :missing_notes(notes) }
     wins_tie = plain_notes == notes and becomes_even and not was_even

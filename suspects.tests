@@ -15,6 +15,7 @@ test "a group only closes late if it could have been closed at the right time" {
     notes_per_beat: 1,
     is_cut: true,
     length: beats(2),
+    own_notes: 4,
     end: beats(2),
     closings: [beats(0), beats(1, 2), beats(1), beats(3, 2)],
   }
@@ -34,6 +35,7 @@ test "a count is only blamed if all of its passes are in the stretch" {
     count: 2,
     passes: 2,
     length: beats(2),
+    own_notes: 1,
     end: beats(1),
     closings: [beats(0)],
   }

@@ -25,7 +25,8 @@ test blamed {
   "[S R] (G M) P"       => "[S R] this group may lack 1 note"
   "[S R G M] P ,"       => "[S R G M] this group may have 1 note too many"
   "((S R G) M P) D ,"   => "(S R G) this group may lack 1 note"
-  "((SR) (GM) (PD)) S," => "((SR) (GM) (PD)) this group may lack 1 note"
+  "((SR) (GM) (PD)) S," => "((SR) (GM) (PD)) this group would fit at speed 3/2"
+  "((SR) (GM) P) S,"    => "((SR) (GM) P) this group may lack 1 note"
   "(S R G) (M) (P) D"   => "(S R G) this group may lack 1 note"
 }
 
