@@ -5,7 +5,7 @@ import ../sargam { Setup }
 import ../signs { Group, Sign, standard_signs }
 import ../suspects { Reason }
 import ../tala { Count }
-import ./helpers { plain_setup, read, written_at }
+import ./helpers { mismatched, plain_setup, read, written_at }
 import ./made_up { made_up_phrase }
 
 // The group that's blamed for each mismatch, and why. A section mark is due after four beats.
@@ -214,4 +214,12 @@ test "in double brackets, the outer pair is only blamed for notes of its own" {
     == ["7/2 of 4: (S R G M P D N S R G M P D N) this group may lack 2 notes"]
   expect reported("S R (G M P (D N S R)) | P D | N S ||")
     == ["9/2 of 4: (G M P (D N S R)) this group may have 1 note too many"]
+}
+
+test "a last line that's a little long isn't told to add notes" {
+  expect reported("S R G M | P D | N (S R G)") == ["5/2 of 10: no group"]
+  expect mismatched("S R G M | P D | N (S R G)")
+    == [": cycle 2 is short by 15/2, with 5/2 of 10 beats up to here"]
+  expect reported("S R G M P D N S S R G M P D N (S)")
+    == ["31/2 of 16: (S) this group may lack 1 note"]
 }
