@@ -7,7 +7,7 @@ import ../fraction { Fraction, whole }
 import ../sargam { Reading, Setup }
 import ../signs { Group, Sign, standard_signs }
 import ../suspects { Reason }
-import ../tala { Count, Mismatch }
+import ../tala { Count, Mismatch, Tala }
 import ./helpers { plain_setup, read, read_pieces }
 import ./made_up { made_up_phrase }
 
@@ -242,5 +242,28 @@ test "a repeat around whole cycles changes no guess" (seed: Int) {
     cycles = made_up_marked_words(edit rng) + ["||"]
     once = guesses_in(["-"] + cycles)
     expect guesses_in([`{`] + cycles + [`}3`]) == once + once + once
+  }
+}
+
+test "the end of a phrase gets a guess unless it's nearer to a cycle's end that it has run past" {
+  var setup = plain_setup()
+  sections: List<Count> = each([4, 2, 2], [1, 2], [3, 2, 2], [5])
+  setup.tala = Tala { sections, notes_per_beat: each(1, 3) }
+
+  // Counted in halves of a plain note, from the start of the phrase.
+  beat = 2 * Int(setup.tala.notes_per_beat)
+  cycle = beat * sections.sum(beats => Int(beats))
+  marks = each(0..=sections.size)
+  last_mark = beat * sections[..marks].sum(beats => Int(beats))
+  before = sections[..marks].map(beats => "S".repeat(beats * beat / 2) + "|")
+  for end in last_mark + 1..3 * cycle {
+    [mismatch] =
+      read_words(before + ["(", "S".repeat(end - last_mark), ")"], setup).mismatches else continue
+    (past, lacking) = (end % cycle, cycle - end % cycle)
+    if end - past > last_mark and past < lacking {
+      expect mismatch.suspect is none
+    } else if lacking % 2 == 1 {
+      expect slips_supposed(mismatch) is some(slips) and slips <= lacking
+    }
   }
 }
