@@ -40,6 +40,8 @@ None.
 - A mark with no time since the last one just restates it, unless it's a cycle mark in mid-cycle.
 - The end of the phrase is checked against the next end of a cycle, so it's only ever short. Half a
   beat too many is a next cycle that's 15/2 short, and a whole cycle too many isn't reported.
+- If the phrase's last stretch has run past an end of a cycle, and stops nearer to that end than to
+  the next, no group is blamed. Exactly halfway, it's guessed at as a short one.
 - The group that's blamed is the one that the fewest slips would explain: notes missing or extra, the
   wrong speed or count, or a late bracket. Among equals, one that would then be even comes first,
   then one that's uneven now, and then the one that closed first. A group is even if it lasts a whole

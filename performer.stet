@@ -283,6 +283,7 @@ fn Performer.check_mark(edit self, ending: Ending, mark: Span, score: ProofOnly<
 
 fn Performer.suspect_for(self, mismatch: Mismatch) -> Suspect? fails Overflow {
   :all_at(nadai) = @groups.stretch_nadai else return none
+  if @position.has_just_overrun(mismatch) { return none }
   tallies = @groups.tallies(mismatch.start, @timeline.now, nadai)
   excess = mismatch.written.minus(whole(mismatch.expected))
   suspects.likeliest(tallies, excess, plain_unit(nadai), @groups.plain_played, @speeds)

@@ -234,6 +234,15 @@ pub fn Position.check(
   Mismatch { mark, cycle, start, expected, written, gap: try gap }
 }
 
+// Whether the stretch has run past an end of a cycle, and stops nearer to that than to the next, so
+// that it may really be long. Only the end of the phrase is ever measured against a later cycle.
+pub fn Position.has_just_overrun(self, mismatch: Mismatch) -> Bool {
+  cycle_beats = beats_in(@sections)
+  mismatch.expected > cycle_beats
+    and mismatch.gap is :short(beats)
+    and Fraction { numerator: cycle_beats, denominator: 2 }.is_less_than(beats)
+}
+
 // The time from `now` to the next end of a cycle, counting from the last mark. At the very end of
 // one, that's the whole of the next.
 pub fn Position.rest_of_cycle(self, now: Fraction, score: ProofOnly<Score>) -> Positive
