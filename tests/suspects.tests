@@ -223,3 +223,29 @@ test "a last line that's a little long isn't told to add notes" {
   expect reported("S R G M P D N S S R G M P D N (S)")
     == ["31/2 of 16: (S) this group may lack 1 note"]
 }
+
+test "the wrong kind of bracket is found though it has marks in it" {
+  group = "[S R G M P D N S | S N D P | M G R S]"
+  expect reported("{group} ||") == [
+    "16/3 of 4: [ this group would fit at speed 2",
+    "8/3 of 2: [ this group would fit at speed 2",
+    "8/3 of 2: {group} this group would fit at speed 2",
+  ]
+}
+
+test "a speed that mends one stretch gives way to one slip, and one that mends two comes first" {
+  expect reported("S R G M | [P D N S | R G M P] ||") == [
+    "8/3 of 2: [ this group may have 1 note too many",
+    "8/3 of 2: [P D N S | R G M P] this group would fit at speed 2",
+  ]
+  expect reported("((S R G M) | (P D) | (N S)) ||") == [
+    "1 of 4: (S R G M) this group would fit at speed 1/2",
+    "1/2 of 2: ( this group would fit at speed 1/2",
+    "1/2 of 2: ((S R G M) | (P D) | (N S)) this group would fit at speed 1/2",
+  ]
+}
+
+test "no speed is suggested that would spoil an earlier stretch" {
+  group = "[S R G M P D | S N D P | M G R]"
+  expect reported("{group} ||") == ["8/3 of 2: [ this group may have 1 note too many"]
+}
