@@ -1,7 +1,11 @@
 # Notes
 
 ## Open questions
-None.
+- **Do a group's earlier passes count among its earlier stretches?** A speed has to mend every earlier
+  stretch of its group, but a repeat around a cycle mustn't change a guess. We count earlier passes
+  unless a cycle has ended since the group last played.
+- **Does a speed mend a stretch that's right either way?** We assume so. It only has to keep a pickup
+  within a cycle, or leave a `*` some time, and that stretch counts towards the two.
 
 ## Rules that must always hold
 1. My notes and rests add up exactly to the phrase's length, with no gap, overlap or rounding.
@@ -57,6 +61,12 @@ None.
   bracket that's never closed gets no more weight than any other slip.
 - The guess goes by its stretch's nadai. If the stretch's notes, rests and holds aren't all at one
   nadai, no group is blamed.
+- A speed group with a mark in it may be given a speed, from the same choice as any other, if that
+  would mend this stretch and every earlier one in which the group has played. If that makes two
+  stretches or more, this guess comes first. If it's only one, it's one slip, and gives way to any
+  other guess of one slip. The end of the phrase isn't a mark.
+- In an earlier stretch, a `*` that ends its cycle is taken to make up for a change of speed, even in
+  a later pass of a repeat.
 - A group with nothing in it is never blamed, and no count is suggested for a repeat with a mark in it.
 - A bracket is only called late in a group that runs across a mark, and only if moving it back past
   whole notes, holds and inner groups would mend the stretch.

@@ -1,6 +1,7 @@
 // Keeps track of the nadai and the groups that are open, which decide how long a note lasts, and of
 // the time that each group has taken since the last mark.
 
+import ./fits { Fit, Gain, any_speed, no_speed }
 import ./fraction { Fraction, Overflow, Positive, has_value, whole }
 import ./ratio { Ratio, is_exactly }
 import ./score { in_plain_notes, note_length }
@@ -18,7 +19,7 @@ pub data Tally {
   notes_per_beat: Count,
   // Whether it began before the last mark, or is still open at this one.
   is_cut: Bool,
-  // Whether it has closed with a mark in it, even one that comes before its first note.
+  // Whether it has a mark in it, even one that comes before its first note or after its last.
   has_mark: Bool = false,
   // Its count, if it's a repeat that has closed.
   count: Int? = none,
@@ -28,6 +29,11 @@ pub data Tally {
   // How many notes, rests and holds are written directly in the group and played in this stretch.
   // Each counts once, however often it's played.
   own_notes: i128,
+  // The beats of the group's other part, if the stretch has both the end of one pass and the start
+  // of the next.
+  other_length: Fraction = whole(0),
+  // What earlier stretches ask of its speed.
+  fit: Fit = no_speed,
   // When this part ends, and the times at which it could have been closed instead.
   end: Fraction,
   closings: List<Fraction>,
@@ -46,6 +52,7 @@ data OpenGroup {
   notes_per_beat: Count,
   start: Fraction,
   marks_before: Int,
+  fit: Fit,
   // What's written directly inside it, in order.
   members: List<Member> = [],
 }
@@ -54,16 +61,26 @@ data OpenGroup {
 // no nadai, so a stretch that has one is mixed.
 pub type StretchNadai = empty | all_at(Count) | mixed
 
+pub data CycleHold { length: Positive, end: Fraction }
+
 pub type Groups {
   pub readonly notes_per_beat: Count,
   pub readonly stretch_nadai: StretchNadai = :empty,
   // How many notes of the plain length were played since the last mark, counting rests and holds.
   pub readonly plain_played: i128 = 0,
+  // The first hold to the end of the cycle since the last mark.
+  pub readonly cycle_hold: CycleHold? = none,
   marks_played: Int = 0,
+  cycle_start: Fraction = whole(0),
   // Outermost first.
   open_groups: List<OpenGroup> = [],
-  // In the order that they closed, by their place in the text and whether they're cut.
+  // The depths of those that another speed could still fit, so that a mark needn't visit the rest.
+  fitting: List<Size> = [],
+  // In the order that they closed, by their place in the text and whether they have a mark in them.
   closed: Map<(Int, Bool), Tally> = Map(),
+  // The fit of each speed group with a mark in it that has closed in this cycle, by its place in
+  // the text. A repeat's next pass goes on from it.
+  closed_fits: Map<Int, Fit> = Map(),
 }
   claim every depth, group in @open_groups {
     is_exactly(group.unit, note_length(speeds_in(@open_groups[..=depth]), group.notes_per_beat))
@@ -136,7 +153,10 @@ pub fn Groups.add_notes(edit self, units: Units, span: Span, now: Fraction) fail
 }
 
 // Call this for a hold to the end of the cycle, so that no group is blamed for its stretch.
-pub fn Groups.add_cycle_hold(edit self) { @stretch_nadai = :mixed }
+pub fn Groups.add_cycle_hold(edit self, length: Positive, end: Fraction) {
+  @stretch_nadai = :mixed
+  if @cycle_hold is none { @cycle_hold = CycleHold { length, end } }
+}
 
 fn Groups.add_member(edit self, member: Member) {
   claim @speeds() == (old self).speeds()
@@ -147,13 +167,16 @@ fn Groups.add_member(edit self, member: Member) {
   if group.members.last()?.from != member.from { group.members.push(member) }
 }
 
-pub fn Groups.open(edit self, speed: Positive, span: Span, now: Fraction) fails Overflow {
+pub fn Groups.open(edit self, speed: Positive, span: Span, now: Fraction, is_repeat: Bool = false)
+    fails Overflow {
   claim if succeeds { @speeds() == (old self).speeds() + [speed] }
 
   @add_member(Member { from: span.from, start: now, notes: 0 })
   outside = @unit()
   unit = outside.over(speed)
   proof speeding_is_exact(unit, outside, @speeds(), speed, @notes_per_beat)
+  fit = if is_repeat { no_speed } else { @closed_fits.get(span.from) else any_speed }
+  if not fit.is_ruled_out { @fitting.push(@open_groups.size) }
   @open_groups.push(OpenGroup {
     span,
     speed,
@@ -161,6 +184,7 @@ pub fn Groups.open(edit self, speed: Positive, span: Span, now: Fraction) fails 
     notes_per_beat: @notes_per_beat,
     start: now,
     marks_before: @marks_played,
+    fit,
   })
 }
 
@@ -169,9 +193,14 @@ pub fn Groups.close(edit self, count: Int?, span: Span, last_mark: Fraction, now
   claim @speeds() == (old self).speeds()[..max((old self).speeds().size - 1, 0)]
 
   group = @open_groups.pop() else panic("the parser only closes a group that it opened")
+  if @fitting.last() == @open_groups.size { _ = @fitting.pop() }
   has_mark = @marks_played > group.marks_before
+  if has_mark and count is none and now != @cycle_start {
+    @closed_fits[group.span.from] = group.fit
+  }
+
   pass = Tally { ..group.tally(last_mark, now), span: group.span.through(span), has_mark, count }
-  key = (pass.span.from, pass.is_cut)
+  key = (pass.span.from, has_mark)
   if edit @closed.get(key) is some(tally) {
     tally.length = tally.length.plus(pass.length)
     tally.passes += 1
@@ -180,18 +209,25 @@ pub fn Groups.close(edit self, count: Int?, span: Span, last_mark: Fraction, now
   }
 }
 
-// The groups that were played between the last mark and one at `now`, with the length of their
-// notes at this nadai. Each comes before any that it's inside.
-pub fn Groups.tallies(self, last_mark: Fraction, now: Fraction, nadai: Count) -> List<Tally>
-    fails Overflow {
+// The groups that were played between the last mark and `now`, with the length of their notes at
+// this nadai. Each comes before any that it's inside.
+pub fn Groups.tallies(
+  self,
+  last_mark: Fraction,
+  now: Fraction,
+  nadai: Count,
+  is_at_mark: Bool = true,
+) -> List<Tally> fails Overflow {
   var closed = copy @closed, open = List<Tally>()
   for group in reverse @open_groups {
-    var tally = Tally { ..group.tally(last_mark, now), is_cut: true }
+    has_mark = is_at_mark or @marks_played > group.marks_before
+    var tally = Tally { ..group.tally(last_mark, now), is_cut: true, has_mark }
 
     // In a repeat, the stretch may also have the end of this group's pass before.
     if edit closed.get((group.span.from, true)) is some(before) {
       tally.own_notes += before.own_notes
       before.own_notes = tally.own_notes
+      (tally.other_length, before.other_length) = (before.length, tally.length)
     }
 
     open.push(tally)
@@ -201,11 +237,65 @@ pub fn Groups.tallies(self, last_mark: Fraction, now: Fraction, nadai: Count) ->
   tallies.filter_map(tally => if tally.length.numerator > 0 { tally.at_nadai(nadai) } else { none })
 }
 
+// Adds the stretch that ends at `now` to the fit of each speed group with a mark in it.
+pub fn Groups.fit_stretch(
+  edit self,
+  last_mark: Fraction,
+  now: Fraction,
+  gain: Gain,
+  ends_cycle: Bool,
+) {
+  claim @speeds() == (old self).speeds()
+
+  for depth in @fitting {
+    group = @open_groups[depth]
+    @open_groups[depth].fit = group.fit.after(
+      @note_beats(group, last_mark, now),
+      gain,
+    ) catch Overflow(_) {
+      no_speed
+    }
+  }
+
+  @fitting.retain(depth => not @open_groups[depth].fit.is_ruled_out)
+
+  // Passes in different cycles are judged apart, so that a repeat around cycles changes no guess.
+  if ends_cycle {
+    @closed_fits.clear()
+    @cycle_start = now
+  }
+
+  for _, tally in @closed {
+    if @closed_fits.has(tally.span.from) {
+      @closed_fits[tally.span.from] = tally.fit.after(tally.length, gain) catch Overflow(_) {
+        no_speed
+      }
+    }
+  }
+}
+
+// How long the notes of an open group have lasted in this stretch, in this pass and the one before.
+// That leaves out a hold to the end of the cycle, which no speed changes.
+fn Groups.note_beats(self, group: OpenGroup, last_mark: Fraction, now: Fraction) -> Fraction
+    fails Overflow {
+  var beats = whole(0)
+  for part in [@closed.get((group.span.from, true)), group.tally(last_mark, now)] {
+    tally = part else continue
+    beats = beats.plus(tally.length)
+    if @cycle_hold is some(hold) and hold.end == tally.end and tally.length.numerator > 0 {
+      beats = beats.minus(hold.length)
+    }
+  }
+
+  beats
+}
+
 // Call this after each mark.
 pub fn Groups.clear_tallies(edit self) {
   @closed.clear()
   @stretch_nadai = :empty
   @plain_played = 0
+  @cycle_hold = none
   @marks_played += 1
 }
 
@@ -224,6 +314,7 @@ fn OpenGroup.tally(self, last_mark: Fraction, now: Fraction) -> Tally fails Over
     is_cut,
     length,
     own_notes: @members[first..].sum(member => i128(member.notes)),
+    fit: @fit,
     end: now,
     closings,
   }

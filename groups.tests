@@ -20,6 +20,7 @@ test "a pass that a mark cuts is tallied apart from the whole ones" {
   var groups = Groups.new(1)
   for start in [0, 3, 6] {
     groups.open(whole(1), at(0), whole(start))
+    if start == 0 { groups.clear_tallies() }
     groups.close(3, at(5), whole(2), whole(start + 3))
   }
 

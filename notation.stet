@@ -3,7 +3,6 @@
 
 import unicode
 
-import ./fraction { Fraction }
 import ./parser { Action, Pickup, Step, Stroke }
 import ./pitches { Pitch, Tone }
 import ./problem { Problem, Slip }
@@ -79,8 +78,7 @@ pub spec fn Notation.with_token(self, token: Token) -> Notation {
     some(:section_mark) => before.with_step(:mark(:section), span)
     some(:cycle_mark) => before.with_step(:mark(:cycle), span)
     some(:group_start(group)) => before.opened(group.end, span).with_step(:open(group.speed), span)
-    some(:repeat_start) =>
-      before.opened(none, span).with_step(:open(Fraction { numerator: 1, denominator: 1 }), span)
+    some(:repeat_start) => before.opened(none, span).with_step(:open(none), span)
     some(:group_end) => before.with_group_end(token)
     some(:repeat_end) => before.with_repeat_end(token)
     some(:nadai(notes_per_beat)) => before.with_step(:nadai(notes_per_beat), span)

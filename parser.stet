@@ -2,7 +2,7 @@
 
 import unicode
 
-import ./fraction { Positive, whole }
+import ./fraction { Positive }
 import ./notation { Notation, Opening, music_in, notation_of, repeated }
 import ./pitches { Pitch, Tone, look_up }
 import ./problem { Problem, Slip, Stopped }
@@ -20,8 +20,8 @@ pub type Action =
   | cycle_hold
   // A note is struck as soon as it's typed, and an octave mark after it then corrects its tone.
   | retune(Tone)
-  // Begins a group at this speed. Each pass of a repeat is a group at speed 1.
-  | open(Positive)
+  // Begins a group, and holds its speed unless it's a pass of a repeat, which goes at speed 1.
+  | open(Positive?)
   // Ends the innermost group, and holds its count if it's a repeat. There always is one to end.
   | close(Int?)
   // Closes a pass of a repeat with this count, and goes back to the nadai and the tala that it
@@ -306,7 +306,7 @@ fn Parser.open_repeat(edit self, span: Span) {
   recorded = @recorded.take() else []
   @brackets.push(OpenBracket { kind: :repeat(recorded.size), span })
   @recorded = recorded
-  @add(:open(whole(1)), span)
+  @add(:open(none), span)
 }
 
 fn Parser.close_repeat(edit self, token: Token, notation: ProofOnly<Notation>) fails Stopped {

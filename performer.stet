@@ -1,6 +1,7 @@
 // Plays the parser's steps onto a timeline, and checks each mark against the tala.
 
-import ./fraction { Overflow, Positive, whole }
+import ./fits { Gain }
+import ./fraction { Fraction, Overflow, Positive, whole }
 import ./groups { Groups, plain_unit }
 import ./parser { Step }
 import ./pitches { Pitch }
@@ -150,7 +151,7 @@ pub fn Performer.play(edit self, step: Step) fails Overflow {
     :cycle_hold => @hold_to_cycle_end(step.span, proof_only(score))
     :retune(tone) => @timeline.retune(tone, step.span)
     :open(speed) => {
-      @groups.open(speed, step.span, @timeline.now)
+      @groups.open(speed else whole(1), step.span, @timeline.now, is_repeat: speed is none)
       @opened_in.push(@tala())
     }
     :close(count) => _ = @close(count, step.span)
@@ -226,7 +227,7 @@ fn Performer.hold_to_cycle_end(edit self, sign: Span, score: ProofOnly<Score>) f
   @timeline.hold(length, sign)
   proof sum_is_exact(@timeline.now, old @timeline.now, length, score.length, beats)
   @cycle_holds[sign.from] = length
-  @groups.add_cycle_hold()
+  @groups.add_cycle_hold(length, @timeline.now)
 }
 
 // Ends the innermost group, and returns what was in force as it began.
@@ -266,7 +267,8 @@ fn Performer.check_mark(edit self, ending: Ending, mark: Span, score: ProofOnly<
   // Nothing is ever added to fill a cycle.
   claim identical(@timeline, old @timeline)
 
-  found = if not @position.is_in_pickup() {
+  (start, is_pickup) = (@position.last_mark, @position.is_in_pickup())
+  found = if not is_pickup {
     @position.check(ending, @timeline.now, mark, score)
   } else if ending == :cycle {
     @position.end_pickup(@timeline.now, mark, score)
@@ -275,16 +277,44 @@ fn Performer.check_mark(edit self, ending: Ending, mark: Span, score: ProofOnly<
   }
 
   if found is some(mismatch) {
-    @mismatches.push(Mismatch { ..mismatch, suspect: @suspect_for(mismatch) })
+    @mismatches.push(Mismatch { ..mismatch, suspect: @suspect_for(mismatch, ending) })
   }
 
+  // A guess is only a hint, so a stretch that's too fine to reckon with mustn't stop the notes.
+  gain = @gain_needed(start, is_pickup, found) catch Overflow(_) { :impossible }
+  @groups.fit_stretch(start, @timeline.now, gain, ends_cycle: @position.is_in_first_section())
   @groups.clear_tallies()
 }
 
-fn Performer.suspect_for(self, mismatch: Mismatch) -> Suspect? fails Overflow {
+// What would make the stretch right, once its mark has been checked.
+fn Performer.gain_needed(self, start: Fraction, is_pickup: Bool, found: Mismatch?) -> Gain
+    fails Overflow {
+  if is_pickup {
+    return :at_most(whole(@position.cycle_beats()).minus(@timeline.now.minus(start)))
+  }
+
+  lack = if found is some(mismatch) {
+    whole(mismatch.expected).minus(mismatch.written)
+  } else {
+    whole(0)
+  }
+
+  hold = @groups.cycle_hold else return :exactly(lack)
+
+  // A hold to the end of the cycle gives up whatever the notes gain, so long as it keeps some time.
+  // That only helps if it comes last, and the mark is for the end of a cycle too.
+  is_at_cycle_end = lack.to_int() is some(beats) and beats % @position.cycle_beats() == 0
+  if hold.end == @timeline.now and is_at_cycle_end and @position.is_in_first_section() {
+    :under(lack.plus(hold.length))
+  } else {
+    :impossible
+  }
+}
+
+fn Performer.suspect_for(self, mismatch: Mismatch, ending: Ending) -> Suspect? fails Overflow {
   :all_at(nadai) = @groups.stretch_nadai else return none
   if @position.has_just_overrun(mismatch) { return none }
-  tallies = @groups.tallies(mismatch.start, @timeline.now, nadai)
+  tallies = @groups.tallies(mismatch.start, @timeline.now, nadai, is_at_mark: ending != :phrase)
   excess = mismatch.written.minus(whole(mismatch.expected))
   suspects.likeliest(tallies, excess, plain_unit(nadai), @groups.plain_played, @speeds)
 }

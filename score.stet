@@ -1,7 +1,7 @@
 // What a list of steps means, written for claims and never run. The reader is proved to give just
 // this, so keep it plain, and don't have it call the code that it judges.
 
-import ./fraction { Positive }
+import ./fraction { Fraction, Positive }
 import ./parser { Step }
 import ./pitches { Tone }
 import ./ratio { Ratio, ratio_of }
@@ -53,7 +53,11 @@ pub spec fn Score.after(self, step: Step) -> Score {
     :hold(units) => @held(@length_of(units), step.span)
     :cycle_hold => @held_to_cycle_end(step.span)
     :retune(tone) => @retuned(tone, step.span)
-    :open(speed) => Score { ..self, speeds: @speeds + [speed], opened_in: @opened_in + [@tala] }
+    :open(speed) => Score {
+      ..self,
+      speeds: @speeds + [speed else Fraction { numerator: 1, denominator: 1 }],
+      opened_in: @opened_in + [@tala],
+    }
     :close(_) => @closed()
     :go_back(_) => @closed().back_in(@opened_in.last() else @tala, step.span)
     :pickup => Score { ..self, cycle: 0 }

@@ -37,7 +37,14 @@ Reason is Shown {
 }
 
 // One way to mend the stretch. `slips` is how many mistakes it supposes.
-data Candidate { suspect: Suspect, slips: Int, was_even: Bool, becomes_even: Bool }
+data Candidate {
+  suspect: Suspect,
+  slips: Int,
+  was_even: Bool,
+  becomes_even: Bool,
+  // How many stretches it mends, if it's a speed for a group with a mark in it.
+  stretches: Int = 0,
+}
 
 // `excess` is how many beats too long the stretch is, and is negative if it's short. `plain_played`
 // is how many plain notes it has, and `speeds` are those that the arranger has signs for. Returns
@@ -56,12 +63,20 @@ pub fn likeliest(
   }
 
   // A guess is only a hint, so a group that's too fine to reckon with mustn't stop the notes.
-  candidates = tallies.flat_map(tally => {
+  var candidates = tallies.flat_map(tally => {
     candidates_in(tally, excess, plain_notes, speeds) catch Overflow(_) { List<Candidate>() }
   })
 
-  // The first of equals wins, which is the innermost, and then the earliest.
-  best = candidates.min_by(one => (one.slips, not one.becomes_even, one.was_even))
+  candidates += tallies.filter_map(tally => {
+    speed_across_marks(tally, excess, speeds) catch Overflow(_) { none }
+  })
+
+  // A speed across marks comes first if it mends several stretches, and otherwise last among single
+  // slips. The first of equals wins, which is the innermost, and then the earliest.
+  best = candidates.min_by(one => {
+    (one.stretches < 2, one.slips, one.stretches == 1, not one.becomes_even, one.was_even)
+  })
+
   if best is some(candidate) { return candidate.suspect }
   if plain_notes is not none { return none }
 
@@ -98,6 +113,23 @@ fn candidates_in(
   })
 }
 
+// A group with a mark in it has one speed on both sides, so that has to suit earlier stretches too.
+fn speed_across_marks(tally: Tally, excess: Fraction, speeds: [Positive]) -> Candidate?
+    fails Overflow {
+  if not tally.has_mark or tally.fit.is_ruled_out { return none }
+  length = tally.length.plus(tally.other_length)
+  mended_length = length.minus(excess)
+  scale = mended_length.over(length)
+  if scale.numerator <= 0 or not tally.fit.allows(scale) { return none }
+  Candidate {
+    suspect: Suspect { group: tally.span, reason: try wrong_speed(tally, scale, speeds) },
+    slips: 1,
+    was_even: is_even(tally, length),
+    becomes_even: is_even(tally, mended_length),
+    stretches: tally.fit.stretches + 1,
+  }
+}
+
 // Whether each pass of the group would last a whole number of the notes around it.
 fn is_even(tally: Tally, length: Fraction) -> Bool fails Overflow {
   note_count(length, tally.unit.times(tally.speed).times(whole(tally.passes))) is not none
@@ -113,16 +145,17 @@ fn note_count(beats: Fraction, unit: Fraction) -> Int? {
 
 // Returns one mistake in the group's brackets that would explain the excess.
 fn bracket_slip(tally: Tally, excess: Fraction, speeds: [Positive]) -> Reason? fails Overflow {
-  // A change of speed or count would also change what's on the other side of a mark.
   if tally.is_cut { return late_close(tally, excess) }
-  scale = tally.length.minus(excess).over(tally.length)
-  if tally.count is some(count) {
-    // Each pass of a repeat with a mark in it is in a stretch of its own.
-    if count == 0 or tally.has_mark { return none }
-    return :wrong_count(try scale.times(whole(count)).to_int())
-  }
 
-  // The brackets may be of the wrong kind, or one pair too many or too few.
+  // A change of speed or count would also change what's on the other side of a mark.
+  if tally.has_mark { return none }
+  scale = tally.length.minus(excess).over(tally.length)
+  count = tally.count else return wrong_speed(tally, scale, speeds)
+  if count == 0 { none } else { :wrong_count(try scale.times(whole(count)).to_int()) }
+}
+
+// The brackets may be of the wrong kind, or one pair too many or too few.
+fn wrong_speed(tally: Tally, scale: Fraction, speeds: [Positive]) -> Reason? fails Overflow {
   speed = tally.speed.over(scale)
   is_writable = speed == whole(1)
     or speeds.any(known => known.is_same_as(speed) or known.times(tally.speed) == speed)

@@ -111,6 +111,10 @@ pub fn Position.begin_pickup(edit self) { @cycle = 0 }
 
 pub fn Position.is_in_pickup(self) -> Bool { @cycle == 0 }
 
+pub fn Position.is_in_first_section(self) -> Bool { @section == 0 }
+
+pub fn Position.cycle_beats(self) -> Int { beats_in(@sections) }
+
 // Begins a tala at its first section. Call this once the cycle before it has been checked.
 pub fn Position.begin_tala(edit self, take sections: Sections, now: Fraction) {
   claim @is_in_time()
@@ -237,10 +241,9 @@ pub fn Position.check(
 // Whether the stretch has run past an end of a cycle, and stops nearer to that than to the next, so
 // that it may really be long. Only the end of the phrase is ever measured against a later cycle.
 pub fn Position.has_just_overrun(self, mismatch: Mismatch) -> Bool {
-  cycle_beats = beats_in(@sections)
-  mismatch.expected > cycle_beats
+  mismatch.expected > @cycle_beats()
     and mismatch.gap is :short(beats)
-    and Fraction { numerator: cycle_beats, denominator: 2 }.is_less_than(beats)
+    and Fraction { numerator: @cycle_beats(), denominator: 2 }.is_less_than(beats)
 }
 
 // The time from `now` to the next end of a cycle, counting from the last mark. At the very end of

@@ -249,3 +249,40 @@ test "no speed is suggested that would spoil an earlier stretch" {
   group = "[S R G M P D | S N D P | M G R]"
   expect reported("{group} ||") == ["8/3 of 2: [ this group may have 1 note too many"]
 }
+
+test "a speed only has to keep a pickup within a cycle, and leave a * some time" {
+  guess = "2 of 4: ( this group would fit at speed 1"
+  expect reported("~ (S R G M P D N S || S R G M | P D N S R G M P) ||") == [guess]
+  expect reported("(S R G M P D N * || S R G M | P D N S R G M P) ||") == [guess]
+
+  late = "2 of 4: ( this group may need closing sooner"
+  expect reported("~ (S R G M P D N S R || S R G M | P D N S R G M P) ||") == [late]
+  expect reported("(S R G M P D N S * || S R G M | P D N S R G M P) ||") == [late]
+}
+
+test "a speed has to suit earlier passes in the same cycle, but not those in other cycles" {
+  var setup = plain_setup()
+  setup.tala.sections = [2, 2, 2, 2]
+  expect reported(`{[S R G M | P D N] |}`, setup) == [
+    "8/3 of 2: [ this group may have 1 note too many",
+    "8/3 of 2: [ this group may have 1 note too many",
+  ]
+
+  cycle = "[S R G M P D N S | S N D P | M G R " + each("] ||", "||]")
+  once = ["16/3 of 4", "8/3 of 2"].map(beats => "{beats}: [ this group would fit at speed 2")
+  expect reported("\{{cycle}\}") == once + once
+}
+
+test "a group at speed 1 is given a speed across marks, but a repeat isn't" {
+  plain = Sign { spelling: "%", meaning: :group_start(Group { speed: whole(1), end: ")" }) }
+  expect reported("%S R G M P D N S | S N D P |) M G ||", plain_setup([plain]))
+    == ["8 of 4: % this group would fit at speed 2", "4 of 2: % this group would fit at speed 2"]
+  expect reported(`{S R G M P D N S | S N D P |}1 M G ||`)
+    == ["8 of 4: no group", "4 of 2: no group"]
+}
+
+test "the end of the phrase isn't a mark in a group that's left open" {
+  expect read("[S R G M").mismatches[0].suspect?.reason == :missing_notes(8)
+  expect read("[S R G M ||").mismatches[0].suspect?.reason
+    == :wrong_speed(Fraction { numerator: 1, denominator: 2 })
+}
