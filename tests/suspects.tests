@@ -286,3 +286,9 @@ test "the end of the phrase isn't a mark in a group that's left open" {
   expect read("[S R G M ||").mismatches[0].suspect?.reason
     == :wrong_speed(Fraction { numerator: 1, denominator: 2 })
 }
+
+test "a long line isn't put down to a plain note that a repeat plays again" {
+  expect reported(`@2 {S R G}4 (M P D N S R G M P D) ||`)
+    == ["17/2 of 8: (M P D N S R G M P D) this group may have 2 notes too many"]
+  expect reported(`@2 {S R G}4 M P D N S ||`) == ["17/2 of 8: no group"]
+}
