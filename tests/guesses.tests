@@ -199,12 +199,16 @@ fn without_notes(take words: List<Text>, positions: [Int]) -> List<Text> {
   words
 }
 
-// Whether changing `typed` to `mended` makes the mismatch's stretch as long as it should be.
-fn mends(typed: [Text], mended: [Text], mismatch: Mismatch) -> Bool {
+// How long the mismatch's stretch lasts once `typed` is changed to `mended`.
+fn length_after(typed: [Text], mended: [Text], mismatch: Mismatch) -> Fraction {
   at = stretch_times(typed).find_last_where(time => time == mismatch.start)
     else panic("it begins at a mark")
   times = stretch_times(mended)
-  times[at + 1].minus(times[at]) == whole(mismatch.expected)
+  times[at + 1].minus(times[at])
+}
+
+fn mends(typed: [Text], mended: [Text], mismatch: Mismatch) -> Bool {
+  length_after(typed, mended, mismatch) == whole(mismatch.expected)
 }
 
 test "a count of notes can be followed among the group's own notes in that stretch" (seed: Int) {
@@ -264,6 +268,39 @@ test "the end of a phrase gets a guess unless it's nearer to a cycle's end that 
       expect mismatch.suspect is none
     } else if lacking % 2 == 1 {
       expect slips_supposed(mismatch) is some(slips) and slips <= lacking
+    }
+  }
+}
+
+// The positions of the notes, rests and holds at the plain speed that each add just one plain note
+// to the stretch, which is found by taking them out in turn.
+fn plain_notes_to_spare(words: [Text], mismatch: Mismatch) -> List<Int> {
+  shorter = mismatch.written.minus(whole(1))
+  played_in(words, mismatch).filter(at => {
+    is_plain = read_words(words[..at] + ["S"]).notes.last()?.length == whole(1)
+    is_plain and length_after(words, without_notes(words, [at]), mismatch) == shorter
+  })
+}
+
+test "notes that are added to a group are blamed unless plain ones could be taken out" (seed: Int) {
+  var rng = random.new(seed)
+  for _ in 0..20 {
+    var before: List<Text> = [`{`] + made_up_words(edit rng) + List<Text>.filled(rng.below(3), "S")
+    before += List<Text>.filled(rng.below(2), "|") + made_up_words(edit rng)
+    before += ["\}{1 + rng.below(4)}"] + List<Text>.filled(rng.below(3), "S")
+    added = 2 + 2 * rng.below(3)
+    typed = before + ["(", "S"] + List<Text>.filled(added, "S") + [")", "||"]
+
+    // Every section is as long as the last stretch was meant to be.
+    [.., start, end, _] = stretch_times(typed) else never
+    beats = end.minus(start).minus(whole(added / 2)).to_int() else continue
+    var setup = plain_setup()
+    setup.tala.sections = [Count(beats)]
+    mismatch = read_words(typed, setup).mismatches.last() else panic("the last stretch is long")
+    if plain_notes_to_spare(typed, mismatch).size < added / 2 {
+      expect slips_supposed(mismatch) is some(slips) and slips <= added
+    } else {
+      expect (slips_supposed(mismatch) else 0) <= added / 2
     }
   }
 }
