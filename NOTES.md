@@ -53,7 +53,7 @@
 - A count of notes is only blamed on a group if plain notes would need more, or as many where it
   makes an uneven group even. If neither plain notes nor one group would explain a mismatch, the
   first uneven group is blamed, or none. Plain notes only explain a long stretch if it has that many
-  notes, rests or holds at the plain speed.
+  notes, rests or holds at the plain speed, leaving out any that a repeat plays more than once in it.
 - A group's own notes are the notes, rests and holds that are written directly in it and played in
   that stretch, with `;` as two. It needs at least one to lack any, and enough to lose the extra ones.
 - A repeat around whole cycles and their `||` changes no guess.

@@ -52,6 +52,7 @@ data OpenGroup {
   notes_per_beat: Count,
   start: Fraction,
   marks_before: Int,
+  plain_before: i128,
   fit: Fit,
   // What's written directly inside it, in order.
   members: List<Member> = [],
@@ -66,7 +67,8 @@ pub data CycleHold { length: Positive, end: Fraction }
 pub type Groups {
   pub readonly notes_per_beat: Count,
   pub readonly stretch_nadai: StretchNadai = :empty,
-  // How many notes of the plain length were played since the last mark, counting rests and holds.
+  // How many notes of the plain length were played just once since the last mark, counting rests
+  // and holds.
   pub readonly plain_played: i128 = 0,
   // The first hold to the end of the cycle since the last mark.
   pub readonly cycle_hold: CycleHold? = none,
@@ -184,6 +186,7 @@ pub fn Groups.open(edit self, speed: Positive, span: Span, now: Fraction, is_rep
     notes_per_beat: @notes_per_beat,
     start: now,
     marks_before: @marks_played,
+    plain_before: @plain_played,
     fit,
   })
 }
@@ -198,6 +201,9 @@ pub fn Groups.close(edit self, count: Int?, span: Span, last_mark: Fraction, now
   if has_mark and count is none and now != @cycle_start {
     @closed_fits[group.span.from] = group.fit
   }
+
+  // Unless a mark parts a repeat's passes, this stretch has each of its notes more than once.
+  if not has_mark and (count else 1) > 1 { @plain_played = group.plain_before }
 
   pass = Tally { ..group.tally(last_mark, now), span: group.span.through(span), has_mark, count }
   key = (pass.span.from, has_mark)

@@ -47,8 +47,8 @@ data Candidate {
 }
 
 // `excess` is how many beats too long the stretch is, and is negative if it's short. `plain_played`
-// is how many plain notes it has, and `speeds` are those that the arranger has signs for. Returns
-// none if no group is likelier than the plain notes.
+// is how many plain notes it plays just once, and `speeds` are those that the arranger has signs
+// for. Returns none if no group is likelier than the plain notes.
 pub fn likeliest(
   tallies: [Tally],
   excess: Fraction,
