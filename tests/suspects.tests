@@ -292,3 +292,8 @@ test "a long line isn't put down to a plain note that a repeat plays again" {
     == ["17/2 of 8: (M P D N S R G M P D) this group may have 2 notes too many"]
   expect reported(`@2 {S R G}4 M P D N S ||`) == ["17/2 of 8: no group"]
 }
+
+test "a wrong count wins a tie with a group that closed after it" {
+  expect reported(`{S R}3 <G M> ||`) == [`10 of 8: {S R}3 this repeat would fit with a count of 2`]
+  expect reported(`{S}3 (G M) P D N ||`) == [`7 of 8: {S}3 this repeat would fit with a count of 4`]
+}
