@@ -304,3 +304,62 @@ test "notes that are added to a group are blamed unless plain ones could be take
     }
   }
 }
+
+// Where a guess of one slip stands among its equals, least first: whether its group wouldn't then
+// be even, whether it's even now, and where it closes. A repeat is measured by one pass.
+fn rank_of(words: [Text], opener: Int, reason: Reason) -> (Bool, Bool, Int) {
+  closer = closer_of(words, opener)
+  inside = read_words(words[opener + 1..closer]).length
+  note = read_words([words[opener], "S"]).length
+  mended = match reason {
+    :missing_notes(count) => inside.plus(whole(count)).times(note)
+    :extra_notes(count) => inside.minus(whole(count)).times(note)
+    :wrong_speed(speed) => inside.over(speed)
+    :wrong_count(_) => inside
+    :closes_late | :uneven => panic("it isn't one slip in a group that has closed")
+  }
+
+  (mended.to_int() is none, inside.times(note).to_int() is not none, closer)
+}
+
+// Each other count or pair of brackets that the group could have, with the words that would make.
+fn rebracketed(words: [Text], opener: Int) -> List<(Reason, List<Text>)> {
+  closer = closer_of(words, opener)
+  if words[opener] == `{` {
+    return List.filled_by(
+      5,
+      at => (Reason.wrong_count(at + 1), replaced(words, closer, "\}{at + 1}")),
+    )
+  }
+
+  (brackets + [("", "")]).map(((start, end)) => {
+    speed = whole(1).over(read_words([start, "S"]).length)
+    (Reason.wrong_speed(speed), replaced(replaced(words, opener, start), closer, end))
+  })
+}
+
+test "no count or bracket that would mend the cycle outranks the guess" (seed: Int) {
+  var rng = random.new(seed)
+  pairs = brackets + [(`{`, `}2`), (`{`, `}3`)]
+  for _ in 0..10 {
+    var words = List<Text>()
+    for _ in 0..2 + rng.below(2) {
+      (opener, closer) = pairs[rng.below(pairs.size)]
+      inner = if rng.below(3) == 0 { made_up_words(edit rng) } else { List<Text>() }
+      words += [opener] + inner + List<Text>.filled(1 + rng.below(4), "S") + [closer]
+    }
+
+    openers = List.filled_by(words.size, at => at).filter(at => is_opener(words[at]))
+    changes = rebracketed(words, openers[rng.below(openers.size)])
+    setup = setup_to_fit(changes[rng.below(changes.size)].1) else continue
+    mismatch = mismatch_in(words, setup) else continue
+    expect slips_supposed(mismatch) == 1
+    guess = mismatch.suspect else panic("it has a slip")
+    rank = rank_of(words, word_at(words, guess.group.from), guess.reason)
+    for opener in openers {
+      for (reason, mended) in rebracketed(words, opener) {
+        if mismatch_in(mended, setup) is none { expect rank <= rank_of(words, opener, reason) }
+      }
+    }
+  }
+}
