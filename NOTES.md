@@ -49,7 +49,7 @@
 - The group that's blamed is the one that the fewest slips would explain: notes missing or extra, the
   wrong speed or count, or a late bracket. Among equals, one that would then be even comes first,
   then one that's uneven now, and then the one that closed first. A group is even if it lasts a whole
-  number of the notes around it.
+  number of the notes around it. A repeat goes by one pass, so its count makes no difference.
 - A count of notes is only blamed on a group if plain notes would need more, or as many where it
   makes an uneven group even. If neither plain notes nor one group would explain a mismatch, the
   first uneven group is blamed, or none. Plain notes only explain a long stretch if it has that many
