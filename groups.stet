@@ -51,6 +51,7 @@ data OpenGroup {
   unit: Positive,
   notes_per_beat: Count,
   start: Fraction,
+  // What `marks_played` and `plain_played` were as it opened.
   marks_before: Int,
   plain_before: i128,
   fit: Fit,
@@ -62,6 +63,7 @@ data OpenGroup {
 // no nadai, so a stretch that has one is mixed.
 pub type StretchNadai = empty | all_at(Count) | mixed
 
+// A hold to the end of the cycle, as it was played.
 pub data CycleHold { length: Positive, end: Fraction }
 
 pub type Groups {
@@ -198,6 +200,8 @@ pub fn Groups.close(edit self, count: Int?, span: Span, last_mark: Fraction, now
   group = @open_groups.pop() else panic("the parser only closes a group that it opened")
   if @fitting.last() == @open_groups.size { _ = @fitting.pop() }
   has_mark = @marks_played > group.marks_before
+
+  // A bracket just after a cycle's last mark belongs to that cycle.
   if has_mark and count is none and now != @cycle_start {
     @closed_fits[group.span.from] = group.fit
   }
@@ -216,7 +220,7 @@ pub fn Groups.close(edit self, count: Int?, span: Span, last_mark: Fraction, now
 }
 
 // The groups that were played between the last mark and `now`, with the length of their notes at
-// this nadai. Each comes before any that it's inside.
+// this nadai. Each comes before any that it's inside. The end of the phrase isn't at a mark.
 pub fn Groups.tallies(
   self,
   last_mark: Fraction,
@@ -224,22 +228,22 @@ pub fn Groups.tallies(
   nadai: Count,
   is_at_mark: Bool = true,
 ) -> List<Tally> fails Overflow {
-  var closed = copy @closed, open = List<Tally>()
+  var tallies = @closed.values()
   for group in reverse @open_groups {
     has_mark = is_at_mark or @marks_played > group.marks_before
     var tally = Tally { ..group.tally(last_mark, now), is_cut: true, has_mark }
 
     // In a repeat, the stretch may also have the end of this group's pass before.
-    if edit closed.get((group.span.from, true)) is some(before) {
+    if @closed.position((group.span.from, true)) is some(at) {
+      edit before = tallies[at]
       tally.own_notes += before.own_notes
       before.own_notes = tally.own_notes
       (tally.other_length, before.other_length) = (before.length, tally.length)
     }
 
-    open.push(tally)
+    tallies.push(tally)
   }
 
-  tallies = closed.values() + open
   tallies.filter_map(tally => if tally.length.numerator > 0 { tally.at_nadai(nadai) } else { none })
 }
 
@@ -255,12 +259,8 @@ pub fn Groups.fit_stretch(
 
   for depth in @fitting {
     group = @open_groups[depth]
-    @open_groups[depth].fit = group.fit.after(
-      @note_beats(group, last_mark, now),
-      gain,
-    ) catch Overflow(_) {
-      no_speed
-    }
+    fit = group.fit.after(@note_beats(group, last_mark, now), gain) catch Overflow(_) { no_speed }
+    @open_groups[depth].fit = fit
   }
 
   @fitting.retain(depth => not @open_groups[depth].fit.is_ruled_out)
@@ -269,14 +269,13 @@ pub fn Groups.fit_stretch(
   if ends_cycle {
     @closed_fits.clear()
     @cycle_start = now
+    return
   }
 
+  // In mid-cycle, a stretch with a `*` can't be right, so these lengths needn't leave one out.
   for _, tally in @closed {
-    if @closed_fits.has(tally.span.from) {
-      @closed_fits[tally.span.from] = tally.fit.after(tally.length, gain) catch Overflow(_) {
-        no_speed
-      }
-    }
+    edit fit = @closed_fits.get(tally.span.from) else continue
+    fit = tally.fit.after(tally.length, gain) catch Overflow(_) { no_speed }
   }
 }
 

@@ -109,11 +109,11 @@ fn candidates_in(
 
   if bracket_slip(tally, excess, speeds) is some(reason) { explanations.push((reason, 1)) }
   explanations.map(((reason, slips)) => {
-    // Another count leaves each pass as long as it was.
     Candidate {
       suspect: Suspect { group: tally.span, reason },
       slips,
       was_even,
+      // Another count leaves each pass as long as it was.
       becomes_even: if reason is :wrong_count(_) { was_even } else { becomes_even },
     }
   })
