@@ -92,3 +92,19 @@ fn a_long_line_of_words_can_be_typed_a_key_at_a_time() {
 
     assert!(reader.finish().unwrap().words[0].text == words);
 }
+
+#[test]
+fn a_long_sheet_in_the_wrong_brackets_is_given_one_speed() {
+    let lines = "S R G M P D N S | S N D P | M G R S ||\n".repeat(20_000);
+    let (code, printed) = run_player(format!("[\n{lines}]"));
+    assert_eq!(code, Some(1));
+    assert_eq!(printed.matches("would fit at speed 2").count(), 60_000);
+}
+
+#[test]
+fn a_right_mark_costs_no_more_inside_deep_brackets() {
+    let lines = "S ; , | , , | , , || , * ||\n".repeat(20_000);
+    let (code, printed) = run_player("(<{".repeat(30_000) + &lines + &"}1>)".repeat(30_000));
+    assert_eq!(code, Some(0));
+    assert!(printed.ends_with("length 320000\n"));
+}
