@@ -69,7 +69,9 @@
   a later pass of a repeat.
 - A group with nothing in it is never blamed, and no count is suggested for a repeat with a mark in it.
 - A bracket is only called late in a group that runs across a mark, and only if moving it back past
-  whole notes, holds and inner groups would mend the stretch.
+  whole notes, holds and inner groups would mend the stretch. In a repeat, that leaves out what the
+  move would do to the group's other pass. Whether the group would then be even counts what it gives
+  up.
 - A setup is refused if it has two pitches for a tone, two signs with one spelling, a spelling that's
   empty or has white space, or a group that nothing can close.
 - When the reader stops, the note that was still open to holds is never given, and the text after the

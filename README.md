@@ -98,7 +98,8 @@ fn main() -> Result<(), Box<dyn std::error::Error>> {
 
 - A reader only goes forward. After a backspace or an edit, read the phrase again with a new one.
   The caller reads and prints 100,000 lines in about a second. Each mismatch looks at every bracket
-  that's open, so 4,000 short lines that each leave a repeat open take as long.
+  that's open, so 4,000 short lines that each leave a repeat open take as long. A `*` may look at
+  every speed group that's open.
 - Compare times with `is_less_than`. Rust's `<` compares a `Fraction`'s fields, and not its value,
   and so do `max` and `sort`, which put 3 before 5/2.
 - A slip in the typing is a `Problem`, and the reading goes on. A reader only stops if a time won't
@@ -127,6 +128,17 @@ the rules for each.
 | `~` | A pickup, which may be short. It comes before the music, and runs to the first `\|\|` or tala sign |
 | `// Pallavi` | Words, to the end of the line |
 | `-` and white space | Nothing |
+
+## The guess at a group
+A mismatch may come with a group, and with what would mend its stretch: a count of the group's own
+notes, another speed, another count for a repeat, or closing it sooner. NOTES.md says how it's chosen.
+It's only a guess, and has these limits:
+
+- **It may name the wrong group,** since a change to any of several could mend the same stretch.
+- **It knows only the text up to its mark.** In `S R G M | [P D N S | R G M P] ||` the group first "may
+  have 1 note too many", and only at the next mark "would fit at speed 2". No guess is taken back.
+- **In a repeat, it may call a bracket late where closing it sooner wouldn't help,** as it does for the
+  `<` in `{<S | (R)>} ||`.
 
 ## What's proved
 These rules hold for every setup and text, unless the reader stops or a call panics. They start from
@@ -189,5 +201,6 @@ So proved.stet proves from them the rules above on passes, on `*`, on reading wo
 and on an unfinished pickup. And tests/model.tests compares the reader with a separate model, on
 well-formed and careless text under made-up signs, speeds, tables and talas.
 tests/guesses.tests checks the guess against slips that it planted, and by following its advice.
+tests/speeds.tests reads a group with a mark in it again at every speed.
 tests/stops.tests tries lengths and speeds at the limits of their types, and test/hosts.sh runs the
 Rust caller's tests.
