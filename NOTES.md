@@ -56,7 +56,8 @@
   notes, rests or holds at the plain speed, leaving out any that a repeat plays more than once in it.
 - A group's own notes are the notes, rests and holds that are written directly in it and played in
   that stretch, with `;` as two. It needs at least one to lack any, and enough to lose the extra ones.
-- A repeat around whole cycles and their `||` changes no guess.
+- A repeat around whole cycles and their `||` changes no guess. But if it's inside another group, its
+  notes are its own, and no longer that group's.
 - A bracket is likelier than one plain note: `S (R G) M |` is a beat short, and `(R G)` is blamed. A
   bracket that's never closed gets no more weight than any other slip.
 - The guess goes by its stretch's nadai. If the stretch's notes, rests and holds aren't all at one
