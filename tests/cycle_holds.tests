@@ -99,3 +99,10 @@ test "its note still waits for more holds" {
 
 expect clean("S கார்வை ||", plain_setup([Sign { spelling: "கார்வை", meaning: :cycle_hold }]))
   == "60:8"
+
+test "a pass that ends in mid-cycle isn't reported, and nor is a last cycle too many" {
+  (repeated, stray) = (`S R G M | {P *}3`, "S R G M | P D | N S *")
+  expect clean(repeated) == "60:1 62:1 64:1 65:1 67:4 67:4 67:4"
+  expect clean(stray) == "60:1 62:1 64:1 65:1 67:1 69:1 71:1 60:9"
+  expect read(repeated).length == whole(16) and read(stray).length == whole(16)
+}

@@ -71,3 +71,11 @@ test "other signs and slips may come before it" {
 expect slips("~ ~ P ||") == [stray]
 expect shown(read("S ~ ,").notes) == "60:2"
 expect played("^ , P ||", plain_setup([Sign { spelling: "^", meaning: :pickup }])) == "_:1 67:1"
+
+test "a tala sign after the pickup sign ends the pickup, and one before it doesn't" {
+  (after, before) = ("~ =misra P D ||", "=misra ~ P D || S *")
+  expect announced(after) == "[3, 2, 2] at 0" and slips(after).is_empty()
+  expect mismatched(after) == ["||: cycle 1 is short by 5, with 2 of 7 beats up to here"]
+  expect announced(before) == "[3, 2, 2] at 0; [3, 2, 2] at 2"
+  expect played(before) == "67:1 69:1 60:7" and mismatched(before).is_empty()
+}

@@ -105,3 +105,9 @@ test "every pass lasts exactly as long as the first, wherever the repeat stands"
     expect read(opened + "\{{inside}}{count}").length.minus(start) == first.times(whole(count))
   }
 }
+
+test "holds that begin a repeat are a rest in the first pass, and hold its last note in the next" {
+  text = `{, , S R | G M | P D ||}`
+  expect played(text) == "_:2 60:1 62:1 64:1 65:1 67:1 69:3 60:1 62:1 64:1 65:1 67:1 69:1"
+  expect read(text).length == whole(16) and mismatched(text).is_empty()
+}

@@ -3,7 +3,7 @@
 import random
 
 import ../fraction { Fraction, whole }
-import ../sargam { Setup }
+import ../sargam { Reader, Setup }
 import ../signs { Group, Sign, Swara }
 import ../tala { Count }
 import ./helpers { plain_setup, read_pieces, read_until_stopped, shown }
@@ -73,4 +73,19 @@ test "at the limits nothing panics, and any pieces give the same up to the same 
     some(:overflow(span)) => expect span.to <= pieces.join("").size
     some(:too_many_repeats(span)) => expect pieces.join("")[span.from] == '}'
   }
+}
+
+test "words that touch a count bring its stop forward from finish to push" {
+  var worded = Reader.new(plain_setup())
+  stopped = worded.push(`{S R1}3333333333// x`)
+  expect shown(stopped.notes) == "60:1" and stopped.mismatches.is_empty()
+  expect stopped.problems.map(problem => "{problem.slip}")
+    == ["the table has no pitch for R1 in octave 0"]
+  expect stopped.stopped is some(:too_many_repeats(_))
+
+  var bare = Reader.new(plain_setup())
+  waiting = bare.push(`{S R1}3333333333`)
+  expect shown(waiting.notes) == "60:1" and waiting.mismatches.is_empty()
+  expect waiting.problems.is_empty() and waiting.stopped is none
+  expect bare.finish() fails :too_many_repeats(_)
 }

@@ -5,7 +5,7 @@ import ../sargam { Setup }
 import ../signs { Group, Sign, standard_signs }
 import ../suspects { Reason }
 import ../tala { Count }
-import ./helpers { mismatched, plain_setup, read, written_at }
+import ./helpers { announced, mismatched, plain_setup, played, read, written_at }
 import ./made_up { made_up_phrase }
 
 // The group that's blamed for each mismatch, and why. A section mark is due after four beats.
@@ -296,4 +296,27 @@ test "a long line isn't put down to a plain note that a repeat plays again" {
 test "a wrong count wins a tie with a group that closed after it" {
   expect reported(`{S R}3 <G M> ||`) == [`10 of 8: {S R}3 this repeat would fit with a count of 2`]
   expect reported(`{S}3 (G M) P D N ||`) == [`7 of 8: {S}3 this repeat would fit with a count of 4`]
+}
+
+test "in a repeat, a bracket is called late without regard to its other pass" {
+  expect reported(`{<S | (R)>} ||`) == [
+    "2 of 4: < this group may lack 1 note",
+    "3 of 2: < this group may need closing sooner",
+    "1 of 2: (R) this group may lack 1 note",
+  ]
+}
+
+test "a repeat inside a group takes over its notes" {
+  notes = "S R G M P D N S R G M P D N S R G ||"
+  expect reported("({notes})") == ["17/2 of 8: ( this group may have 1 note too many"]
+  expect reported("(\{{notes}})")
+    == List.filled(2, `17/2 of 8: { this group may have 1 note too many`)
+}
+
+test "the guess for a long pickup aims at a whole cycle" {
+  text = "~ (S R G) <M P D N> || S *"
+  expect reported(text)
+    == ["19/2 of 8: (S R G) this group doesn't last a whole number of the notes around it"]
+  expect read(text).mismatches[0].cycle == 0 and announced(text) == "[4, 2, 2] at 19/2"
+  expect played(text).ends_with(" 60:8")
 }
