@@ -1,14 +1,13 @@
 // Plays the parser's steps onto a timeline, and checks each mark against the tala.
 
-import ./fits { Gain }
-import ./fraction { Fraction, Overflow, Positive, whole }
-import ./groups { Groups, plain_unit }
+import ./fraction { Overflow, Positive, whole }
+import ./groups { Groups }
+import ./guesser { Guesser }
 import ./parser { Step }
 import ./pitches { Pitch }
 import ./ratio { is_exactly, sum_is_exact }
 import ./score { Score, score_of }
 import ./span { Span }
-import ./suspects { Suspect }
 import ./tala { Ending, Mismatch, Notice, Position, Sections, Tala, announce_all, report_all }
 import ./timeline { Note, Timeline, are_as_written }
 import ./words { Words, say_all }
@@ -18,13 +17,10 @@ pub type Performer {
   pub readonly first_tala: ProofOnly<Tala>,
   pub readonly timeline: Timeline,
   groups: Groups,
-  // What was in force as each open group began, which is what a repeat goes back to.
-  opened_in: List<Tala> = [],
+  guesser: Guesser,
   // How long each hold to the end of the cycle lasted when it was first played, by where its sign
   // begins.
   cycle_holds: Map<Int, Positive> = Map(),
-  // The speeds that the arranger has signs for.
-  speeds: List<Positive>,
   pub readonly position: Position,
   mismatches: List<Mismatch> = [],
   pub readonly taken_mismatches: ProofOnly<List<Mismatch>> = proof_only([]),
@@ -65,7 +61,7 @@ pub spec fn Performer.follows(self, score: Score) -> Bool {
   @gives(score)
     and @tala() == score.tala
     and @groups.speeds() == score.speeds
-    and @opened_in == score.opened_in
+    and @groups.opened_in() == score.opened_in
     and @position.follows(score)
     and @has_cycle_holds(score)
 }
@@ -93,7 +89,7 @@ pub fn Performer.new(pitches: [Pitch], tala: Tala, speeds: [Positive]) -> Perfor
     first_tala: proof_only(tala),
     timeline: Timeline.new(pitches),
     groups: Groups.new(tala.notes_per_beat),
-    speeds,
+    guesser: Guesser.new(speeds),
     position: Position.new(tala.sections),
   }
 }
@@ -126,7 +122,7 @@ pub fn Performer.play(edit self, step: Step) fails Overflow {
   match step.action {
     :strike(stroke) => {
       length = @groups.length_of(stroke.units)
-      @groups.add_notes(stroke.units, step.span, @timeline.now)
+      @guesser.add_notes(stroke.units, step.span, @timeline.now, @groups)
       @timeline.strike(stroke.tone, length, step.span)
       proof sum_is_exact(
         @timeline.now,
@@ -138,7 +134,7 @@ pub fn Performer.play(edit self, step: Step) fails Overflow {
     }
     :hold(units) => {
       length = @groups.length_of(units)
-      @groups.add_notes(units, step.span, @timeline.now)
+      @guesser.add_notes(units, step.span, @timeline.now, @groups)
       @timeline.hold(length, step.span)
       proof sum_is_exact(
         @timeline.now,
@@ -151,8 +147,8 @@ pub fn Performer.play(edit self, step: Step) fails Overflow {
     :cycle_hold => @hold_to_cycle_end(step.span, proof_only(score))
     :retune(tone) => @timeline.retune(tone, step.span)
     :open(speed) => {
-      @groups.open(speed else whole(1), step.span, @timeline.now, is_repeat: speed is none)
-      @opened_in.push(@tala())
+      @groups.open(speed else whole(1), @position.sections)
+      @guesser.open(step.span, @timeline.now, is_repeat: speed is none)
     }
     :close(count) => _ = @close(count, step.span)
     :go_back(count) => {
@@ -227,13 +223,14 @@ fn Performer.hold_to_cycle_end(edit self, sign: Span, score: ProofOnly<Score>) f
   @timeline.hold(length, sign)
   proof sum_is_exact(@timeline.now, old @timeline.now, length, score.length, beats)
   @cycle_holds[sign.from] = length
-  @groups.add_cycle_hold(length, @timeline.now)
+  @guesser.add_cycle_hold(length, @timeline.now)
 }
 
 // Ends the innermost group, and returns what was in force as it began.
 fn Performer.close(edit self, count: Int?, bracket: Span) -> Tala fails Overflow {
-  @groups.close(count, bracket, @position.last_mark, @timeline.now)
-  @opened_in.pop() else panic("the parser only closes a group that it opened")
+  group = @groups.close()
+  @guesser.close(group.pace, count, bracket, @position.last_mark, @timeline.now)
+  group.opened_in()
 }
 
 fn Performer.begin_tala(edit self, sections: Sections, sign: Span, score: ProofOnly<Score>)
@@ -276,45 +273,6 @@ fn Performer.check_mark(edit self, ending: Ending, mark: Span, score: ProofOnly<
     none  // The parser reports a phrase that ends in its pickup.
   }
 
-  if found is some(mismatch) {
-    @mismatches.push(Mismatch { ..mismatch, suspect: @suspect_for(mismatch, ending) })
-  }
-
-  // A guess is only a hint, so a stretch that's too fine to reckon with mustn't stop the notes.
-  gain = @gain_needed(start, is_pickup, found) catch Overflow(_) { :impossible }
-  @groups.fit_stretch(start, @timeline.now, gain, ends_cycle: @position.is_in_first_section())
-  @groups.clear_tallies()
-}
-
-// What would make the stretch right, once its mark has been checked.
-fn Performer.gain_needed(self, start: Fraction, is_pickup: Bool, found: Mismatch?) -> Gain
-    fails Overflow {
-  if is_pickup {
-    return :at_most(whole(@position.cycle_beats()).minus(@timeline.now.minus(start)))
-  }
-
-  lack = if found is some(mismatch) {
-    whole(mismatch.expected).minus(mismatch.written)
-  } else {
-    whole(0)
-  }
-
-  hold = @groups.cycle_hold else return :exactly(lack)
-
-  // A hold to the end of the cycle gives up whatever the notes gain, so long as it keeps some time.
-  // That only helps if it comes last, and the mark is for the end of a cycle too.
-  is_at_cycle_end = lack.to_int() is some(beats) and beats % @position.cycle_beats() == 0
-  if hold.end == @timeline.now and is_at_cycle_end and @position.is_in_first_section() {
-    :under(lack.plus(hold.length))
-  } else {
-    :impossible
-  }
-}
-
-fn Performer.suspect_for(self, mismatch: Mismatch, ending: Ending) -> Suspect? fails Overflow {
-  :all_at(nadai) = @groups.stretch_nadai else return none
-  if @position.has_just_overrun(mismatch) { return none }
-  tallies = @groups.tallies(mismatch.start, @timeline.now, nadai, is_at_mark: ending != :phrase)
-  excess = mismatch.written.minus(whole(mismatch.expected))
-  suspects.likeliest(tallies, excess, plain_unit(nadai), @groups.plain_played, @speeds)
+  suspect = @guesser.pass_mark(ending, start, @timeline.now, is_pickup, found, @position, @groups)
+  if found is some(mismatch) { @mismatches.push(Mismatch { ..mismatch, suspect }) }
 }

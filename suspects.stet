@@ -2,8 +2,8 @@
 // would make the stretch exactly right.
 
 import ./fraction { Fraction, Overflow, Positive, whole }
-import ./groups { Tally }
 import ./span { Span }
+import ./tally { Tally }
 
 // Each of these but `uneven` accounts for the whole mismatch. Notes are those that are written
 // directly in the group, and may as well be holds or rests.
@@ -99,7 +99,7 @@ fn candidates_in(
   // Any group can be a few notes out, so blame it only if it would take more plain notes to do the
   // same, or as many where these make it even. Extra notes have to be its own, and so does one that
   // the missing ones would go beside.
-  if note_count(excess, tally.unit.times(whole(tally.passes))) is some(notes)
+  if note_count(excess, tally.pace.unit.times(whole(tally.passes))) is some(notes)
       and tally.own_notes >= if excess.numerator > 0 { notes } else { 1 } {
     is_simpler = plain_notes is none or (plain_notes is some(plain) and notes < plain)
     reason: Reason = if excess.numerator > 0 { :extra_notes(notes) } else { :missing_notes(notes) }
@@ -138,7 +138,7 @@ fn speed_across_marks(tally: Tally, excess: Fraction, speeds: [Positive]) -> Can
 
 // Whether each pass of the group would last a whole number of the notes around it.
 fn is_even(tally: Tally, length: Fraction) -> Bool fails Overflow {
-  note_count(length, tally.unit.times(tally.speed).times(whole(tally.passes))) is not none
+  note_count(length, tally.pace.unit.times(tally.pace.speed).times(whole(tally.passes))) is not none
 }
 
 // How many notes of this length make up `beats`, whatever its sign, or none if that isn't a whole
@@ -162,15 +162,15 @@ fn bracket_slip(tally: Tally, excess: Fraction, speeds: [Positive]) -> Reason? f
 
 // The brackets may be of the wrong kind, or one pair too many or too few.
 fn wrong_speed(tally: Tally, scale: Fraction, speeds: [Positive]) -> Reason? fails Overflow {
-  speed = tally.speed.over(scale)
+  speed = tally.pace.speed.over(scale)
   is_writable = speed == whole(1)
-    or speeds.any(known => known.is_same_as(speed) or known.times(tally.speed) == speed)
+    or speeds.any(known => known.is_same_as(speed) or known.times(tally.pace.speed) == speed)
   if is_writable { :wrong_speed(speed) } else { none }
 }
 
 // The last few things in the group may have been meant for outside it.
 fn late_close(tally: Tally, excess: Fraction) -> Reason? fails Overflow {
-  if tally.speed.is_same_as(whole(1)) { return none }
-  tail = excess.over(whole(1).minus(tally.speed))
+  if tally.pace.speed.is_same_as(whole(1)) { return none }
+  tail = excess.over(whole(1).minus(tally.pace.speed))
   if tally.closings.has(tally.end.minus(tail)) { :closes_late } else { none }
 }

@@ -1,3 +1,5 @@
+import ./groups { Pace }
+
 const here = Span { line: 1, from: 0, to: 1 }
 
 fn beats(numerator: Int, denominator: Int = 1) -> Fraction { Fraction { numerator, denominator } }
@@ -10,9 +12,7 @@ fn reason_for(tally: Tally, lack: Fraction) -> Reason? {
 test "a group only closes late if it could have been closed at the right time" {
   cut = Tally {
     span: here,
-    speed: beats(2),
-    unit: beats(1, 2),
-    notes_per_beat: 1,
+    pace: Pace { speed: beats(2), unit: beats(1, 2), notes_per_beat: 1 },
     is_cut: true,
     length: beats(2),
     own_notes: 4,
@@ -28,9 +28,7 @@ test "a group only closes late if it could have been closed at the right time" {
 test "a count is only blamed if all of its passes are in the stretch" {
   both = Tally {
     span: here,
-    speed: beats(1),
-    unit: beats(1),
-    notes_per_beat: 1,
+    pace: Pace { speed: beats(1), unit: beats(1), notes_per_beat: 1 },
     is_cut: false,
     count: 2,
     passes: 2,

@@ -1,0 +1,317 @@
+// Follows the groups as they're played, so as to guess which one explains a mismatch. No note or
+// time depends on it.
+
+import ./fits { Fit, Gain, any_speed, no_speed }
+import ./fraction { Fraction, Overflow, Positive, whole }
+import ./groups { Groups, Pace, plain_unit }
+import ./signs { Units }
+import ./span { Span }
+import ./suspects { Suspect, likeliest }
+import ./tala { Count, Ending, Mismatch, Position }
+import ./tally { Tally }
+
+// Where a note, a rest, a hold or an inner group is written, when it began, and how many notes it
+// counts as, which for a group is 0.
+data Member { from: Int, start: Fraction, notes: Int }
+
+// The pass of an open group that's being played.
+data Pass {
+  span: Span,
+  start: Fraction,
+  // What `marks_played` and `plain_played` were as it opened.
+  marks_before: Int,
+  plain_before: i128,
+  fit: Fit,
+  // What's written directly inside it, in order.
+  members: List<Member> = [],
+}
+
+// A hold to the end of the cycle, as it was played.
+data CycleHold { length: Positive, end: Fraction }
+
+// The notes, rests and holds since the last mark.
+type Contents =
+  | empty
+  | at_one_nadai(Count)
+  | at_several_nadais
+  // Holds the first one.
+  | with_cycle_hold(CycleHold)
+
+pub type Guesser {
+  // The speeds that the arranger has signs for.
+  speeds: List<Positive>,
+  marks_played: Int = 0,
+  cycle_start: Fraction = whole(0),
+  // One for each of the open groups in Groups, which has their paces. Outermost first.
+  passes: List<Pass> = [],
+  // The depths of those that another speed could still fit, so that a mark needn't visit the rest.
+  fitting: List<Size> = [],
+  // The fit of each speed group with a mark in it that has closed in this cycle, by its place in
+  // the text. A repeat's next pass goes on from it.
+  closed_fits: Map<Int, Fit> = Map(),
+
+  // The rest are about the stretch since the last mark.
+  contents: Contents = :empty,
+  // How many notes of the plain length it has played just once, counting rests and holds.
+  plain_played: i128 = 0,
+  // In the order that they closed, by their place in the text and whether they have a mark in them.
+  closed: Map<(Int, Bool), Tally> = Map(),
+}
+
+pub fn Guesser.new(speeds: [Positive]) -> Guesser { Guesser { speeds } }
+
+// Call this as each note, rest or hold begins.
+pub fn Guesser.add_notes(edit self, units: Units, span: Span, now: Fraction, groups: Groups)
+    fails Overflow {
+  nadai = groups.notes_per_beat
+  if groups.unit() == plain_unit(nadai) { @plain_played += units }
+  if @contents is :empty { @contents = :at_one_nadai(nadai) }
+  if @contents is :at_one_nadai(first) and first != nadai { @contents = :at_several_nadais }
+  @add_member(Member { from: span.from, start: now, notes: units })
+}
+
+pub fn Guesser.add_cycle_hold(edit self, length: Positive, end: Fraction) {
+  if @contents is not :with_cycle_hold(_) {
+    @contents = :with_cycle_hold(CycleHold { length, end })
+  }
+}
+
+fn Guesser.add_member(edit self, member: Member) {
+  edit pass = @passes.last() else return
+
+  // A repeat opens again for each pass, but is only written once.
+  if pass.members.last()?.from != member.from { pass.members.push(member) }
+}
+
+pub fn Guesser.open(edit self, span: Span, now: Fraction, is_repeat: Bool = false) {
+  @add_member(Member { from: span.from, start: now, notes: 0 })
+  fit = if is_repeat { no_speed } else { @closed_fits.get(span.from) else any_speed }
+  if not fit.is_ruled_out { @fitting.push(@passes.size) }
+  @passes.push(Pass {
+    span,
+    start: now,
+    marks_before: @marks_played,
+    plain_before: @plain_played,
+    fit,
+  })
+}
+
+pub fn Guesser.close(
+  edit self,
+  pace: Pace,
+  count: Int?,
+  span: Span,
+  last_mark: Fraction,
+  now: Fraction,
+) fails Overflow {
+  pass = @passes.pop() else panic("the parser only closes a group that it opened")
+  if @fitting.last() == @passes.size { _ = @fitting.pop() }
+  has_mark = @marks_played > pass.marks_before
+
+  // A bracket just after a cycle's last mark belongs to that cycle.
+  if has_mark and count is none and now != @cycle_start { @closed_fits[pass.span.from] = pass.fit }
+
+  // Unless a mark parts a repeat's passes, this stretch has each of its notes more than once.
+  if not has_mark and (count else 1) > 1 { @plain_played = pass.plain_before }
+
+  part = Tally {
+    ..pass.tally(pace, last_mark, now),
+    span: pass.span.through(span),
+    has_mark,
+    count,
+  }
+
+  key = (part.span.from, has_mark)
+  if edit @closed.get(key) is some(tally) {
+    tally.length = tally.length.plus(part.length)
+    tally.passes += 1
+  } else {
+    @closed[key] = part
+  }
+}
+
+// Ends the stretch from `start` to a mark at `now`, which `position` has just checked. If that
+// found a mismatch, returns the group that's likeliest to explain it.
+pub fn Guesser.pass_mark(
+  edit self,
+  ending: Ending,
+  start: Fraction,
+  now: Fraction,
+  is_pickup: Bool,
+  found: Mismatch?,
+  position: Position,
+  groups: Groups,
+) -> Suspect? fails Overflow {
+  suspect = if found is some(mismatch) {
+    @suspect_for(mismatch, ending, now, position, groups)
+  } else {
+    none
+  }
+
+  // A guess is only a hint, so a stretch that's too fine to reckon with mustn't stop the notes.
+  gain = @gain_needed(start, now, is_pickup, found, position) catch Overflow(_) { :impossible }
+  @fit_stretch(start, now, gain, ends_cycle: position.is_in_first_section())
+
+  // The guess and the fits have both read these, so the next stretch can begin.
+  @closed.clear()
+  @contents = :empty
+  @plain_played = 0
+  @marks_played += 1
+  suspect
+}
+
+fn Guesser.suspect_for(
+  self,
+  mismatch: Mismatch,
+  ending: Ending,
+  now: Fraction,
+  position: Position,
+  groups: Groups,
+) -> Suspect? fails Overflow {
+  :at_one_nadai(nadai) = @contents else return none
+  if position.has_just_overrun(mismatch) { return none }
+  tallies = @tallies(groups, mismatch.start, now, nadai, is_at_mark: ending != :phrase)
+  excess = mismatch.written.minus(whole(mismatch.expected))
+  likeliest(tallies, excess, plain_unit(nadai), @plain_played, @speeds)
+}
+
+// The groups that were played between the last mark and `now`, with their paces at this nadai. Each
+// comes before any that it's inside. The end of the phrase isn't at a mark.
+fn Guesser.tallies(
+  self,
+  groups: Groups,
+  last_mark: Fraction,
+  now: Fraction,
+  nadai: Count,
+  is_at_mark: Bool = true,
+) -> List<Tally> fails Overflow {
+  var tallies = @closed.values()
+  for depth, pass in reverse @passes {
+    has_mark = is_at_mark or @marks_played > pass.marks_before
+    pace = groups.open_groups[depth].pace
+    var tally = Tally { ..pass.tally(pace, last_mark, now), is_cut: true, has_mark }
+
+    // In a repeat, the stretch may also have the end of this group's pass before.
+    if @closed.position((pass.span.from, true)) is some(at) {
+      edit before = tallies[at]
+      tally.own_notes += before.own_notes
+      before.own_notes = tally.own_notes
+      (tally.other_length, before.other_length) = (before.length, tally.length)
+    }
+
+    tallies.push(tally)
+  }
+
+  // A group whose notes would be too fine to reckon with is left out, and doesn't stop the notes.
+  tallies.filter_map(tally => {
+    if tally.length.numerator <= 0 { return none }
+    pace = tally.pace.at_nadai(nadai) catch Overflow(_) { return none }
+    Tally { ..tally, pace }
+  })
+}
+
+// What would make the stretch right.
+fn Guesser.gain_needed(
+  self,
+  start: Fraction,
+  now: Fraction,
+  is_pickup: Bool,
+  found: Mismatch?,
+  position: Position,
+) -> Gain fails Overflow {
+  if is_pickup {
+    return :at_most(whole(position.cycle_beats()).minus(now.minus(start)))
+  }
+
+  lack = if found is some(mismatch) {
+    whole(mismatch.expected).minus(mismatch.written)
+  } else {
+    whole(0)
+  }
+
+  :with_cycle_hold(hold) = @contents else return :exactly(lack)
+
+  // A hold to the end of the cycle gives up whatever the notes gain, so long as it keeps some time.
+  // That only helps if it comes last, and the mark is for the end of a cycle too.
+  is_at_cycle_end = lack.to_int() is some(beats) and beats % position.cycle_beats() == 0
+  if hold.end == now and is_at_cycle_end and position.is_in_first_section() {
+    :under(lack.plus(hold.length))
+  } else {
+    :impossible
+  }
+}
+
+// Adds the stretch that ends at `now` to the fit of each speed group with a mark in it.
+fn Guesser.fit_stretch(
+  edit self,
+  last_mark: Fraction,
+  now: Fraction,
+  gain: Gain,
+  ends_cycle: Bool,
+) {
+  for depth in @fitting {
+    pass = @passes[depth]
+    fit = pass.fit.after(@note_beats(pass, last_mark, now), gain) catch Overflow(_) { no_speed }
+    @passes[depth].fit = fit
+  }
+
+  @fitting.retain(depth => not @passes[depth].fit.is_ruled_out)
+
+  // Passes in different cycles are judged apart, so that a repeat around cycles changes no guess.
+  if ends_cycle {
+    @closed_fits.clear()
+    @cycle_start = now
+    return
+  }
+
+  // In mid-cycle, a stretch with a `*` can't be right, so these lengths needn't leave one out.
+  for _, tally in @closed {
+    edit fit = @closed_fits.get(tally.span.from) else continue
+    fit = tally.fit.after(tally.length, gain) catch Overflow(_) { no_speed }
+  }
+}
+
+// How long the notes of an open group have lasted in this stretch, in this pass and the one before.
+fn Guesser.note_beats(self, pass: Pass, last_mark: Fraction, now: Fraction) -> Fraction
+    fails Overflow {
+  var beats = whole(0)
+  if @closed.get((pass.span.from, true)) is some(before) {
+    beats = @plus_notes(beats, before.length, before.end)
+  }
+
+  @plus_notes(beats, now.minus(pass.start_since(last_mark)), now)
+}
+
+// Adds a part of a group, less any hold to the end of the cycle at its end, which no speed changes.
+fn Guesser.plus_notes(self, beats: Fraction, length: Fraction, end: Fraction) -> Fraction
+    fails Overflow {
+  total = beats.plus(length)
+  if @contents is :with_cycle_hold(hold) and hold.end == end and length.numerator > 0 {
+    total.minus(hold.length)
+  } else {
+    total
+  }
+}
+
+// When its part in this stretch began.
+fn Pass.start_since(self, last_mark: Fraction) -> Fraction {
+  if @start.is_less_than(last_mark) { last_mark } else { @start }
+}
+
+fn Pass.tally(self, pace: Pace, last_mark: Fraction, now: Fraction) -> Tally fails Overflow {
+  start = @start_since(last_mark)
+  later = @members.partition_point(member => not start.is_less_than(member.start))
+  closings = [start] + @members[later..].map(member => member.start)
+  length = now.minus(start)
+  first = @members.partition_point(member => member.start.is_less_than(start))
+  Tally {
+    span: @span,
+    pace,
+    is_cut: @start.is_less_than(last_mark),
+    length,
+    own_notes: @members[first..].sum(member => i128(member.notes)),
+    fit: @fit,
+    end: now,
+    closings,
+  }
+}
