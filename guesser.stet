@@ -4,11 +4,12 @@
 import ./fits { Fit, Gain, any_speed, no_speed }
 import ./fraction { Fraction, Overflow, Positive, whole }
 import ./groups { Groups, Pace, plain_unit }
+import ./parser { GroupKind }
 import ./signs { Units }
 import ./span { Span }
 import ./suspects { Suspect, likeliest }
 import ./tala { Count, Ending, Mismatch, Position }
-import ./tally { Tally }
+import ./tally { Cut, Tally, TallyKind }
 
 // Where a note, a rest, a hold or an inner group is written, when it began, and how many notes it
 // counts as, which for a group is 0.
@@ -16,6 +17,7 @@ data Member { from: Int, start: Fraction, notes: Int }
 
 // The pass of an open group that's being played.
 data Pass {
+  kind: GroupKind,
   span: Span,
   start: Fraction,
   // What `marks_played` and `plain_played` were as it opened.
@@ -83,11 +85,12 @@ fn Guesser.add_member(edit self, member: Member) {
   if pass.members.last()?.from != member.from { pass.members.push(member) }
 }
 
-pub fn Guesser.open(edit self, span: Span, now: Fraction, is_repeat: Bool = false) {
+pub fn Guesser.open(edit self, kind: GroupKind, span: Span, now: Fraction) {
   @add_member(Member { from: span.from, start: now, notes: 0 })
-  fit = if is_repeat { no_speed } else { @closed_fits.get(span.from) else any_speed }
+  fit = if kind is :repeat { no_speed } else { @closed_fits.get(span.from) else any_speed }
   if not fit.is_ruled_out { @fitting.push(@passes.size) }
   @passes.push(Pass {
+    kind,
     span,
     start: now,
     marks_before: @marks_played,
@@ -99,7 +102,7 @@ pub fn Guesser.open(edit self, span: Span, now: Fraction, is_repeat: Bool = fals
 pub fn Guesser.close(
   edit self,
   pace: Pace,
-  count: Int?,
+  count: Int,
   span: Span,
   last_mark: Fraction,
   now: Fraction,
@@ -107,20 +110,28 @@ pub fn Guesser.close(
   pass = @passes.pop() else panic("the parser only closes a group that it opened")
   if @fitting.last() == @passes.size { _ = @fitting.pop() }
   has_mark = @marks_played > pass.marks_before
+  kind: TallyKind = match (pass.kind, has_mark) {
+    (:speed_group(_), false) => :whole_speed_group
+    (:repeat, false) => :whole_repeat(count)
+    (:speed_group(_), true) => {
+      closings = if pass.start.is_less_than(last_mark) {
+        pass.closings(last_mark)
+      } else {
+        List<Fraction>()
+      }
 
-  // A bracket just after a cycle's last mark belongs to that cycle.
-  if has_mark and count is none and now != @cycle_start { @closed_fits[pass.span.from] = pass.fit }
-
-  // Unless a mark parts a repeat's passes, this stretch has each of its notes more than once.
-  if not has_mark and (count else 1) > 1 { @plain_played = pass.plain_before }
-
-  part = Tally {
-    ..pass.tally(pace, last_mark, now),
-    span: pass.span.through(span),
-    has_mark,
-    count,
+      :cut_speed_group(Cut { fit: pass.fit, end: now, closings })
+    }
+    (:repeat, true) => :cut_repeat
   }
 
+  // A bracket just after a cycle's last mark belongs to that cycle.
+  if kind is :cut_speed_group(_) and now != @cycle_start { @closed_fits[pass.span.from] = pass.fit }
+
+  // The stretch has each of this repeat's notes more than once.
+  if kind is :whole_repeat(2..) { @plain_played = pass.plain_before }
+
+  part = Tally { ..pass.tally(kind, pace, last_mark, now), span: pass.span.through(span) }
   key = (part.span.from, has_mark)
   if edit @closed.get(key) is some(tally) {
     tally.length = tally.length.plus(part.length)
@@ -187,16 +198,23 @@ fn Guesser.tallies(
 ) -> List<Tally> fails Overflow {
   var tallies = @closed.values()
   for depth, pass in reverse @passes {
-    has_mark = is_at_mark or @marks_played > pass.marks_before
-    pace = groups.open_groups[depth].pace
-    var tally = Tally { ..pass.tally(pace, last_mark, now), is_cut: true, has_mark }
+    kind: TallyKind = match pass.kind {
+      :speed_group(_) => {
+        // One that's just left open at the end of the phrase isn't given a speed.
+        has_mark = is_at_mark or @marks_played > pass.marks_before
+        fit = if has_mark { pass.fit } else { no_speed }
+        :cut_speed_group(Cut { fit, end: now, closings: pass.closings(last_mark) })
+      }
+      :repeat => :cut_repeat
+    }
+
+    var tally = pass.tally(kind, groups.open_groups[depth].pace, last_mark, now)
 
     // In a repeat, the stretch may also have the end of this group's pass before.
     if @closed.position((pass.span.from, true)) is some(at) {
-      edit before = tallies[at]
-      tally.own_notes += before.own_notes
-      before.own_notes = tally.own_notes
-      (tally.other_length, before.other_length) = (before.length, tally.length)
+      (length, own_notes) = (tallies[at].length, tallies[at].own_notes)
+      tallies[at].add_other_part(tally.length, tally.own_notes)
+      tally.add_other_part(length, own_notes)
     }
 
     tallies.push(tally)
@@ -266,8 +284,9 @@ fn Guesser.fit_stretch(
 
   // In mid-cycle, a stretch with a `*` can't be right, so these lengths needn't leave one out.
   for _, tally in @closed {
+    :cut_speed_group(cut) = tally.kind else continue
     edit fit = @closed_fits.get(tally.span.from) else continue
-    fit = tally.fit.after(tally.length, gain) catch Overflow(_) { no_speed }
+    fit = cut.fit.after(tally.length, gain) catch Overflow(_) { no_speed }
   }
 }
 
@@ -275,8 +294,8 @@ fn Guesser.fit_stretch(
 fn Guesser.note_beats(self, pass: Pass, last_mark: Fraction, now: Fraction) -> Fraction
     fails Overflow {
   var beats = whole(0)
-  if @closed.get((pass.span.from, true)) is some(before) {
-    beats = @plus_notes(beats, before.length, before.end)
+  if @closed.get((pass.span.from, true)) is some(before) and before.kind is :cut_speed_group(cut) {
+    beats = @plus_notes(beats, before.length, cut.end)
   }
 
   @plus_notes(beats, now.minus(pass.start_since(last_mark)), now)
@@ -298,20 +317,17 @@ fn Pass.start_since(self, last_mark: Fraction) -> Fraction {
   if @start.is_less_than(last_mark) { last_mark } else { @start }
 }
 
-fn Pass.tally(self, pace: Pace, last_mark: Fraction, now: Fraction) -> Tally fails Overflow {
+// The times in this stretch at which it could have been closed.
+fn Pass.closings(self, last_mark: Fraction) -> List<Fraction> {
   start = @start_since(last_mark)
   later = @members.partition_point(member => not start.is_less_than(member.start))
-  closings = [start] + @members[later..].map(member => member.start)
-  length = now.minus(start)
+  [start] + @members[later..].map(member => member.start)
+}
+
+fn Pass.tally(self, take kind: TallyKind, pace: Pace, last_mark: Fraction, now: Fraction) -> Tally
+    fails Overflow {
+  start = @start_since(last_mark)
   first = @members.partition_point(member => member.start.is_less_than(start))
-  Tally {
-    span: @span,
-    pace,
-    is_cut: @start.is_less_than(last_mark),
-    length,
-    own_notes: @members[first..].sum(member => i128(member.notes)),
-    fit: @fit,
-    end: now,
-    closings,
-  }
+  own_notes = @members[first..].sum(member => i128(member.notes))
+  Tally { span: @span, kind, pace, length: now.minus(start), own_notes }
 }

@@ -77,8 +77,9 @@ pub spec fn Notation.with_token(self, token: Token) -> Notation {
     some(:section_mark) if @pickup is :open(_) => before.with_problem(:section_mark_in_pickup, span)
     some(:section_mark) => before.with_step(:mark(:section), span)
     some(:cycle_mark) => before.with_step(:mark(:cycle), span)
-    some(:group_start(group)) => before.opened(group.end, span).with_step(:open(group.speed), span)
-    some(:repeat_start) => before.opened(none, span).with_step(:open(none), span)
+    some(:group_start(group)) =>
+      before.opened(group.end, span).with_step(:open(:speed_group(group.speed)), span)
+    some(:repeat_start) => before.opened(none, span).with_step(:open(:repeat), span)
     some(:group_end) => before.with_group_end(token)
     some(:repeat_end) => before.with_repeat_end(token)
     some(:nadai(notes_per_beat)) => before.with_step(:nadai(notes_per_beat), span)
@@ -154,7 +155,7 @@ spec fn Notation.opened(self, end: Text?, span: Span) -> Notation {
 
 pub spec fn Notation.with_group_end(self, token: Token) -> Notation {
   if @openings.last() is some(opening) and opening.end == token.spelling {
-    Notation { ..@with_step(:close(none), token.span), openings: @openings[..@openings.size - 1] }
+    Notation { ..@with_step(:close(1), token.span), openings: @openings[..@openings.size - 1] }
   } else {
     @with_problem(:stray_bracket, token.span)
   }

@@ -2,7 +2,7 @@
 
 import unicode
 
-import ./fraction { Positive }
+import ./fraction { Positive, whole }
 import ./notation { Notation, Opening, music_in, notation_of, repeated }
 import ./pitches { Pitch, Tone, look_up }
 import ./problem { Problem, Slip, Stopped }
@@ -14,16 +14,27 @@ import ./tala { Count, Ending, Sections }
 // A rest has no tone.
 pub data Stroke { tone: Tone?, units: Units }
 
+// Each pass of a repeat is played as a group of its own.
+pub type GroupKind = speed_group(Positive) | repeat
+
+// How many times as fast it goes as what's around it.
+pub fn GroupKind.speed(self) -> Positive {
+  match self {
+    :speed_group(speed) => speed
+    :repeat => whole(1)
+  }
+}
+
 pub type Action =
   | strike(Stroke)
   | hold(Units)
   | cycle_hold
   // A note is struck as soon as it's typed, and an octave mark after it then corrects its tone.
   | retune(Tone)
-  // Begins a group, and holds its speed unless it's a pass of a repeat, which goes at speed 1.
-  | open(Positive?)
-  // Ends the innermost group, and holds its count if it's a repeat. There always is one to end.
-  | close(Int?)
+  | open(GroupKind)
+  // Ends the innermost group, and holds its count, which is 1 for a speed group. There always is
+  // one to end.
+  | close(Int)
   // Closes a pass of a repeat with this count, and goes back to the nadai and the tala that it
   // opened in, since another pass follows.
   | go_back(Int)
@@ -292,13 +303,13 @@ fn Parser.end_prefix(edit self) {
 
 fn Parser.open_group(edit self, group: Group, span: Span) {
   @brackets.push(OpenBracket { kind: :group(group.end), span })
-  @add(:open(group.speed), span)
+  @add(:open(:speed_group(group.speed)), span)
 }
 
 fn Parser.close_group(edit self, token: Token) {
   if @brackets.last()?.kind != :group(token.spelling) { return @report(:stray_bracket, token.span) }
   _ = @brackets.pop()
-  @add(:close(none), token.span)
+  @add(:close(1), token.span)
 }
 
 // The first pass is played as it's typed, before anyone knows how many will follow.
@@ -306,7 +317,7 @@ fn Parser.open_repeat(edit self, span: Span) {
   recorded = @recorded.take() else []
   @brackets.push(OpenBracket { kind: :repeat(recorded.size), span })
   @recorded = recorded
-  @add(:open(none), span)
+  @add(:open(:repeat), span)
 }
 
 fn Parser.close_repeat(edit self, token: Token, notation: ProofOnly<Notation>) fails Stopped {

@@ -146,9 +146,9 @@ pub fn Performer.play(edit self, step: Step) fails Overflow {
     }
     :cycle_hold => @hold_to_cycle_end(step.span, proof_only(score))
     :retune(tone) => @timeline.retune(tone, step.span)
-    :open(speed) => {
-      @groups.open(speed else whole(1), @position.sections)
-      @guesser.open(step.span, @timeline.now, is_repeat: speed is none)
+    :open(kind) => {
+      @groups.open(kind.speed(), @position.sections)
+      @guesser.open(kind, step.span, @timeline.now)
     }
     :close(count) => _ = @close(count, step.span)
     :go_back(count) => {
@@ -227,7 +227,7 @@ fn Performer.hold_to_cycle_end(edit self, sign: Span, score: ProofOnly<Score>) f
 }
 
 // Ends the innermost group, and returns what was in force as it began.
-fn Performer.close(edit self, count: Int?, bracket: Span) -> Tala fails Overflow {
+fn Performer.close(edit self, count: Int, bracket: Span) -> Tala fails Overflow {
   group = @groups.close()
   @guesser.close(group.pace, count, bracket, @position.last_mark, @timeline.now)
   group.opened_in()

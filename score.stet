@@ -53,11 +53,8 @@ pub spec fn Score.after(self, step: Step) -> Score {
     :hold(units) => @held(@length_of(units), step.span)
     :cycle_hold => @held_to_cycle_end(step.span)
     :retune(tone) => @retuned(tone, step.span)
-    :open(speed) => Score {
-      ..self,
-      speeds: @speeds + [speed else Fraction { numerator: 1, denominator: 1 }],
-      opened_in: @opened_in + [@tala],
-    }
+    :open(:speed_group(speed)) => @opened(speed)
+    :open(:repeat) => @opened(Fraction { numerator: 1, denominator: 1 })
     :close(_) => @closed()
     :go_back(_) => @closed().back_in(@opened_in.last() else @tala, step.span)
     :pickup => Score { ..self, cycle: 0 }
@@ -111,6 +108,10 @@ pub spec fn Score.first_held(self, from: Int) -> Ratio? {
 spec fn Score.retuned(self, tone: Tone, span: Span) -> Score {
   last = @notes.last() else return self
   Score { ..self, notes: @notes.with_item_at(@notes.size - 1, WrittenNote { ..last, tone, span }) }
+}
+
+spec fn Score.opened(self, speed: Positive) -> Score {
+  Score { ..self, speeds: @speeds + [speed], opened_in: @opened_in + [@tala] }
 }
 
 pub spec fn Score.closed(self) -> Score {

@@ -3,7 +3,7 @@
 
 import ./fraction { Fraction, Overflow, Positive, whole }
 import ./span { Span }
-import ./tally { Tally }
+import ./tally { Cut, Tally }
 
 // Each of these but `uneven` accounts for the whole mismatch. Notes are those that are written
 // directly in the group, and may as well be holds or rests.
@@ -122,17 +122,18 @@ fn candidates_in(
 // A group with a mark in it has one speed on both sides, so that has to suit earlier stretches too.
 fn speed_across_marks(tally: Tally, excess: Fraction, speeds: [Positive]) -> Candidate?
     fails Overflow {
-  if not tally.has_mark or tally.fit.is_ruled_out { return none }
-  length = tally.length.plus(tally.other_length)
+  :cut_speed_group(cut) = tally.kind else return none
+  if cut.fit.is_ruled_out { return none }
+  length = tally.length.plus(cut.other_length)
   mended_length = length.minus(excess)
   scale = mended_length.over(length)
-  if scale.numerator <= 0 or not tally.fit.allows(scale) { return none }
+  if scale.numerator <= 0 or not cut.fit.allows(scale) { return none }
   Candidate {
     suspect: Suspect { group: tally.span, reason: try wrong_speed(tally, scale, speeds) },
     slips: 1,
     was_even: is_even(tally, length),
     becomes_even: is_even(tally, mended_length),
-    stretches: tally.fit.stretches + 1,
+    stretches: cut.fit.stretches + 1,
   }
 }
 
@@ -151,12 +152,12 @@ fn note_count(beats: Fraction, unit: Fraction) -> Int? {
 
 // Returns one mistake in the group's brackets that would explain the excess.
 fn bracket_slip(tally: Tally, excess: Fraction, speeds: [Positive]) -> Reason? fails Overflow {
-  if tally.is_cut { return late_close(tally, excess) }
+  if tally.kind is :cut_speed_group(cut) { return late_close(tally, cut, excess) }
 
-  // A change of speed or count would also change what's on the other side of a mark.
-  if tally.has_mark { return none }
+  // A change of count would also change what's on the other side of a mark.
+  if tally.kind is :cut_repeat { return none }
   scale = tally.length.minus(excess).over(tally.length)
-  count = tally.count else return wrong_speed(tally, scale, speeds)
+  :whole_repeat(count) = tally.kind else return wrong_speed(tally, scale, speeds)
   if count == 0 { none } else { :wrong_count(try scale.times(whole(count)).to_int()) }
 }
 
@@ -169,8 +170,8 @@ fn wrong_speed(tally: Tally, scale: Fraction, speeds: [Positive]) -> Reason? fai
 }
 
 // The last few things in the group may have been meant for outside it.
-fn late_close(tally: Tally, excess: Fraction) -> Reason? fails Overflow {
-  if tally.pace.speed.is_same_as(whole(1)) { return none }
+fn late_close(tally: Tally, cut: Cut, excess: Fraction) -> Reason? fails Overflow {
+  if cut.closings.is_empty() or tally.pace.speed.is_same_as(whole(1)) { return none }
   tail = excess.over(whole(1).minus(tally.pace.speed))
-  if tally.closings.has(tally.end.minus(tail)) { :closes_late } else { none }
+  if cut.closings.has(cut.end.minus(tail)) { :closes_late } else { none }
 }

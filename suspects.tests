@@ -1,3 +1,4 @@
+import ./fits { no_speed }
 import ./groups { Pace }
 
 const here = Span { line: 1, from: 0, to: 1 }
@@ -10,14 +11,13 @@ fn reason_for(tally: Tally, lack: Fraction) -> Reason? {
 }
 
 test "a group only closes late if it could have been closed at the right time" {
+  closings: List<Fraction> = [beats(0), beats(1, 2), beats(1), beats(3, 2)]
   cut = Tally {
     span: here,
     pace: Pace { speed: beats(2), unit: beats(1, 2), notes_per_beat: 1 },
-    is_cut: true,
+    kind: :cut_speed_group(Cut { fit: no_speed, end: beats(2), closings }),
     length: beats(2),
     own_notes: 4,
-    end: beats(2),
-    closings: [beats(0), beats(1, 2), beats(1), beats(3, 2)],
   }
 
   expect reason_for(cut, beats(2)) == :closes_late
@@ -29,15 +29,12 @@ test "a count is only blamed if all of its passes are in the stretch" {
   both = Tally {
     span: here,
     pace: Pace { speed: beats(1), unit: beats(1), notes_per_beat: 1 },
-    is_cut: false,
-    count: 2,
+    kind: :whole_repeat(2),
     passes: 2,
     length: beats(2),
     own_notes: 1,
-    end: beats(1),
-    closings: [beats(0)],
   }
 
   expect reason_for(both, beats(1)) == :wrong_count(3)
-  expect reason_for(Tally { ..both, has_mark: true, passes: 1 }, beats(1)) is none
+  expect reason_for(Tally { ..both, kind: :cut_repeat, passes: 1 }, beats(1)) is none
 }
