@@ -11,7 +11,7 @@ pub type Gain = exactly(Fraction) | at_most(Fraction) | under(Fraction) | imposs
 // What the stretches so far ask of a scale.
 pub type Fit {
   pub readonly is_ruled_out: Bool = false,
-  pub readonly stretches: Int = 0,
+  pub readonly has_played: Bool = false,
   exactly: Fraction? = none,
   at_most: Fraction? = none,
   under: Fraction? = none,
@@ -33,10 +33,13 @@ pub fn Fit.allows(self, scale: Fraction) -> Bool {
 // Adds a stretch in which the group's notes lasted that many beats.
 pub fn Fit.after(self, beats: Fraction, gain: Gain) -> Fit fails Overflow {
   if beats.numerator == 0 { return self }
-  next = Fit { ..self, stretches: @stretches + 1 }
+  next = Fit { ..self, has_played: true }
   match gain {
     :exactly(more) => {
       scale = beats.plus(more).over(beats)
+
+      // A scale of 1 says that the stretch is right as it is, so any other speed would spoil it.
+      // Ruling the group out now saves later marks from visiting it.
       if scale != whole(1) and @allows(scale) { Fit { ..next, exactly: scale } } else { no_speed }
     }
     // Only a pickup asks this, so there's no earlier limit to keep.

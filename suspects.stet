@@ -1,6 +1,7 @@
 // Guesses which group explains a mismatch, by looking for the smallest change to one group that
 // would make the stretch exactly right.
 
+import ./fits { any_speed }
 import ./fraction { Fraction, Overflow, Positive, whole }
 import ./span { Span }
 import ./tally { Cut, Tally }
@@ -36,15 +37,23 @@ Reason is Shown {
   }
 }
 
-// One way to mend the stretch. `slips` is how many mistakes it supposes.
-data Candidate {
-  suspect: Suspect,
-  slips: Int,
-  was_even: Bool,
-  becomes_even: Bool,
-  // How many stretches it mends, if it's a speed for a group with a mark in it.
-  stretches: Int = 0,
-}
+// One way to mend the stretch, and how many mistakes it supposes.
+data Candidate { suspect: Suspect, rank: Rank, mistakes: Int = 1, evenness: Evenness }
+
+// Likeliest first.
+type Rank =
+  // Another speed for a cut group, which would mend its earlier stretches too.
+  | mends_several_stretches
+  | one_mistake
+  // Another speed for a cut group that has only played in this stretch, and may yet spoil the next.
+  | mends_first_stretch
+  | several_mistakes
+
+// What a change does to its group, which settles a tie. Likeliest first.
+type Evenness = becomes_even | stays_even | stays_uneven | becomes_uneven
+
+// The least is the likeliest.
+fn Candidate.order(self) -> (Int, Int, Int) { (Int(@rank), @mistakes, Int(@evenness)) }
 
 // `excess` is how many beats too long the stretch is, and is negative if it's short. `plain_played`
 // is how many plain notes it plays just once, and `speeds` are those that the arranger has signs
@@ -62,20 +71,13 @@ pub fn likeliest(
     plain_notes = none
   }
 
-  // A guess is only a hint, so a group that's too fine to reckon with mustn't stop the notes.
-  var candidates = tallies.flat_map(tally => {
-    candidates_in(tally, excess, plain_notes, speeds) catch Overflow(_) { List<Candidate>() }
-  })
-
-  candidates += tallies.filter_map(tally => {
-    speed_across_marks(tally, excess, speeds) catch Overflow(_) { none }
-  })
-
-  // A speed across marks comes first if it mends several stretches, and otherwise last among single
-  // slips. The first of equals wins, which is the innermost, and then the earliest.
-  best = candidates.min_by(one => {
-    (one.stretches < 2, one.slips, one.stretches == 1, not one.becomes_even, one.was_even)
-  })
+  // The first of equals wins, which is the innermost, and then the earliest.
+  var best: Candidate? = none
+  for tally in tallies {
+    // A guess is only a hint, so a group that's too fine to reckon with mustn't stop the notes.
+    candidate = best_change(tally, excess, plain_notes, speeds) catch Overflow(_) { continue }
+    best = likelier(best, candidate)
+  }
 
   if best is some(candidate) { return candidate.suspect }
   if plain_notes is not none { return none }
@@ -84,56 +86,115 @@ pub fn likeliest(
   Suspect { group: uneven.span, reason: :uneven }
 }
 
-fn candidates_in(
-  tally: Tally,
-  excess: Fraction,
-  plain_notes: Int?,
-  speeds: [Positive],
-) -> List<Candidate> fails Overflow {
-  mended_length = tally.length.minus(excess)
-  if mended_length.numerator <= 0 { return [] }
-  was_even = is_even(tally, tally.length)
-  becomes_even = is_even(tally, mended_length)
-  var explanations = List<(Reason, Int)>()
-
-  // Any group can be a few notes out, so blame it only if it would take more plain notes to do the
-  // same, or as many where these make it even. Extra notes have to be its own, and so does one that
-  // the missing ones would go beside.
-  if note_count(excess, tally.pace.unit.times(whole(tally.passes))) is some(notes)
-      and tally.own_notes >= if excess.numerator > 0 { notes } else { 1 } {
-    is_simpler = plain_notes is none or (plain_notes is some(plain) and notes < plain)
-    reason: Reason = if excess.numerator > 0 { :extra_notes(notes) } else { :missing_notes(notes) }
-    wins_tie = plain_notes == notes and becomes_even and not was_even
-    if is_simpler or wins_tie { explanations.push((reason, notes)) }
-  }
-
-  if bracket_slip(tally, excess, speeds) is some(reason) { explanations.push((reason, 1)) }
-  explanations.map(((reason, slips)) => {
-    Candidate {
-      suspect: Suspect { group: tally.span, reason },
-      slips,
-      was_even,
-      // Another count leaves each pass as long as it was.
-      becomes_even: if reason is :wrong_count(_) { was_even } else { becomes_even },
-    }
-  })
+// Returns the first unless the second is likelier.
+fn likelier(first: Candidate?, second: Candidate?) -> Candidate? {
+  (some(a), some(b)) = (first, second) else return first else second
+  if b.order() < a.order() { b } else { a }
 }
 
-// A group with a mark in it has one speed on both sides, so that has to suit earlier stretches too.
-fn speed_across_marks(tally: Tally, excess: Fraction, speeds: [Positive]) -> Candidate?
+// The likeliest of the changes that suit this kind of group.
+fn best_change(tally: Tally, excess: Fraction, plain_notes: Int?, speeds: [Positive]) -> Candidate?
     fails Overflow {
-  :cut_speed_group(cut) = tally.kind else return none
-  if cut.fit.is_ruled_out { return none }
-  length = tally.length.plus(cut.other_length)
-  mended_length = length.minus(excess)
-  scale = mended_length.over(length)
-  if scale.numerator <= 0 or not cut.fit.allows(scale) { return none }
+  match tally.kind {
+    :whole_speed_group =>
+      likelier(other_notes(tally, excess, plain_notes), other_speed(tally, excess, speeds))
+    :whole_repeat(count) =>
+      likelier(other_notes(tally, excess, plain_notes), other_count(tally, count, excess))
+    // Another count would also change what's on the other side of its mark.
+    :cut_repeat => other_notes(tally, excess, plain_notes)
+    // Its speed is judged by more than this part, so either may be too fine without the other.
+    :cut_speed_group(cut) => {
+      in_part = likelier(
+        other_notes(tally, excess, plain_notes),
+        sooner_close(tally, cut, excess),
+      ) catch Overflow(_) {
+        none
+      }
+
+      likelier(in_part, other_speed(tally, excess, speeds) catch Overflow(_) { none })
+    }
+  }
+}
+
+// The group may be a few notes out. Extra notes have to be its own, and so does one that the
+// missing ones would go beside.
+fn other_notes(tally: Tally, excess: Fraction, plain_notes: Int?) -> Candidate? fails Overflow {
+  notes = try note_count(excess, tally.pace.unit.times(whole(tally.passes)))
+  is_long = excess.numerator > 0
+  if tally.own_notes < if is_long { notes } else { 1 } { return none }
+  evenness = evenness_of(tally, tally.length, try shortened(tally.length, excess))
+
+  // That could be said of any group, so blame it only if it would take more plain notes to do the
+  // same, or as many where these make it even.
+  if plain_notes is some(plain)
+      and (plain < notes or (plain == notes and evenness != :becomes_even)) {
+    return none
+  }
+
+  reason: Reason = if is_long { :extra_notes(notes) } else { :missing_notes(notes) }
+  rank: Rank = if notes == 1 { :one_mistake } else { :several_mistakes }
+  Candidate { suspect: Suspect { group: tally.span, reason }, rank, mistakes: notes, evenness }
+}
+
+// The brackets may be of the wrong kind, or one pair too many or too few. A cut group has one speed
+// on both sides of a mark, so that has to suit its other part and its earlier stretches too.
+fn other_speed(tally: Tally, excess: Fraction, speeds: [Positive]) -> Candidate? fails Overflow {
+  var fit = any_speed, length = tally.length, rank = Rank.one_mistake
+  if tally.kind is :cut_speed_group(cut) {
+    if cut.fit.is_ruled_out { return none }
+    (fit, length) = (cut.fit, length.plus(cut.other_length))
+    rank = if fit.has_played { :mends_several_stretches } else { :mends_first_stretch }
+  }
+
+  mended = try shortened(length, excess)
+  scale = mended.over(length)
+  if not fit.allows(scale) { return none }
+  speed = tally.pace.speed.over(scale)
+  is_writable = speed == whole(1)
+    or speeds.any(known => known.is_same_as(speed) or known.times(tally.pace.speed) == speed)
+  if not is_writable { return none }
+  suspect = Suspect { group: tally.span, reason: :wrong_speed(speed) }
+  Candidate { suspect, rank, evenness: evenness_of(tally, length, mended) }
+}
+
+// The repeat may be played too often, or too seldom.
+fn other_count(tally: Tally, count: Int, excess: Fraction) -> Candidate? fails Overflow {
+  scale = (try shortened(tally.length, excess)).over(tally.length)
+  if count == 0 { return none }
+  suspect = Suspect {
+    group: tally.span,
+    reason: :wrong_count(try scale.times(whole(count)).to_int()),
+  }
+
+  // Each pass stays as long as it was.
   Candidate {
-    suspect: Suspect { group: tally.span, reason: try wrong_speed(tally, scale, speeds) },
-    slips: 1,
-    was_even: is_even(tally, length),
-    becomes_even: is_even(tally, mended_length),
-    stretches: cut.fit.stretches + 1,
+    suspect,
+    rank: :one_mistake,
+    evenness: evenness_of(tally, tally.length, tally.length),
+  }
+}
+
+// The last few things in the group may have been meant for outside it.
+fn sooner_close(tally: Tally, cut: Cut, excess: Fraction) -> Candidate? fails Overflow {
+  if cut.closings.is_empty() or tally.pace.speed.is_same_as(whole(1)) { return none }
+  given_up = excess.over(whole(1).minus(tally.pace.speed))
+  if not cut.closings.has(cut.end.minus(given_up)) { return none }
+  evenness = evenness_of(tally, tally.length, try shortened(tally.length, excess))
+  suspect = Suspect { group: tally.span, reason: :closes_late }
+  Candidate { suspect, rank: :one_mistake, evenness }
+}
+
+// Returns none if that would leave the group no time.
+fn shortened(length: Fraction, excess: Fraction) -> Positive? fails Overflow {
+  Positive.of(length.minus(excess))
+}
+
+fn evenness_of(tally: Tally, length: Fraction, mended: Fraction) -> Evenness fails Overflow {
+  match (is_even(tally, length), is_even(tally, mended)) {
+    (false, true) => :becomes_even
+    (true, true) => :stays_even
+    (false, false) => :stays_uneven
+    (true, false) => :becomes_uneven
   }
 }
 
@@ -148,30 +209,4 @@ fn note_count(beats: Fraction, unit: Fraction) -> Int? {
   numerator = i128(beats.numerator) * unit.denominator
   denominator = i128(beats.denominator) * unit.numerator
   if numerator % denominator == 0 { Int.of((numerator / denominator).abs()) } else { none }
-}
-
-// Returns one mistake in the group's brackets that would explain the excess.
-fn bracket_slip(tally: Tally, excess: Fraction, speeds: [Positive]) -> Reason? fails Overflow {
-  if tally.kind is :cut_speed_group(cut) { return late_close(tally, cut, excess) }
-
-  // A change of count would also change what's on the other side of a mark.
-  if tally.kind is :cut_repeat { return none }
-  scale = tally.length.minus(excess).over(tally.length)
-  :whole_repeat(count) = tally.kind else return wrong_speed(tally, scale, speeds)
-  if count == 0 { none } else { :wrong_count(try scale.times(whole(count)).to_int()) }
-}
-
-// The brackets may be of the wrong kind, or one pair too many or too few.
-fn wrong_speed(tally: Tally, scale: Fraction, speeds: [Positive]) -> Reason? fails Overflow {
-  speed = tally.pace.speed.over(scale)
-  is_writable = speed == whole(1)
-    or speeds.any(known => known.is_same_as(speed) or known.times(tally.pace.speed) == speed)
-  if is_writable { :wrong_speed(speed) } else { none }
-}
-
-// The last few things in the group may have been meant for outside it.
-fn late_close(tally: Tally, cut: Cut, excess: Fraction) -> Reason? fails Overflow {
-  if cut.closings.is_empty() or tally.pace.speed.is_same_as(whole(1)) { return none }
-  tail = excess.over(whole(1).minus(tally.pace.speed))
-  if cut.closings.has(cut.end.minus(tail)) { :closes_late } else { none }
 }
