@@ -1,7 +1,6 @@
 import ../fraction { Fraction }
 import ../sargam { Reader }
-import ../signs { Group, Sign }
-import ./helpers { plain_setup, played, read, shown, slips }
+import ./helpers { group_sign, plain_setup, played, read, shown, slips }
 
 expect played("S (R G) M") == "60:1 62:1/2 64:1/2 65:1"
 expect played("[S R G] <M>") == "60:2/3 62:2/3 64:2/3 65:2"
@@ -11,13 +10,10 @@ expect played("S () R") == "60:1 62:1"
 // A hold goes at the speed of the place where it's written, whichever note it holds.
 expect played("S (, R) , [; _]") == "60:3/2 62:17/6 _:2/3"
 
-fn quintuplets(end: Str) -> Sign {
-  speed = Fraction { numerator: 10, denominator: 8 }
-  Sign { spelling: "5(", meaning: :group_start(Group { speed, end }) }
-}
+const quintuplets = Fraction { numerator: 10, denominator: 8 }
 
-expect played("5(S (R G))", plain_setup([quintuplets(")")])) == "60:4/5 62:2/5 64:2/5"
-expect Reader.new(plain_setup([quintuplets(",")])) fails :no_group_end("5(")
+expect played("5(S (R G))", plain_setup([group_sign("5(", quintuplets)])) == "60:4/5 62:2/5 64:2/5"
+expect Reader.new(plain_setup([group_sign("5(", quintuplets, end: ",")])) fails :no_group_end("5(")
 
 test "three thousand triplets end exactly on a beat" {
   expect "{read("[SRG]".repeat(1000)).length}" == "2000"

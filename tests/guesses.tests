@@ -5,10 +5,10 @@ import random
 
 import ../fraction { Fraction, whole }
 import ../sargam { Reading, Setup }
-import ../signs { Group, Sign, standard_signs }
+import ../signs { standard_signs }
 import ../suspects { Reason }
 import ../tala { Count, Mismatch, Tala }
-import ./helpers { plain_setup, read, read_pieces }
+import ./helpers { group_sign, guesses, plain_setup, read, read_pieces }
 import ./made_up { made_up_phrase }
 
 // A phrase with no marks, as one word for each note or other sign.
@@ -122,8 +122,8 @@ fn expect_advice_mends(text: Str, take setup: Setup) {
     :missing_notes(count) => text[..closer] + ",".repeat(count) + text[closer..]
     :wrong_count(count) => "{text[..=closer]}{count}{text[to..]}"
     :wrong_speed(speed) => {
-      setup.signs.push(Sign { spelling: "@", meaning: :group_start(Group { speed, end: ")" }) })
-      "{text[..from]}@{text[from + 1..closer]}){text[to..]}"
+      setup.signs.push(group_sign("%", speed))
+      "{text[..from]}%{text[from + 1..closer]}){text[to..]}"
     }
     // These don't say just what to type.
     :extra_notes(_) | :closes_late | :uneven => return
@@ -234,18 +234,12 @@ test "a count of notes can be followed among the group's own notes in that stret
   }
 }
 
-// Each mismatch's guess, with the position of the word that opens its group.
-fn guesses_in(words: [Text]) -> List<(Int, Reason)?> {
-  read_words(words).mismatches
-    .map(mismatch => mismatch.suspect.map(one => (word_at(words, one.group.from), one.reason)))
-}
-
 test "a repeat around whole cycles changes no guess" (seed: Int) {
   var rng = random.new(seed)
   for _ in 0..10 {
     cycles = made_up_marked_words(edit rng) + ["||"]
-    once = guesses_in(["-"] + cycles)
-    expect guesses_in([`{`] + cycles + [`}3`]) == once + once + once
+    once = guesses(read_words(["-"] + cycles))
+    expect guesses(read_words([`{`] + cycles + [`}3`])) == once + once + once
   }
 }
 

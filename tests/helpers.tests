@@ -1,10 +1,11 @@
 // What the tests in this folder share. They use only what the editor can.
 
-import ../fraction { whole }
+import ../fraction { Positive, whole }
 import ../pitches { Pitch, Tone }
 import ../sargam { Reader, Reading, Setup }
-import ../signs { Sign, standard_signs }
+import ../signs { Group, Sign, standard_signs }
 import ../span { Span }
+import ../suspects { Reason }
 import ../tala { Tala }
 import ../timeline { Note }
 
@@ -32,6 +33,11 @@ pub fn plain_setup(more_signs: [Sign] = []) -> Setup {
     tala: Tala { sections: [4, 2, 2], notes_per_beat: 1 },
     signs: standard_signs() + more_signs,
   }
+}
+
+// A sign that opens a group at this speed.
+pub fn group_sign(spelling: Str, speed: Positive, end: Str = ")") -> Sign {
+  Sign { spelling, meaning: :group_start(Group { speed, end }) }
 }
 
 // All that the editor gets for a phrase that arrives in these pieces, up to any stop.
@@ -113,9 +119,22 @@ pub fn slips(text: Str, setup: Setup = plain_setup()) -> List<Text> {
   read(text, setup).problems.map(problem => "{written_at(text, problem.span)}: {problem.slip}")
 }
 
-// Each mismatch, after the sign that it points to.
+// Each mismatch, after the sign that it points to, whose line has to be right too.
 pub fn mismatched(text: Str) -> List<Text> {
-  read(text).mismatches.map(mismatch => "{written_at(text, mismatch.mark)}: {mismatch}")
+  mismatches = read(text).mismatches
+  expect mismatches.all(one => one.mark.line == 1 + text[..one.mark.from].count("\n"))
+  mismatches.map(mismatch => "{written_at(text, mismatch.mark)}: {mismatch}")
+}
+
+// The guess for each mark from this byte on, with where its group begins and ends from there.
+pub fn guesses(reading: Reading, from: Int = 0) -> List<(Int, Int, Reason)?> {
+  reading.mismatches
+    .filter(mismatch => mismatch.mark.from >= from)
+    .map(
+      mismatch => mismatch.suspect.map(
+        one => (one.group.from - from, one.group.to - from, one.reason)
+      )
+    )
 }
 
 // Each notice's sections and time.

@@ -5,9 +5,8 @@ import random
 
 import ../fraction { Fraction, Positive, whole }
 import ../sargam { Reading, Setup }
-import ../signs { Group, Sign }
 import ../tala { Mismatch }
-import ./helpers { plain_setup, read_pieces }
+import ./helpers { group_sign, plain_setup, read_pieces }
 
 // Each speed, with what lasts two beats at it.
 const fillings: List<(Positive, List<Text>)> = [
@@ -52,8 +51,7 @@ fn made_up_text(edit rng: random.Rng, is_sheet: Bool) -> Text? {
 
 // A sheet has cycles of two sections, and any other text is all in one cycle.
 fn read_at_speed(text: Str, speed: Positive, is_sheet: Bool = true) -> Reading {
-  var setup =
-    plain_setup([Sign { spelling: "%", meaning: :group_start(Group { speed, end: ")" }) }])
+  var setup = plain_setup([group_sign("%", speed)])
   setup.tala.sections = List.filled(if is_sheet { 2 } else { 20 }, 4)
   read_pieces([text], setup)
 }

@@ -4,9 +4,9 @@ import random
 
 import ../fraction { Fraction, whole }
 import ../sargam { Reader, Setup }
-import ../signs { Group, Sign, Swara }
+import ../signs { Sign, Swara }
 import ../tala { Count }
-import ./helpers { plain_setup, read_pieces, read_until_stopped, shown }
+import ./helpers { group_sign, plain_setup, read_pieces, read_until_stopped, shown }
 
 test "a stuck key in a count loses nothing that came before it" {
   reading = read_until_stopped("S R G | P D | N S ||\n" + `{S R G}3333333333 ` + each("", "P x ||"))
@@ -40,8 +40,8 @@ fn extreme_setup(edit rng: random.Rng) -> Setup {
   var setup = plain_setup([
     Sign { spelling: "^", meaning: :hold(held) },
     Sign { spelling: "X", meaning: :swara(Swara { name: "S", octave: 127, units: sung }) },
-    group_start("%", a, b),
-    group_start("#", c, d),
+    group_sign("%", Fraction { numerator: a, denominator: b }),
+    group_sign("#", Fraction { numerator: c, denominator: d }),
     Sign { spelling: "$", meaning: :nadai(counts[rng.below(counts.size)]) },
   ])
 
@@ -49,11 +49,6 @@ fn extreme_setup(edit rng: random.Rng) -> Setup {
   setup.tala.notes_per_beat = counts[rng.below(counts.size)]
   setup.max_repeated_signs = rng.below(20)
   setup
-}
-
-fn group_start(spelling: Str, numerator: Int, denominator: Int) -> Sign {
-  speed = Fraction { numerator, denominator }
-  Sign { spelling, meaning: :group_start(Group { speed, end: ")" }) }
 }
 
 test "at the limits nothing panics, and any pieces give the same up to the same stop" (seed: Int) {

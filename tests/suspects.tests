@@ -2,124 +2,130 @@ import random
 
 import ../fraction { Fraction, whole }
 import ../sargam { Setup }
-import ../signs { Group, Sign, standard_signs }
-import ../suspects { Reason }
+import ../signs { standard_signs }
 import ../tala { Count }
-import ./helpers { announced, mismatched, plain_setup, played, read, written_at }
+import ./helpers {
+  announced, group_sign, guesses, mismatched, plain_setup, played, read, slips, written_at,
+}
 import ./made_up { made_up_phrase }
 
-// The group that's blamed for each mismatch, and why. A section mark is due after four beats.
-fn blamed(text: Str, setup: Setup = plain_setup()) -> Text {
-  read(text + " | S ; , ||", setup).mismatches
-    .map(mismatch => match mismatch.suspect {
-      none => "no group"
-      some(suspect) => "{written_at(text, suspect.group)} {suspect.reason}"
-    })
-    .join("; ")
+// Each mismatch's beats, with the group that's blamed for it and why, and then any slips.
+fn blamed(text: Str, setup: Setup = plain_setup()) -> List<Text> {
+  mismatches = read(text, setup).mismatches.map(mismatch => {
+    guess = mismatch.suspect.map(one => "{written_at(text, one.group)} {one.reason}")
+    "{mismatch.written} of {mismatch.expected}: {guess else "no group"}"
+  })
+
+  mismatches + slips(text, setup)
+}
+
+// The text is the first section of a cycle whose others are right.
+fn blamed_in_section(text: Str, setup: Setup = plain_setup()) -> List<Text> {
+  blamed(text + " | S ; , ||", setup)
 }
 
 // A group that's a note out is blamed before an even one that could also take the note.
-test blamed {
-  "(S R) (G M P) D"     => "(G M P) this group may lack 1 note"
-  "(S R) (G M P) D N"   => "(G M P) this group may have 1 note too many"
-  "[S R] (G M) P"       => "[S R] this group may lack 1 note"
-  "[S R G M] P ,"       => "[S R G M] this group may have 1 note too many"
-  "((S R G) M P) D ,"   => "(S R G) this group may lack 1 note"
-  "((SR) (GM) (PD)) S," => "((SR) (GM) (PD)) this group would fit at speed 3/2"
-  "((SR) (GM) P) S,"    => "((SR) (GM) P) this group may lack 1 note"
-  "(S R G) (M) (P) D"   => "(S R G) this group may lack 1 note"
+test blamed_in_section {
+  "(S R) (G M P) D"     => ["7/2 of 4: (G M P) this group may lack 1 note"]
+  "(S R) (G M P) D N"   => ["9/2 of 4: (G M P) this group may have 1 note too many"]
+  "[S R] (G M) P"       => ["10/3 of 4: [S R] this group may lack 1 note"]
+  "[S R G M] P ,"       => ["14/3 of 4: [S R G M] this group may have 1 note too many"]
+  "((S R G) M P) D ,"   => ["15/4 of 4: (S R G) this group may lack 1 note"]
+  "((SR) (GM) (PD)) S," => ["7/2 of 4: ((SR) (GM) (PD)) this group would fit at speed 3/2"]
+  "((SR) (GM) P) S,"    => ["7/2 of 4: ((SR) (GM) P) this group may lack 1 note"]
+  "(S R G) (M) (P) D"   => ["7/2 of 4: (S R G) this group may lack 1 note"]
 }
 
 test "a slip in the brackets is simpler than several notes" {
-  expect blamed("(S R G) M P D") == "(S R G) this group may have 1 note too many"
-  expect blamed("(S R G) M") == "(S R G) this group would fit at speed 1"
-  expect blamed("(S R G M P D)") == "(S R G M P D) this group would fit at speed 3/2"
-  expect blamed("S R G (MPDN)") == "(MPDN) this group would fit at speed 4"
-  expect blamed(`{S R}3`) == `{S R}3 this repeat would fit with a count of 2`
+  expect blamed_in_section("(S R G) M P D")
+    == ["9/2 of 4: (S R G) this group may have 1 note too many"]
+  expect blamed_in_section("(S R G) M") == ["5/2 of 4: (S R G) this group would fit at speed 1"]
+  expect blamed_in_section("(S R G M P D)")
+    == ["3 of 4: (S R G M P D) this group would fit at speed 3/2"]
+  expect blamed_in_section("S R G (MPDN)") == ["5 of 4: (MPDN) this group would fit at speed 4"]
+  expect blamed_in_section(`{S R}3`) == [`6 of 4: {S R}3 this repeat would fit with a count of 2`]
 }
 
 test "one slip in a repeat counts once, however often it's played" {
-  expect blamed(`{(S R G)}2`) == "(S R G) this group may lack 1 note"
-  expect blamed(`{S R G}2`) == `{S R G}2 this group may have 1 note too many`
+  expect blamed_in_section(`{(S R G)}2`) == ["3 of 4: (S R G) this group may lack 1 note"]
+  expect blamed_in_section(`{S R G}2`) == [`6 of 4: {S R G}2 this group may have 1 note too many`]
 }
 
 test "no count is suggested for a repeat whose mark would be played again" {
   // With a count of 2, there would be two short cycles.
-  expect blamed(`{|| S R}1`) == "no group"
-  expect blamed(`|| {S R}1`) == `{S R}1 this repeat would fit with a count of 2`
+  expect blamed_in_section(`{|| S R}1`) == ["2 of 4: no group"]
+  expect blamed_in_section(`|| {S R}1`)
+    == [`2 of 4: {S R}1 this repeat would fit with a count of 2`]
 }
 
 test "a group that's left open is blamed for each stretch that it spoils" {
-  expect blamed("S (R G M P")
-    == "( this group may need closing sooner; ( this group may need closing sooner"
+  expect blamed_in_section("S (R G M P") == [
+    "3 of 4: ( this group may need closing sooner",
+    "2 of 4: ( this group may need closing sooner",
+    "(: this bracket is never closed",
+  ]
 }
 
 test "a group that's left open is blamed, and not a group that it swallows" {
   // He meant (S R G) (M P D) N.
-  expect blamed("(S R G (M P D) N")
-    == "( this group may need closing sooner; ( this group may need closing sooner"
+  expect blamed_in_section("(S R G (M P D) N") == [
+    "11/4 of 4: ( this group may need closing sooner",
+    "2 of 4: ( this group may need closing sooner",
+    "(: this bracket is never closed",
+  ]
 }
 
 test "a group that was in an earlier stretch isn't blamed" {
-  expect blamed("(S R G) (M) P D | N S ; || S R G") == "no group"
+  expect blamed_in_section("(S R G) (M) P D | N S ; || S R G") == ["3 of 4: no group"]
 }
 
 test "no group is blamed where a plain note is likelier" {
-  expect blamed("S R G") == "no group"
-  expect blamed("S (R G M P)") == "no group"
-  expect blamed(`{S R}1 G`) == "no group"
+  expect blamed_in_section("S R G") == ["3 of 4: no group"]
+  expect blamed_in_section("S (R G M P)") == ["3 of 4: no group"]
+  expect blamed_in_section(`{S R}1 G`) == ["3 of 4: no group"]
 }
 
 test "an uneven group isn't blamed for what one plain note explains" {
   // He meant (S R G) (M P D) N.
-  expect blamed("(S R G) (M P D)") == "no group"
-  expect blamed("(S R G) (M P D) N N") == "no group"
+  expect blamed_in_section("(S R G) (M P D)") == ["3 of 4: no group"]
+  expect blamed_in_section("(S R G) (M P D) N N") == ["5 of 4: no group"]
 }
 
 test "three notes in a group aren't likelier than one plain note" {
   var setup = plain_setup()
   setup.tala.sections = [5, 2, 2]
-  expect blamed("[(S R G M P) (D N S R G M P)]", setup) == "no group"
+  expect blamed_in_section("[(S R G M P) (D N S R G M P)]", setup) == ["4 of 5: no group"]
 }
 
 test "a line that's too long isn't put down to plain notes that it doesn't have" {
-  expect blamed("(S R G M P D N S R G)")
-    == "(S R G M P D N S R G) this group may have 2 notes too many"
-  expect blamed("S ; ; ; , || (S R G M P D N S R G)")
-    == "(S R G M P D N S R G) this group may have 2 notes too many"
+  expect blamed_in_section("(S R G M P D N S R G)")
+    == ["5 of 4: (S R G M P D N S R G) this group may have 2 notes too many"]
+  expect blamed_in_section("S ; ; ; , || (S R G M P D N S R G)")
+    == ["5 of 4: (S R G M P D N S R G) this group may have 2 notes too many"]
 }
 
 test "a hold, or a note in a repeat, is a plain note that could be extra" {
-  expect blamed("(S R G M P D N S) ; ,") == "no group"
-  expect blamed(`{S R G M P`) == "no group"
+  expect blamed_in_section("(S R G M P D N S) ; ,") == ["7 of 4: no group"]
+  expect blamed_in_section(`{S R G M P`) == ["5 of 4: no group", `{: this bracket is never closed`]
 }
 
 test "of two uneven groups, the one that a note would make even is blamed" {
-  expect blamed("(S [R]) (S [R G]) (S R G)") == "(S R G) this group may lack 1 note"
+  expect blamed_in_section("(S [R]) (S [R G]) (S R G)")
+    == ["7/2 of 4: (S R G) this group may lack 1 note"]
 }
 
 test "a speed is suggested however the editor writes it" {
   speed = Fraction { numerator: 10, denominator: 8 }
-  setup = plain_setup([Sign { spelling: "5(", meaning: :group_start(Group { speed, end: ")" }) }])
-  expect blamed("(S R G M P)", setup) == "(S R G M P) this group would fit at speed 5/4"
-}
-
-// The guess for each mark from this byte on, with where its group is from there.
-fn guesses(text: Str, setup: Setup, from: Int = 0) -> List<(Int, Int, Reason)?> {
-  read(text, setup).mismatches
-    .filter(mismatch => mismatch.mark.from >= from)
-    .map(
-      mismatch => mismatch.suspect.map(
-        one => (one.group.from - from, one.group.to - from, one.reason)
-      )
-    )
+  setup = plain_setup([group_sign("5(", speed)])
+  expect blamed_in_section("(S R G M P)", setup)
+    == ["5/2 of 4: (S R G M P) this group would fit at speed 5/4"]
 }
 
 test "earlier cycles make no difference to a guess" (seed: Int) {
   var rng = random.new(seed)
   earlier = made_up_phrase(edit rng, standard_signs(), has_marks: true) + "||\n"
   text = made_up_phrase(edit rng, standard_signs(), has_marks: true)
-  expect guesses(earlier + text, plain_setup(), earlier.size) == guesses(text, plain_setup())
+  expect guesses(read(earlier + text), from: earlier.size) == guesses(read(text))
 }
 
 test "a guess depends on the notes in a section, and not on how many make a beat" (seed: Int) {
@@ -127,7 +133,7 @@ test "a guess depends on the notes in a section, and not on how many make a beat
   halved.tala.sections = [2, 1, 1]
   halved.tala.notes_per_beat = 2
   text = made_up_phrase(edit rng, standard_signs(), has_marks: true)
-  expect guesses(text, halved) == guesses(text, plain_setup())
+  expect guesses(read(text, halved)) == guesses(read(text))
 }
 
 test "the guess goes by the stretch's nadai, and blames no group if it has two" {
@@ -142,9 +148,11 @@ test "the guess goes by the stretch's nadai, and blames no group if it has two" 
 }
 
 test "only notes, rests and holds give a stretch its nadai" {
-  expect blamed("(@2 S R G @3) @2 ; ; ; @1") == "(@2 S R G @3) this group may lack 1 note"
-  expect blamed("(S R) (G M P) @2 " + each(";", "_ _") + " @1") == "no group"
-  expect blamed("@2 S ; ; ; , @1 ; ; || (S R) (G M P) D") == "(G M P) this group may lack 1 note"
+  expect blamed_in_section("(@2 S R G @3) @2 ; ; ; @1")
+    == ["15/4 of 4: (@2 S R G @3) this group may lack 1 note"]
+  expect blamed_in_section("(S R) (G M P) @2 " + each(";", "_ _") + " @1") == ["7/2 of 4: no group"]
+  expect blamed_in_section("@2 S ; ; ; , @1 ; ; || (S R) (G M P) D")
+    == ["7/2 of 4: (G M P) this group may lack 1 note"]
 }
 
 // Another nadai is in force at every bracket and mark.
@@ -162,8 +170,8 @@ test "a guess is the same whether the nadai comes from signs or from the setup" 
 }
 
 test "with two slips, the first uneven group is blamed" {
-  expect blamed("(S R) [G M] (P D N)")
-    == "[G M] this group doesn't last a whole number of the notes around it"
+  expect blamed_in_section("(S R) [G M] (P D N)")
+    == ["23/6 of 4: [G M] this group doesn't last a whole number of the notes around it"]
 }
 
 test "a note that's lost from one of four groups, or typed twice, is traced to it" {
@@ -184,49 +192,39 @@ test "a note that's lost from one of four groups, or typed twice, is traced to i
 }
 
 test "a group that's too fine to reckon with doesn't stop the notes" {
-  blur = Sign { spelling: "@", meaning: :group_start(Group { speed: whole(1 << 62), end: ")" }) }
+  blur = group_sign("%", whole(1 << 62))
   var setup = plain_setup([blur])
   setup.tala.sections = [1]
-  reading = read("@S R G M P)", setup)
+  reading = read("%S R G M P)", setup)
   expect reading.notes.size == 5 and reading.mismatches[0].suspect?.reason == :uneven
-}
-
-// Each mismatch's beats, with the group that's blamed for it and why.
-fn reported(text: Str, setup: Setup = plain_setup()) -> List<Text> {
-  reading = read(text, setup)
-  expect reading.problems.is_empty()
-  reading.mismatches.map(mismatch => {
-    guess = mismatch.suspect.map(one => "{written_at(text, one.group)} {one.reason}")
-    "{mismatch.written} of {mismatch.expected}: {guess else "no group"}"
-  })
 }
 
 test "a repeat isn't blamed for the notes of a group inside it" {
   guess = "(S R G M P D N S R G) this group may have 2 notes too many"
-  expect reported(`{(S R G M P D N S R G)} ||`) == ["10 of 8: {guess}"]
-  expect reported(`{(S R G M P D N S R G) | P D | N S ||}3`) == List.filled(3, "5 of 4: {guess}")
+  expect blamed(`{(S R G M P D N S R G)} ||`) == ["10 of 8: {guess}"]
+  expect blamed(`{(S R G M P D N S R G) | P D | N S ||}3`) == List.filled(3, "5 of 4: {guess}")
 }
 
 test "in double brackets, the outer pair is only blamed for notes of its own" {
-  expect reported("S R ((S R G M P D N S R G)) | P D | N S ||")
+  expect blamed("S R ((S R G M P D N S R G)) | P D | N S ||")
     == ["9/2 of 4: (S R G M P D N S R G) this group may have 2 notes too many"]
-  expect reported("((S R G M P D N S R G M P D N)) | P D | N S ||")
+  expect blamed("((S R G M P D N S R G M P D N)) | P D | N S ||")
     == ["7/2 of 4: (S R G M P D N S R G M P D N) this group may lack 2 notes"]
-  expect reported("S R (G M P (D N S R)) | P D | N S ||")
+  expect blamed("S R (G M P (D N S R)) | P D | N S ||")
     == ["9/2 of 4: (G M P (D N S R)) this group may have 1 note too many"]
 }
 
 test "a last line that's a little long isn't told to add notes" {
-  expect reported("S R G M | P D | N (S R G)") == ["5/2 of 10: no group"]
+  expect blamed("S R G M | P D | N (S R G)") == ["5/2 of 10: no group"]
   expect mismatched("S R G M | P D | N (S R G)")
     == [": cycle 2 is short by 15/2, with 5/2 of 10 beats up to here"]
-  expect reported("S R G M P D N S S R G M P D N (S)")
+  expect blamed("S R G M P D N S S R G M P D N (S)")
     == ["31/2 of 16: (S) this group may lack 1 note"]
 }
 
 test "the wrong kind of bracket is found though it has marks in it" {
   group = "[S R G M P D N S | S N D P | M G R S]"
-  expect reported("{group} ||") == [
+  expect blamed("{group} ||") == [
     "16/3 of 4: [ this group would fit at speed 2",
     "8/3 of 2: [ this group would fit at speed 2",
     "8/3 of 2: {group} this group would fit at speed 2",
@@ -234,11 +232,11 @@ test "the wrong kind of bracket is found though it has marks in it" {
 }
 
 test "a speed that mends one stretch gives way to one slip, and one that mends two comes first" {
-  expect reported("S R G M | [P D N S | R G M P] ||") == [
+  expect blamed("S R G M | [P D N S | R G M P] ||") == [
     "8/3 of 2: [ this group may have 1 note too many",
     "8/3 of 2: [P D N S | R G M P] this group would fit at speed 2",
   ]
-  expect reported("((S R G M) | (P D) | (N S)) ||") == [
+  expect blamed("((S R G M) | (P D) | (N S)) ||") == [
     "1 of 4: (S R G M) this group would fit at speed 1/2",
     "1/2 of 2: ( this group would fit at speed 1/2",
     "1/2 of 2: ((S R G M) | (P D) | (N S)) this group would fit at speed 1/2",
@@ -247,38 +245,37 @@ test "a speed that mends one stretch gives way to one slip, and one that mends t
 
 test "no speed is suggested that would spoil an earlier stretch" {
   group = "[S R G M P D | S N D P | M G R]"
-  expect reported("{group} ||") == ["8/3 of 2: [ this group may have 1 note too many"]
+  expect blamed("{group} ||") == ["8/3 of 2: [ this group may have 1 note too many"]
 }
 
 test "a speed only has to keep a pickup within a cycle, and leave a * some time" {
   guess = "2 of 4: ( this group would fit at speed 1"
-  expect reported("~ (S R G M P D N S || S R G M | P D N S R G M P) ||") == [guess]
-  expect reported("(S R G M P D N * || S R G M | P D N S R G M P) ||") == [guess]
+  expect blamed("~ (S R G M P D N S || S R G M | P D N S R G M P) ||") == [guess]
+  expect blamed("(S R G M P D N * || S R G M | P D N S R G M P) ||") == [guess]
 
   late = "2 of 4: ( this group may need closing sooner"
-  expect reported("~ (S R G M P D N S R || S R G M | P D N S R G M P) ||") == [late]
-  expect reported("(S R G M P D N S * || S R G M | P D N S R G M P) ||") == [late]
+  expect blamed("~ (S R G M P D N S R || S R G M | P D N S R G M P) ||") == [late]
+  expect blamed("(S R G M P D N S * || S R G M | P D N S R G M P) ||") == [late]
 }
 
 test "a speed has to suit earlier passes in the same cycle, but not those in other cycles" {
   var setup = plain_setup()
   setup.tala.sections = [2, 2, 2, 2]
-  expect reported(`{[S R G M | P D N] |}`, setup) == [
+  expect blamed(`{[S R G M | P D N] |}`, setup) == [
     "8/3 of 2: [ this group may have 1 note too many",
     "8/3 of 2: [ this group may have 1 note too many",
   ]
 
   cycle = "[S R G M P D N S | S N D P | M G R " + each("] ||", "||]")
   once = ["16/3 of 4", "8/3 of 2"].map(beats => "{beats}: [ this group would fit at speed 2")
-  expect reported("\{{cycle}\}") == once + once
+  expect blamed("\{{cycle}\}") == once + once
 }
 
 test "a group at speed 1 is given a speed across marks, but a repeat isn't" {
-  plain = Sign { spelling: "%", meaning: :group_start(Group { speed: whole(1), end: ")" }) }
-  expect reported("%S R G M P D N S | S N D P |) M G ||", plain_setup([plain]))
+  plain = group_sign("%", whole(1))
+  expect blamed("%S R G M P D N S | S N D P |) M G ||", plain_setup([plain]))
     == ["8 of 4: % this group would fit at speed 2", "4 of 2: % this group would fit at speed 2"]
-  expect reported(`{S R G M P D N S | S N D P |}1 M G ||`)
-    == ["8 of 4: no group", "4 of 2: no group"]
+  expect blamed(`{S R G M P D N S | S N D P |}1 M G ||`) == ["8 of 4: no group", "4 of 2: no group"]
 }
 
 test "the end of the phrase isn't a mark in a group that's left open" {
@@ -288,18 +285,18 @@ test "the end of the phrase isn't a mark in a group that's left open" {
 }
 
 test "a long line isn't put down to a plain note that a repeat plays again" {
-  expect reported(`@2 {S R G}4 (M P D N S R G M P D) ||`)
+  expect blamed(`@2 {S R G}4 (M P D N S R G M P D) ||`)
     == ["17/2 of 8: (M P D N S R G M P D) this group may have 2 notes too many"]
-  expect reported(`@2 {S R G}4 M P D N S ||`) == ["17/2 of 8: no group"]
+  expect blamed(`@2 {S R G}4 M P D N S ||`) == ["17/2 of 8: no group"]
 }
 
 test "a wrong count wins a tie with a group that closed after it" {
-  expect reported(`{S R}3 <G M> ||`) == [`10 of 8: {S R}3 this repeat would fit with a count of 2`]
-  expect reported(`{S}3 (G M) P D N ||`) == [`7 of 8: {S}3 this repeat would fit with a count of 4`]
+  expect blamed(`{S R}3 <G M> ||`) == [`10 of 8: {S R}3 this repeat would fit with a count of 2`]
+  expect blamed(`{S}3 (G M) P D N ||`) == [`7 of 8: {S}3 this repeat would fit with a count of 4`]
 }
 
 test "in a repeat, a bracket is called late without regard to its other pass" {
-  expect reported(`{<S | (R)>} ||`) == [
+  expect blamed(`{<S | (R)>} ||`) == [
     "2 of 4: < this group may lack 1 note",
     "3 of 2: < this group may need closing sooner",
     "1 of 2: (R) this group may lack 1 note",
@@ -308,14 +305,14 @@ test "in a repeat, a bracket is called late without regard to its other pass" {
 
 test "a repeat inside a group takes over its notes" {
   notes = "S R G M P D N S R G M P D N S R G ||"
-  expect reported("({notes})") == ["17/2 of 8: ( this group may have 1 note too many"]
-  expect reported("(\{{notes}})")
+  expect blamed("({notes})") == ["17/2 of 8: ( this group may have 1 note too many"]
+  expect blamed("(\{{notes}})")
     == List.filled(2, `17/2 of 8: { this group may have 1 note too many`)
 }
 
 test "the guess for a long pickup aims at a whole cycle" {
   text = "~ (S R G) <M P D N> || S *"
-  expect reported(text)
+  expect blamed(text)
     == ["19/2 of 8: (S R G) this group doesn't last a whole number of the notes around it"]
   expect read(text).mismatches[0].cycle == 0 and announced(text) == "[4, 2, 2] at 19/2"
   expect played(text).ends_with(" 60:8")
