@@ -200,7 +200,7 @@ notation.stet for its signs, and score.stet for its times and marks. Those could
 So proved.stet proves from them the rules above on passes, on `*`, on reading words as white space
 and on an unfinished pickup. And tests/model.tests compares the reader with a separate model, on
 well-formed and careless text under made-up signs, speeds, tables and talas.
-tests/guesses.tests checks the guess against slips that it planted, and by following its advice.
-tests/speeds.tests reads a group with a mark in it again at every speed.
+tests/guess_mends.tests checks the guess against slips that it planted, and by following its advice.
+tests/guess_cut_speeds.tests reads a group with a mark in it again at every speed.
 tests/stops.tests tries lengths and speeds at the limits of their types, and test/hosts.sh runs the
 Rust caller's tests.

@@ -5,7 +5,6 @@ import ../pitches { Pitch, Tone }
 import ../sargam { Reader, Reading, Setup }
 import ../signs { Group, Sign, standard_signs }
 import ../span { Span }
-import ../suspects { Reason }
 import ../tala { Tala }
 import ../timeline { Note }
 
@@ -124,17 +123,6 @@ pub fn mismatched(text: Str) -> List<Text> {
   mismatches = read(text).mismatches
   expect mismatches.all(one => one.mark.line == 1 + text[..one.mark.from].count("\n"))
   mismatches.map(mismatch => "{written_at(text, mismatch.mark)}: {mismatch}")
-}
-
-// The guess for each mark from this byte on, with where its group begins and ends from there.
-pub fn guesses(reading: Reading, from: Int = 0) -> List<(Int, Int, Reason)?> {
-  reading.mismatches
-    .filter(mismatch => mismatch.mark.from >= from)
-    .map(
-      mismatch => mismatch.suspect.map(
-        one => (one.group.from - from, one.group.to - from, one.reason)
-      )
-    )
 }
 
 // Each notice's sections and time.

@@ -16,27 +16,30 @@ import ../words { Words }
 import ./helpers { plain_setup, read, read_pieces, read_until_stopped }
 import ./made_up { careless_text, made_up_phrase, made_up_setup }
 
-// A sign, or a character that isn't one. `tail` is a repeat's count, or the rest of a line of
-// words.
-data Word { meaning: Meaning?, spelling: Text, tail: Text, span: Span }
+// A sign as it was typed, or a character that isn't one. A repeat's end may have a count, and a
+// words sign has the rest of its line.
+data Typed { meaning: Meaning?, spelling: Text, count: Text, line: Text, span: Span }
 
-fn words_of(text: Str, signs: [Sign]) -> List<Word> {
-  var words = List<Word>(), from = 0
+fn signs_typed(text: Str, known: [Sign]) -> List<Typed> {
+  var signs = List<Typed>(), from = 0
   while from < text.size {
     first = text[from..].char_list()[0]
     sign =
-      signs.filter(one => text[from..].starts_with(one.spelling)).max_by(one => one.spelling.size)
+      known.filter(one => text[from..].starts_with(one.spelling)).max_by(one => one.spelling.size)
     meaning: Meaning? = if first.is_space() { :ignored } else { sign?.meaning }
     spelling = sign?.spelling else "{first}"
-    var to = from + spelling.size
+    sign_end = from + spelling.size
+    var to = sign_end
     while meaning == :repeat_end and to < text.size and text[to].is_digit() { to += 1 }
+    count_end = to
     while meaning == :words and to < text.size and text[to] != '\n' { to += 1 }
     span = Span { line: 1 + text[..from].count("\n"), from, to }
-    words.push(Word { meaning, spelling, tail: text[from + spelling.size..to], span })
+    (count, line) = (text[sign_end..count_end], text[count_end..to])
+    signs.push(Typed { meaning, spelling, count, line, span })
     from = to
   }
 
-  words
+  signs
 }
 
 data Sounded { sound: Sound, units: Int, span: Span }
@@ -57,10 +60,10 @@ type Node =
   | repeat((Int, List<Node>, Span))
 
 // The positions of the pickup sign that counts, and of what ends its pickup, if anything does.
-fn pickup_in(words: [Word]) -> (Int, Int?)? {
-  sign = try words.find_where(word => word.meaning == :pickup)
-  is_late = words[..sign].any(word => {
-    word.meaning is some(
+fn pickup_in(signs: [Typed]) -> (Int, Int?)? {
+  sign = try signs.find_where(typed => typed.meaning == :pickup)
+  is_late = signs[..sign].any(typed => {
+    typed.meaning is some(
       :swara(_)
         | :rest(_)
         | :hold(_)
@@ -73,13 +76,13 @@ fn pickup_in(words: [Word]) -> (Int, Int?)? {
   })
 
   if is_late { return none }
-  size = words[sign..].find_where(word => word.meaning is some(:cycle_mark | :tala(_)))
+  size = signs[sign..].find_where(typed => typed.meaning is some(:cycle_mark | :tala(_)))
   (sign, size.map(count => sign + count))
 }
 
 type Tree {
   setup: Setup,
-  words: List<Word>,
+  signs: List<Typed>,
   at: Int = 0,
   problems: List<Problem> = [],
   // How many signs have been played, and how many of those were added by repeats.
@@ -93,55 +96,55 @@ fn Tree.report(edit self, slip: Slip, span: Span) -> Node? {
   none
 }
 
-// Reads up to the word that closes `opener`, and leaves that to be read.
-fn Tree.nodes(edit self, opener: Word?) -> List<Node> {
+// Reads up to the sign that closes `opener`, and leaves that to be read.
+fn Tree.nodes(edit self, opener: Typed?) -> List<Node> {
   var nodes = List<Node>()
-  while @at < @words.size and not closes(@words[@at], opener) {
+  while @at < @signs.size and not closes(@signs[@at], opener) {
     if @next_node() is some(node) { nodes.push(node) }
   }
 
   nodes
 }
 
-fn closes(word: Word, opener: Word?) -> Bool {
+fn closes(typed: Typed, opener: Typed?) -> Bool {
   match opener?.meaning {
-    some(:group_start(group)) => word.spelling == group.end
-    some(:repeat_start) => word.meaning == :repeat_end
+    some(:group_start(group)) => typed.spelling == group.end
+    some(:repeat_start) => typed.meaning == :repeat_end
     else => false
   }
 }
 
-// Whether the word that was just read is written in the pickup.
+// Whether the sign that was just read is written in the pickup.
 fn Tree.is_in_pickup(self) -> Bool {
-  pickup_in(@words) is some((sign, end)) and sign < @at <= (end else @at)
+  pickup_in(@signs) is some((sign, end)) and sign < @at <= (end else @at)
 }
 
 fn Tree.next_node(edit self) -> Node? {
-  word = @words[@at]
-  if word.meaning is some(:octave_before(_) | :swara(_)) { return @next_note() }
+  typed = @signs[@at]
+  if typed.meaning is some(:octave_before(_) | :swara(_)) { return @next_note() }
   @at += 1
-  node: Node = match word.meaning {
-    none => return @report(:unknown_text(word.spelling), word.span)
-    some(:octave_after(_)) => return @report(:stray_octave_mark, word.span)
-    some(:group_end | :repeat_end) => return @report(:stray_bracket, word.span)
-    some(:rest(units)) => :note(Sounded { sound: :rest, units, span: word.span })
-    some(:hold(units)) => :hold(Sounded { sound: :rest, units, span: word.span })
-    some(:cycle_hold) if @is_in_pickup() => return @report(:cycle_hold_in_pickup, word.span)
-    some(:cycle_hold) => :cycle_hold(word.span)
-    some(:section_mark) if @is_in_pickup() => return @report(:section_mark_in_pickup, word.span)
+  node: Node = match typed.meaning {
+    none => return @report(:unknown_text(typed.spelling), typed.span)
+    some(:octave_after(_)) => return @report(:stray_octave_mark, typed.span)
+    some(:group_end | :repeat_end) => return @report(:stray_bracket, typed.span)
+    some(:rest(units)) => :note(Sounded { sound: :rest, units, span: typed.span })
+    some(:hold(units)) => :hold(Sounded { sound: :rest, units, span: typed.span })
+    some(:cycle_hold) if @is_in_pickup() => return @report(:cycle_hold_in_pickup, typed.span)
+    some(:cycle_hold) => :cycle_hold(typed.span)
+    some(:section_mark) if @is_in_pickup() => return @report(:section_mark_in_pickup, typed.span)
     some(:pickup) => {
-      some((sign, end)) = pickup_in(@words) else return @report(:stray_pickup, word.span)
-      if sign != @at - 1 { return @report(:stray_pickup, word.span) }
-      if end is none { _ = @report(:unfinished_pickup, word.span) }
+      some((sign, end)) = pickup_in(@signs) else return @report(:stray_pickup, typed.span)
+      if sign != @at - 1 { return @report(:stray_pickup, typed.span) }
+      if end is none { _ = @report(:unfinished_pickup, typed.span) }
       :pickup
     }
-    some(:section_mark) => :section_mark(word.span)
-    some(:cycle_mark) => :cycle_mark(word.span)
-    some(:group_start(group)) => :group((group.speed, @enclosed(word).0))
-    some(:repeat_start) => @next_repeat(word)
+    some(:section_mark) => :section_mark(typed.span)
+    some(:cycle_mark) => :cycle_mark(typed.span)
+    some(:group_start(group)) => :group((group.speed, @enclosed(typed).0))
+    some(:repeat_start) => @next_repeat(typed)
     some(:nadai(notes_per_beat)) => :nadai(notes_per_beat)
-    some(:tala(sections)) => :tala((sections, word.span))
-    some(:words) => return :words(trimmed(word))
+    some(:tala(sections)) => :tala((sections, typed.span))
+    some(:words) => return :words(trimmed(typed))
     else => return none
   }
 
@@ -150,9 +153,9 @@ fn Tree.next_node(edit self) -> Node? {
 }
 
 // The words that follow a words sign, and their place.
-fn trimmed(word: Word) -> (Text, Span) {
-  var chars = word.tail.char_list()
-  var span = Span { ..word.span, from: word.span.to - word.tail.size }
+fn trimmed(typed: Typed) -> (Text, Span) {
+  var chars = typed.line.char_list()
+  var span = Span { ..typed.span, from: typed.span.to - typed.line.size }
   while chars.last() is some(last) and last.is_space() {
     span.to -= last.utf8_size()
     _ = chars.pop()
@@ -166,23 +169,23 @@ fn trimmed(word: Word) -> (Text, Span) {
 }
 
 // Reads what follows an opening bracket, and the bracket that closes it, if any does.
-fn Tree.enclosed(edit self, opener: Word) -> (List<Node>, Word?) {
+fn Tree.enclosed(edit self, opener: Typed) -> (List<Node>, Typed?) {
   inner = @nodes(opener)
-  if @at == @words.size {
+  if @at == @signs.size {
     _ = @report(:unclosed_bracket, opener.span)
     return (inner, none)
   }
 
   @at += 1
   @played += 1
-  (inner, @words[@at - 1])
+  (inner, @signs[@at - 1])
 }
 
-fn Tree.next_repeat(edit self, opener: Word) -> Node {
+fn Tree.next_repeat(edit self, opener: Typed) -> Node {
   before = @played
   (inner, closing) = @enclosed(opener)
   closer = closing else return :repeat((1, inner, opener.span))
-  count = closer.tail.to_int() else 2
+  count = closer.count.to_int() else 2
   if count == 0 { _ = @report(:zero_count, closer.span) }
   added = max(count - 1, 0) * (@played - before + 1)
   @played += added
@@ -192,23 +195,23 @@ fn Tree.next_repeat(edit self, opener: Word) -> Node {
 
 // Reads a swara with the octave marks on each side of it.
 fn Tree.next_note(edit self) -> Node? {
-  var span = @words[@at].span, octave = 0
-  while @words.get(@at)?.meaning is some(:octave_before(octaves)) {
+  var span = @signs[@at].span, octave = 0
+  while @signs.get(@at)?.meaning is some(:octave_before(octaves)) {
     octave += octaves
-    span.to = @words[@at].span.to
+    span.to = @signs[@at].span.to
     @at += 1
   }
 
-  some(:swara(swara)) = @words.get(@at)?.meaning else return @report(:stray_octave_mark, span)
+  some(:swara(swara)) = @signs.get(@at)?.meaning else return @report(:stray_octave_mark, span)
   first = @at
   @at += 1
-  while @words.get(@at)?.meaning is some(:octave_after(octaves)) {
+  while @signs.get(@at)?.meaning is some(:octave_after(octaves)) {
     octave += octaves
     @at += 1
   }
 
   @played += @at - first
-  span.to = @words[@at - 1].span.to
+  span.to = @signs[@at - 1].span.to
   tone = Tone { swara: swara.name, octave: octave + swara.octave }
   row = @setup.pitches.last_where(pitch => pitch.tone == tone)
   if row is none { _ = @report(:no_pitch(tone), span) }
@@ -233,10 +236,10 @@ fn ticks_for(nodes: [Node]) -> Int {
 }
 
 // A number that each nadai in the text divides, and so does the setup's.
-fn common_nadai(words: [Word], setup: Setup) -> Int {
+fn common_nadai(signs: [Typed], setup: Setup) -> Int {
   var common = Int(setup.tala.notes_per_beat)
-  for word in words {
-    if word.meaning is some(:nadai(nadai)) { common *= nadai / common.gcd(nadai) }
+  for typed in signs {
+    if typed.meaning is some(:nadai(nadai)) { common *= nadai / common.gcd(nadai) }
   }
 
   common
@@ -379,7 +382,7 @@ fn Model.finish(edit self, end: Span) {
 
 // Compares all that the reader gives but its guesses at groups.
 fn expect_as_model(text: Str, setup: Setup) {
-  var tree = Tree { setup, words: words_of(text, setup.signs) }
+  var tree = Tree { setup, signs: signs_typed(text, setup.signs) }
   nodes = tree.nodes(none)
   reading = read_until_stopped(text, setup)
   if tree.repeated > setup.max_repeated_signs {
@@ -387,7 +390,7 @@ fn expect_as_model(text: Str, setup: Setup) {
     return
   }
 
-  ticks = ticks_for(nodes) * common_nadai(tree.words, setup)
+  ticks = ticks_for(nodes) * common_nadai(tree.signs, setup)
   var model = Model {
     ticks_per_beat: ticks,
     nadai: setup.tala.notes_per_beat,
@@ -395,7 +398,7 @@ fn expect_as_model(text: Str, setup: Setup) {
   }
 
   model.play(nodes, ticks)
-  last = tree.words.last_where(word => word.meaning is not some(:ignored | :words))?.span
+  last = tree.signs.last_where(typed => typed.meaning is not some(:ignored | :words))?.span
   model.finish(
     if last is some(span) {
       Span { ..span, from: span.to }

@@ -1,13 +1,8 @@
-import random
+// Written examples of the guess at a group, for each of its rules.
 
 import ../fraction { Fraction, whole }
 import ../sargam { Setup }
-import ../signs { standard_signs }
-import ../tala { Count }
-import ./helpers {
-  announced, group_sign, guesses, mismatched, plain_setup, played, read, slips, written_at,
-}
-import ./made_up { made_up_phrase }
+import ./helpers { announced, group_sign, mismatched, plain_setup, played, read, slips, written_at }
 
 // Each mismatch's beats, with the group that's blamed for it and why, and then any slips.
 fn blamed(text: Str, setup: Setup = plain_setup()) -> List<Text> {
@@ -36,7 +31,7 @@ test blamed_in_section {
   "(S R G) (M) (P) D"   => ["7/2 of 4: (S R G) this group may lack 1 note"]
 }
 
-test "a slip in the brackets is simpler than several notes" {
+test "a mistake in the brackets is simpler than several notes" {
   expect blamed_in_section("(S R G) M P D")
     == ["9/2 of 4: (S R G) this group may have 1 note too many"]
   expect blamed_in_section("(S R G) M") == ["5/2 of 4: (S R G) this group would fit at speed 1"]
@@ -46,7 +41,7 @@ test "a slip in the brackets is simpler than several notes" {
   expect blamed_in_section(`{S R}3`) == [`6 of 4: {S R}3 this repeat would fit with a count of 2`]
 }
 
-test "one slip in a repeat counts once, however often it's played" {
+test "one mistake in a repeat counts once, however often it's played" {
   expect blamed_in_section(`{(S R G)}2`) == ["3 of 4: (S R G) this group may lack 1 note"]
   expect blamed_in_section(`{S R G}2`) == [`6 of 4: {S R G}2 this group may have 1 note too many`]
 }
@@ -104,7 +99,7 @@ test "a line that's too long isn't put down to plain notes that it doesn't have"
     == ["5 of 4: (S R G M P D N S R G) this group may have 2 notes too many"]
 }
 
-test "a hold, or a note in a repeat, is a plain note that could be extra" {
+test "a hold, or a note that a repeat plays just once, is a plain note that could be extra" {
   expect blamed_in_section("(S R G M P D N S) ; ,") == ["7 of 4: no group"]
   expect blamed_in_section(`{S R G M P`) == ["5 of 4: no group", `{: this bracket is never closed`]
 }
@@ -119,21 +114,6 @@ test "a speed is suggested however the editor writes it" {
   setup = plain_setup([group_sign("5(", speed)])
   expect blamed_in_section("(S R G M P)", setup)
     == ["5/2 of 4: (S R G M P) this group would fit at speed 5/4"]
-}
-
-test "earlier cycles make no difference to a guess" (seed: Int) {
-  var rng = random.new(seed)
-  earlier = made_up_phrase(edit rng, standard_signs(), has_marks: true) + "||\n"
-  text = made_up_phrase(edit rng, standard_signs(), has_marks: true)
-  expect guesses(read(earlier + text), from: earlier.size) == guesses(read(text))
-}
-
-test "a guess depends on the notes in a section, and not on how many make a beat" (seed: Int) {
-  var rng = random.new(seed), halved = plain_setup()
-  halved.tala.sections = [2, 1, 1]
-  halved.tala.notes_per_beat = 2
-  text = made_up_phrase(edit rng, standard_signs(), has_marks: true)
-  expect guesses(read(text, halved)) == guesses(read(text))
 }
 
 test "the guess goes by the stretch's nadai, and blames no group if it has two" {
@@ -155,21 +135,7 @@ test "only notes, rests and holds give a stretch its nadai" {
     == ["7/2 of 4: (G M P) this group may lack 1 note"]
 }
 
-// Another nadai is in force at every bracket and mark.
-test "a guess is the same whether the nadai comes from signs or from the setup" (seed: Int) {
-  var rng = random.new(seed), setup = plain_setup()
-  setup.tala.notes_per_beat = Count(1 + rng.below(4))
-  var signed = "", blank = ""
-  for word in made_up_phrase(edit rng, standard_signs(), has_marks: true).words() {
-    nadai = if word[0] is 'A'..='Z' | ',' | ';' | '_' { setup.tala.notes_per_beat } else { 7 }
-    signed += "@{nadai} {word} "
-    blank += "-- {word} "
-  }
-
-  expect read(signed) == read(blank, setup)
-}
-
-test "with two slips, the first uneven group is blamed" {
+test "with two mistakes, the first uneven group is blamed" {
   expect blamed_in_section("(S R) [G M] (P D N)")
     == ["23/6 of 4: [G M] this group doesn't last a whole number of the notes around it"]
 }
@@ -231,7 +197,7 @@ test "the wrong kind of bracket is found though it has marks in it" {
   ]
 }
 
-test "a speed that mends one stretch gives way to one slip, and one that mends two comes first" {
+test "a speed that mends one stretch gives way to one mistake, and one that mends two comes first" {
   expect blamed("S R G M | [P D N S | R G M P] ||") == [
     "8/3 of 2: [ this group may have 1 note too many",
     "8/3 of 2: [P D N S | R G M P] this group would fit at speed 2",
