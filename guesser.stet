@@ -8,7 +8,7 @@ import ./parser { GroupKind }
 import ./signs { Units }
 import ./span { Span }
 import ./suspects { Suspect, likeliest }
-import ./tala { Count, Ending, Mismatch, Position }
+import ./tala { Count, Stretch }
 import ./tally { Cut, Tally, TallyKind }
 
 // Where a note, a rest, a hold or an inner group is written, when it began, and how many notes it
@@ -141,27 +141,14 @@ pub fn Guesser.close(
   }
 }
 
-// Ends the stretch from `start` to a mark at `now`, which `position` has just checked. If that
-// found a mismatch, returns the group that's likeliest to explain it.
-pub fn Guesser.pass_mark(
-  edit self,
-  ending: Ending,
-  start: Fraction,
-  now: Fraction,
-  is_pickup: Bool,
-  found: Mismatch?,
-  position: Position,
-  groups: Groups,
-) -> Suspect? fails Overflow {
-  suspect = if found is some(mismatch) {
-    @suspect_for(mismatch, ending, now, position, groups)
-  } else {
-    none
+// Call this at each mark, with the stretch that it ends, if any. If that's wrong, returns the group
+// that's likeliest to explain it.
+pub fn Guesser.pass_mark(edit self, ended: Stretch?, groups: Groups) -> Suspect? fails Overflow {
+  var suspect: Suspect? = none
+  if ended is some(stretch) {
+    suspect = @suspect_for(stretch, groups)
+    @fit_stretch(stretch)
   }
-
-  // A guess is only a hint, so a stretch that's too fine to reckon with mustn't stop the notes.
-  gain = @gain_needed(start, now, is_pickup, found, position) catch Overflow(_) { :impossible }
-  @fit_stretch(start, now, gain, ends_cycle: position.is_in_first_section())
 
   // The guess and the fits have both read these, so the next stretch can begin.
   @closed.clear()
@@ -171,19 +158,21 @@ pub fn Guesser.pass_mark(
   suspect
 }
 
-fn Guesser.suspect_for(
-  self,
-  mismatch: Mismatch,
-  ending: Ending,
-  now: Fraction,
-  position: Position,
-  groups: Groups,
-) -> Suspect? fails Overflow {
+fn Guesser.suspect_for(self, stretch: Stretch, groups: Groups) -> Suspect? fails Overflow {
   :at_one_nadai(nadai) = @contents else return none
-  if position.has_just_overrun(mismatch) { return none }
-  tallies = @tallies(groups, mismatch.start, now, nadai, is_at_mark: ending != :phrase)
-  excess = mismatch.written.minus(whole(mismatch.expected))
+  if stretch.gap is none or has_just_overrun(stretch) { return none }
+  is_at_mark = stretch.ending != :phrase
+  tallies = @tallies(groups, stretch.start, stretch.end, nadai, is_at_mark)
+  excess = stretch.written.minus(whole(stretch.due.beats))
   likeliest(tallies, excess, plain_unit(nadai), @plain_played, @speeds)
+}
+
+// Whether the stretch has run past an end of a cycle, and stops nearer to that than to the next, so
+// that it may really be long. Only the end of the phrase is ever measured against a later cycle.
+fn has_just_overrun(stretch: Stretch) -> Bool {
+  stretch.due.beats > stretch.cycle_beats
+    and stretch.gap is some(:short(beats))
+    and Fraction { numerator: stretch.cycle_beats, denominator: 2 }.is_less_than(beats)
 }
 
 // The groups that were played between the last mark and `now`, with their paces at this nadai. Each
@@ -229,56 +218,37 @@ fn Guesser.tallies(
 }
 
 // What would make the stretch right.
-fn Guesser.gain_needed(
-  self,
-  start: Fraction,
-  now: Fraction,
-  is_pickup: Bool,
-  found: Mismatch?,
-  position: Position,
-) -> Gain fails Overflow {
-  if is_pickup {
-    return :at_most(whole(position.cycle_beats()).minus(now.minus(start)))
-  }
-
-  lack = if found is some(mismatch) {
-    whole(mismatch.expected).minus(mismatch.written)
-  } else {
-    whole(0)
-  }
-
+fn Guesser.gain_needed(self, stretch: Stretch) -> Gain fails Overflow {
+  lack = whole(stretch.due.beats).minus(stretch.written)
+  if stretch.due.may_be_short { return :at_most(lack) }
   :with_cycle_hold(hold) = @contents else return :exactly(lack)
 
   // A hold to the end of the cycle gives up whatever the notes gain, so long as it keeps some time.
   // That only helps if it comes last, and the mark is for the end of a cycle too.
-  is_at_cycle_end = lack.to_int() is some(beats) and beats % position.cycle_beats() == 0
-  if hold.end == now and is_at_cycle_end and position.is_in_first_section() {
+  is_at_cycle_end = lack.to_int() is some(beats) and beats % stretch.cycle_beats == 0
+  if hold.end == stretch.end and is_at_cycle_end and stretch.ends_cycle {
     :under(lack.plus(hold.length))
   } else {
     :impossible
   }
 }
 
-// Adds the stretch that ends at `now` to the fit of each speed group with a mark in it.
-fn Guesser.fit_stretch(
-  edit self,
-  last_mark: Fraction,
-  now: Fraction,
-  gain: Gain,
-  ends_cycle: Bool,
-) {
+// Adds the stretch to the fit of each speed group with a mark in it.
+fn Guesser.fit_stretch(edit self, stretch: Stretch) {
+  // A guess is only a hint, so a stretch that's too fine to reckon with mustn't stop the notes.
+  gain = @gain_needed(stretch) catch Overflow(_) { :impossible }
   for depth in @fitting {
     pass = @passes[depth]
-    fit = pass.fit.after(@note_beats(pass, last_mark, now), gain) catch Overflow(_) { no_speed }
+    fit = pass.fit.after(@note_beats(pass, stretch), gain) catch Overflow(_) { no_speed }
     @passes[depth].fit = fit
   }
 
   @fitting.retain(depth => not @passes[depth].fit.is_ruled_out)
 
   // Passes in different cycles are judged apart, so that a repeat around cycles changes no guess.
-  if ends_cycle {
+  if stretch.ends_cycle {
     @closed_fits.clear()
-    @cycle_start = now
+    @cycle_start = stretch.end
     return
   }
 
@@ -291,14 +261,13 @@ fn Guesser.fit_stretch(
 }
 
 // How long the notes of an open group have lasted in this stretch, in this pass and the one before.
-fn Guesser.note_beats(self, pass: Pass, last_mark: Fraction, now: Fraction) -> Fraction
-    fails Overflow {
+fn Guesser.note_beats(self, pass: Pass, stretch: Stretch) -> Fraction fails Overflow {
   var beats = whole(0)
   if @closed.get((pass.span.from, true)) is some(before) and before.kind is :cut_speed_group(cut) {
     beats = @plus_notes(beats, before.length, cut.end)
   }
 
-  @plus_notes(beats, now.minus(pass.start_since(last_mark)), now)
+  @plus_notes(beats, stretch.end.minus(pass.start_since(stretch.start)), stretch.end)
 }
 
 // Adds a part of a group, less any hold to the end of the cycle at its end, which no speed changes.

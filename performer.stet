@@ -159,9 +159,8 @@ pub fn Performer.play(edit self, step: Step) fails Overflow {
       }
     }
     :pickup => @position.begin_pickup()
-    // The tala stays the same, but the metronome has to start again.
-    :mark(:cycle) if @position.is_in_pickup() =>
-      @begin_tala(@position.sections, step.span, proof_only(score))
+    :mark(ending) if @position.tala_begun_by(ending) is some(sections) =>
+      @begin_tala(sections, step.span, proof_only(score))
     :mark(ending) => @check_mark(ending, step.span, proof_only(score))
     :nadai(notes_per_beat) => @groups.set_nadai(notes_per_beat)
     :tala(sections) => @begin_tala(sections, step.span, proof_only(score))
@@ -264,15 +263,7 @@ fn Performer.check_mark(edit self, ending: Ending, mark: Span, score: ProofOnly<
   // Nothing is ever added to fill a cycle.
   claim identical(@timeline, old @timeline)
 
-  (start, is_pickup) = (@position.last_mark, @position.is_in_pickup())
-  found = if not is_pickup {
-    @position.check(ending, @timeline.now, mark, score)
-  } else if ending == :cycle {
-    @position.end_pickup(@timeline.now, mark, score)
-  } else {
-    none  // The parser reports a phrase that ends in its pickup.
-  }
-
-  suspect = @guesser.pass_mark(ending, start, @timeline.now, is_pickup, found, @position, @groups)
-  if found is some(mismatch) { @mismatches.push(Mismatch { ..mismatch, suspect }) }
+  stretch = @position.check(ending, @timeline.now, mark, score)
+  suspect = @guesser.pass_mark(stretch, @groups)
+  if stretch?.mismatch() is some(mismatch) { @mismatches.push(Mismatch { ..mismatch, suspect }) }
 }
