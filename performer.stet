@@ -6,11 +6,12 @@ import ./guesser { Guesser }
 import ./parser { Step }
 import ./pitches { Pitch }
 import ./ratio { is_exactly, sum_is_exact }
+import ./remarks { RemarkLog, Remarks }
 import ./score { Score, score_of }
 import ./span { Span }
-import ./tala { Ending, Mismatch, Notice, Position, Sections, Tala, announce_all, report_all }
+import ./tala { Ending, Mismatch, Notice, Position, Sections, Tala }
 import ./timeline { Note, Timeline, are_as_written }
-import ./words { Words, say_all }
+import ./words { Words }
 
 pub type Performer {
   // What the phrase begins with.
@@ -22,12 +23,8 @@ pub type Performer {
   // begins.
   cycle_holds: Map<Int, Positive> = Map(),
   pub readonly position: Position,
-  mismatches: List<Mismatch> = [],
-  pub readonly taken_mismatches: ProofOnly<List<Mismatch>> = proof_only([]),
-  words: List<Words> = [],
-  pub readonly taken_words: ProofOnly<List<Words>> = proof_only([]),
-  notices: List<Notice> = [],
-  pub readonly taken_notices: ProofOnly<List<Notice>> = proof_only([]),
+  remarks: Remarks = Remarks {},
+  pub readonly taken_remarks: ProofOnly<RemarkLog> = proof_only(RemarkLog {}),
   pub readonly played: ProofOnly<List<Step>> = proof_only([]),
 }
 
@@ -38,22 +35,18 @@ fn Performer.tala(self) -> Tala {
 
 pub spec fn Performer.score(self) -> Score { score_of(@played, @first_tala) }
 
+pub spec fn Performer.all_remarks(self) -> RemarkLog { @taken_remarks.plus(@remarks) }
+
 // The last notice, or else how the phrase began.
 pub spec fn Performer.metronome(self) -> Notice {
-  (@taken_notices + @notices).last() else Notice { time: whole(0), sections: @first_tala.sections }
-}
-
-pub spec fn Performer.has_reports(self, score: Score) -> Bool {
-  report_all(@taken_mismatches + @mismatches, score.wrong_marks)
+  @all_remarks().notices.last() else Notice { time: whole(0), sections: @first_tala.sections }
 }
 
 // Whether all that it has for the editor is as the score says. A step that fails leaves this true.
 pub spec fn Performer.gives(self, score: Score) -> Bool {
   is_exactly(@timeline.now, score.length)
     and @timeline.has_notes(score.notes)
-    and @has_reports(score)
-    and say_all(@taken_words + @words, score.words)
-    and announce_all(@taken_notices + @notices, score.notices)
+    and @all_remarks().is_all_of(score)
 }
 
 // Whether it can also go on from the end of the score.
@@ -79,7 +72,7 @@ spec fn Performer.has_cycle_holds(self, score: Score) -> Bool {
 // Whether every mark so far fell just where a metronome would put it, or a report is on its way.
 pub spec fn Performer.is_in_time(self) -> Bool {
   @metronome() == Notice { time: @position.began, sections: @position.sections }
-    and (@position.is_in_time() or @mismatches.size > 0)
+    and (@position.is_in_time() or @remarks.mismatches.size > 0)
 }
 
 pub fn Performer.new(pitches: [Pitch], tala: Tala, speeds: [Positive]) -> Performer {
@@ -98,8 +91,7 @@ pub fn Performer.play(edit self, step: Step) fails Overflow {
   proved require @follows(@score())
   claim @played == if succeeds { old @played + [step] } else { old @played }
   claim if succeeds { @follows(@score()) } else { @gives(@score()) }
-  claim @first_tala == old @first_tala and @taken_mismatches == old @taken_mismatches
-  claim @taken_words == old @taken_words and @taken_notices == old @taken_notices
+  claim @first_tala == old @first_tala and @taken_remarks == old @taken_remarks
 
   claim @timeline.pitches == old @timeline.pitches
   claim @timeline.taken_until == old @timeline.taken_until
@@ -108,7 +100,7 @@ pub fn Performer.play(edit self, step: Step) fails Overflow {
   claim if (old @timeline).awaits_holds() { @timeline.awaits_holds() }
 
   // Whatever tala follows, a short cycle doesn't pass without a report. Only a pickup may.
-  claim if succeeds and (old self).is_in_time() and @mismatches.is_empty() {
+  claim if succeeds and (old self).is_in_time() and @remarks.mismatches.is_empty() {
     (old self).metronome().has_cycle_at(@metronome().time) or (old @position).is_in_pickup()
   }
 
@@ -164,7 +156,7 @@ pub fn Performer.play(edit self, step: Step) fails Overflow {
     :mark(ending) => @check_mark(ending, step.span, proof_only(score))
     :nadai(notes_per_beat) => @groups.set_nadai(notes_per_beat)
     :tala(sections) => @begin_tala(sections, step.span, proof_only(score))
-    :words(text) => @words.push(Words { text, time: @timeline.now, span: step.span })
+    :words(text) => @remarks.words.push(Words { text, time: @timeline.now, span: step.span })
   }
 
   // The proof is found without this, but only by a long search.
@@ -181,8 +173,8 @@ pub fn Performer.finish(edit self, end: Span) fails Overflow {
     are_as_written(@timeline.taken + @timeline.finished, score.notes, @timeline.pitches)
   }
 
-  claim if succeeds { @has_reports(score.marked(:phrase, end)) }
-  claim if succeeds and (old self).is_in_time() and @mismatches.is_empty() {
+  claim if succeeds { @all_remarks().is_all_of(score.marked(:phrase, end)) }
+  claim if succeeds and (old self).is_in_time() and @remarks.mismatches.is_empty() {
     (old self).metronome().has_cycle_at(@timeline.now) or (old @position).is_in_pickup()
   }
 
@@ -193,22 +185,10 @@ pub fn Performer.finish(edit self, end: Span) fails Overflow {
 // Returns the notes that were finished since the last call.
 pub fn Performer.take_notes(edit self) -> List<Note> { @timeline.take_finished() }
 
-// Returns the mismatches that were found since the last call.
-pub fn Performer.take_mismatches(edit self) -> List<Mismatch> {
-  @taken_mismatches = proof_only(@taken_mismatches + @mismatches)
-  replace(edit @mismatches, [])
-}
-
-// Returns the words that were read since the last call.
-pub fn Performer.take_words(edit self) -> List<Words> {
-  @taken_words = proof_only(@taken_words + @words)
-  replace(edit @words, [])
-}
-
-// Returns the notices that were made since the last call.
-pub fn Performer.take_notices(edit self) -> List<Notice> {
-  @taken_notices = proof_only(@taken_notices + @notices)
-  replace(edit @notices, [])
+// Returns the remarks that were made since the last call.
+pub fn Performer.take_remarks(edit self) -> Remarks {
+  @taken_remarks = proof_only(@all_remarks())
+  replace(edit @remarks, Remarks {})
 }
 
 // A later pass of a repeat may begin elsewhere in the cycle, but has to last as long as the first.
@@ -237,13 +217,13 @@ fn Performer.begin_tala(edit self, sections: Sections, sign: Span, score: ProofO
   proved require @follows(score)
   claim if succeeds { @follows(score.in_new_tala(sections, sign)) } else { @gives(score) }
   claim if succeeds { @is_in_time() and @metronome().time == @timeline.now }
-  claim if succeeds and (old self).is_in_time() and @mismatches.is_empty() {
+  claim if succeeds and (old self).is_in_time() and @remarks.mismatches.is_empty() {
     (old self).metronome().has_cycle_at(@timeline.now) or (old @position).is_in_pickup()
   }
 
   @check_mark(:cycle, sign, score)
   @position.begin_tala(sections, @timeline.now)
-  @notices.push(Notice { time: @timeline.now, sections })
+  @remarks.notices.push(Notice { time: @timeline.now, sections })
 }
 
 fn Performer.check_mark(edit self, ending: Ending, mark: Span, score: ProofOnly<Score>)
@@ -251,9 +231,9 @@ fn Performer.check_mark(edit self, ending: Ending, mark: Span, score: ProofOnly<
   proved require @follows(score)
   spec marked = score.marked(ending, mark)
   claim if succeeds {
-    @has_reports(marked) and @position.follows(marked)
+    @all_remarks().is_all_of(marked) and @position.follows(marked)
   } else {
-    @mismatches == old @mismatches
+    @remarks == old @remarks
   }
 
   claim if succeeds and (old self).is_in_time() and not (old @position).is_in_pickup() {
@@ -265,5 +245,7 @@ fn Performer.check_mark(edit self, ending: Ending, mark: Span, score: ProofOnly<
 
   stretch = @position.check(ending, @timeline.now, mark, score)
   suspect = @guesser.pass_mark(stretch, @groups)
-  if stretch?.mismatch() is some(mismatch) { @mismatches.push(Mismatch { ..mismatch, suspect }) }
+  if stretch?.mismatch() is some(mismatch) {
+    @remarks.mismatches.push(Mismatch { ..mismatch, suspect })
+  }
 }

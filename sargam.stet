@@ -7,15 +7,16 @@ import ./fraction { Fraction, Overflow, whole }
 import ./notation { Notation, notation_of }
 import ./parser { Parser }
 import ./performer { Performer }
-import ./pitches { ListedTwice, Pitch, check_table, is_from_table, lists_each_once }
+import ./pitches { ListedTwice, Pitch, check_table, lists_each_once }
 import ./problem { Problem, Stopped }
 import ./ratio { is_exactly }
+import ./remarks { RemarkLog, Remarks }
 import ./scanner { Scanner, could_grow, text_of }
 import ./score { Score, score_of }
 import ./signs { BadSigns, Sign, speeds_of }
-import ./tala { Mismatch, Notice, Tala, announce_all, report_all }
+import ./tala { Mismatch, Notice, Tala }
 import ./timeline { Note, are_as_written, fills }
-import ./words { Words, say_all }
+import ./words { Words }
 
 // What the editor supplies.
 pub data Setup {
@@ -42,6 +43,10 @@ pub data Reading {
   stopped: Stopped? = none,
 }
 
+spec fn Reading.remarks(self) -> Remarks {
+  Remarks { words: @words, notices: @notices, mismatches: @mismatches }
+}
+
 // Reads one phrase, from its start to its end.
 pub type Reader { scanner: Scanner, parser: Parser, performer: Performer, stopped: Stopped? = none }
   // Every token is parsed and every step is played, and no others. A stop leaves out the last ones.
@@ -66,9 +71,7 @@ spec fn Reader.score(self) -> Score { @performer.score() }
 
 // All that `push` has returned so far.
 spec fn Reader.notes_given(self) -> [Note] { @performer.timeline.taken }
-spec fn Reader.words_given(self) -> [Words] { @performer.taken_words }
-spec fn Reader.notices_given(self) -> [Notice] { @performer.taken_notices }
-spec fn Reader.mismatches_given(self) -> [Mismatch] { @performer.taken_mismatches }
+spec fn Reader.remarks_given(self) -> RemarkLog { @performer.taken_remarks }
 spec fn Reader.problems_given(self) -> [Problem] { @parser.taken_problems }
 
 spec fn Reader.has_setup_of(self, other: Reader) -> Bool {
@@ -94,10 +97,10 @@ export fn Reader.new(setup: Setup) -> Reader fails BadSigns | ListedTwice {
   }
 
   claim if succeeds {
-    result.notes_given() == [] and result.mismatches_given() == [] and result.problems_given() == []
+    result.notes_given() == []
+      and result.remarks_given() == RemarkLog {}
+      and result.problems_given() == []
   }
-
-  claim if succeeds { result.words_given() == [] and result.notices_given() == [] }
 
   claim if succeeds {
     result.performer.timeline.taken_until == whole(0)
@@ -137,22 +140,11 @@ export fn Reader.push(edit self, text: Str) -> Reading fails Stopped {
       and are_as_written(@notes_given(), @score().finished_notes(), @pitches())
   }
 
-  // It has the words of every line that has ended.
+  // It has the words of every line that has ended, a notice for every tala sign that was played and
+  // for the end of a pickup, and a mismatch for every wrong mark so far, and no others.
   claim if succeeds {
-    @words_given() == (old self).words_given() + result.words
-      and say_all(@words_given(), @score().words)
-  }
-
-  // It has a notice for every tala sign that was played and for the end of a pickup, and no other.
-  claim if succeeds {
-    @notices_given() == (old self).notices_given() + result.notices
-      and announce_all(@notices_given(), @score().notices)
-  }
-
-  // It has a mismatch for every wrong mark so far, and for no other.
-  claim if succeeds {
-    @mismatches_given() == (old self).mismatches_given() + result.mismatches
-      and report_all(@mismatches_given(), @score().wrong_marks)
+    @remarks_given() == (old self).remarks_given().plus(result.remarks())
+      and @remarks_given().is_all_of(@score())
   }
 
   // It has every slip that's certain so far, and no other.
@@ -165,10 +157,6 @@ export fn Reader.push(edit self, text: Str) -> Reading fails Stopped {
   // These notes carry on exactly where the last call's ended.
   claim if succeeds {
     fills(result.notes, old @performer.timeline.taken_until, @performer.timeline.taken_until)
-  }
-
-  claim if succeeds {
-    result.notes.all(note => is_from_table(note.sound, @pitches()))
   }
 
   // The newest note is always kept back, since the next piece may begin with a hold.
@@ -206,18 +194,10 @@ export fn Reader.finish(take self) -> Reading fails Stopped {
     are_as_written((old self).notes_given() + result.notes, score.notes, (old self).pitches())
   }
 
-  // It has all of the words and the notices.
+  // It has all of the words and the notices, and a mismatch for every wrong mark and for a last
+  // cycle that's short, and no others.
   claim if succeeds {
-    say_all((old self).words_given() + result.words, score.words)
-  }
-
-  claim if succeeds {
-    announce_all((old self).notices_given() + result.notices, score.notices)
-  }
-
-  // It has a mismatch for every wrong mark, and for a last cycle that's short, and for no other.
-  claim if succeeds {
-    report_all((old self).mismatches_given() + result.mismatches, score.wrong_marks)
+    (old self).remarks_given().plus(result.remarks()).is_all_of(score)
   }
 
   // It has every slip, and no other.
@@ -228,10 +208,6 @@ export fn Reader.finish(take self) -> Reading fails Stopped {
   // These notes reach exactly to the end of the phrase.
   claim if succeeds {
     fills(result.notes, old @performer.timeline.taken_until, result.length)
-  }
-
-  claim if succeeds {
-    result.notes.all(note => is_from_table(note.sound, (old self).pitches()))
   }
 
   // If no call reported a mismatch, the phrase ends a whole number of cycles after its last notice,
@@ -262,9 +238,7 @@ fn Reader.read(edit self, text: Str, is_end: Bool) {
   claim if is_end { text_of(@scanner.given) == @scanner.text() }
   claim @performer.timeline.taken_until == old @performer.timeline.taken_until
   claim @notes_given() == (old self).notes_given()
-  claim @words_given() == (old self).words_given()
-  claim @notices_given() == (old self).notices_given()
-  claim @mismatches_given() == (old self).mismatches_given()
+  claim @remarks_given() == (old self).remarks_given()
   claim @problems_given() == (old self).problems_given()
   claim if (old self).is_in_time() { @is_in_time() }
   claim if (old @performer.timeline).awaits_holds() { @performer.timeline.awaits_holds() }
@@ -290,11 +264,12 @@ fn Reader.read(edit self, text: Str, is_end: Bool) {
 }
 
 fn take_reading(edit parser: Parser, edit performer: Performer, stopped: Stopped?) -> Reading {
+  Remarks { words, notices, mismatches } = performer.take_remarks()
   Reading {
     notes: performer.take_notes(),
-    words: performer.take_words(),
-    notices: performer.take_notices(),
-    mismatches: performer.take_mismatches(),
+    words,
+    notices,
+    mismatches,
     problems: parser.take_problems(),
     length: performer.timeline.now,
     stopped,
