@@ -86,7 +86,7 @@ pub spec fn Notation.with_token(self, token: Token) -> Notation {
     some(:tala(sections)) => before.with_step(:tala(sections), span)
     some(:pickup) if @pickup == :possible => before.with_step(:pickup, span)
     some(:pickup) => before.with_problem(:stray_pickup, span)
-    some(:words) => before.with_words(unicode.trim(token.tail), span)
+    some(:words) => before.with_words(token)
   }
 }
 
@@ -118,9 +118,12 @@ spec fn Notation.with_step(self, action: Action, span: Span) -> Notation {
   Notation { ..self, steps: @steps + [Step { action, span }] }
 }
 
-// The words are at the end of their token.
-spec fn Notation.with_words(self, words: Str, token: Span) -> Notation {
-  @with_step(:words(words), Span { ..token, from: Int.of(token.to - words.size) else 0 })
+// The words are placed where they first appear after their sign.
+spec fn Notation.with_words(self, token: Token) -> Notation {
+  words = unicode.trim(token.rest_of_line())
+  from = token.span.from + token.spelling.size + (token.rest_of_line().find_bytes(words) else 0)
+  span = Span { ..token.span, from: Int.of(from) else 0, to: Int.of(from + words.size) else 0 }
+  @with_step(:words(words), span)
 }
 
 spec fn Notation.joined(self, octaves: Int, span: Span) -> Cluster {
@@ -163,7 +166,7 @@ pub spec fn Notation.with_group_end(self, token: Token) -> Notation {
 
 pub spec fn Notation.with_repeat_end(self, token: Token) -> Notation {
   if @openings.last() is some(opening) and opening.end is none {
-    count = token.tail.to_int() else 2
+    count = token.count().to_int() else 2
     again = @next_pass(opening, Step { action: :go_back(count), span: token.span })
     Notation {
       ..if count == 0 { @with_problem(:zero_count, token.span) } else { self },

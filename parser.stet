@@ -159,6 +159,7 @@ pub fn Parser.parse(edit self, token: Token) -> List<Step> fails Stopped {
   // an octave mark that waits for its note.
   claim if succeeds and token.meaning != :ignored {
     result.any(step => step.span.to == token.span.to)
+      or (token.meaning == :words and result.any(step => step.action is :words(_)))
       or (@problems.size > old @problems.size and @problems.last()?.span == token.span)
       or (token.meaning is some(:octave_before(_)) and @prefix?.span.to == token.span.to)
   }
@@ -263,9 +264,14 @@ fn Parser.add(edit self, take action: Action, span: Span) {
 
 fn Parser.report(edit self, take slip: Slip, span: Span) { @problems.push(Problem { slip, span }) }
 
+// Leaves out the white space around the words. If there are none, their place is just after the
+// sign.
 fn Parser.add_words(edit self, token: Token) {
-  words = unicode.trim(token.tail)
-  @add(:words(words), Span { ..token.span, from: token.span.to - words.size })
+  line = token.rest_of_line()
+  words = unicode.trim(line)
+  indent = line.find_bytes(words) else panic("the words are part of their line")
+  from = token.span.from + token.spelling.size + indent
+  @add(:words(words), Span { ..token.span, from, to: from + words.size })
 }
 
 fn Parser.begin_note(edit self, swara: Swara, span: Span) {
@@ -328,10 +334,10 @@ fn Parser.close_repeat(edit self, token: Token, notation: ProofOnly<Notation>) f
   some(:repeat(first)) = @brackets.last()?.kind else return @report(:stray_bracket, span)
   _ = @brackets.pop()
 
-  count = if token.tail.is_empty() {
+  count = if token.count().is_empty() {
     2
   } else {
-    token.tail.to_int() else fail :too_many_repeats(span)
+    token.count().to_int() else fail :too_many_repeats(span)
   }
 
   if count == 0 { @report(:zero_count, span) }

@@ -131,7 +131,7 @@ proof fn token_keeps_nesting(notation: Notation, token: Token, tala: Tala) {
   claim nests(notation.after(token), tala)
 
   if token.meaning == :repeat_end and notation.openings.last() is some(opening) {
-    spec count = token.tail.to_int() else 2
+    spec count = token.count().to_int() else 2
     passes_end_alike(
       notation,
       tala,
@@ -279,7 +279,7 @@ proof fn repeat_leaves_music(blank: Notation, worded: Notation, token: Token) {
   claim is_music_of(blank.with_repeat_end(token), worded.with_repeat_end(token))
 
   if worded.openings.last() is some(opening) and blank.openings.last() is some(blank_opening) {
-    spec count = token.tail.to_int() else 2
+    spec count = token.count().to_int() else 2
     spec going_back = Step { action: :go_back(count), span: token.span }
     prove blank.next_pass(blank_opening, going_back) == worded.next_pass(opening, going_back)
     passes_are_music(worded.next_pass(opening, going_back), count - 1)
@@ -332,7 +332,7 @@ proof fn token_begins_no_other_pickup(notation: Notation, token: Token, tala: Ta
   claim has_only_marked_pickup(notation.after(token), tala)
 
   if token.meaning == :repeat_end and notation.openings.last() is some(opening) {
-    spec count = token.tail.to_int() else 2
+    spec count = token.count().to_int() else 2
     spec pass = notation.next_pass(opening, Step { action: :go_back(count), span: token.span })
     passes_have_no_pickup(pass, count - 1)
     cycles_count_up(notation.steps, repeated(pass, count - 1), tala)
@@ -372,7 +372,7 @@ proof fn token_adds_no_cycle_hold(notation: Notation, token: Token) {
   claim has_no_cycle_hold(notation.after(token).steps)
 
   if token.meaning == :repeat_end and notation.openings.last() is some(opening) {
-    spec count = token.tail.to_int() else 2
+    spec count = token.count().to_int() else 2
     spec pass = notation.next_pass(opening, Step { action: :go_back(count), span: token.span })
     passes_have_no_cycle_hold(pass, count - 1)
   }

@@ -1,25 +1,51 @@
 // Cuts arriving text into signs. Text that could still grow into a longer sign waits for more, so
 // it doesn't matter where one piece ends and the next begins.
 
-import unicode
-
 import ./signs { BadSigns, Meaning, Sign, meaning_in, meanings_of }
 import ./span { Span }
+
+// What's read along with a sign.
+pub type Suffix =
+  | nothing
+  // The digits after the end of a repeat.
+  | count(Text)
+  // All that follows a words sign, up to the line feed.
+  | rest_of_line(Text)
 
 pub data Token {
   // A character that's no part of a sign has no meaning. White space is `ignored`.
   meaning: Meaning?,
   spelling: Text,
-  // The count after the end of a repeat, or the line after a words sign, less the white space at
-  // its end. The span includes it.
-  tail: Text = "",
+  suffix: Suffix = :nothing,
+  // It includes the suffix.
   span: Span,
+}
+
+// It's empty unless the token ends a repeat with a count.
+pub fn Token.count(self) -> Str {
+  if @suffix is :count(digits) { digits } else { "" }
+}
+
+// It's empty unless the token is a words sign.
+pub fn Token.rest_of_line(self) -> Str {
+  if @suffix is :rest_of_line(line) { line } else { "" }
+}
+
+fn Suffix.text(self) -> Str {
+  match self {
+    :nothing => ""
+    :count(text) | :rest_of_line(text) => text
+  }
 }
 
 // Whether the token means what the arranger's signs say. That it's the longest is only tested.
 pub spec fn Token.is_read_by(self, signs: [Sign]) -> Bool {
   (@meaning == meaning_in(signs, @spelling) or (@meaning == :ignored and is_white(@spelling)))
-    and (@tail == "" or @meaning == :repeat_end or (@meaning == :words and not @tail.has('\n')))
+    and match @suffix {
+      :nothing => true
+      :count(_) => @meaning == :repeat_end
+      :rest_of_line(line) => @meaning == :words and not line.has('\n')
+    }
 }
 
 spec fn is_white(text: Str) -> Bool {
@@ -59,7 +85,7 @@ spec fn is_unfinished_words(text: Str, signs: [Sign]) -> Bool {
 }
 
 pub spec fn text_of(tokens: [Token]) -> [u8] {
-  tokens.flat_map(token => token.spelling.bytes + token.tail.bytes)
+  tokens.flat_map(token => token.spelling.bytes + token.suffix.text().bytes)
 }
 
 const digit_set = ascii_set("0123456789")
@@ -128,7 +154,7 @@ pub fn Scanner.scan(edit self, text: Str, is_end: Bool = false) -> List<Token> {
   var rest: Str = all, tokens = List<Token>()
   while not rest.is_empty() {
     token = @first_token(rest, is_end) else break
-    rest = rest[token.spelling.size + token.tail.size..]
+    rest = rest[token.spelling.size + token.suffix.text().size..]
     @offset = token.span.to
     if token.meaning is not some(:ignored | :words) { @end = Span { ..token.span, from: @offset } }
     if token.spelling == "\n" { @line += 1 }
@@ -157,25 +183,28 @@ fn Scanner.first_token(self, text: Str, is_end: Bool) -> Token? {
       end = text.skip(start, digit_set)
       prove end < text.size or is_repeat_end(text, start, @signs)
       if end == text.size and not is_end { return none }
-      token.with_tail(text[start..end])
+      token.with_suffix(:count(text[start..end]))
     }
     some(:words) => {
       (line, next_lines) = text[start..].cut('\n')
       if next_lines is none and not is_end { return none }
-      token.with_tail(unicode.split_suffix_where(line, char => char.is_space()).0)
+      token.with_suffix(:rest_of_line(line))
     }
     else => token
   }
 }
 
-fn Token.with_tail(take self, tail: Str) -> Token {
-  Token { ..self, tail, span: Span { ..@span, to: @span.to + tail.size } }
+fn Token.with_suffix(take self, take suffix: Suffix) -> Token {
+  span = Span { ..@span, to: @span.to + suffix.text().size }
+  Token { ..self, suffix, span }
 }
 
 // Returns the first character if no sign fits, and none if a longer sign still might.
 fn Scanner.longest_sign(self, text: Str, is_end: Bool) -> Token? {
   claim if result is some(token) {
-    token.is_read_by(@signs) and token.tail == "" and token.spelling.bytes.is_prefix_of(text.bytes)
+    token.is_read_by(@signs)
+      and token.suffix == :nothing
+      and token.spelling.bytes.is_prefix_of(text.bytes)
   }
 
   claim if is_end and text != "" { result is not none }
@@ -188,7 +217,7 @@ fn Scanner.longest_sign(self, text: Str, is_end: Bool) -> Token? {
       and (longest is none) == (size == 0)
     invariant if longest is some(token) {
       token.is_read_by(@signs)
-        and token.tail == ""
+        and token.suffix == :nothing
         and token.spelling.bytes.is_prefix_of(text.bytes)
     }
 

@@ -31,6 +31,11 @@ test said {
   "\{S // a\n\{R // b\n}}3// c"       => "1 <a> 2 <b> 9 <c>"
 }
 
+test "words have their own place, and a blank line's are just after the sign" {
+  expect read("//\u{a0} a b\t\n//  \n").words.map(words => words.span)
+    == [Span { line: 1, from: 5, to: 8 }, Span { line: 2, from: 12, to: 12 }]
+}
+
 expect played("S // ,\n, R") == "60:2 62:1"
 
 test "the editor spells the sign" {
