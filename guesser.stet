@@ -235,6 +235,11 @@ fn Guesser.gain_needed(self, stretch: Stretch) -> Gain fails Overflow {
 
 // Adds the stretch to the fit of each speed group with a mark in it.
 fn Guesser.fit_stretch(edit self, stretch: Stretch) {
+  if stretch.ends_cycle { @cycle_start = stretch.end }
+
+  // Most marks are in no group that another speed could fit.
+  if @fitting.is_empty() and @closed_fits.is_empty() { return }
+
   // A guess is only a hint, so a stretch that's too fine to reckon with mustn't stop the notes.
   gain = @gain_needed(stretch) catch Overflow(_) { :impossible }
   for depth in @fitting {
@@ -246,11 +251,7 @@ fn Guesser.fit_stretch(edit self, stretch: Stretch) {
   @fitting.retain(depth => not @passes[depth].fit.is_ruled_out)
 
   // Passes in different cycles are judged apart, so that a repeat around cycles changes no guess.
-  if stretch.ends_cycle {
-    @closed_fits.clear()
-    @cycle_start = stretch.end
-    return
-  }
+  if stretch.ends_cycle { return @closed_fits.clear() }
 
   // In mid-cycle, a stretch with a `*` can't be right, so these lengths needn't leave one out.
   for _, tally in @closed {

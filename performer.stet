@@ -3,11 +3,12 @@
 import ./fraction { Overflow, Positive, whole }
 import ./groups { Groups }
 import ./guesser { Guesser }
-import ./parser { Step }
+import ./parser { GroupKind, Step, Stroke }
 import ./pitches { Pitch }
 import ./ratio { is_exactly, sum_is_exact }
 import ./remarks { RemarkLog, Remarks }
 import ./score { Score, score_of }
+import ./signs { Units }
 import ./span { Span }
 import ./tala { Ending, Mismatch, Notice, Position, Sections, Tala }
 import ./timeline { Note, Timeline, are_as_written }
@@ -112,44 +113,13 @@ pub fn Performer.play(edit self, step: Step) fails Overflow {
 
   spec score = @score()
   match step.action {
-    :strike(stroke) => {
-      length = @groups.length_of(stroke.units)
-      @guesser.add_notes(stroke.units, step.span, @timeline.now, @groups)
-      @timeline.strike(stroke.tone, length, step.span)
-      proof sum_is_exact(
-        @timeline.now,
-        old @timeline.now,
-        length,
-        score.length,
-        score.length_of(stroke.units),
-      )
-    }
-    :hold(units) => {
-      length = @groups.length_of(units)
-      @guesser.add_notes(units, step.span, @timeline.now, @groups)
-      @timeline.hold(length, step.span)
-      proof sum_is_exact(
-        @timeline.now,
-        old @timeline.now,
-        length,
-        score.length,
-        score.length_of(units),
-      )
-    }
+    :strike(stroke) => @strike(stroke, step.span, proof_only(score))
+    :hold(units) => @hold(units, step.span, proof_only(score))
     :cycle_hold => @hold_to_cycle_end(step.span, proof_only(score))
     :retune(tone) => @timeline.retune(tone, step.span)
-    :open(kind) => {
-      @groups.open(kind.speed(), @position.sections)
-      @guesser.open(kind, step.span, @timeline.now)
-    }
-    :close(count) => _ = @close(count, step.span)
-    :go_back(count) => {
-      Tala { sections, notes_per_beat } = @close(count, step.span)
-      @groups.set_nadai(notes_per_beat)
-      if sections != @position.sections {
-        @begin_tala(sections, step.span, proof_only(score.closed().in_nadai(notes_per_beat)))
-      }
-    }
+    :open(kind) => @open(kind, step.span, proof_only(score))
+    :close(count) => _ = @close(count, step.span, proof_only(score))
+    :go_back(count) => @go_back(count, step.span, proof_only(score))
     :pickup => @position.begin_pickup()
     :mark(ending) if @position.tala_begun_by(ending) is some(sections) =>
       @begin_tala(sections, step.span, proof_only(score))
@@ -191,6 +161,28 @@ pub fn Performer.take_remarks(edit self) -> Remarks {
   replace(edit @remarks, Remarks {})
 }
 
+fn Performer.strike(edit self, stroke: Stroke, span: Span, score: ProofOnly<Score>) fails Overflow {
+  proved require @follows(score)
+  spec beats = score.length_of(stroke.units)
+  claim if succeeds { @follows(score.struck(stroke.tone, beats, span)) } else { @gives(score) }
+
+  length = @groups.length_of(stroke.units)
+  @guesser.add_notes(stroke.units, span, @timeline.now, @groups)
+  @timeline.strike(stroke.tone, length, span)
+  proof sum_is_exact(@timeline.now, old @timeline.now, length, score.length, beats)
+}
+
+fn Performer.hold(edit self, units: Units, span: Span, score: ProofOnly<Score>) fails Overflow {
+  proved require @follows(score)
+  spec beats = score.length_of(units)
+  claim if succeeds { @follows(score.held(beats, span)) } else { @gives(score) }
+
+  length = @groups.length_of(units)
+  @guesser.add_notes(units, span, @timeline.now, @groups)
+  @timeline.hold(length, span)
+  proof sum_is_exact(@timeline.now, old @timeline.now, length, score.length, beats)
+}
+
 // A later pass of a repeat may begin elsewhere in the cycle, but has to last as long as the first.
 // So each sign's length is only worked out once.
 fn Performer.hold_to_cycle_end(edit self, sign: Span, score: ProofOnly<Score>) fails Overflow {
@@ -205,11 +197,42 @@ fn Performer.hold_to_cycle_end(edit self, sign: Span, score: ProofOnly<Score>) f
   @guesser.add_cycle_hold(length, @timeline.now)
 }
 
+fn Performer.open(edit self, kind: GroupKind, bracket: Span, score: ProofOnly<Score>)
+    fails Overflow {
+  proved require @follows(score)
+  claim if succeeds { @follows(score.opened(kind.speed())) } else { @gives(score) }
+
+  @groups.open(kind.speed(), @position.sections)
+  @guesser.open(kind, bracket, @timeline.now)
+}
+
 // Ends the innermost group, and returns what was in force as it began.
-fn Performer.close(edit self, count: Int, bracket: Span) -> Tala fails Overflow {
+fn Performer.close(edit self, count: Int, bracket: Span, score: ProofOnly<Score>) -> Tala
+    fails Overflow {
+  proved require @follows(score)
+  claim if succeeds {
+    @follows(score.closed()) and score.opened_in.last() == result
+  } else {
+    @gives(score)
+  }
+
   group = @groups.close()
   @guesser.close(group.pace, count, bracket, @position.last_mark, @timeline.now)
   group.opened_in()
+}
+
+// Ends a pass of a repeat, and goes back to the nadai and the tala that it began in.
+fn Performer.go_back(edit self, count: Int, bracket: Span, score: ProofOnly<Score>) fails Overflow {
+  proved require @follows(score)
+  spec back = score.closed().back_in(score.opened_in.last() else score.tala, bracket)
+  claim if succeeds { @follows(back) } else { @gives(score) }
+  claim if succeeds and (old self).is_in_time() { @is_in_time() }
+
+  Tala { sections, notes_per_beat } = @close(count, bracket, score)
+  @groups.set_nadai(notes_per_beat)
+  if sections != @position.sections {
+    @begin_tala(sections, bracket, proof_only(score.closed().in_nadai(notes_per_beat)))
+  }
 }
 
 fn Performer.begin_tala(edit self, sections: Sections, sign: Span, score: ProofOnly<Score>)
@@ -236,7 +259,7 @@ fn Performer.check_mark(edit self, ending: Ending, mark: Span, score: ProofOnly<
     @remarks == old @remarks
   }
 
-  claim if succeeds and (old self).is_in_time() and not (old @position).is_in_pickup() {
+  claim if succeeds and (old self).is_in_time() and (old @position).tala_begun_by(ending) is none {
     @is_in_time()
   }
 

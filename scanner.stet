@@ -236,7 +236,8 @@ fn Scanner.longest_sign(self, text: Str, is_end: Bool) -> Token? {
       longest = Token { meaning, spelling, span }
     }
 
-    if not @beginnings.has(spelling) { return longest }
+    // No sign has white space in it, so that needn't be looked up.
+    if char.is_space() or not @beginnings.has(spelling) { return longest }
   }
 
   if is_end { longest } else { none }

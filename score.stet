@@ -77,13 +77,13 @@ pub spec fn Score.length_of(self, units: Int) -> Ratio {
 // All but the newest, which a hold could still make longer.
 pub spec fn Score.finished_notes(self) -> [WrittenNote] { @notes[..max(@notes.size - 1, 0)] }
 
-spec fn Score.struck(self, tone: Tone?, beats: Ratio, span: Span) -> Score {
+pub spec fn Score.struck(self, tone: Tone?, beats: Ratio, span: Span) -> Score {
   end = @length.plus(beats)
   Score { ..self, length: end, notes: @notes + [WrittenNote { tone, start: @length, end, span }] }
 }
 
 // A hold with nothing before it is a rest.
-spec fn Score.held(self, beats: Ratio, span: Span) -> Score {
+pub spec fn Score.held(self, beats: Ratio, span: Span) -> Score {
   last = @notes.last() else return @struck(none, beats, span)
   end = @length.plus(beats)
   Score {
@@ -110,7 +110,7 @@ spec fn Score.retuned(self, tone: Tone, span: Span) -> Score {
   Score { ..self, notes: @notes.with_item_at(@notes.size - 1, WrittenNote { ..last, tone, span }) }
 }
 
-spec fn Score.opened(self, speed: Positive) -> Score {
+pub spec fn Score.opened(self, speed: Positive) -> Score {
   Score { ..self, speeds: @speeds + [speed], opened_in: @opened_in + [@tala] }
 }
 
