@@ -35,7 +35,8 @@ README.md explains the terms. The rules that it gives aren't repeated here.
 
 ### Brackets and repeats
 - A closing bracket has to match the innermost open one, or it's a slip that closes nothing. A group
-  that's never closed runs to the end. A repeat that's never closed, or has a count of 0, plays once.
+  that's never closed runs to the end. A repeat that's never closed, or has a count of 0, plays
+  once.
 - A slip inside a repeat is reported once, and its words are given once, for the first pass. A
   mismatch or a notice is given in each pass.
 - If going back for another pass changes the sections, the closing bracket counts there as a tala
@@ -60,8 +61,8 @@ README.md explains the terms. The rules that it gives aren't repeated here.
 - It isn't a mark, and more holds may follow it.
 
 ### Pickup
-- A pickup sign counts only once, and only before any note, rest, hold, opening bracket, `|` or `||`.
-  Anywhere else it's a slip that changes nothing.
+- A pickup sign counts only once, and only before any note, rest, hold, opening bracket, `|` or
+  `||`. Anywhere else it's a slip that changes nothing.
 - The pickup is cycle 0, and times still start at 0. It may last from nothing to a whole cycle.
 - A `|` or a `*` that's written in it is a slip, and does nothing in any pass.
 - A tala sign that ends it gives just one notice. If the phrase ends first, that's one slip at the
@@ -73,8 +74,9 @@ README.md explains the terms. The rules that it gives aren't repeated here.
   words gives empty ones, placed just after it.
 
 ### Stops
-- When the reader stops, the note that was still open to holds is never given, and the text after the
-  stop isn't read. If it's `finish` that stops, any words and slips that weren't yet given are lost.
+- When the reader stops, the note that was still open to holds is never given, and the text after
+  the stop isn't read. If it's `finish` that stops, any words and slips that weren't yet given are
+  lost.
 - So words that touch a stop may change what's given, as a space there would. `{S R1}3333333333// x`
   stops in `push`, which reports R1. Without the words, and with no line end, it's `finish` that
   stops, and R1 is never reported.
@@ -95,8 +97,8 @@ README.md explains the terms. The rules that it gives aren't repeated here.
 - **Another count** for a repeat, unless it has a mark in it.
 - **Another speed** for a speed group. If the group has a mark in it, the speed has to mend every
   earlier stretch in which it has played too. The end of the phrase isn't a mark.
-  - Its earlier passes count, unless a cycle has ended since it last played. So a repeat around whole
-    cycles and their `||` changes no guess, except by taking notes from a group around it.
+  - Its earlier passes count, unless a cycle has ended since it last played. So a repeat around
+    whole cycles and their `||` changes no guess, except by taking notes from a group around it.
   - A speed mends an earlier pickup if it keeps that within a cycle. It mends a stretch with a `*`
     that ends its cycle if it leaves the `*` some time, even in a later pass of a repeat.
 - **A late bracket,** only in a group that runs across a mark, and only if moving it back past whole
@@ -107,15 +109,15 @@ README.md explains the terms. The rules that it gives aren't repeated here.
 - The guess that supposes the fewest mistakes wins. Each note that's missing or extra is one, and so
   is a wrong speed, a wrong count or a late bracket, even one that's never closed.
 - A speed for a group with a mark in it comes before all others if it mends two stretches or more,
-  counting a pickup or a stretch with a `*`. If it mends only one, it gives way to any other guess of
-  one mistake.
-- Among equals, a group that would then be even comes first, then one that's uneven now, and then the
-  one that closed first. A group is even if it lasts a whole number of the notes around it. A repeat
-  goes by one pass, and a late bracket counts the notes that its group would give up.
+  counting a pickup or a stretch with a `*`. If it mends only one, it gives way to any other guess
+  of one mistake.
+- Among equals, a group that would then be even comes first, then one that's uneven now, and then
+  the one that closed first. A group is even if it lasts a whole number of the notes around it. A
+  repeat goes by one pass, and a late bracket counts the notes that its group would give up.
 - A bracket is likelier than one plain note: `S (R G) M |` is a beat short, and `(R G)` is blamed. A
   count of notes is only blamed on a group if plain notes would need more, or as many where it makes
   an uneven group even.
 - Plain notes only explain a long stretch if it has that many notes, rests or holds at the plain
   speed, leaving out any that a repeat plays more than once in it.
-- If neither plain notes nor one group would explain a mismatch, the first uneven group is blamed, or
-  none.
+- If neither plain notes nor one group would explain a mismatch, the first uneven group is blamed,
+  or none.

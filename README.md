@@ -1,12 +1,18 @@
 # sargam
 
-A library for a Rust editor, which turns sargam notation into timed notes as it's typed. The editor
-supplies the pitches, the tala and the typing conventions, and keeps playback. The library gives
-exact times in beats, checks the cycle marks, and names the group that's likeliest to be at fault.
-It reads a whole song sheet, with its headings and lyrics, a pickup, and changes of nadai and tala.
+This library turns a typed melody into notes with exact times. The melody is written in sargam, the
+Indian notation whose letters S, R, G, M, P, D and N stand for the seven degrees of the scale.
+
+It's made for an arranger's editor, written in Rust. The editor supplies the pitches, the rhythm and
+the signs that he types, and passes the text on as it arrives. The library gives back each note with
+its start and its length in beats. It also says where a line is too short or too long, and guesses
+which pair of brackets is at fault. Playing the sound is left to the editor.
 
 ## Try it
-Build the crate, and give the small caller in hosts/rust a line of Adi tala:
+Build the library as a Rust crate, and give a line to the small caller in hosts/rust. The caller
+counts in cycles of eight beats, which are divided 4, 2 and 2. A `|` ends one of those parts and
+`||` ends the cycle. Notes in `( )` go at double speed, `'` is an octave up, and `,` holds the note
+before it.
 
 ```sh
 stet release sargam.stet --lib rust -o dist/rust
@@ -30,8 +36,29 @@ at 11/2 for 2: key 72
 length 15/2
 ```
 
-Give it this sheet, and it also prints the words, and a notice wherever a metronome should start again.
-A note comes once the next one shows that no hold follows, so it may be printed after those.
+The first part has three and a half beats where it should have four. The library reports that, and
+leaves the notes as they were typed.
+
+## Terms
+- A **phrase** is all the text that one reader is given, from a line to a whole song sheet.
+- A **swara** is a degree of the scale, and a **sign** is anything typed that has a meaning.
+- A **tala** is a rhythmic cycle, made of **sections** of so many beats. Adi tala has 4, 2 and 2.
+- The **nadai** is how many plain notes make a beat.
+- A **group** is a pair of brackets and what's in it. It either changes the speed or is a repeat,
+  and each time that a repeat is played is a **pass**.
+- A **mark** is a `|` or a `||`, and a **stretch** is the music from one mark to the next.
+- A **pickup** is a few notes that lead into the first whole cycle.
+- **Words** are headings and lyrics, which aren't played.
+
+Besides the notes and the words, the editor gets three kinds of report.
+
+- A **mismatch** says that a stretch isn't as long as the tala says it should be.
+- A **slip** is a mistake in the typing, such as a bracket with no partner. The reading goes on.
+- A **notice** says that a metronome should start again, at this time and with these sections.
+
+This sheet has a heading, a pickup at two notes to a beat, and a change of tala. Given to the same
+caller, it prints the words and two notices among the notes. A note only comes once the next one
+shows that no hold follows, so it may be printed after something later.
 
 ```text
 // Pallavi
@@ -54,8 +81,10 @@ at 11 for 1: key 60
 length 12
 ```
 
-## Call it
-Add `stet_sargam = { path = "dist/rust" }` to your dependencies. `cargo doc` describes each type.
+## Call it from Rust
+Add `stet_sargam = { path = "dist/rust" }` to your dependencies. Make a `Reader` from a `Setup`,
+`push` the text to it in pieces of any size, and then call `finish`. The phrase begins in the
+setup's tala and nadai. `cargo doc` describes each type.
 
 ```rust
 use stet_sargam::{standard_signs, Pitch, Reader, Setup, Tala, Tone};
@@ -96,22 +125,21 @@ fn main() -> Result<(), Box<dyn std::error::Error>> {
 }
 ```
 
-- A reader only goes forward. After a backspace or an edit, read the phrase again with a new one.
-  The caller reads and prints 100,000 lines in about a second. Each mismatch looks at every bracket
-  that's open, so 4,000 short lines that each leave a repeat open take as long. A `*` may look at
-  every speed group that's open.
-- Compare times with `is_less_than`. Rust's `<` compares a `Fraction`'s fields, and not its value,
-  and so do `max` and `sort`, which put 3 before 5/2.
-- A slip in the typing is a `Problem`, and the reading goes on. A reader only stops if a time won't
-  fit in a fraction of two 64-bit numbers, or if repeats add more than `max_repeated_signs`, which is
-  a million unless you change it. A `push` that stops still gives all that came before, with the
-  reason in `stopped`. Every later call fails with that reason. A `finish` that stops just fails.
+- **Compare times with `is_less_than`.** Rust's `<` compares a `Fraction`'s fields, and not its
+  value, and so do `max` and `sort`, which put 3 before 5/2.
+- **A reader only goes forward.** After a backspace or an edit, read the phrase again with a new
+  one. The caller reads and prints 100,000 lines in about a second. Each mismatch looks at every
+  bracket that's open, and a `*` may too, so thousands of unclosed brackets make it much slower.
+- **A reader can stop.** It only does so if a time won't fit in a fraction of two 64-bit numbers, or
+  if repeats add more than `max_repeated_signs`, which is a million unless you change it. A `push`
+  that stops still gives all that came before, with the reason in `stopped`. Every later call fails
+  with that reason. A `finish` that stops just fails.
 
 ## The standard signs
 `standard_signs()` returns these as a list, which the editor can change or replace. A sign can be in
-any script, a swara's sign can carry its own octave or length, an octave mark can come before its
-note, a group can have any speed, a nadai sign any number, and a tala sign any sections. NOTES.md has
-the rules for each.
+any script, a swara's sign can carry its own octave or length, and an octave mark can come before
+its note. A group can have any speed, a nadai sign any number, and a tala sign any sections.
+NOTES.md has the finer rules.
 
 | Type | For |
 |-|-|
@@ -129,78 +157,87 @@ the rules for each.
 | `// Pallavi` | Words, to the end of the line |
 | `-` and white space | Nothing |
 
+## What isn't reported
+- **The end of the phrase is only checked for being short,** against the next end of a cycle. With
+  no closing mark, a whole cycle too many isn't reported. In Adi tala, half a beat too many is
+  reported as a next cycle that's 15/2 short. Type a closing `||` to have both called long.
+- **A repeated `*` may end in mid-cycle,** since every pass has to last as long as the first. That
+  isn't itself reported. In `S {R *}`, R lasts 7 both times, and the last cycle is reported as 1
+  short.
+- **A mark straight after another just restates it,** unless it's a `||` in mid-cycle.
+
 ## The guess at a group
 A mismatch may come with a group, and with what would mend its stretch: a count of the group's own
-notes, another speed, another count for a repeat, or closing it sooner. NOTES.md says how it's chosen.
-It's only a guess, and has these limits:
+notes, another speed, another count for a repeat, or closing it sooner. NOTES.md says how it's
+chosen. It's only a guess, and has these limits:
 
 - **It may name the wrong group,** since a change to any of several could mend the same stretch.
-- **It knows only the text up to its mark.** In `S R G M | [P D N S | R G M P] ||` the group first "may
-  have 1 note too many", and only at the next mark "would fit at speed 2". No guess is taken back.
-- **In a repeat, it may call a bracket late where closing it sooner wouldn't help,** as it does for the
-  `<` in `{<S | (R)>} ||`.
+- **It knows only the text up to its mark.** In `S R G M | [P D N S | R G M P] ||` the group first
+  "may have 1 note too many", and only at the next mark "would fit at speed 2". No guess is taken
+  back.
+- **In a repeat, it may call a bracket late where closing it sooner wouldn't help,** as it does for
+  the `<` in `{<S | (R)>} ||`.
 
 ## What's proved
-These rules hold for every setup and text, unless the reader stops or a call panics. They start from
-the signs that the reader finds. That it cuts the text into the right signs is only tested, and so is
-that typing gives the same as pasting.
+Stet's compiler proves these rules for every setup and every text, unless the reader stops or a call
+panics. They start from the signs that the reader finds in the text. Finding the right ones is only
+tested.
 
-- **Nothing that's typed is dropped.** The signs that are found spell out the whole text, each with
-  the arranger's meaning. Each one is played, is reported, or is one that he has said to ignore, like
-  white space. Every slip reaches the editor once, and nothing else is called a slip.
-- **The notes are the ones that were written,** in order, with their octave marks, holds, speeds,
-  nadais and repeats.
-- **Each note has the table's pitch for its own swara and octave.** It's only unpitched if the table
-  has no such row, and a table with two is refused.
-- **Every pass of a repeat lasts exactly as long as its first,** whatever signs are in it.
-- **The notes and rests fill the phrase exactly.** The first starts at 0, each has a length above 0
-  and starts where the one before ends, and the last ends at the phrase's length. Nothing is rounded.
-- **Nothing is padded.** The phrase is exactly as long as its written notes, rests and holds.
-- **Only a `*` fills out a cycle.** Without one, the notes and their times would be the same if the
-  phrase began in another tala, at the same nadai.
-- **A `*` reaches the next end of a cycle when it's first played,** counting from the last mark. It
-  takes some time, but no more than a cycle. In a later pass of a repeat it lasts as long again, so
-  it may end in mid-cycle, which isn't itself reported. Written in a pickup, it's only a slip.
-- **`push` keeps back just the newest note that it has read,** which a hold could still make longer.
-  It also waits to read an ending that the next key could change: an `R` that may become `R2`, a
-  repeat's count, or words whose line hasn't ended. So `S R` gives its `S` one key later.
-- **Words are given once,** with their time and without the white space around them, and never run
-  past the end of their line. Reading them as white space would change no note, time, notice or slip,
-  and no mismatch's figures.
-- **There's one notice each time a tala sign is played or a pickup ends,** with its time and sections,
-  and no other. A repeat that goes back to another tala counts as a tala sign.
-- **Every written mark is checked.** The editor gets a mismatch, with the right mark, cycle number and
-  gap, wherever the time since the last mark isn't what the tala says. A mark straight after another
-  just restates it, unless it ends the cycle early. The only other mismatches are for a pickup that's
-  longer than a cycle, and for a short last cycle.
-- **The end of the phrase is only checked for being short.** With no closing mark, a whole cycle too
-  many isn't reported, and a little too much is reported as a next cycle that's short.
-- **Only a marked pickup may be short.** If there's no mismatch, then apart from the pickup, each tala
-  lasts a whole number of its cycles. A phrase that ends in its pickup always has a slip.
-- **A stop is never hidden.** The `push` that stops says so, and every later call fails. The notes,
-  words, notices and mismatches that were given are still right for the part that was played.
+**The notes are the ones that were written.**
+- They come in order, with their octave marks, holds, speeds, nadais and repeats.
+- Each has the table's pitch for its own swara and octave, or no pitch if the table has no such row.
+  A table with two pitches for one note is refused.
+- `push` keeps back just the newest note that it has read, which a hold could still make longer. It
+  also waits to read an ending that the next key could change, such as an `R` that may become `R2`,
+  a `|`, a repeat's count or an unfinished line of words. So `S R` gives its `S` one key later.
+
+**The times are exact.**
+- The notes and rests fill the phrase from 0 to its end, with no gap, overlap or rounding, and each
+  takes some time. The phrase is exactly as long as its written notes, rests and holds.
+- Every pass of a repeat lasts exactly as long as its first.
+- Only a `*` fills out a cycle. Without one, the notes would be the same in any tala at that nadai.
+- When it's first played, a `*` reaches the next end of a cycle, counting from the last mark. It
+  takes some time, but no more than a cycle.
+
+**Every mark is checked.**
+- Each stretch of the wrong length gets a mismatch, with the right mark, cycle number and gap. So
+  does a pickup that's longer than a cycle, and a last cycle that's short. There are no other
+  mismatches.
+- If there's no mismatch, then apart from a marked pickup, each tala lasts a whole number of its
+  cycles. A phrase that ends in its pickup always has a slip.
+- There's one notice each time a tala sign is played or a pickup ends, and no other. A repeat that
+  goes back to another tala counts as a tala sign.
+
+**Nothing that's typed is lost.**
+- Each sign is played, is reported as a slip, or is one that's meant to be ignored, like white
+  space. Every slip reaches the editor once, and nothing else is called a slip.
+- Words are given once, with their time and without the white space around them, and never run past
+  their line. Reading them as white space would change no note, notice or slip, and no mismatch's
+  figures.
+- The `push` that stops says so, and every later call fails. The notes, words, notices and
+  mismatches that were given are still right for the part that was played.
+
+The proofs show that `push` and `finish` follow two plain definitions of what a phrase means, which
+are notation.stet for its signs and score.stet for its times and marks. Those could be wrong
+themselves. So proved.stet proves several of the rules above from them, and tests/model.tests
+compares the reader with a separate model, on careful and careless text under made-up setups.
 
 ## What's only tested
-- **Where the text is cut into signs:** that the longest is read, that a count is all of its digits,
-  that words take all of their line, and the lines and bytes in a span, including where a short last
-  cycle is pointed out. The proofs take the scanner's word for those, and tell one `*` from another
-  by its span.
-- **That typing gives the same as pasting,** which rests on that. The tests of the whole reader
-  compare the two, up to and including a stop.
-- **When the reader stops,** and that it gives all that came before. A reader that always stopped
-  would meet the proofs. So would one that refused every setup.
-- **That no call panics.** Some indexes and sums are checked at run time, as is that the parser only
-  closes a bracket that's open and only retunes a note that's there.
-- **That taking out words changes no guess at a group, and no stop.** NOTES.md has one exception.
-- **The guess at the group,** including that there's none for a stretch with a `*`.
-- That times are in their lowest terms, the standard signs, and the wording of reports.
+- **Cutting the text into signs is only tested.** That covers reading the longest sign, all of a
+  count's digits and all of a line of words. It also covers the lines and bytes of each place in the
+  text, by which the proofs tell one `*` from another.
+- **So is that typing gives the same as pasting,** up to and including a stop.
+- **The guess at a group is only tested,** on written examples, by planting mistakes, and by
+  following its advice and reading the text again.
+- **The proofs don't say when the reader stops.** A reader that always stopped would meet them, and
+  so would one that refused every setup. Tests check that it stops where it should, and gives all
+  that came before. They also check that taking out words changes no guess and no stop, apart from
+  the one case under "Stops" in NOTES.md.
+- **The proofs don't rule out a panic.** Some indexes and sums are checked at run time, as are a few
+  assumptions, such as that only an open bracket is closed. Tests try lengths and speeds at the
+  limits of their types.
+- The standard signs, the wording of reports, and that times are in their lowest terms are only
+  tested.
 
-The proofs show that `push` and `finish` follow two plain definitions of what a phrase means:
-notation.stet for its signs, and score.stet for its times and marks. Those could be wrong themselves.
-So proved.stet proves from them the rules above on passes, on `*`, on reading words as white space
-and on an unfinished pickup. And tests/model.tests compares the reader with a separate model, on
-well-formed and careless text under made-up signs, speeds, tables and talas.
-tests/guess_mends.tests checks the guess against slips that it planted, and by following its advice.
-tests/guess_cut_speeds.tests reads a group with a mark in it again at every speed.
-tests/stops.tests tries lengths and speeds at the limits of their types, and test/hosts.sh runs the
-Rust caller's tests.
+Run `stet prove` for the proofs, and `stet test --scripts` for the tests, including the Rust
+caller's.
