@@ -354,6 +354,7 @@ fn Parser.close_repeat(edit self, token: Token, notation: ProofOnly<Notation>) f
   spec first_pass = @steps
   spec first_recording = @recorded
   for passes in 1..count {
+    // Each pass so far has been played, and recorded for any repeat around this one.
     invariant @steps == first_pass + repeated(pass, passes - 1)
     invariant (@recorded is none) == (first_recording is none)
     invariant if first_recording is some(kept) {

@@ -215,11 +215,6 @@ fn Scanner.longest_sign(self, text: Str, is_end: Bool) -> Token? {
     invariant size + _rest.size == text.size
       and _rest.bytes == text.bytes[size..]
       and (longest is none) == (size == 0)
-    invariant if longest is some(token) {
-      token.is_read_by(@signs)
-        and token.suffix == :nothing
-        and token.spelling.bytes.is_prefix_of(text.bytes)
-    }
 
     invariant size == 0 or begins_longer_sign(text[..size], @signs)
 

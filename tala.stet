@@ -426,7 +426,11 @@ proof fn measures_alike(
   claim has_value(written, beats, 1) == is_later_by(now, start, beats)
 
   difference_is_exact(now, start, written, score.length, score.last_mark)
+
+  // The two are equal, so they round alike.
   rounds_alike(written, score.stretch())
+
+  // They also agree on whether the stretch is right.
   compares_alike(written, score.stretch(), beats)
 }
 
