@@ -120,8 +120,9 @@ spec fn Notation.with_step(self, action: Action, span: Span) -> Notation {
 
 // The words are placed where they first appear after their sign.
 spec fn Notation.with_words(self, token: Token) -> Notation {
-  words = unicode.trim(token.rest_of_line())
-  from = token.span.from + token.spelling.size + (token.rest_of_line().find_bytes(words) else 0)
+  line: Str = if token.suffix is :rest_of_line(text) { text } else { "" }
+  words = unicode.trim(line)
+  from = token.span.from + token.spelling.size + (line.find_bytes(words) else 0)
   span = Span { ..token.span, from: Int.of(from) else 0, to: Int.of(from + words.size) else 0 }
   @with_step(:words(words), span)
 }
@@ -166,7 +167,7 @@ pub spec fn Notation.with_group_end(self, token: Token) -> Notation {
 
 pub spec fn Notation.with_repeat_end(self, token: Token) -> Notation {
   if @openings.last() is some(opening) and opening.end is none {
-    count = token.count().to_int() else 2
+    count = count_of(token)
     again = @next_pass(opening, Step { action: :go_back(count), span: token.span })
     Notation {
       ..if count == 0 { @with_problem(:zero_count, token.span) } else { self },
@@ -178,6 +179,11 @@ pub spec fn Notation.with_repeat_end(self, token: Token) -> Notation {
   } else {
     @with_problem(:stray_bracket, token.span)
   }
+}
+
+// How many times the end of a repeat says to play it.
+pub spec fn count_of(end: Token) -> Int {
+  if end.suffix is :count(digits) { digits.to_int() else 2 } else { 2 }
 }
 
 // What a repeat adds for each pass after its first.

@@ -1,7 +1,7 @@
 // Rules that follow from notation.stet and score.stet together. The reader is proved to give what
 // those two say, so these hold for it, and they'd catch a mistake in either.
 
-import ./notation { Notation, Opening, music_in, notation_of, repeated }
+import ./notation { Notation, Opening, count_of, music_in, notation_of, repeated }
 import ./parser { Step }
 import ./pitches { Pitch }
 import ./ratio { Ratio, grow_alike, reaches, rest_rounds_up, stays_after }
@@ -131,7 +131,7 @@ proof fn token_keeps_nesting(notation: Notation, token: Token, tala: Tala) {
   claim nests(notation.after(token), tala)
 
   if token.meaning == :repeat_end and notation.openings.last() is some(opening) {
-    spec count = token.count().to_int() else 2
+    spec count = count_of(token)
     passes_end_alike(
       notation,
       tala,
@@ -279,7 +279,7 @@ proof fn repeat_leaves_music(blank: Notation, worded: Notation, token: Token) {
   claim is_music_of(blank.with_repeat_end(token), worded.with_repeat_end(token))
 
   if worded.openings.last() is some(opening) and blank.openings.last() is some(blank_opening) {
-    spec count = token.count().to_int() else 2
+    spec count = count_of(token)
     spec going_back = Step { action: :go_back(count), span: token.span }
     prove blank.next_pass(blank_opening, going_back) == worded.next_pass(opening, going_back)
     passes_are_music(worded.next_pass(opening, going_back), count - 1)
@@ -332,7 +332,7 @@ proof fn token_begins_no_other_pickup(notation: Notation, token: Token, tala: Ta
   claim has_only_marked_pickup(notation.after(token), tala)
 
   if token.meaning == :repeat_end and notation.openings.last() is some(opening) {
-    spec count = token.count().to_int() else 2
+    spec count = count_of(token)
     spec pass = notation.next_pass(opening, Step { action: :go_back(count), span: token.span })
     passes_have_no_pickup(pass, count - 1)
     cycles_count_up(notation.steps, repeated(pass, count - 1), tala)
@@ -372,7 +372,7 @@ proof fn token_adds_no_cycle_hold(notation: Notation, token: Token) {
   claim has_no_cycle_hold(notation.after(token).steps)
 
   if token.meaning == :repeat_end and notation.openings.last() is some(opening) {
-    spec count = token.count().to_int() else 2
+    spec count = count_of(token)
     spec pass = notation.next_pass(opening, Step { action: :go_back(count), span: token.span })
     passes_have_no_cycle_hold(pass, count - 1)
   }

@@ -31,10 +31,10 @@ pub fn Token.rest_of_line(self) -> Str {
   if @suffix is :rest_of_line(line) { line } else { "" }
 }
 
-fn Suffix.text(self) -> Str {
+fn Suffix.size(self) -> Int {
   match self {
-    :nothing => ""
-    :count(text) | :rest_of_line(text) => text
+    :nothing => 0
+    :count(text) | :rest_of_line(text) => text.size
   }
 }
 
@@ -85,7 +85,12 @@ spec fn is_unfinished_words(text: Str, signs: [Sign]) -> Bool {
 }
 
 pub spec fn text_of(tokens: [Token]) -> [u8] {
-  tokens.flat_map(token => token.spelling.bytes + token.suffix.text().bytes)
+  tokens.flat_map(
+    token => token.spelling.bytes + match token.suffix {
+      :nothing => []
+      :count(text) | :rest_of_line(text) => text.bytes
+    }
+  )
 }
 
 const digit_set = ascii_set("0123456789")
@@ -154,7 +159,7 @@ pub fn Scanner.scan(edit self, text: Str, is_end: Bool = false) -> List<Token> {
   var rest: Str = all, tokens = List<Token>()
   while not rest.is_empty() {
     token = @first_token(rest, is_end) else break
-    rest = rest[token.spelling.size + token.suffix.text().size..]
+    rest = rest[token.spelling.size + token.suffix.size()..]
     @offset = token.span.to
     if token.meaning is not some(:ignored | :words) { @end = Span { ..token.span, from: @offset } }
     if token.spelling == "\n" { @line += 1 }
@@ -195,7 +200,7 @@ fn Scanner.first_token(self, text: Str, is_end: Bool) -> Token? {
 }
 
 fn Token.with_suffix(take self, take suffix: Suffix) -> Token {
-  span = Span { ..@span, to: @span.to + suffix.text().size }
+  span = Span { ..@span, to: @span.to + suffix.size() }
   Token { ..self, suffix, span }
 }
 
